@@ -1,0 +1,16 @@
+# Español
+if      = si ... | si ... entonces
+else if = si no, si ... | si no, si ... entonces | si no si ... | si no si ... entonces | sino si ... | sino si ... entonces
+else    = si no | sino | de otro modo | en otro caso
+switch  = según ... | según ... hacer | segun ... | segun ... hacer
+case    = caso ...
+while   = mientras ...
+for     = para ... | repetir ... veces | repetir mientras ... | repetir hasta ... | repetir siempre
+repeat  = repetir | hacer
+until   = hasta ...
+heading = algoritmo ... | procedimiento ... | función ...
+
+yes     = sí
+no      = no
+other   = otro caso
+part    = Parte

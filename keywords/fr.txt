@@ -1,0 +1,16 @@
+# Français
+if      = si ... | si ... alors | si ..., alors
+else if = sinon si ... | sinon si ... alors | sinon, si ... | sinon, si ... alors
+else    = sinon | autrement
+switch  = selon ...
+case    = cas ...
+while   = tant que ... | tant qu'...
+for     = pour ... | répéter ... fois | répéter tant que ... | répéter jusqu'à ... | répéter toujours
+repeat  = répéter | faire
+until   = jusqu'à ...
+heading = algorithme ... | procédure ... | fonction ...
+
+yes     = oui
+no      = non
+other   = sinon
+part    = Partie

@@ -1,0 +1,128 @@
+// The words of the students' language: those that give the pseudocode its structure, and those that
+// are printed on a chart.
+import unicode
+import ./mistake { Mistake }
+import ./pattern { Folded, Pattern }
+import ./source
+
+// `key` is the role's name in a keyword file.
+pub table Role  | key: Str  | needs_gap: Bool {
+  decision      | "if"      | true
+  next_decision | "else if" | true
+  otherwise     | "else"    | false
+  selection     | "switch"  | true
+  choice        | "case"    | true
+  while_loop    | "while"   | false
+  counted_loop  | "for"     | false
+  repeat        | "repeat"  | false
+  until         | "until"   | false
+  heading       | "heading" | false
+}
+
+pub data Labels { yes: Text = "", no: Text = "", other: Text = "", part: Text = "" }
+
+data Rule { role: Role, pattern: Pattern }
+
+pub type Keywords { rules: List<Rule> = [], pub readonly labels: Labels = Labels {} }
+
+// A line that has a keyword, and the writer's own words in it.
+pub data Match { role: Role, words: Text }
+
+pub type Language = en | de | es | fr
+
+const english: Str = embed "../keywords/en.txt"
+const german: Str = embed "../keywords/de.txt"
+const spanish: Str = embed "../keywords/es.txt"
+const french: Str = embed "../keywords/fr.txt"
+
+pub fn Keywords.of(language: Language) -> Keywords {
+  var keywords = Keywords {}
+  keywords.load(match language {
+    :en => english
+    :de => german
+    :es => spanish
+    :fr => french
+  }) catch _ {
+    panic("a built-in language has a mistake")
+  }
+
+  keywords
+}
+
+// Reads a keyword file. Each of its lines replaces all the keywords for that role.
+pub fn Keywords.load(edit self, file: Str) {
+  var keys = Set<Text>(), added = List<Rule>()
+  for line in source.lines(file) {
+    (left, right) = line.text.cut('=')
+    key = unicode.lower(unicode.trim(left))
+    value = unicode.trim(right else "")
+    if value.is_empty() {
+      fail Mistake { line: line.number, message: "expected a line such as: if = wenn ... dann" }
+    }
+
+    if not keys.add(key) {
+      fail Mistake {
+        line: line.number,
+        message: "\"{key}\" is given twice; put | between its forms",
+      }
+    }
+
+    match key {
+      "yes" => @labels.yes = value
+      "no" => @labels.no = value
+      "other" => @labels.other = value
+      "part" => @labels.part = value
+      else => add_rules(edit added, line.number, key, value)
+    }
+  }
+
+  // The file's own rules come first, so that they win a tie.
+  @rules = added + @rules.filter(rule => not keys.has(rule.role.key))
+}
+
+fn add_rules(edit rules: List<Rule>, line: Int, key: Str, forms: Str) {
+  role = Role.all.first_where(role => role.key == key) else {
+    known = Role.all.map(role => role.key).join(", ")
+    fail Mistake { line, message: "\"{key}\" isn't one of: {known}, yes, no, other, part" }
+  }
+
+  for written in forms.split('|') {
+    form = unicode.trim(written)
+    pattern = Pattern.parse(form)
+      else fail Mistake { line, message: "\"{form}\" needs a keyword, and at most one \"...\"" }
+    if role.needs_gap and not pattern.has_gap() {
+      fail Mistake { line, message: "\"{form}\" needs \"...\" where the writer's own words go" }
+    }
+
+    // An "else" or a "repeat" isn't drawn, so words in it would be lost.
+    if role is :otherwise | :repeat and pattern.has_gap() {
+      fail Mistake { line, message: "\"{key}\" stands alone on its line, so it can't have \"...\"" }
+    }
+
+    if rules.first_where(rule => rule.pattern == pattern and rule.role != role) is some(other) {
+      fail Mistake { line, message: "\"{form}\" already means \"{other.role.key}\"" }
+    }
+
+    rules.push(Rule { role, pattern })
+  }
+}
+
+// Returns the longest keyword that the line matches, or none for a plain step.
+pub fn Keywords.find(self, line: Str) -> Match? {
+  folded = Folded(line)
+  var best: Match? = none, best_size = 0
+  for rule in @rules {
+    if rule.pattern.size() > best_size and rule.pattern.words_in(folded) is some(words) {
+      best = Match { role: rule.role, words }
+      best_size = rule.pattern.size()
+    }
+  }
+
+  best
+}
+
+// Returns true if the line goes on after a whole keyword of this role, as "else print x" does.
+pub fn Keywords.runs_on(self, role: Role, line: Str) -> Bool {
+  folded = Folded(line)
+  @rules.any(rule => rule.role == role and rule.pattern.ends_early_in(folded))
+}

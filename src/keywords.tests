@@ -1,0 +1,45 @@
+fn loaded(file: Str) -> Keywords {
+  var keywords = Keywords.of(:en)
+  keywords.load(file)
+  keywords
+}
+
+test "each built-in language has every keyword and label" {
+  keywords = Keywords.of(each(Language.all))
+  expect Role.all.all(role => keywords.rules.any(rule => rule.role == role))
+  Labels { yes, no, other, part } = keywords.labels
+  expect yes != "" and no != "" and other != "" and part != ""
+}
+
+test "the longest keyword wins" {
+  expect Keywords.of(:en).find("if x then") == Match { role: :decision, words: "x" }
+  expect Keywords.of(:en).find("format the date") is none
+  expect Keywords.of(:es).find("si no")?.role == :otherwise
+  expect Keywords.of(:es).find("si no llueve") == Match { role: :decision, words: "no llueve" }
+  expect Keywords.of(:es).find("si no, si llueve")
+    == Match { role: :next_decision, words: "llueve" }
+}
+
+test "a file replaces the roles that it names, and leaves the others" {
+  keywords = loaded("if = se ... allora | case ...\nYes = sì")
+  expect keywords.find("se piove allora") == Match { role: :decision, words: "piove" }
+  expect keywords.find("if x") is none
+  expect keywords.find("case x")?.role == :decision
+  expect keywords.find("while x")?.role == :while_loop
+  expect keywords.labels.yes == "sì" and keywords.labels.no == "no"
+}
+
+test "a mistake in a keyword file is reported with its line" {
+  bad = each(
+    "wenn",
+    "yes =",
+    "whilst = mentre ...",
+    "while = altro ...",
+    "if = se",
+    "if = se ... |",
+    "for = da ... a ...",
+    "else = altrimenti ...",
+    "until = MENTRE ...",
+  )
+  expect loaded("while = mentre ...\n{bad}") fails Mistake { line: 2, .. }
+}

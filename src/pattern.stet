@@ -1,0 +1,83 @@
+// One way to write a keyword, such as "if ... then". It may stand before the writer's own words,
+// after them, or both, so that it suits any word order.
+import unicode
+
+// `before` and `after` are folded. A pattern with no `after` has no gap, and is a whole line.
+pub type Pattern { before: List<Char>, after: List<Char>? }
+
+// A line in the form in which it's compared: without case or a final colon, and with single spaces.
+// `offsets` has the byte at which each of `chars` starts in `text`, and then the end of the last.
+pub type Folded { text: Str, chars: List<Char>, offsets: List<Size> }
+
+fn fold(c: Char) -> Char {
+  match c {
+    'İ' | 'ı' => 'i'  // Unicode's default rules don't pair the Turkish capitals.
+    '’' => '\''
+    else => if c.is_space() { ' ' } else { unicode.fold_char(c) }
+  }
+}
+
+pub fn without_colon(line: Str) -> Str { unicode.trim(line.trim_suffix(":").trim_suffix("：")) }
+
+pub fn Folded.new(line: Str) -> Folded {
+  text = without_colon(line)
+  var chars = List<Char>(), offsets = List<Size>()
+  for (offset, c) in unicode.char_indices(text) {
+    if c.is_space() and chars.last() == ' ' { continue }
+    chars.push(fold(c))
+    offsets.push(offset)
+  }
+
+  offsets.push(text.size)
+  Folded { text, chars, offsets }
+}
+
+// Returns none if there's no keyword in `text`, or more than one gap.
+pub fn Pattern.parse(text: Str) -> Pattern? {
+  parts = Folded(text.replace("...", "…")).chars.split_where(c => c == '…').map(part => copy part)
+  if parts.all(part => part.all(c => c == ' ')) { return none }
+  match parts {
+    [whole] => Pattern { before: whole, after: none }
+    [before, after] => Pattern { before, after }
+    else => none
+  }
+}
+
+pub fn Pattern.has_gap(self) -> Bool { @after is not none }
+
+// Of two patterns that match a line, the one with more of its own characters is meant.
+pub fn Pattern.size(self) -> Int { @before.size + (@after?.size else 0) }
+
+// Returns how many of the line's characters the keyword takes at its start, or none if it isn't
+// there. A parenthesis does as well as the space after a keyword, as in "if(x)".
+fn Pattern.start_in(self, line: Folded) -> Size? {
+  if line.chars.first_items(@before.size) == @before { return @before.size }
+  if @before.last() != ' ' { return none }
+  size = @before.size - 1
+  if line.chars.first_items(size) == @before[..size] and line.chars.get(size) == '(' {
+    size
+  } else {
+    none
+  }
+}
+
+// Returns the writer's own words if the line matches, or the whole line if the pattern has no gap.
+pub fn Pattern.words_in(self, line: Folded) -> Text? {
+  after = @after else return if line.chars == @before { line.text } else { none }
+  start = try @start_in(line)
+  end = line.chars.size - after.size
+  if end <= start or line.chars[end..] != after { return none }
+  unicode.trim(line.text[line.offsets[start]..line.offsets[end]])
+}
+
+// Returns true if the pattern is complete before the line ends, as in "if x then print x".
+pub fn Pattern.ends_early_in(self, line: Folded) -> Bool {
+  start = @start_in(line) else return false
+  after = @after else return line.chars.get(start) is some(' ' | ':')
+  if after.is_empty() { return false }
+  for end in start + after.size..line.chars.size {
+    if line.chars[end] is ' ' | ':' and line.chars[end - after.size..end] == after { return true }
+  }
+
+  false
+}
