@@ -1,0 +1,192 @@
+// Reads indented pseudocode.
+import ./chart { Branch, Chart, Decision, Repetition, Statement }
+import ./keywords { Keywords, Role }
+import ./mistake { Mistake }
+import ./pattern { without_colon }
+import ./source
+
+// Deeper pseudocode is refused, since it could overflow the stack. An "else if" is one level.
+const max_nesting = 1000
+
+// `role` is none for a plain step. `words` is the line without its keyword.
+data Line { number: Int, indent: Text, role: Role?, text: Text, words: Text }
+
+type Parser { keywords: read Keywords, lines: List<Line>, next: Size = 0 }
+
+fn classify(line: source.Line, keywords: Keywords) -> Line {
+  source.Line { number, indent, text } = line
+  if text.strip_prefix("\\") is some(rest) and not rest.is_blank() {
+    return Line { number, indent, role: none, text: rest.trim(), words: "" }
+  }
+
+  if keywords.find(text) is some(found) {
+    return Line { number, indent, role: found.role, text, words: found.words }
+  }
+
+  if keywords.runs_on(:otherwise, text) { fail run_on(number) }
+  Line { number, indent, role: none, text, words: "" }
+}
+
+fn run_on(line: Int) -> Mistake {
+  misread(line, "a branch's steps go on their own lines, indented below it")
+}
+
+fn misread(line: Int, problem: Str) -> Mistake {
+  Mistake { line, message: "{problem} (if this is a plain step, begin it with \\)" }
+}
+
+pub fn parse(text: Str, keywords: Keywords) -> List<Chart> {
+  lines = source.lines(text).map(line => classify(line, keywords))
+  margin = copy (lines.first() else return []).indent
+  var parser = Parser { keywords, lines }, charts = List<Chart>()
+  while parser.peek(margin) is not none { charts.push(parser.chart(margin)) }
+  if parser.lines.get(parser.next) is some(line) {
+    fail Mistake {
+      line: line.number,
+      message: "the indentation matches no line above; check for a mix of tabs and spaces",
+    }
+  }
+
+  charts
+}
+
+// Returns the next line, if it has exactly this indentation.
+fn Parser.peek(self, indent: Str) -> Line? {
+  line = try @lines.get(@next)
+  if line.indent == indent { line } else { none }
+}
+
+// Takes the next line, if it has this indentation and this role.
+fn Parser.eat(edit self, indent: Str, role: Role) -> Line? {
+  line = try @peek(indent)
+  if line.role != role { return none }
+  @next += 1
+  line
+}
+
+// Returns the indentation of the line at `at`, if it's further in than `indent`.
+fn Parser.inner_indent(self, at: Size, indent: Str) -> Text? {
+  line = try @lines.get(at)
+  if line.indent != indent and line.indent.starts_with(indent) { line.indent } else { none }
+}
+
+// A heading's chart is what's indented below it, or else all that follows up to the next heading.
+fn Parser.chart(edit self, margin: Str) -> Chart {
+  heading = @eat(margin, :heading)
+  title: Text? = if heading is some(line) { without_colon(line.text) } else { none }
+  if heading is some(line) and @inner_indent(@next, margin) is not none {
+    return Chart { title, body: @body(line, 0) }
+  }
+
+  var body = List<Statement>()
+  while @peek(margin) is some(line) and line.role != :heading { body.push(@statement(line, 0)) }
+  Chart { title, body }
+}
+
+// Reads the statements that are indented below `opener`. There may be none.
+fn Parser.body(edit self, opener: Line, depth: Int) -> List<Statement> {
+  indent = @inner_indent(@next, opener.indent) else return []
+  var body = List<Statement>()
+  while @peek(indent) is some(line) { body.push(@statement(line, depth)) }
+  body
+}
+
+// Reads the statement that begins with `line`, which is the next line.
+fn Parser.statement(edit self, line: Line, depth: Int) -> Statement {
+  @next += 1
+  role = line.role else return @step(line)
+  match role {
+    :decision => @decision(line, deeper(line, depth))
+    :selection => @selection(line, deeper(line, depth))
+    :while_loop | :counted_loop => repetition(line, :before, @body(line, deeper(line, depth)))
+    :repeat => @repeat(line, deeper(line, depth))
+    :heading => @step(line)
+    :next_decision | :otherwise => fail misread(line.number, "this branch follows no decision")
+    :choice => fail misread(line.number, "this case isn't indented below a switch")
+    :until => fail misread(line.number, "this test follows no repeat")
+  }
+}
+
+fn deeper(line: Line, depth: Int) -> Int {
+  if depth >= max_nesting {
+    fail Mistake { line: line.number, message: "this is nested more than {max_nesting} deep" }
+  }
+
+  depth + 1
+}
+
+fn Parser.step(self, line: Line) -> Statement {
+  @expect_no_body(line)
+  :step(line.text)
+}
+
+fn Parser.expect_no_body(self, line: Line) {
+  if @inner_indent(@next, line.indent) is none { return }
+  fail Mistake {
+    line: line.number,
+    message: "lines are indented below this one, but it starts no decision or loop; check its keyword and the language",
+  }
+}
+
+fn Parser.decision(edit self, line: Line, depth: Int) -> Statement {
+  yes = @body(line, depth)
+  if yes.is_empty() and line.role is some(role) and @keywords.runs_on(role, line.text) {
+    fail run_on(line.number)
+  }
+
+  no: List<Statement> = if @eat(line.indent, :next_decision) is some(next) {
+    [@decision(next, deeper(next, depth))]
+  } else if @eat(line.indent, :otherwise) is some(otherwise) {
+    @body(otherwise, depth)
+  } else {
+    []
+  }
+
+  branches: List<Branch> = [Branch { body: yes }, Branch { body: no }]
+  :decision(Decision { question: :condition(line.words), branches })
+}
+
+// With nothing indented below it, a line such as "switch on the light" is a plain step.
+fn Parser.selection(edit self, line: Line, depth: Int) -> Statement {
+  indent = @inner_indent(@next, line.indent) else return @step(line)
+  var branches = List<Branch>()
+  while @eat(indent, :choice) is some(choice) {
+    branches.push(Branch { label: choice.words, body: @body(choice, depth) })
+  }
+
+  if branches.is_empty() {
+    fail Mistake { line: @lines[@next].number, message: "a switch begins with a case" }
+  }
+
+  others: List<Statement> = if @eat(indent, :otherwise) is some(otherwise) {
+    @body(otherwise, depth)
+  } else {
+    []
+  }
+
+  branches.push(Branch { label: @keywords.labels.other, body: others })
+  if @peek(indent) is some(extra) {
+    fail Mistake { line: extra.number, message: "a switch holds only cases, and then one else" }
+  }
+
+  :decision(Decision { question: :selector(line.words), branches })
+}
+
+// The test is an "until", or a "while" with no body of its own. Without one, the loop is endless.
+fn Parser.repeat(edit self, line: Line, depth: Int) -> Statement {
+  body = @body(line, depth)
+  if @peek(line.indent) is some(next) {
+    has_body = @inner_indent(@next + 1, line.indent) is not none
+    if next.role == :until or (next.role == :while_loop and not has_body) {
+      @next += 1
+      @expect_no_body(next)
+      return repetition(next, :after, body)
+    }
+  }
+
+  repetition(line, :before, body)
+}
+
+fn repetition(line: Line, position: chart.TestPosition, take body: List<Statement>) -> Statement {
+  :repetition(Repetition { text: without_colon(line.text), position, body })
+}

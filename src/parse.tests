@@ -1,0 +1,112 @@
+// Writes a tree on one line.
+fn outline(block: [Statement]) -> Text {
+  block
+    .map(statement => match statement {
+      :step(text) => text
+      :repetition(Repetition { text, position: :before, body }) => "{text}({outline(body)})"
+      :repetition(Repetition { text, position: :after, body }) => "({outline(body)}){text}"
+      :decision(Decision { question: :condition(text), branches }) =>
+        "{text}?[{branches.map(branch => outline(branch.body)).join("|")}]"
+      :decision(Decision { question: :selector(text), branches }) => "{text}![{branches.map(branch => "{branch.label else ""}:{outline(branch.body)}").join("|")}]"
+    })
+    .join(";")
+}
+
+fn read_as(text: Str, language: keywords.Language = :en) -> Text {
+  parse(text, Keywords.of(language))
+    .map(chart => (chart.title.map(title => "<{title}>") else "") + outline(chart.body))
+    .join(" & ")
+}
+
+test "steps, decisions and loops nest by their indentation" {
+  expect read_as("a\nwhile x:\n  if y then\n      b\n  else\n   c\n  d\ne")
+    == "a;while x(y?[b|c];d);e"
+  expect read_as("  a\n  for i\n  \tb") == "a;for i(b)"
+  expect read_as("\n# nothing\n") == ""
+}
+
+test "an else belongs to the if at its own indentation" {
+  expect read_as("if x\n  if y\n    a\nelse\n  b") == "x?[y?[a|]|b]"
+  expect read_as("if x\n  a\nelse if y\n  b\nelse\n  c") == "x?[a|y?[b|c]]"
+}
+
+test "branches and loops may be empty" {
+  expect read_as("if x\nelse\n  a\nif y\nwhile z\nb") == "x?[|a];y?[|];while z();b"
+}
+
+test "a repeat is tested at its end, or not at all" {
+  expect read_as("repeat\n  a\nuntil x") == "(a)until x"
+  expect read_as("do\n  a\nwhile x\nb") == "(a)while x;b"
+  expect read_as("repeat\n  a\nwhile x\n  b") == "repeat(a);while x(b)"
+}
+
+test "a switch always has a branch for the other cases" {
+  expect read_as("switch n\n  case 1:\n    a\n  case 2\n  default:\n    b")
+    == "n![1:a|2:|otherwise:b]"
+  expect read_as("je nach n\n  fall 1\n    a", :de) == "n![1:a|sonst:]"
+}
+
+test "a step may begin like a keyword" {
+  expect read_as("switch on the light\nrepeat the word\n\\for luck, stir:")
+    == "switch on the light;repeat the word;for luck, stir:"
+  expect read_as("while x\n  function keys are off") == "while x(function keys are off)"
+}
+
+test "each heading starts a chart" {
+  expect read_as("a\nprocedure p:\n  b\nc\nalgorithm q\nd\ne\nfunction f")
+    == "a & <procedure p>b & c & <algorithm q>d;e & <function f>"
+}
+
+test "a mistake is reported with its line" {
+  (text, line) = each(
+    ("a\nwenn x\n  b", 2),
+    ("if x\n    a\n  b", 3),
+    ("if x\n\ta\n    b", 3),
+    ("  a\nb", 2),
+    ("a\nelse\n  b", 2),
+    ("if x\nelse\nelse", 3),
+    ("if x\nelse\nelse if y", 3),
+    ("if x then a", 1),
+    ("if x\n  a\nelse b", 3),
+    ("until x", 1),
+    ("repeat\n  a\nuntil x\n  b", 3),
+    ("case 1", 1),
+    ("switch n\n  a", 2),
+    ("switch n\n  case 1\n  else\n  case 2", 4),
+  )
+  expect (read_as(text) catch e { "line {e.line}" }) == "line {line}"
+}
+
+test "nesting is refused beyond its limit" {
+  expect parse("if x\n" + "else if y\n".repeat(999), Keywords.of(:en)).size == 1
+  expect read_as("if x\n" + "else if y\n".repeat(1000)) fails Mistake { line: 1001, .. }
+}
+
+// Each # is replaced by a number that marks the line.
+table Form | text: Str {
+  step     | "step #"
+  decision | "if #"
+  else_if  | "else if #"
+  other    | "else"
+  switch   | "switch #"
+  choice   | "case #"
+  while_do | "while #"
+  repeat   | "repeat"
+  until    | "until #"
+  heading  | "procedure #"
+}
+
+type Indent = Int where 0 <= it <= 3
+
+test "whatever is accepted keeps every line, once and in order" (drawn: List<(Indent, Form)>) {
+  // A line that's refused is left out, so that long programs are reached too.
+  var text = "", expected = List<Text>()
+  for number, (indent, form) in drawn {
+    longer = text + " ".repeat(indent) + form.text.replace("#", "@{number}@") + "\n"
+    found = read_as(longer) catch _ { continue }
+    text = longer
+    if form.text.contains("#") { expected.push("{number}") }
+    expect found.split('@').filter(part => part.to_int() is not none).join(" ")
+      == expected.join(" ")
+  }
+}
