@@ -1,0 +1,17 @@
+// What one rectangle of a chart shows.
+import ./chart { TestPosition }
+
+// A text as it was written, and the lines that it's drawn on, one to a row.
+pub data Wrapped { text: Text, lines: List<Text> }
+
+// The row below a question, where slanted lines lead to its columns. `edges` says where each column
+// but the first begins, from the question's left side.
+pub data Fan { edges: List<Int>, has_answers: Bool }
+
+pub type Content =
+  | step(Wrapped)
+  | empty
+  | loop_test(Wrapped, TestPosition)
+  | loop_bar
+  | question(Wrapped, Fan)
+  | case_label(Wrapped)
