@@ -16,3 +16,9 @@ pub data Decision { question: Question, branches: List<Branch> } where branches.
 
 // Only a selector's branches have labels.
 pub data Branch { label: Text? = none, body: List<Statement> }
+
+pub fn Question.text(self) -> Str {
+  match self {
+    :condition(text) | :selector(text) => text
+  }
+}

@@ -1,0 +1,126 @@
+// Chooses the widths of a decision's columns. It works out what each part would cost at every width
+// that it could be given, from the inside out, and so compares all the ways to divide the room.
+import ./chart { Branch, Statement }
+import ./metrics { ColumnWidth, bar_width, padding }
+import ./wrap { Paragraph }
+
+// Costs are compared field by field. `cuts` counts words that are cut in two, and `rows` is the
+// height. The others only break ties, toward less wrapping and then toward balanced columns.
+data Cost { cuts: Int = 0, rows: Int = 0, lines: Int = 0, imbalance: Int = 0 }
+
+Cost is Ordered
+
+fn Cost.above(self, other: Cost) -> Cost {
+  Cost { cuts: @cuts + other.cuts, rows: @rows + other.rows, lines: @lines + other.lines }
+}
+
+fn Cost.beside(self, other: Cost) -> Cost {
+  Cost {
+    cuts: @cuts + other.cuts,
+    rows: max(@rows, other.rows),
+    lines: @lines + other.lines,
+    imbalance: @imbalance + other.imbalance,
+  }
+}
+
+// A part's best cost at each width from `least` up to the widest that was asked for.
+data Curve { least: Int, costs: List<Cost> }
+
+fn Curve.of(least: Int, widest: Int, cost_at: fn(Int) -> Cost) -> Curve {
+  Curve { least, costs: List.filled_by(widest - least + 1, spare => cost_at(least + spare)) }
+}
+
+fn Curve.at(self, width: Int) -> Cost { @costs[width - @least] }
+
+fn Curve.widest(self) -> Int { @least + @costs.size - 1 }
+
+fn Curve.above(self, other: Curve) -> Curve {
+  Curve.of(max(@least, other.least), @widest(), width => @at(width).above(other.at(width)))
+}
+
+fn text_curve(text: Str, minimum: ColumnWidth, widest: Int, extra_rows: Int = 0) -> Curve {
+  paragraph = Paragraph(text)
+  Curve.of(minimum, widest, width => {
+    extent = paragraph.extent(width - padding)
+    Cost { cuts: extent.cuts, rows: extent.lines + extra_rows, lines: extent.lines }
+  })
+}
+
+fn body_curve(body: [Statement], minimum: ColumnWidth, widest: Int) -> Curve {
+  var curve = Curve.of(minimum, widest, _ => Cost { rows: if body.is_empty() { 1 } else { 0 } })
+  for statement in body {
+    curve = curve.above(statement_curve(statement, minimum, widest))
+  }
+
+  curve
+}
+
+fn statement_curve(statement: Statement, minimum: ColumnWidth, widest: Int) -> Curve {
+  match statement {
+    :step(text) => text_curve(text, minimum, widest)
+    :repetition(repetition) => {
+      var body = body_curve(repetition.body, minimum, widest - bar_width)
+      body.least += bar_width
+      text_curve(repetition.text, minimum, widest).above(body)
+    }
+    :decision(decision) => {
+      columns = column_curves(decision.branches, minimum, widest)
+      text_curve(decision.question.text(), minimum, widest, extra_rows: 1)
+        .above(joint_curves(columns, widest)[0])
+    }
+  }
+}
+
+fn column_curves(branches: [Branch], minimum: ColumnWidth, widest: Int) -> List<Curve> {
+  branches.map(branch => {
+    var curve = body_curve(branch.body, minimum, widest)
+    if branch.label is some(label) { curve = curve.above(text_curve(label, minimum, widest)) }
+
+    // The sum of these is least when each column's width is in proportion to what it needs.
+    for spare, edit cost in curve.costs { cost.imbalance = 100 * spare * spare / curve.least }
+    curve
+  })
+}
+
+// Returns, for each column, the curve of that column together with all those to its right.
+fn joint_curves(columns: [Curve], widest: Int) -> List<Curve> {
+  var joint: List<Curve> = [columns[columns.size - 1]]
+  for column in reverse columns[..columns.size - 1] {
+    rest = joint[joint.size - 1]
+    both = Curve.of(column.least + rest.least, widest, width => best_split(column, rest, width).1)
+    joint.push(both)
+  }
+
+  joint.reversed()
+}
+
+// Returns the best width for `left` when it shares `width` with `right`, and what both then cost.
+fn best_split(left: Curve, right: Curve, width: Int) -> (Int, Cost) {
+  var best = (left.least, left.at(left.least).beside(right.at(width - left.least)))
+  for share in left.least + 1..=width - right.least {
+    cost = left.at(share).beside(right.at(width - share))
+    if cost < best.1 { best = (share, cost) }
+  }
+
+  best
+}
+
+// Divides `width` among a decision's branches. They have to fit in it at the minimum width.
+pub fn choose(branches: [Branch], minimum: ColumnWidth, width: Int) -> List<Int> {
+  require branches.size > 0
+  claim result.size == branches.size and result.sum() == width
+
+  columns = column_curves(branches, minimum, width)
+  joint = joint_curves(columns, width)
+  var widths = List<Int>(), left = width
+  for at in 1..branches.size {
+    invariant widths.size == at - 1 and widths.sum() + left == width
+
+    (share, _) = best_split(columns[at - 1], joint[at], left)
+    widths.push(share)
+    left -= share
+  }
+
+  widths.push(left)
+  widths
+}

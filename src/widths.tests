@@ -1,0 +1,18 @@
+fn steps(text: Str) -> Branch {
+  Branch { body: text.lines().map(line => Statement.step(line)) }
+}
+
+test "columns are equal when that costs nothing" {
+  expect choose([steps("a"), steps("b\nc")], 6, 40) == [20, 20]
+  expect choose([steps("a"), steps(""), steps("c")], 6, 30) == [10, 10, 10]
+}
+
+test "a wordy branch takes room from an empty one, down to the minimum" {
+  expect choose([steps("one two three four five six"), steps("")], 6, 34) == [28, 6]
+  expect choose([steps(""), steps("a ".repeat(300).trim())], 6, 34) == [6, 28]
+}
+
+test "a word is kept whole even if that takes more rows" {
+  // At [5, 15] the columns would take two rows, but "average" would be cut.
+  expect choose([steps("average"), steps("aaaa bbbb cccc\naaaa bbbb cccc")], 5, 20)[0] >= 8
+}
