@@ -1,6 +1,7 @@
 // A rectangle that's divided again and again, across or down. Widths are in characters, and heights
 // in rows of text. This module alone decides where things are, so it's where the tiling is proved.
-import ./content { Content }
+import ./chart { Written }
+import ./content { Content, shown_in }
 
 pub data Rect { x: Int, y: Int, width: Int, height: Int } where width > 0 and height > 0
 
@@ -21,17 +22,17 @@ pub type Block { pub readonly width: Int, pub readonly height: Int, inside: Insi
   }
 
 // What a block shows, from top to bottom and from left to right.
-pub spec fn contents(block: Block) -> [Content] {
+pub spec fn shown(block: Block) -> [Written] {
   match block.inside {
-    :leaf(content) => [content]
-    :stacked(parts) => parts.flat_map(part => contents(part))
-    :side_by_side(parts) => parts.flat_map(part => contents(part))
+    :leaf(content) => shown_in(content)
+    :stacked(parts) => parts.flat_map(part => shown(part))
+    :side_by_side(parts) => parts.flat_map(part => shown(part))
   }
 }
 
 pub fn leaf(width: Int, height: Int, take content: Content) -> Block {
   require width > 0 and height > 0
-  claim result.width == width and contents(result) == [old content]
+  claim result.width == width and shown(result) == shown_in(old content)
 
   Block { width, height, inside: :leaf(content) }
 }
@@ -39,7 +40,7 @@ pub fn leaf(width: Int, height: Int, take content: Content) -> Block {
 pub fn stack(take parts: List<Block>) -> Block {
   require parts.size > 0 and parts.all(part => part.width == parts[0].width)
   claim result.width == (old parts)[0].width
-  claim contents(result) == (old parts).flat_map(part => contents(part))
+  claim shown(result) == (old parts).flat_map(part => shown(part))
 
   Block { width: parts[0].width, height: parts.sum(part => part.height), inside: :stacked(parts) }
 }
@@ -47,7 +48,7 @@ pub fn stack(take parts: List<Block>) -> Block {
 pub fn side_by_side(take parts: List<Block>) -> Block {
   require parts.size > 0
   claim result.width == (old parts).sum(part => part.width)
-  claim contents(result) == (old parts).flat_map(part => contents(part))
+  claim shown(result) == (old parts).flat_map(part => shown(part))
 
   var height = 1
   for at, part in parts {
@@ -69,10 +70,12 @@ pub spec fn layers(cells: [Cell], x: Int, y: Int) -> Int {
   cells.sum(cell => covers(cell.area.x, cell.area.y, cell.area.width, cell.area.height, x, y))
 }
 
+pub spec fn reading(cells: [Cell]) -> [Written] { cells.flat_map(cell => shown_in(cell.content)) }
+
 pub fn Block.cells(self) -> List<Cell> {
   // Each point of the block is in exactly one cell, and no other point is in any.
   claim every x: Int, y: Int { layers(result, x, y) == covers(0, 0, @width, @height, x, y) }
-  claim result.map(cell => cell.content) == contents(self)
+  claim reading(result) == shown(self)
 
   var cells = List<Cell>()
   place(self, 0, 0, @height, edit cells)
@@ -86,7 +89,7 @@ fn place(block: Block, left: Int, top: Int, height: Int, edit cells: List<Cell>)
     layers(cells, x, y) == layers(old cells, x, y) + covers(left, top, block.width, height, x, y)
   }
 
-  claim cells.map(cell => cell.content) == (old cells).map(cell => cell.content) + contents(block)
+  claim reading(cells) == reading(old cells) + shown(block)
 
   match block.inside {
     :leaf(content) =>
@@ -101,8 +104,7 @@ fn place(block: Block, left: Int, top: Int, height: Int, edit cells: List<Cell>)
             == layers(old cells, x, y) + covers(left, top, block.width, used, x, y)
         }
 
-        invariant cells.map(cell => cell.content)
-          == (old cells).map(cell => cell.content) + parts[..at].flat_map(done => contents(done))
+        invariant reading(cells) == reading(old cells) + parts[..at].flat_map(done => shown(done))
 
         share = if at == parts.size - 1 { height - used } else { part.height }
         place(part, left, top + used, share, edit cells)
@@ -117,8 +119,7 @@ fn place(block: Block, left: Int, top: Int, height: Int, edit cells: List<Cell>)
           layers(cells, x, y) == layers(old cells, x, y) + covers(left, top, used, height, x, y)
         }
 
-        invariant cells.map(cell => cell.content)
-          == (old cells).map(cell => cell.content) + parts[..at].flat_map(done => contents(done))
+        invariant reading(cells) == reading(old cells) + parts[..at].flat_map(done => shown(done))
 
         place(part, left + used, top, height, edit cells)
         used += part.width

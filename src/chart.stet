@@ -22,3 +22,35 @@ pub fn Question.text(self) -> Str {
     :condition(text) | :selector(text) => text
   }
 }
+
+// What the teacher wrote: a line's text, or a branch or a loop with nothing in it.
+pub spec type Written = words([u8]) | nothing
+
+pub spec fn written(body: [Statement]) -> [Written] {
+  if body.size == 0 { [:nothing] } else { body.flat_map(statement => written_statement(statement)) }
+}
+
+pub spec fn written_statement(statement: Statement) -> [Written] {
+  match statement {
+    :step(text) => [:words(text.bytes)]
+    :repetition(repetition) => match repetition.position {
+      :before => [Written.words(repetition.text.bytes)] + written(repetition.body)
+      :after => written(repetition.body) + [Written.words(repetition.text.bytes)]
+    }
+    :decision(decision) => written_question(decision.question)
+      + decision.branches.flat_map(branch => written_branch(branch))
+  }
+}
+
+pub spec fn written_question(question: Question) -> [Written] {
+  match question {
+    :condition(text) | :selector(text) => [:words(text.bytes)]
+  }
+}
+
+pub spec fn written_branch(branch: Branch) -> [Written] {
+  match branch.label {
+    some(label) => [Written.words(label.bytes)] + written(branch.body)
+    none => written(branch.body)
+  }
+}

@@ -1,5 +1,5 @@
 // What one rectangle of a chart shows.
-import ./chart { TestPosition }
+import ./chart { TestPosition, Written }
 
 // A text as it was written, and the lines that it's drawn on, one to a row.
 pub data Wrapped { text: Text, lines: List<Text> }
@@ -15,3 +15,14 @@ pub type Content =
   | loop_bar
   | question(Wrapped, Fan)
   | case_label(Wrapped)
+
+// What a reader learns of the pseudocode from one rectangle.
+pub spec fn shown_in(content: Content) -> [Written] {
+  match content {
+    :step(words) | :loop_test(words, _) | :question(words, _) | :case_label(words) => [
+      :words(words.text.bytes),
+    ]
+    :empty => [:nothing]
+    :loop_bar => []
+  }
+}

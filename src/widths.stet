@@ -91,7 +91,8 @@ fn joint_curves(columns: [Curve], widest: Int) -> List<Curve> {
     joint.push(both)
   }
 
-  joint.reversed()
+  joint.reverse()
+  joint
 }
 
 // Returns the best width for `left` when it shares `width` with `right`, and what both then cost.

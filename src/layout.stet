@@ -1,0 +1,83 @@
+// Turns statements into blocks of a given width. They have to fit in it at the minimum width.
+import ./boxes { Block, leaf, shown, side_by_side, stack }
+import ./chart {
+  Branch, Decision, Repetition, Statement, written, written_branch, written_statement,
+}
+import ./content { Fan, Wrapped }
+import ./metrics { ColumnWidth, bar_width, padding }
+import ./widths
+import ./wrap { Paragraph }
+
+fn wrapped(text: Str, width: Int) -> Wrapped {
+  claim result.text == text
+
+  Wrapped { text, lines: Paragraph(text).lines(width - padding) }
+}
+
+pub fn body_block(body: [Statement], minimum: ColumnWidth, width: Int) -> Block {
+  require width >= minimum
+  claim result.width == width
+  claim shown(result) == written(body)
+
+  if body.is_empty() { return leaf(width, 1, :empty) }
+  stack(body.map(statement => statement_block(statement, minimum, width)))
+}
+
+fn statement_block(statement: Statement, minimum: ColumnWidth, width: Int) -> Block {
+  claim result.width == width
+  claim shown(result) == written_statement(statement)
+
+  match statement {
+    :step(text) => {
+      words = wrapped(text, width)
+      leaf(width, words.lines.size, :step(words))
+    }
+    :repetition(repetition) => repetition_block(repetition, minimum, width)
+    :decision(decision) => decision_block(decision, minimum, width)
+  }
+}
+
+fn repetition_block(repetition: Repetition, minimum: ColumnWidth, width: Int) -> Block {
+  claim result.width == width
+  claim shown(result) == written_statement(:repetition(repetition))
+
+  words = wrapped(repetition.text, width)
+  test_block = leaf(width, words.lines.size, :loop_test(words, repetition.position))
+  body = body_block(repetition.body, minimum, width - bar_width)
+  inside = side_by_side([leaf(bar_width, 1, :loop_bar), body])
+  match repetition.position {
+    :before => stack([test_block, inside])
+    :after => stack([inside, test_block])
+  }
+}
+
+fn decision_block(decision: Decision, minimum: ColumnWidth, width: Int) -> Block {
+  claim result.width == width
+  claim shown(result) == written_statement(:decision(decision))
+
+  shares = widths.choose(decision.branches, minimum, width)
+  var columns = List<Block>(), edges = List<Int>(), edge = 0
+  for at, branch in decision.branches {
+    invariant columns.size == at and columns.sum(column => column.width) == shares[..at].sum()
+    invariant columns.flat_map(column => shown(column))
+      == decision.branches[..at].flat_map(done => written_branch(done))
+
+    columns.push(branch_block(branch, minimum, shares[at]))
+    if at > 0 { edges.push(edge) }
+    edge += shares[at]
+  }
+
+  words = wrapped(decision.question.text(), width)
+  fan = Fan { edges, has_answers: decision.question is :condition(_) }
+  stack([leaf(width, words.lines.size + 1, :question(words, fan)), side_by_side(columns)])
+}
+
+fn branch_block(branch: Branch, minimum: ColumnWidth, width: Int) -> Block {
+  claim result.width == width
+  claim shown(result) == written_branch(branch)
+
+  body = body_block(branch.body, minimum, width)
+  label = branch.label else return body
+  words = wrapped(label, width)
+  stack([leaf(width, words.lines.size, :case_label(words)), body])
+}

@@ -1,0 +1,119 @@
+import ./content { Content }
+import ./samples { Move, body_of, build, narrowest }
+
+fn words_of(content: Content) -> Wrapped? {
+  match content {
+    :step(words) | :loop_test(words, _) | :question(words, _) | :case_label(words) => words
+    else => none
+  }
+}
+
+// Lists each cell as "x,y widthxheight" and its lines.
+fn picture(text: Str, width: Int) -> List<Text> {
+  body_block(body_of(text), 5, width).cells().map(cell => {
+    boxes.Rect { x, y, width: across, height } = cell.area
+    "{x},{y} {across}x{height} {words_of(cell.content)?.lines.join("|") else "-"}"
+  })
+}
+
+test "a decision splits its box, and its empty branch has a column" {
+  expect picture("a\nif x\n  b\n  c", 20)
+    == ["0,0 20x1 a", "0,1 20x2 x", "0,3 10x1 b", "0,4 10x1 c", "10,3 10x2 -"]
+}
+
+test "a loop wraps around its body, from above or from below" {
+  expect picture("while x\n  one two three", 12)
+    == ["0,0 12x1 while x", "0,1 2x2 -", "2,1 10x2 one two|three"]
+  expect picture("repeat\nuntil x", 12) == ["0,0 2x1 -", "2,0 10x1 -", "0,1 12x1 until x"]
+}
+
+test "each case has its label above it" {
+  expect picture("switch n\n  case 1\n    a", 20)
+    == ["0,0 20x2 n", "0,2 10x1 1", "0,3 10x1 a", "10,2 10x1 otherwise", "10,3 10x1 -"]
+}
+
+// A slow model that tries every way to divide every decision. A score is (cut words, rows).
+const model_minimum = 5
+
+fn plus(a: (Int, Int), b: (Int, Int)) -> (Int, Int) { (a.0 + b.0, a.1 + b.1) }
+
+fn text_score(text: Str, width: Int) -> (Int, Int) {
+  extent = Paragraph(text).extent(width - 1)
+  (extent.cuts, extent.lines)
+}
+
+fn best_score(body: [Statement], width: Int) -> (Int, Int) {
+  var total = (0, if body.is_empty() { 1 } else { 0 })
+  for statement in body {
+    total = plus(total, match statement {
+      :step(text) => text_score(text, width)
+      :repetition(inner) => plus(text_score(inner.text, width), best_score(inner.body, width - 2))
+      :decision(decision) => {
+        head = plus(text_score(decision.question.text(), width), (0, 1))
+        plus(head, all_scores(decision.branches, width).min() else panic("it fits"))
+      }
+    })
+  }
+
+  total
+}
+
+fn all_scores(branches: [Branch], width: Int) -> List<(Int, Int)> {
+  [first, ..] = branches else return if width == 0 { [(0, 0)] } else { [] }
+  var scores = List<(Int, Int)>()
+  others = branches[1..].sum(branch => narrowest(branch.body, model_minimum))
+  for share in narrowest(first.body, model_minimum)..=width - others {
+    rests = all_scores(branches[1..], width - share)
+    if rests.is_empty() { continue }
+    label = first.label.map(text => text_score(text, share)) else (0, 0)
+    own = plus(label, best_score(first.body, share))
+    for rest in rests { scores.push((own.0 + rest.0, max(own.1, rest.1))) }
+  }
+
+  scores
+}
+
+type Spare = Int where 0 <= it <= 9
+
+fn score_of(block: Block) -> (Int, Int) {
+  cuts = block.cells().sum(cell => {
+    words = words_of(cell.content) else return 0
+    text_score(words.text, cell.area.width).0
+  })
+
+  (cuts, block.height)
+}
+
+test "no other widths give a shorter chart without cutting more words" (
+  moves: List<Move>,
+  spare: Spare,
+) {
+  body = build(moves.first_items(9))
+  width = narrowest(body, model_minimum) + spare
+  expect score_of(body_block(body, model_minimum, width)) == best_score(body, width)
+}
+
+test "two wordy branches and a nested one share a wide page as the model says" {
+  body = body_of("""
+    if the list has more than one entry
+      swap the first entry with the smallest entry of the rest
+      if it moved
+        count one more exchange
+      else
+        note that this entry was in its place already
+    else
+      print that there was nothing at all to sort
+    """)
+  width = each(15..=85)
+  expect score_of(body_block(body, model_minimum, width)) == best_score(body, width)
+}
+
+test "every column has the minimum width, and holds its text" (moves: List<Move>, spare: Spare) {
+  body = build(moves.first_items(30))
+  for cell in body_block(body, 7, narrowest(body, 7) + spare).cells() {
+    expect cell.content is :loop_bar or cell.area.width >= 7
+    words = words_of(cell.content) else continue
+    expect words.lines == Paragraph(words.text).lines(cell.area.width - 1)
+    expect words.lines.size <= cell.area.height
+  }
+}
