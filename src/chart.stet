@@ -2,7 +2,7 @@
 
 pub data Chart { title: Text?, body: List<Statement> }
 
-pub type Statement = step(Text) | repetition(Repetition) | decision(Decision)
+pub type Statement = step(Text) | repetition(Repetition) | decision(Decision) | panel(Panel)
 
 // Whether a loop's text stands above its body or below it.
 pub type TestPosition = before | after
@@ -10,16 +10,21 @@ pub type TestPosition = before | after
 pub data Repetition { text: Text, position: TestPosition, body: List<Statement> }
 
 // A condition has two branches, for yes and no. A selector's last branch is for all other cases.
-pub type Question = condition(Text) | selector(Text)
+// `more_cases` stands over the cases that were too many for the selector's own box.
+pub type Question = condition(Text) | selector(Text) | more_cases
 
 pub data Decision { question: Question, branches: List<Branch> } where branches.size >= 2
 
 // Only a selector's branches have labels.
 pub data Branch { label: Text? = none, body: List<Statement> }
 
+// A part that's drawn in a rectangle of its own. A handout's panels are numbered from 1.
+pub data Panel { number: Int, body: List<Statement> }
+
 pub fn Question.text(self) -> Str {
   match self {
     :condition(text) | :selector(text) => text
+    :more_cases => "…"
   }
 }
 
@@ -39,12 +44,14 @@ pub spec fn written_statement(statement: Statement) -> [Written] {
     }
     :decision(decision) => written_question(decision.question)
       + decision.branches.flat_map(branch => written_branch(branch))
+    :panel(panel) => written(panel.body)
   }
 }
 
 pub spec fn written_question(question: Question) -> [Written] {
   match question {
     :condition(text) | :selector(text) => [:words(text.bytes)]
+    :more_cases => []
   }
 }
 

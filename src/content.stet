@@ -1,5 +1,5 @@
 // What one rectangle of a chart shows.
-import ./chart { TestPosition, Written }
+import ./chart { Panel, TestPosition, Written, written }
 
 // A text as it was written, and the lines that it's drawn on, one to a row.
 pub data Wrapped { text: Text, lines: List<Text> }
@@ -15,14 +15,17 @@ pub type Content =
   | loop_bar
   | question(Wrapped, Fan)
   | case_label(Wrapped)
+  | more_cases(Fan)
+  | reference(Panel)
 
-// What a reader learns of the pseudocode from one rectangle.
+// What a reader learns of the pseudocode from one rectangle, and the panel that it points to.
 pub spec fn shown_in(content: Content) -> [Written] {
   match content {
     :step(words) | :loop_test(words, _) | :question(words, _) | :case_label(words) => [
       :words(words.text.bytes),
     ]
     :empty => [:nothing]
-    :loop_bar => []
+    :loop_bar | :more_cases(_) => []
+    :reference(panel) => written(panel.body)
   }
 }

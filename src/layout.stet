@@ -3,7 +3,7 @@ import ./boxes { Block, leaf, shown, side_by_side, stack }
 import ./chart {
   Branch, Decision, Repetition, Statement, written, written_branch, written_statement,
 }
-import ./content { Fan, Wrapped }
+import ./content { Content, Fan, Wrapped }
 import ./metrics { ColumnWidth, bar_width, padding }
 import ./widths
 import ./wrap { Paragraph }
@@ -34,6 +34,7 @@ fn statement_block(statement: Statement, minimum: ColumnWidth, width: Int) -> Bl
     }
     :repetition(repetition) => repetition_block(repetition, minimum, width)
     :decision(decision) => decision_block(decision, minimum, width)
+    :panel(panel) => leaf(width, 1, :reference(panel))
   }
 }
 
@@ -69,7 +70,14 @@ fn decision_block(decision: Decision, minimum: ColumnWidth, width: Int) -> Block
 
   words = wrapped(decision.question.text(), width)
   fan = Fan { edges, has_answers: decision.question is :condition(_) }
-  stack([leaf(width, words.lines.size + 1, :question(words, fan)), side_by_side(columns)])
+  height = words.lines.size + 1
+  head: Content = if decision.question is :more_cases {
+    :more_cases(fan)
+  } else {
+    :question(words, fan)
+  }
+
+  stack([leaf(width, height, head), side_by_side(columns)])
 }
 
 fn branch_block(branch: Branch, minimum: ColumnWidth, width: Int) -> Block {

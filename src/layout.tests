@@ -1,4 +1,3 @@
-import ./content { Content }
 import ./samples { Move, body_of, build, narrowest }
 
 fn words_of(content: Content) -> Wrapped? {
@@ -47,6 +46,7 @@ fn best_score(body: [Statement], width: Int) -> (Int, Int) {
   for statement in body {
     total = plus(total, match statement {
       :step(text) => text_score(text, width)
+      :panel(_) => (0, 1)
       :repetition(inner) => plus(text_score(inner.text, width), best_score(inner.body, width - 2))
       :decision(decision) => {
         head = plus(text_score(decision.question.text(), width), (0, 1))

@@ -3,6 +3,7 @@ fn outline(block: [Statement]) -> Text {
   block
     .map(statement => match statement {
       :step(text) => text
+      :panel(_) | :decision(Decision { question: :more_cases, .. }) => panic("never parsed")
       :repetition(Repetition { text, position: :before, body }) => "{text}({outline(body)})"
       :repetition(Repetition { text, position: :after, body }) => "({outline(body)}){text}"
       :decision(Decision { question: :condition(text), branches }) =>

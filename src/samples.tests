@@ -58,7 +58,7 @@ fn build_body(moves: [Move], edit next: Int) -> List<Statement> {
 pub fn narrowest(body: [Statement], minimum: Int) -> Int {
   body
       .map(statement => match statement {
-        :step(_) => minimum
+        :step(_) | :panel(_) => minimum
         :repetition(repetition) => 2 + narrowest(repetition.body, minimum)
         :decision(decision) => decision.branches.sum(branch => narrowest(branch.body, minimum))
       })

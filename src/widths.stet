@@ -68,6 +68,7 @@ fn statement_curve(statement: Statement, minimum: ColumnWidth, widest: Int) -> C
       text_curve(decision.question.text(), minimum, widest, extra_rows: 1)
         .above(joint_curves(columns, widest)[0])
     }
+    :panel(_) => Curve.of(minimum, widest, _ => Cost { rows: 1 })
   }
 }
 
