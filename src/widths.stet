@@ -84,16 +84,14 @@ fn column_curves(branches: [Branch], minimum: ColumnWidth, widest: Int) -> List<
 }
 
 // Returns, for each column, the curve of that column together with all those to its right.
-fn joint_curves(columns: [Curve], widest: Int) -> List<Curve> {
-  var joint: List<Curve> = [columns[columns.size - 1]]
-  for column in reverse columns[..columns.size - 1] {
-    rest = joint[joint.size - 1]
-    both = Curve.of(column.least + rest.least, widest, width => best_split(column, rest, width).1)
-    joint.push(both)
+fn joint_curves(take curves: List<Curve>, widest: Int) -> List<Curve> {
+  for at in reverse 1..curves.size {
+    least = curves[at - 1].least + curves[at].least
+    joint = Curve.of(least, widest, width => best_split(curves[at - 1], curves[at], width).1)
+    curves[at - 1] = joint
   }
 
-  joint.reverse()
-  joint
+  curves
 }
 
 // Returns the best width for `left` when it shares `width` with `right`, and what both then cost.
