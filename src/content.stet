@@ -9,6 +9,7 @@ pub data Wrapped { text: Text, lines: List<Text> }
 pub data Fan { edges: List<Int>, has_answers: Bool }
 
 pub type Content =
+  | caption(Wrapped)
   | step(Wrapped)
   | empty
   | loop_test(Wrapped, TestPosition)
@@ -25,7 +26,7 @@ pub spec fn shown_in(content: Content) -> [Written] {
       :words(words.text.bytes),
     ]
     :empty => [:nothing]
-    :loop_bar | :more_cases(_) => []
+    :caption(_) | :loop_bar | :more_cases(_) => []
     :reference(panel) => written(panel.body)
   }
 }

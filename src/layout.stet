@@ -14,7 +14,18 @@ fn wrapped(text: Str, width: Int) -> Wrapped {
   Wrapped { text, lines: Paragraph(text).lines(width - padding) }
 }
 
-pub fn body_block(body: [Statement], minimum: ColumnWidth, width: Int) -> Block {
+// The block of a whole chart or panel, below its caption.
+pub fn figure_block(caption: Text?, body: [Statement], minimum: ColumnWidth, width: Int) -> Block {
+  claim result.width == width
+  claim shown(result) == written(body)
+
+  block = body_block(body, minimum, width)
+  text = caption else return block
+  words = wrapped(text, width)
+  stack([leaf(width, words.lines.size, :caption(words)), block])
+}
+
+fn body_block(body: [Statement], minimum: ColumnWidth, width: Int) -> Block {
   require width >= minimum
   claim result.width == width
   claim shown(result) == written(body)

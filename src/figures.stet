@@ -1,0 +1,56 @@
+// Turns charts into the rectangles of a handout: each chart, and then its panels.
+import ./boxes { Cell, covers, layers, reading }
+import ./chart { Chart, Panel, Statement, written }
+import ./layout
+import ./panels { Room }
+
+pub data Figure { caption: Text?, height: Int, cells: List<Cell> } where height > 0
+
+// Panels are named A to Z, then AA, AB and so on. `part` is the word for one.
+pub fn panel_name(part: Str, number: Int) -> Text {
+  var letters = "", left = number
+  while left > 0 {
+    letters = "{Char(u8('A' + (left - 1) % 26))}{letters}"
+    left = (left - 1) / 26
+  }
+
+  "{part} {letters}"
+}
+
+// `count` is the number of panels so far.
+fn figure(caption: Text?, body: [Statement], room: Room, edit count: Int) -> Figure {
+  // The cells fill one rectangle as wide as the page, with no gap and no overlap.
+  claim every x: Int, y: Int {
+    layers(result.cells, x, y) == covers(0, 0, room.page, result.height, x, y)
+  }
+
+  // With the panels that they point to, they show each statement and each empty branch once, in
+  // order.
+  claim reading(result.cells) == written(body)
+
+  block = layout.figure_block(caption, panels.fit(body, room, edit count), room.minimum, room.page)
+  Figure { caption, height: block.height, cells: block.cells() }
+}
+
+fn panels_of(figure: Figure) -> List<Panel> {
+  figure.cells.filter_map(cell => if cell.content is :reference(panel) { panel } else { none })
+}
+
+pub fn figures(charts: [Chart], room: Room, part: Str) -> List<Figure> {
+  var found = List<Figure>(), count = 0
+  for chart in charts {
+    var next = found.size
+    found.push(figure(chart.title, chart.body, room, edit count))
+    while next < found.size {
+      for panel in panels_of(found[next]) {
+        name = panel_name(part, panel.number)
+        caption = if chart.title is some(title) { "{name} ({title})" } else { name }
+        found.push(figure(caption, panel.body, room, edit count))
+      }
+
+      next += 1
+    }
+  }
+
+  found
+}
