@@ -13,7 +13,7 @@ pub type Content =
   | step(Wrapped)
   | empty
   | loop_test(Wrapped, TestPosition)
-  | loop_bar
+  | loop_bar(TestPosition)
   | question(Wrapped, Fan)
   | case_label(Wrapped)
   | more_cases(Fan)
@@ -26,7 +26,7 @@ pub spec fn shown_in(content: Content) -> [Written] {
       :words(words.text.bytes),
     ]
     :empty => [:nothing]
-    :caption(_) | :loop_bar | :more_cases(_) => []
+    :caption(_) | :loop_bar(_) | :more_cases(_) => []
     :reference(panel) => written(panel.body)
   }
 }

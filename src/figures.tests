@@ -28,7 +28,7 @@ fn read_from(figure: Figure, all: [Figure]) -> List<Text> {
       expect named.size == 1
       read_from(named[0], all)
     }
-    :caption(_) | :loop_bar | :more_cases(_) => List<Text>()
+    :caption(_) | :loop_bar(_) | :more_cases(_) => List<Text>()
   })
 }
 

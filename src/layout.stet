@@ -56,7 +56,7 @@ fn repetition_block(repetition: Repetition, minimum: ColumnWidth, width: Int) ->
   words = wrapped(repetition.text, width)
   test_block = leaf(width, words.lines.size, :loop_test(words, repetition.position))
   body = body_block(repetition.body, minimum, width - bar_width)
-  inside = side_by_side([leaf(bar_width, 1, :loop_bar), body])
+  inside = side_by_side([leaf(bar_width, 1, :loop_bar(repetition.position)), body])
   match repetition.position {
     :before => stack([test_block, inside])
     :after => stack([inside, test_block])

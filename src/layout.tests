@@ -111,7 +111,7 @@ test "two wordy branches and a nested one share a wide page as the model says" {
 test "every column has the minimum width, and holds its text" (moves: List<Move>, spare: Spare) {
   body = build(moves.first_items(30))
   for cell in body_block(body, 7, narrowest(body, 7) + spare).cells() {
-    expect cell.content is :loop_bar or cell.area.width >= 7
+    expect cell.content is :loop_bar(_) or cell.area.width >= 7
     words = words_of(cell.content) else continue
     expect words.lines == Paragraph(words.text).lines(cell.area.width - 1)
     expect words.lines.size <= cell.area.height
