@@ -5,6 +5,9 @@ import ./marks { Label, Mark, Point, Tint }
 import ./sheet { Sheet, margin }
 import ./wrap
 
+// How every page begins.
+pub const signature = `<svg class="structogram-page"`
+
 // These are pale enough to print in gray, and nothing depends on telling them apart.
 table color(tint: Tint) -> Str {
   :decision   => "#fff6d9"

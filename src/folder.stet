@@ -1,0 +1,39 @@
+// Saves a handout's pages in a folder, which may hold an earlier handout and the teacher's own
+// files.
+import io
+import ./svg
+
+// A file that has a page's name, but doesn't begin as this program's pages do.
+pub data InTheWay { name: Text }
+
+fn page_name(number: Int) -> Text { "page-{number.zero_pad(3)}.svg" }
+
+fn page_number(name: Str) -> Int? {
+  number = try name.trim_prefix("page-").trim_suffix(".svg").to_int()
+  if number >= 1 and name == page_name(number) { number } else { none }
+}
+
+fn is_own_page(path: Path) -> Bool { io.read(path).starts_with(svg.signature) }
+
+// Removes the last pages of an earlier, longer handout, so that they aren't printed with this one.
+pub fn save(folder: Path, pages: [Text]) {
+  claim before io.remove(removed, _) { is_own_page(removed) returned true }
+
+  io.make_folders(folder)
+  names = io.list_names(folder)
+  for name in names {
+    if page_number(name) is some(number)
+        and number <= pages.size
+        and not is_own_page("{folder}/{name}") {
+      fail InTheWay { name }
+    }
+  }
+
+  for index, page in pages { io.save("{folder}/{page_name(index + 1)}", page) }
+  for name in names {
+    path: Path = "{folder}/{name}"
+    if page_number(name) is some(number) and number > pages.size and is_own_page(path) {
+      io.remove(path)
+    }
+  }
+}
