@@ -32,8 +32,17 @@ fn figure(caption: Text?, body: [Statement], room: Room, edit count: Int) -> Fig
   Figure { caption, height: block.height, cells: block.cells() }
 }
 
-fn panels_of(figure: Figure) -> List<Panel> {
-  figure.cells.filter_map(cell => if cell.content is :reference(panel) { panel } else { none })
+// Leaves only each panel's number behind. If a reference kept its statements, a long chain of
+// panels would hold a copy of its whole tail in every link.
+fn take_panels(edit figure: Figure) -> List<Panel> {
+  var taken = List<Panel>()
+  for edit cell in figure.cells {
+    if edit cell.content is :reference(panel) {
+      taken.push(Panel { number: panel.number, body: replace(edit panel.body, []) })
+    }
+  }
+
+  taken
 }
 
 pub fn figures(charts: [Chart], room: Room, part: Str) -> List<Figure> {
@@ -42,7 +51,8 @@ pub fn figures(charts: [Chart], room: Room, part: Str) -> List<Figure> {
     var next = found.size
     found.push(figure(chart.title, chart.body, room, edit count))
     while next < found.size {
-      for panel in panels_of(found[next]) {
+      moved = take_panels(edit found[next])
+      for panel in moved {
         name = panel_name(part, panel.number)
         caption = if chart.title is some(title) { "{name} ({title})" } else { name }
         found.push(figure(caption, panel.body, room, edit count))

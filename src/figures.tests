@@ -44,5 +44,6 @@ test "following the panels reads the same as a page wide enough for all" (
   wide = figures(charts, Room { page: max(10, samples.narrowest(body, 5)), minimum: 5 }, "Part")
   expect wide.size == 1
   expect read_from(narrow[0], narrow) == read_from(wide[0], wide)
-  expect narrow.size == 1 + narrow.sum(figure => panels_of(figure).size)
+  expect narrow.size
+    == 1 + narrow.sum(figure => figure.cells.count(cell => cell.content is :reference(_)))
 }

@@ -1,0 +1,26 @@
+#!/bin/sh
+# Runs very long, very deep and very wide pseudocode through the built program, $PROGRAM, and
+# expects each numbered statement on the pages exactly once.
+set -eu
+
+expect_each_once() {
+  "$PROGRAM" "$1" --out "$1-pages"
+  grep -o 's[0-9][0-9]*' "$1" | sort > expected
+  cat "$1-pages"/page-*.svg | grep -o '[> ]s[0-9][0-9]*<' | tr -d '<> ' | sort > found
+  test -s expected
+  cmp expected found
+}
+
+awk 'BEGIN {
+  for (i = 0; i < 20000; i += 5) {
+    print "while s" i "\n if s" i + 1 "\n  add one to the total of s" i + 2
+    print " else if s" i + 3 "\n  s" i + 4
+  }
+}' > long
+expect_each_once long
+
+awk 'BEGIN { for (i = 0; i < 1000; i++) { print indent (i % 3 ? "if s" : "while s") i; indent = indent " " } }' > deep
+expect_each_once deep
+
+awk 'BEGIN { print "switch n"; for (i = 0; i < 4000; i += 2) print " case s" i "\n  s" i + 1 }' > wide
+expect_each_once wide
