@@ -3,7 +3,7 @@ import ./boxes { Cell }
 import ./content { Fan, Wrapped }
 import ./figures { Figure, panel_name }
 import ./keywords { Labels }
-import ./marks { Label, Mark, Point, Tint, ascent, descent, text_width }
+import ./marks { Label, Mark, Point, Tint, ascent, descent, reads_right_to_left, text_width }
 import ./metrics { bar_width, padding }
 import ./pages { Slice }
 
@@ -109,14 +109,13 @@ fn draw_content(cell: Cell, view: View, labels: Labels, edit marks: List<Mark>) 
   }
 }
 
+// The direction is the whole statement's, since a later line may begin with a variable's name.
 fn draw_lines(words: Wrapped, view: View, is_bold: Bool, edit marks: List<Mark>) {
+  is_right_to_left = reads_right_to_left(words.text)
   for row, text in view.lines(words) {
-    marks.push(:label(Label {
-      text,
-      left: view.left + inset,
-      baseline: view.top + F64(row) + baseline,
-      is_bold,
-    }))
+    left = if is_right_to_left { view.right - inset - text_width(text) } else { view.left + inset }
+    y = view.top + F64(row) + baseline
+    marks.push(:label(Label { text, left, baseline: y, is_bold, is_right_to_left }))
   }
 }
 
@@ -148,11 +147,17 @@ fn draw_question(words: Wrapped, fan: Fan, view: View, labels: Labels, edit mark
     start = max(start, bottom - (bottom - foot) * view.width() / (text_width(text) + F64(padding)))
   }
 
+  is_right_to_left = reads_right_to_left(words.text)
   for row, text in lines {
     y = top + F64(row) + baseline
     descended = if y + descent > start { (y + descent - start) / (bottom - start) } else { 0.0 }
     middle = (1.0 - descended) * (left + right) / 2.0 + descended * apex
-    marks.push(:label(Label { text, left: middle - text_width(text) / 2.0, baseline: y }))
+    marks.push(:label(Label {
+      text,
+      left: middle - text_width(text) / 2.0,
+      baseline: y,
+      is_right_to_left,
+    }))
   }
 
   if not has_fan { return }

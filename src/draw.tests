@@ -31,6 +31,11 @@ test "a loop's bar and its test are one shape" {
   expect foot_tested.has(line(0.0, 1.0, 2.0, 1.0)) and foot_tested.has(line(2.0, 2.0, 40.0, 2.0))
 }
 
+test "a Hebrew step keeps to the right, on all its lines" {
+  lines = labels_in(drawn("1 שלום total", 10)).filter(label => label.is_right_to_left)
+  expect lines.map(label => label.left + label.width()) == [9.5, 9.5]
+}
+
 // The corners of a label's ink, less a hair for rounding.
 fn corners(label: Label) -> (Point, Point) {
   (

@@ -6,7 +6,14 @@ pub data Point { x: F64, y: F64 }
 pub type Tint = decision | repetition | reference
 
 // One line of text, from `left`. At a `scale` of 1, it's as large as a statement's.
-pub data Label { text: Text, left: F64, baseline: F64, scale: F64 = 1.0, is_bold: Bool = false }
+pub data Label {
+  text: Text,
+  left: F64,
+  baseline: F64,
+  scale: F64 = 1.0,
+  is_bold: Bool = false,
+  is_right_to_left: Bool = false,
+}
 
 pub type Mark =
   | fill(Point, Point, Tint)
@@ -20,5 +27,10 @@ pub const ascent = 0.52
 pub const descent = 0.16
 
 pub fn text_width(text: Str) -> F64 { F64(unicode.display_width(text)) }
+
+pub fn reads_right_to_left(text: Str) -> Bool {
+  first = text.char_list().first_where(c => unicode.is_letter(c)) else return false
+  unicode.script(first) is :arabic | :hebrew | :syriac | :thaana | :nko
+}
 
 pub fn Label.width(self) -> F64 { text_width(@text) * @scale }

@@ -1,6 +1,5 @@
 // Writes one page of marks as an SVG file.
 import markup
-import unicode
 import ./marks { Label, Mark, Point, Tint }
 import ./sheet { Sheet, margin }
 import ./wrap
@@ -42,22 +41,16 @@ fn empty_sign(at: Point, sheet: Sheet) -> Html {
     """
 }
 
-fn reads_right_to_left(text: Str) -> Bool {
-  first = text.char_list().first_where(c => unicode.is_letter(c)) else return false
-  unicode.script(first) is :arabic | :hebrew | :syriac | :thaana | :nko
-}
-
 // `textLength` holds the text to the width that was measured, whatever font the viewer has. East
 // Asian characters are narrower than that, and look better spaced out than stretched.
 fn text(label: Label, sheet: Sheet) -> Html {
-  is_reversed = reads_right_to_left(label.text)
-  x = x_of(if is_reversed { label.left + label.width() } else { label.left }, sheet)
+  x = x_of(if label.is_right_to_left { label.left + label.width() } else { label.left }, sheet)
   y = y_of(label.baseline, sheet)
   length = number(label.width() * sheet.character_width())
   size = number(label.scale * F64(sheet.font_size))
   adjust = if label.text.chars.any(wrap.is_wide) { "spacing" } else { "spacingAndGlyphs" }
   weight = if label.is_bold { "bold" } else { "normal" }
-  direction = if is_reversed { "rtl" } else { "ltr" }
+  direction = if label.is_right_to_left { "rtl" } else { "ltr" }
   """
     <text x="{x}" y="{y}" font-size="{size}" font-weight="{weight}" direction="{direction}" textLength="{length}" lengthAdjust="{adjust}" xml:space="preserve">{label.text}</text>
     """

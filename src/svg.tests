@@ -17,6 +17,7 @@ test "text is escaped, and held to its measured width" {
 }
 
 test "Hebrew starts from the right end of its place" {
-  image = labelled("1 שלום")
+  image =
+    page([:label(Label { text: "1 שלום", left: 1.0, baseline: 2.0, is_right_to_left: true })], a4)
   expect image.contains(`<text x="84"`) and image.contains(`direction="rtl"`)
 }
