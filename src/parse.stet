@@ -9,7 +9,14 @@ import ./source
 const max_nesting = 1000
 
 // `role` is none for a plain step. `words` is the line without its keyword.
-data Line { number: Int, indent: Text, role: Role?, text: Text, words: Text }
+data Line {
+  number: Int,
+  indent: Text,
+  role: Role?,
+  text: Text,
+  words: Text,
+  begins_with_else: Bool = false,
+}
 
 type Parser { keywords: read Keywords, lines: List<Line>, next: Size = 0 }
 
@@ -23,8 +30,14 @@ fn classify(line: source.Line, keywords: Keywords) -> Line {
     return Line { number, indent, role: found.role, text, words: found.words }
   }
 
-  if keywords.runs_on(:otherwise, text) { fail run_on(number) }
-  Line { number, indent, role: none, text, words: "" }
+  Line {
+    number,
+    indent,
+    role: none,
+    text,
+    words: "",
+    begins_with_else: keywords.runs_on(:otherwise, text),
+  }
 }
 
 fn run_on(line: Int) -> Mistake {
@@ -138,6 +151,8 @@ fn Parser.decision(edit self, line: Line, depth: Int) -> Statement {
     [@decision(next, deeper(next, depth))]
   } else if @eat(line.indent, :otherwise) is some(otherwise) {
     @body(otherwise, depth)
+  } else if @peek(line.indent) is some(next) and next.begins_with_else {
+    fail run_on(next.number)
   } else {
     []
   }

@@ -50,6 +50,7 @@ test "a switch always has a branch for the other cases" {
 test "a step may begin like a keyword" {
   expect read_as("switch on the light\nrepeat the word\n\\for luck, stir:")
     == "switch on the light;repeat the word;for luck, stir:"
+  expect read_as("default value = 0\nif x\n\\else b") == "default value = 0;x?[|];else b"
   expect read_as("while x\n  function keys are off") == "while x(function keys are off)"
 }
 
@@ -69,6 +70,7 @@ test "a mistake is reported with its line" {
     ("if x\nelse\nelse if y", 3),
     ("if x then a", 1),
     ("if x\n  a\nelse b", 3),
+    ("if x\n  a\notherwise, b", 3),
     ("until x", 1),
     ("repeat\n  a\nuntil x\n  b", 3),
     ("case 1", 1),

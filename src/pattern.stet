@@ -73,7 +73,7 @@ pub fn Pattern.words_in(self, line: Folded) -> Text? {
 // Returns true if the pattern is complete before the line ends, as in "if x then print x".
 pub fn Pattern.ends_early_in(self, line: Folded) -> Bool {
   start = @start_in(line) else return false
-  after = @after else return line.chars.get(start) is some(' ' | ':')
+  after = @after else return line.chars.get(start) is some(' ' | ':' | ',')
   if after.is_empty() { return false }
   for end in start + after.size..line.chars.size {
     if line.chars[end] is ' ' | ':' and line.chars[end - after.size..end] == after { return true }
