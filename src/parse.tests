@@ -113,3 +113,13 @@ test "whatever is accepted keeps every line, once and in order" (drawn: List<(In
       == expected.join(" ")
   }
 }
+
+const japanese: Str = embed "../keywords/ja.txt"
+const japanese_example: Str = embed "../examples/kasa.txt"
+
+test "keywords may follow their words, with no spaces" {
+  var keywords = Keywords.of(:en)
+  keywords.load(japanese)
+  expect parse(japanese_example, keywords).map(chart => outline(chart.body))
+    == ["雨が降っている?[傘を持つ|3回繰り返す(深呼吸する)];家を出る"]
+}
