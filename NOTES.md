@@ -15,3 +15,26 @@
 4. A part moves to its own panel only when it can't fit at the minimum width.
 5. No other choice of column widths gives a shorter chart without cutting more words.
 6. Everything is on the paper: no text leaves its box, and no box leaves its page.
+
+## Other rules that a user would notice
+- Keywords match without regard to case, repeated spaces or a final colon. The longest one wins.
+- A keyword file replaces only the entries that it names. The rest come from `--language`.
+- A decision shows its condition without the keyword, and a loop shows its whole line. A bare `else`
+  isn't drawn, and nor is a `repeat` that has a test at its foot.
+- An `else if` is a decision inside the no column.
+- An `if` with no `else`, and a `switch` with none, get an empty column for it, marked with ∅.
+- A `switch` line with nothing indented below it is a step, as in "switch on the light". So is a
+  heading that isn't at the margin. A loop with nothing below it is an empty loop.
+- A heading with nothing indented below it takes the statements up to the next heading.
+- `if x then print x` and `else print x` are refused, since a branch's steps need their own lines.
+- Nesting deeper than 1,000 levels is refused, to protect the stack. Each `else if` is a level.
+- Outer statements stay, and inner ones move to panels. When branches compete for room, those that
+  need least are kept whole, and the leftmost of the others has first call on what's left.
+- A `switch` with more cases than a page has columns keeps its first cases, and its last column
+  refers to a panel with the rest.
+- Panels are lettered through the whole handout, and follow the chart that they belong to.
+- A chart that fits on a page is never cut. A cut is drawn as dashes.
+- A word that's wider than its box is cut with no hyphen, which would look like a minus.
+- Right-to-left text is set from the right, but the chart itself isn't mirrored.
+- Saving replaces this program's earlier pages in the folder, and removes those past the new last
+  page. If some other file has the name of a new page, nothing is saved, and the exit code is 2.
