@@ -47,8 +47,7 @@ Proved, for any statements that get drawn:
 - Those boxes, with the parts that they refer to, hold each statement once and in its written order.
   Each empty branch has a box of its own, with some width and some height.
 - Every row of every chart and panel is given one place on a page, in order, within the page's rows.
-- Nothing moves to a panel if the width that a chart is reckoned to need fits the page. The
-  reckoning is only tested.
+- A chart that fits the page at the minimum width stays whole, with nothing moved to a panel.
 - A file is removed only after it was seen to begin as this program's pages do.
 
 Checked on every run: no column is narrower than the minimum.
@@ -57,4 +56,4 @@ Only tested:
 - Reading the pseudocode and the keywords, wrapping text, naming and listing the panels, and turning
   boxes into SVG, including that no line runs through a text.
 - That the widths are the best ones, against a model that tries every split.
-- That no part which moved to a panel would have fitted where it came from.
+- That in a chart which doesn't fit, what stays does fit, and no part that moved would have.

@@ -9,13 +9,35 @@ import ./metrics { ColumnWidth, bar_width }
 pub data Room { page: Int, minimum: ColumnWidth } where page >= 2 * minimum
 
 // The width that a body needs when every column in it has the minimum width.
+pub spec fn needed(body: [Statement], minimum: Int) -> Int {
+  if body.size == 0 { return minimum }
+  max(needed(body[..body.size - 1], minimum), needed_by(body[body.size - 1], minimum))
+}
+
+pub spec fn needed_by(statement: Statement, minimum: Int) -> Int {
+  match statement {
+    :step(_) | :panel(_) => minimum
+    :repetition(repetition) => bar_width + needed(repetition.body, minimum)
+    :decision(decision) => decision.branches.sum(branch => needed(branch.body, minimum))
+  }
+}
+
 fn least_width(body: [Statement], minimum: ColumnWidth) -> Int {
+  claim result == needed(body, minimum)
+
   var least: Int = minimum
-  for statement in body { least = max(least, least_width_of(statement, minimum)) }
+  for at, statement in body {
+    invariant least == needed(body[..at], minimum)
+
+    least = max(least, least_width_of(statement, minimum))
+  }
+
   least
 }
 
 fn least_width_of(statement: Statement, minimum: ColumnWidth) -> Int {
+  claim result == needed_by(statement, minimum)
+
   match statement {
     :step(_) | :panel(_) => minimum
     :repetition(repetition) => bar_width + least_width(repetition.body, minimum)
@@ -27,14 +49,14 @@ fn least_width_of(statement: Statement, minimum: ColumnWidth) -> Int {
 // of panels so far.
 pub fn fit(body: [Statement], room: Room, edit count: Int) -> List<Statement> {
   claim written(result) == written(body)
-  claim if least_width(body, room.minimum) <= room.page { result == body }
+  claim if needed(body, room.minimum) <= room.page { result == body }
 
   fit_body(body, room.page, room, edit count)
 }
 
 fn fit_body(body: [Statement], width: Int, room: Room, edit count: Int) -> List<Statement> {
   claim written(result) == written(body)
-  claim if least_width(body, room.minimum) <= width { result == body }
+  claim if needed(body, room.minimum) <= width { result == body }
 
   if least_width(body, room.minimum) <= width { return copy body }
   var fitted = List<Statement>()
