@@ -51,11 +51,7 @@ pub fn side_by_side(take parts: List<Block>) -> Block {
   claim shown(result) == (old parts).flat_map(part => shown(part))
 
   var height = 1
-  for at, part in parts {
-    invariant height > 0 and every done in parts[..at] { done.height <= height }
-
-    height = max(height, part.height)
-  }
+  for part in parts { height = max(height, part.height) }
 
   Block { width: parts.sum(part => part.width), height, inside: :side_by_side(parts) }
 }

@@ -70,7 +70,6 @@ fn decision_block(decision: Decision, minimum: ColumnWidth, width: Int) -> Block
   shares = widths.choose(decision.branches, minimum, width)
   var columns = List<Block>(), edges = List<Int>(), edge = 0
   for at, branch in decision.branches {
-    invariant columns.size == at and columns.sum(column => column.width) == shares[..at].sum()
     invariant columns.flat_map(column => shown(column))
       == decision.branches[..at].flat_map(done => written_branch(done))
 

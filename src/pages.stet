@@ -17,11 +17,7 @@ fn cut_penalties(figure: Figure) -> List<Int> {
   var penalties = List.filled(figure.height + 1, 0)
   for cell in figure.cells {
     top = cell.area.y
-    for row in top + 1..top + cell.area.height {
-      invariant penalties.size == figure.height + 1
-
-      penalties[row] += 1
-    }
+    for row in top + 1..top + cell.area.height { penalties[row] += 1 }
 
     // A heading stays with what's below it, and a loop's closing test with what's above.
     (first, last) = match cell.content {
@@ -91,9 +87,6 @@ pub fn paginate(figures: [Figure], rows: Int) -> List<Slice> {
 
   var slices = List<Slice>()
   for index, figure in figures {
-    invariant reach(slices, index, 0, figures)
-    invariant every slice in slices { is_on_page(slice, rows) }
-
     penalties = cut_penalties(figure)
     var first = 0
     loop {

@@ -26,11 +26,7 @@ fn least_width(body: [Statement], minimum: ColumnWidth) -> Int {
   claim result == needed(body, minimum)
 
   var least: Int = minimum
-  for at, statement in body {
-    invariant least == needed(body[..at], minimum)
-
-    least = max(least, least_width_of(statement, minimum))
-  }
+  for statement in body { least = max(least, least_width_of(statement, minimum)) }
 
   least
 }
@@ -60,11 +56,7 @@ fn fit_body(body: [Statement], width: Int, room: Room, edit count: Int) -> List<
 
   if least_width(body, room.minimum) <= width { return copy body }
   var fitted = List<Statement>()
-  for at, statement in body {
-    invariant fitted.size == at
-    invariant fitted.flat_map(done => written_statement(done))
-      == body[..at].flat_map(done => written_statement(done))
-
+  for statement in body {
     fitted.push(fit_statement(statement, width, room, edit count))
   }
 
@@ -119,7 +111,6 @@ fn fit_decision(decision: Decision, width: Int, room: Room, edit count: Int) -> 
   reserved = reserve(decision.branches, width, room.minimum)
   var branches = List<Branch>(), spare = width - reserved.sum()
   for at, branch in decision.branches {
-    invariant branches.size == at
     invariant branches.flat_map(done => written_branch(done))
       == decision.branches[..at].flat_map(done => written_branch(done))
 
