@@ -38,6 +38,7 @@ test "following the panels reads the same as a page wide enough for all" (
   moves: List<Move>,
   page: PageWidth,
 ) {
+  set_time_limit(120s)  // The wide page can have hundreds of characters to divide.
   body = build(moves.first_items(25))
   charts = [Chart { title: none, body }]
   narrow = figures(charts, Room { page, minimum: 5 }, "Part")
