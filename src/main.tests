@@ -65,6 +65,28 @@ test "a long handout is saved as numbered pages, and isn't printed" with scenari
   })
 }
 
+const repeat_until_page: Str = embed "expected/repeat_until.svg"
+const do_while_page: Str = embed "expected/do_while.svg"
+
+test "a chart that begins with a loop's bar is closed at its foot" with scenarios {
+  with_tool(() => {
+    expect run_command("", input: "repeat\n    read n\nuntil n > 0\n")
+      == CommandResult { stdout: repeat_until_page }
+
+    second = "procedure greet\n    say hello\ndo\n    read key: a letter\nwhile key is: q\nstop\n"
+    expect run_command("--paper letter --font-size 12", input: second)
+      == CommandResult { stdout: do_while_page }
+  })
+}
+
+test "a chart that begins with a loop's bar is dashed right across at a cut" with scenarios {
+  with_tool(() => {
+    expect run_command("-o out", input: "repeat\n" + "  a\n".repeat(60) + "until x").exit_code == 0
+    expect read_file("out/page-001.svg")?.contains(`d="M42 792L552 792" stroke-dasharray`) == true
+    expect read_file("out/page-002.svg")?.contains(`d="M42 42L552 42" stroke-dasharray`) == true
+  })
+}
+
 test "an earlier handout's pages go, and the teacher's own files stay" with scenarios {
   with_tool(() => {
     expect run_command("-o out", input: steps(1, 120).join("\n")).stderr == "saved 3 pages\n"
