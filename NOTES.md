@@ -15,6 +15,8 @@
 4. A part moves to its own panel only when it can't fit at the minimum width.
 5. No other choice of column widths gives a shorter chart without cutting more words.
 6. Everything is on the paper: no text leaves its box, and no box leaves its page.
+7. On the printed page, every box is closed on all four sides, except that a loop's bar joins its
+   test, a case's label joins its question, and a cut is dashed.
 
 ## Other rules that a user would notice
 - Keywords match without regard to case, repeated spaces or a final colon. The longest one wins.
@@ -33,7 +35,9 @@
 - A `switch` with more cases than a page has columns keeps its first cases, and its last column
   refers to a panel with the rest.
 - Panels are lettered through the whole handout, and follow the chart that they belong to.
-- A chart that fits on a page is never cut. A cut is drawn as dashes.
+- A chart that fits on a page is never cut.
+- A chart or a panel is closed across its whole width: by a solid line where it ends, and by dashes
+  on both sides of a cut.
 - A word that's wider than its box is cut with no hyphen, which would look like a minus.
 - Right-to-left text is set from the right, but the chart itself isn't mirrored.
 - Saving replaces this program's earlier pages in the folder, and removes those past the new last

@@ -54,6 +54,6 @@ Checked on every run: no column is narrower than the minimum.
 
 Only tested:
 - Reading the pseudocode and the keywords, wrapping text, naming and listing the panels, and turning
-  boxes into SVG, including that no line runs through a text.
+  boxes into SVG, including that every box is closed and that no line runs through a text.
 - That the widths are the best ones, against a model that tries every split.
 - That in a chart which doesn't fit, what stays does fit, and no part that moved would have.

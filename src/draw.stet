@@ -54,7 +54,7 @@ pub fn draw(figure: Figure, slice: Slice, labels: Labels) -> List<Mark> {
     draw_content(cell, view, labels, edit marks)
   }
 
-  right = F64(figure.cells[0].area.width)
+  right = F64(figure.width)
   top = F64(slice.top)
   bottom = F64(slice.top + slice.end - slice.first)
   if slice.first > 0 {

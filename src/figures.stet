@@ -4,7 +4,7 @@ import ./chart { Chart, Panel, Statement, written }
 import ./layout
 import ./panels { Room }
 
-pub data Figure { caption: Text?, height: Int, cells: List<Cell> } where height > 0
+pub data Figure { caption: Text?, width: Int, height: Int, cells: List<Cell> } where height > 0
 
 // Panels are named A to Z, then AA, AB and so on. `part` is the word for one.
 pub fn panel_name(part: Str, number: Int) -> Text {
@@ -20,6 +20,7 @@ pub fn panel_name(part: Str, number: Int) -> Text {
 // `count` is the number of panels so far.
 fn figure(caption: Text?, body: [Statement], room: Room, edit count: Int) -> Figure {
   // The cells fill one rectangle as wide as the page, with no gap and no overlap.
+  claim result.width == room.page
   claim every x: Int, y: Int {
     layers(result.cells, x, y) == covers(0, 0, room.page, result.height, x, y)
   }
@@ -29,7 +30,7 @@ fn figure(caption: Text?, body: [Statement], room: Room, edit count: Int) -> Fig
   claim reading(result.cells) == written(body)
 
   block = layout.figure_block(caption, panels.fit(body, room, edit count), room.minimum, room.page)
-  Figure { caption, height: block.height, cells: block.cells() }
+  Figure { caption, width: block.width, height: block.height, cells: block.cells() }
 }
 
 // Leaves only each panel's number behind. If a reference kept its statements, a long chain of
