@@ -118,6 +118,40 @@ test "mistakes are reported, and nothing is drawn" with scenarios {
   })
 }
 
+test "a step after a colon is refused, and nothing is printed or saved" with scenarios {
+  (language, text, line, owner) = each(
+    (
+      "en",
+      "switch day\n    case 1: print \"Monday\"\n    case 2: print \"Tuesday\"\n",
+      2,
+      "branch",
+    ),
+    ("en", "read x\nif x > 0: print x\nelse\n    print 0\n", 2, "branch"),
+    ("en", "if a = \"x\"\n    b\nelse if a = \"y\": print \"z\"\n", 3, "branch"),
+    ("en", "read n\n\nwhile n > 0: n = n - 1\n", 3, "loop"),
+    ("fr", "selon jour\n    cas 1 :\n        dormir\n    cas 2 : travailler\n", 4, "branch"),
+  )
+  with_tool(() => {
+    write_file("in.txt", text)
+    expected = refusal(
+      1,
+      "in.txt:{line}: a {owner}'s steps go on their own lines, indented below it (if this is a plain step, begin it with \\)",
+    )
+    expect run_command("--language {language} in.txt") == expected
+    expect run_command("--language {language} in.txt -o out") == expected and saved(1) is none
+  })
+}
+
+const harmless_colons_page: Str = embed "expected/harmless_colons.svg"
+
+test "a colon that marks no step is drawn" with scenarios {
+  with_tool(() => {
+    cases = "    case 3:\n    case 10:30\n    case \"a: b\"\n    case odds of 2: 1\n        bet\n"
+    expect run_command("", input: "note: ask first\nswitch t\n" + cases)
+      == CommandResult { stdout: harmless_colons_page }
+  })
+}
+
 test "any text is either drawn or refused" (text: Text) with scenarios {
   with_tool(() => {
     result = run_command("-o out", input: "if {text}\n  {text}")
