@@ -14,7 +14,11 @@ fn outline(block: [Statement]) -> Text {
 }
 
 fn read_as(text: Str, language: keywords.Language = :en) -> Text {
-  parse(text, Keywords.of(language))
+  read_with(text, Keywords.of(language))
+}
+
+fn read_with(text: Str, keywords: Keywords) -> Text {
+  parse(text, keywords)
     .map(chart => (chart.title.map(title => "<{title}>") else "") + outline(chart.body))
     .join(" & ")
 }
@@ -52,6 +56,12 @@ test "a step may begin like a keyword" {
     == "switch on the light;repeat the word;for luck, stir:"
   expect read_as("default value = 0\nif x\n\\else b") == "default value = 0;x?[|];else b"
   expect read_as("while x\n  function keys are off") == "while x(function keys are off)"
+}
+
+test "a plain step may have a colon" {
+  step = each("note: ask first", "repeat 3 times: a", "repeat: a", "default: a")
+  expect read_as(step) == step
+  expect read_as("\\for luck: stir") == "for luck: stir"
 }
 
 test "each heading starts a chart" {
@@ -122,4 +132,85 @@ test "keywords may follow their words, with no spaces" {
   keywords.load(japanese)
   expect parse(japanese_example, keywords).map(chart => outline(chart.body))
     == ["雨が降っている?[傘を持つ|3回繰り返す(深呼吸する)];家を出る"]
+}
+
+// Where a line can stand: its key in a keyword file, what leads up to it, and a body that suits it.
+table Place     | key: Str  | above: Str      | body: Str    | has_steps_below: Bool {
+  decision      | "if"      | ""              | "  b\n"      | true
+  else_if       | "else if" | "if a\n  a\n"   | "  b\n"      | true
+  choice        | "case"    | "switch a\n "   | "  b\n"      | true
+  while_on_top  | "while"   | ""              | "  b\n"      | true
+  inner_while   | "while"   | "repeat\n "     | "  b\n"      | true
+  counted_loop  | "for"     | "repeat\n  a\n" | "  b\n"      | true
+  while_at_foot | "while"   | "repeat\n  a\n" | "  b\n"      | false
+  until         | "until"   | "repeat\n  a\n" | ""           | false
+  switch        | "switch"  | ""              | "  case 1\n" | false
+  heading       | "heading" | ""              | "  b\n"      | false
+}
+
+// Pieces of a line. Their straight double quotes are paired, so a piece means the same anywhere.
+table Piece     | text: Str     | is_step: Bool {
+  word          | " é"          | false
+  time          | " 10:30"      | false
+  quoted        | ` "a: b"`     | false
+  quoted_at_end | ` "a: "`      | false
+  tight         | `:"a"`        | false
+  step          | ": a"         | true
+  quoted_step   | `: "a"`       | true
+  spaced        | " :  a"       | true
+  tabbed        | ":\ta"        | true
+  full_width    | "：\u{3000}a" | true
+  single_quoted | " 'a: b'"     | true
+  curly_quoted  | " “a: b”"     | true
+}
+
+// What follows the pieces, which may be a quote with no partner.
+table Ending        | text: Str | is_step: Bool {
+  nothing           | ""        | false
+  inches            | ` 5"`     | false
+  step_after_inches | ` 5": a`  | true
+}
+
+const keyword_files = embed "../keywords/"
+
+// Returns every language's ways to write a keyword around the writer's words.
+fn forms_of(key: Str) -> List<Text> {
+  var forms = List<Text>()
+  for (_, file) in keyword_files {
+    for line in file.utf8_lossy().lines() {
+      (left, some(right)) = line.cut('=') else continue
+      if left.trim() != key { continue }
+      for form in right.split('|') {
+        if form.contains("...") { forms.push(form.trim()) }
+      }
+    }
+  }
+
+  forms
+}
+
+test "in any language, a line is refused just if its steps follow a colon, with none below" (
+  place: Place,
+  pieces: List<Piece>,
+  ending: Ending,
+  has_final_colon: Bool,
+  has_body: Bool,
+) {
+  written = pieces.first_items(4)
+  words = "x" + written.map(piece => piece.text).join("") + ending.text
+  has_step = ending.is_step or written.any(piece => piece.is_step)
+  below = (if has_final_colon { ": \n" } else { "\n" }) + (if has_body { place.body } else { "" })
+  for form in forms_of(place.key) {
+    var keywords = Keywords.of(:en)
+    keywords.load("{place.key} = {form}")
+    text = place.above + form.replace("...", words) + below + "c"
+    if place.has_steps_below and has_step and not has_body {
+      expect (read_with(text, keywords) catch e { "line {e.line}" })
+        == "line {place.above.count("\n") + 1}"
+    } else {
+      // It's read just as it would be with one plain word.
+      plain = read_with(place.above + form.replace("...", "@") + below + "c", keywords)
+      expect read_with(text, keywords) == plain.replace("@", words.replace("\t", " "))
+    }
+  }
 }
