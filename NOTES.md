@@ -29,6 +29,10 @@
   heading that isn't at the margin. A loop with nothing below it is an empty loop.
 - A heading with nothing indented below it takes the statements up to the next heading.
 - `if x then print x` and `else print x` are refused, since a branch's steps need their own lines.
+- So is an `if`, an `else if`, a `case` or a loop with its test on top, in any language, if nothing is
+  indented below it and it has a colon, a space and more text, as in `case 1: print x`. A colon
+  between a pair of straight double quotes doesn't count. Quotes pair up from the left.
+- A full-width colon (`：`) counts as a colon, and any Unicode space as a space.
 - Nesting deeper than 1,000 levels is refused, to protect the stack. Each `else if` is a level.
 - Outer statements stay, and inner ones move to panels. When branches compete for room, those that
   need least are kept whole, and the leftmost of the others has first call on what's left.

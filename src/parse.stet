@@ -2,7 +2,7 @@
 import ./chart { Branch, Chart, Decision, Repetition, Statement }
 import ./keywords { Keywords, Role }
 import ./mistake { Mistake }
-import ./pattern { without_colon }
+import ./pattern { goes_on_after_colon, without_colon }
 import ./source
 
 // Deeper pseudocode is refused, since it could overflow the stack. An "else if" is one level.
@@ -40,8 +40,8 @@ fn classify(line: source.Line, keywords: Keywords) -> Line {
   }
 }
 
-fn run_on(line: Int) -> Mistake {
-  misread(line, "a branch's steps go on their own lines, indented below it")
+fn run_on(line: Int, owner: Str) -> Mistake {
+  misread(line, "a {owner}'s steps go on their own lines, indented below it")
 }
 
 fn misread(line: Int, problem: Str) -> Mistake {
@@ -98,10 +98,25 @@ fn Parser.chart(edit self, margin: Str) -> Chart {
 
 // Reads the statements that are indented below `opener`. There may be none.
 fn Parser.body(edit self, opener: Line, depth: Int) -> List<Statement> {
-  indent = @inner_indent(@next, opener.indent) else return []
+  indent = @inner_indent(@next, opener.indent) else {
+    expect_no_step_after_colon(opener)
+    return []
+  }
+
   var body = List<Statement>()
   while @peek(indent) is some(line) { body.push(@statement(line, depth)) }
   body
+}
+
+// The step in "while x: print x" would be drawn as part of the test, over an empty body.
+fn expect_no_step_after_colon(opener: Line) {
+  owner = match opener.role {
+    some(:decision | :next_decision | :choice) => "branch"
+    some(:while_loop | :counted_loop) => "loop"
+    some(:otherwise | :selection | :repeat | :until | :heading) | none => return
+  }
+
+  if goes_on_after_colon(opener.text) { fail run_on(opener.number, owner) }
 }
 
 // Reads the statement that begins with `line`, which is the next line.
@@ -144,7 +159,7 @@ fn Parser.expect_no_body(self, line: Line) {
 fn Parser.decision(edit self, line: Line, depth: Int) -> Statement {
   yes = @body(line, depth)
   if yes.is_empty() and line.role is some(role) and @keywords.runs_on(role, line.text) {
-    fail run_on(line.number)
+    fail run_on(line.number, "branch")
   }
 
   no: List<Statement> = if @eat(line.indent, :next_decision) is some(next) {
@@ -152,7 +167,7 @@ fn Parser.decision(edit self, line: Line, depth: Int) -> Statement {
   } else if @eat(line.indent, :otherwise) is some(otherwise) {
     @body(otherwise, depth)
   } else if @peek(line.indent) is some(next) and next.begins_with_else {
-    fail run_on(next.number)
+    fail run_on(next.number, "branch")
   } else {
     []
   }

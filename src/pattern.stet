@@ -19,6 +19,23 @@ fn fold(c: Char) -> Char {
 
 pub fn without_colon(line: Str) -> Str { unicode.trim(line.trim_suffix(":").trim_suffix("：")) }
 
+// Returns true if a colon is followed by a space and more text, outside any pair of straight double
+// quotes. Quotes pair up from the left, so an odd one at the end hides nothing.
+pub fn goes_on_after_colon(line: Str) -> Bool {
+  parts = unicode.trim(line).split('"').list()
+  for index, part in parts {
+    is_quoted = index % 2 == 1 and index < parts.size - 1
+    if is_quoted { continue }
+    var follows_colon = false
+    for c in part.chars {
+      if follows_colon and c.is_space() { return true }
+      follows_colon = c is ':' | '：'
+    }
+  }
+
+  false
+}
+
 pub fn Folded.new(line: Str) -> Folded {
   text = without_colon(line)
   var chars = List<Char>(), offsets = List<Size>()
