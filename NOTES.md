@@ -1,12 +1,9 @@
 # Notes
 
 ## Open questions about the spec
-- **What is "the minimum width"?** Here it's the least room for text in a column, empty or not. It's
-  12 characters unless `--min-width` says otherwise.
-- **What if a chart is taller than a page?** The spec lets only width move a part to a panel, so a
-  tall chart is cut between two rows and goes on overleaf.
-- **Is a shorter chart worth a word cut in two?** Here it isn't. Widths are chosen to cut the fewest
-  words first, and then to take the fewest rows.
+- **Should `repeat 3 times: print x` be refused too?** Its keyword has to end the line, so it opens no
+  loop, and it's drawn whole as a plain step with a colon. The same goes for the Japanese decisions
+  and loops, whose keywords all come last.
 
 ## Rules that must always hold
 1. The blocks fill their parent, with no gaps and no overlaps.
@@ -19,6 +16,10 @@
    test, a case's label joins its question, and a cut is dashed.
 
 ## Other rules that a user would notice
+- The minimum width is the least room for text in a column, empty or not. It's 12 characters unless
+  `--min-width` says otherwise.
+- Whole words come before a shorter chart. Widths are chosen to cut the fewest words first, and then
+  to take the fewest rows.
 - Keywords match without regard to case, repeated spaces or a final colon. The longest one wins.
 - A keyword file replaces only the entries that it names. The rest come from `--language`.
 - A decision shows its condition without the keyword, and a loop shows its whole line. A bare `else`
@@ -39,7 +40,8 @@
 - A `switch` with more cases than a page has columns keeps its first cases, and its last column
   refers to a panel with the rest.
 - Panels are lettered through the whole handout, and follow the chart that they belong to.
-- A chart that fits on a page is never cut.
+- A chart that's taller than a page is cut between two rows and continued overleaf, and not moved to
+  a panel. One that fits on a page is never cut.
 - A chart or a panel is closed across its whole width: by a solid line where it ends, and by dashes
   on both sides of a cut.
 - A word that's wider than its box is cut with no hyphen, which would look like a minus.
