@@ -1,17 +1,4 @@
-// Writes a tree on one line.
-fn outline(block: [Statement]) -> Text {
-  block
-    .map(statement => match statement {
-      :step(text) => text
-      :panel(_) | :decision(Decision { question: :more_cases, .. }) => panic("never parsed")
-      :repetition(Repetition { text, position: :before, body }) => "{text}({outline(body)})"
-      :repetition(Repetition { text, position: :after, body }) => "({outline(body)}){text}"
-      :decision(Decision { question: :condition(text), branches }) =>
-        "{text}?[{branches.map(branch => outline(branch.body)).join("|")}]"
-      :decision(Decision { question: :selector(text), branches }) => "{text}![{branches.map(branch => "{branch.label else ""}:{outline(branch.body)}").join("|")}]"
-    })
-    .join(";")
-}
+import ./samples { outline }
 
 fn read_as(text: Str, language: keywords.Language = :en) -> Text {
   read_with(text, Keywords.of(language))

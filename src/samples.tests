@@ -13,45 +13,103 @@ pub table Phrase | text: Str {
   wide           | "合計を表示する"
 }
 
-// Steps that build a tree. `close` ends the innermost branch or loop.
-pub type Move = step(Phrase) | close | decide(Phrase) | select(Phrase, Cases) | repeat(Phrase, Bool)
-pub type Cases = Int where 2 <= it <= 6
+// Steps that build a tree. `close` ends the innermost branch or loop, and `leave` ends the one at
+// that depth, with all that's in it. A decision's branches are filled from its `First`. Without
+// those two, nearly every statement would land in the leftmost branch.
+pub type Move =
+  | step(Phrase)
+  | close
+  | leave(Depth)
+  | decide(Phrase, First)
+  | select(Phrase, Cases, First)
+  | repeat(Phrase, Bool)
 
+pub type Depth = Int where 1 <= it <= 3
+pub type Cases = Int where 2 <= it <= 6
+pub type First = Int where 0 <= it <= 5
+
+// Each text ends in its move's number, so that no two statements or cases look the same.
 pub fn build(moves: [Move]) -> List<Statement> {
   var next = 0, body = List<Statement>()
-  while next < moves.size { body.append(build_body(moves, edit next)) }
+  while next < moves.size { body.append(build_body(moves, 0, edit next)) }
   body
 }
 
-fn build_body(moves: [Move], edit next: Int) -> List<Statement> {
+fn build_body(moves: [Move], depth: Int, edit next: Int) -> List<Statement> {
   var body = List<Statement>()
   while moves.get(next) is some(move) {
+    if move is :leave(outer) and outer < depth { break }
+    number = next
     next += 1
     match move {
-      :close => break
-      :step(phrase) => body.push(:step(phrase.text))
+      :close | :leave(_) => break
+      :step(phrase) => body.push(:step("{phrase.text}{number}"))
       :repeat(phrase, is_first) => body.push(:repetition(Repetition {
-        text: phrase.text,
+        text: "{phrase.text}{number}",
         position: if is_first { :before } else { :after },
-        body: build_body(moves, edit next),
+        body: build_body(moves, depth + 1, edit next),
       }))
-      :decide(phrase) => {
-        var branches = List<Branch>()
-        for _ in 0..2 { branches.push(Branch { body: build_body(moves, edit next) }) }
-        body.push(:decision(Decision { question: :condition(phrase.text), branches }))
+      :decide(phrase, first) => {
+        branches = build_branches(moves, 2, first, depth + 1, edit next)
+        body.push(:decision(Decision { question: :condition("{phrase.text}{number}"), branches }))
       }
-      :select(phrase, cases) => {
-        var branches = List<Branch>()
-        for n in 0..cases {
-          branches.push(Branch { label: "it is {n}", body: build_body(moves, edit next) })
-        }
-
-        body.push(:decision(Decision { question: :selector(phrase.text), branches }))
+      :select(phrase, cases, first) => {
+        var branches = build_branches(moves, cases, first, depth + 1, edit next)
+        for at, edit branch in branches { branch.label = "is {number}.{at}" }
+        body.push(:decision(Decision { question: :selector("{phrase.text}{number}"), branches }))
       }
     }
   }
 
   body
+}
+
+fn build_branches(
+  moves: [Move],
+  count: Cases,
+  first: First,
+  depth: Int,
+  edit next: Int,
+) -> List<Branch> {
+  var branches = List.filled(count, Branch { body: [] })
+  for turn in 0..count {
+    branches[(first + turn) % count].body = build_body(moves, depth, edit next)
+  }
+
+  branches
+}
+
+// Writes a tree on one line, with a panel as its number and then its contents in angle brackets.
+pub fn outline(body: [Statement]) -> Text {
+  body
+    .map(statement => match statement {
+      :step(text) => text
+      :panel(panel) => "{panel.number}<{outline(panel.body)}>"
+      :repetition(Repetition { text, position: :before, body: inner }) => "{text}({outline(inner)})"
+      :repetition(Repetition { text, position: :after, body: inner }) => "({outline(inner)}){text}"
+      :decision(Decision { question, branches }) => {
+        sign = if question is :condition(_) { "?" } else { "!" }
+        columns = branches.map(
+          branch => (branch.label.map(label => "{label}:") else "") + outline(branch.body)
+        )
+        "{question.text()}{sign}[{columns.join("|")}]"
+      }
+    })
+    .join(";")
+}
+
+test "moves reach every branch, and number each text" {
+  moves: List<Move> = [
+    :select(:short, 3, 2),
+    :decide(:short, 1),
+    :step(:short),
+    :leave(1),
+    :repeat(:short, false),
+    :close,
+    :close,
+    :step(:short),
+  ]
+  expect outline(build(moves)) == "x0![is 0.0:()x4|is 0.1:x7|is 0.2:x1?[|x2]]"
 }
 
 // The narrowest that a body can be drawn, worked out from the spec's words.
