@@ -1,4 +1,4 @@
-import ./samples { outline }
+import ./samples { Move, build, outline }
 
 fn read_as(text: Str, language: keywords.Language = :en) -> Text {
   read_with(text, Keywords.of(language))
@@ -109,6 +109,203 @@ test "whatever is accepted keeps every line, once and in order" (drawn: List<(In
     expect found.split('@').filter(part => part.to_int() is not none).join(" ")
       == expected.join(" ")
   }
+}
+
+// A model that places a line by looking only at the indentation of the lines around it.
+data Listing { lines: List<(Indent, Form)> }
+
+fn Listing.indent(self, at: Int) -> Int { @lines[at].0 }
+fn Listing.form(self, at: Int) -> Form { @lines[at].1 }
+
+fn Listing.has_body(self, at: Int) -> Bool {
+  at + 1 < @lines.size and @indent(at + 1) > @indent(at)
+}
+
+fn Listing.text(self) -> Text {
+  List
+    .filled_by(@lines.size, at => " ".repeat(@indent(at)) + @form(at).text.replace("#", "{at}"))
+    .join("\n")
+}
+
+// The line that this one is indented below.
+fn Listing.parent(self, at: Int) -> Int? {
+  @lines[..at].find_last_where(line => line.0 < @indent(at))
+}
+
+// The line before this one in its block.
+fn Listing.previous(self, at: Int) -> Int {
+  @lines[..at].find_last_where(line => line.0 == @indent(at))
+    else panic("an else follows something")
+}
+
+// The line that a repeat is tested by.
+fn Listing.foot(self, at: Int) -> Int? {
+  next = at + 1 + try @lines[at + 1..].find_where(line => line.0 <= @indent(at))
+  is_test = @form(next) == :until or (@form(next) == :while_do and not @has_body(next))
+  if is_test and @indent(next) == @indent(at) { next } else { none }
+}
+
+// The branches and loops that a line is in, from the outside in.
+fn Listing.place(self, at: Int) -> Text {
+  if @form(at) == :else_if { return "{@place(@previous(at))}/no {@previous(at)}" }
+  parent = @parent(at) else {
+    heading =
+      @lines[..=at].find_last_where(line => line == (@indent(at), Form.heading)) else return ""
+    return if heading == at or not @has_body(heading) { "{heading}" } else { "" }
+  }
+
+  match @form(parent) {
+    :heading => @place(parent)
+    :decision | :else_if => "{@place(parent)}/yes {parent}"
+    :other if @form(@previous(parent)) == :choice => "{@place(parent)}/otherwise"
+    :other => "{@place(@previous(parent))}/no {@previous(parent)}"
+    :switch | :choice | :while_do => "{@place(parent)}/{parent}"
+    :repeat => "{@place(parent)}/{if @foot(parent) is some(foot) { "{foot}" } else { "repeat" }}"
+    :step | :until => "below a line that opens nothing"
+  }
+}
+
+fn Listing.places(self) -> List<Text> {
+  List.filled_by(@lines.size, at => at).filter_map(at => match @form(at) {
+    :other => none
+    :repeat => if @foot(at) is none { "repeat in {@place(at)}" } else { none }
+    else => "{at} in {@place(at)}"
+  })
+}
+
+fn last_word(text: Str) -> Str { text.words().last() else "" }
+
+// Lists the lines of a tree in the same form as `Listing.places`.
+fn places_in(body: [Statement], place: Str) -> List<Text> {
+  body.flat_map(statement => match statement {
+    :step(text) => ["{last_word(text)} in {place}"]
+    :panel(_) => panic("never parsed")
+    :repetition(Repetition { text, position, body: inner }) => {
+      own: List<Text> = ["{last_word(text)} in {place}"]
+      inside = places_in(inner, "{place}/{last_word(text)}")
+      if position == :before { own + inside } else { inside + own }
+    }
+    :decision(Decision { question, branches }) => {
+      name = question.text()
+      var found: List<Text> = ["{name} in {place}"]
+      for at, branch in branches {
+        if branch.label is some(label) {
+          if label != "otherwise" { found.push("{label} in {place}/{name}") }
+          found.append(places_in(branch.body, "{place}/{name}/{label}"))
+        } else {
+          found.append(places_in(branch.body, "{place}/{["yes", "no"][at]} {name}"))
+        }
+      }
+
+      found
+    }
+  })
+}
+
+test "whatever is accepted has each line in the branch or loop that its indentation gives" (
+  drawn: List<(Indent, Form)>,
+) {
+  keywords = Keywords.of(:en)
+  var listing = Listing { lines: [] }
+  for line in drawn {
+    // A line that's refused is tried again further out, and then left out.
+    for indent in reverse 0..=line.0 {
+      longer = Listing { lines: listing.lines + [(indent, line.1)] }
+      charts = parse(longer.text(), keywords) catch _ { continue }
+      listing = longer
+      expect listing.places() == charts.flat_map(chart => {
+        name = last_word(chart.title else "")
+        own: List<Text> = if chart.title is none { [] } else { ["{name} in {name}"] }
+        own + places_in(chart.body, name)
+      })
+
+      break
+    }
+  }
+}
+
+// One level of indentation.
+table Tab     | text: Str {
+  one_space   | " "
+  four_spaces | "    "
+  tab         | "\t"
+  wide_space  | "\u{3000}"
+}
+
+// Writes a tree as a teacher might, with each block indented by the next of `tabs`.
+data Writer { tabs: List<Tab>, has_else_if: Bool, text: Text = "", blocks: Int = 0 }
+
+fn Writer.line(edit self, indent: Str, text: Str) { @text.add("{indent}{text}\n") }
+
+fn Writer.deeper(edit self, indent: Str) -> Text {
+  @blocks += 1
+  indent + @tabs[@blocks % @tabs.size].text
+}
+
+fn Writer.block(edit self, indent: Str, opener: Str, body: [Statement]) {
+  @line(indent, opener)
+  inner = @deeper(indent)
+  for statement in body { @statement(inner, statement) }
+}
+
+fn Writer.statement(edit self, indent: Str, statement: Statement, keyword: Str = "if") {
+  match statement {
+    :step(text) => @line(indent, text)
+    :panel(_) => panic("never written")
+    :repetition(Repetition { text, position: :before, body }) =>
+      @block(indent, "while {text}", body)
+    :repetition(Repetition { text, position: :after, body }) => {
+      @block(indent, "repeat", body)
+      @line(indent, "until {text}")
+    }
+    :decision(Decision { question: :condition(text), branches }) => {
+      @block(indent, "{keyword} {text}", branches[0].body)
+      match branches[1].body {
+        [] => {}
+        [only] if @has_else_if and only is :decision(Decision { question: :condition(_), .. }) =>
+          @statement(indent, only, "else if")
+        else => @block(indent, "else", branches[1].body)
+      }
+    }
+    :decision(Decision { question, branches }) => {
+      @line(indent, "switch {question.text()}")
+      inner = @deeper(indent)
+      for at, branch in branches {
+        opener = if at == branches.size - 1 { "else" } else { "case {branch.label else ""}" }
+        @block(inner, opener, branch.body)
+      }
+    }
+  }
+}
+
+// A loop keeps its keyword, and a switch's last case is written as its else.
+fn as_parsed(body: [Statement]) -> List<Statement> {
+  body.map(statement => match statement {
+    :step(_) | :panel(_) => statement
+    :repetition(Repetition { text, position, body: inner }) => :repetition(Repetition {
+      text: if position == :before { "while {text}" } else { "until {text}" },
+      position,
+      body: as_parsed(inner),
+    })
+    :decision(Decision { question, branches }) => {
+      var parsed =
+        branches.map(branch => Branch { label: branch.label, body: as_parsed(branch.body) })
+      if question is :selector(_) { parsed[parsed.size - 1].label = "otherwise" }
+      :decision(Decision { question, branches: parsed })
+    }
+  })
+}
+
+test "any tree that's written out is accepted, and read as the same tree" (
+  moves: List<Move>,
+  tabs: [Tab; 3],
+  has_else_if: Bool,
+) {
+  body = build(moves)
+  var writer = Writer { tabs: copy tabs[..], has_else_if }
+  writer.block("", "algorithm a", body)
+  expect parse(writer.text, Keywords.of(:en))
+    == [Chart { title: "algorithm a", body: as_parsed(body) }]
 }
 
 const japanese: Str = embed "../keywords/ja.txt"
