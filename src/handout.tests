@@ -1,9 +1,9 @@
-// These tests read the lines back from the SVG, since that's what gets printed.
-import ./boxes { Cell }
+// These tests read the lines and the texts back from the SVG, since that's what gets printed.
+import ./boxes { Cell, Rect }
 import ./content { Content }
 import ./keywords { Keywords }
 import ./pages { Slice }
-import ./samples { Move, build }
+import ./samples { Move, Phrase, build }
 import ./sheet { Paper }
 
 // One character of a line that runs across from (x, y), or one row of a line that runs down.
@@ -90,26 +90,38 @@ fn Ink.add_outlines(edit self, figure: Figure, slice: Slice, width: Int) {
 // A large font makes a small page, so that short charts have panels and are cut.
 type LargeFont = Int where 24 <= it <= 36
 
-test "every box is closed on all four sides, but for its joins and the dashes at a cut" (
-  drawn: List<(Bool, List<Move>)>,
+data Job {
+  drawn: List<(Phrase?, List<Move>)>,
   paper: Paper,
   is_landscape: Bool,
   font_size: LargeFont,
-) {
-  charts = drawn.first_items(3).map(((has_title, moves)) => Chart {
-    title: if has_title { "a title" } else { none },
+}
+
+// A handout, and where its boxes belong.
+data Printed { sheet: Sheet, figures: List<Figure>, slices: List<Slice>, pages: List<Text> }
+
+fn Job.print(self) -> Printed {
+  charts = @drawn.first_items(3).map(((title, moves)) => Chart {
+    title: title.map(phrase => Text(phrase.text)),
     body: build(moves.first_items(15)),
   })
 
-  sheet = Sheet { paper, is_landscape, font_size }
+  sheet = Sheet { paper: @paper, is_landscape: @is_landscape, font_size: @font_size }
   room = Room { page: sheet.characters(), minimum: 5 }
   labels = Keywords.of(:en).labels
   all = figures.figures(charts, room, labels.part)
   slices = pages.paginate(all, sheet.rows())
-  for number, page in render(charts, labels, sheet, room) {
+  printed = render(charts, labels, sheet, room)
+  expect printed.size == (slices.last().map(slice => slice.page + 1) else 0)
+  Printed { sheet, figures: all, slices, pages: printed }
+}
+
+test "every box is closed on all four sides, but for its joins and the dashes at a cut" (job: Job) {
+  Printed { sheet, figures: all, slices, pages: printed } = job.print()
+  for number, page in printed {
     var expected = Ink { solid: Set(), dashed: Set() }
     for slice in slices.filter(slice => slice.page == number) {
-      expected.add_outlines(all[slice.figure], slice, room.page)
+      expected.add_outlines(all[slice.figure], slice, sheet.characters())
     }
 
     ink = ink_on(page, sheet)
@@ -118,5 +130,156 @@ test "every box is closed on all four sides, but for its joins and the dashes at
 
     // A fan's lines run down inside its box, but no other line runs across.
     expect ink.solid.difference(expected.solid).all(piece => piece is :down(_, _))
+  }
+}
+
+// A rectangle on the paper, in points.
+data Area { left: F64, right: F64, top: F64, bottom: F64 }
+
+// Allows for the SVG's rounding.
+fn Area.holds(self, inner: Area) -> Bool {
+  @left - 0.02 <= inner.left
+    and inner.right <= @right + 0.02
+    and @top - 0.02 <= inner.top
+    and inner.bottom <= @bottom + 0.02
+}
+
+fn on_paper(sheet: Sheet, left: Int, right: Int, top: Int, bottom: Int) -> Area {
+  size = F64(sheet.font_size)
+  Area {
+    left: 42.0 + 0.6 * size * F64(left),
+    right: 42.0 + 0.6 * size * F64(right),
+    top: 42.0 + 1.5 * size * F64(top),
+    bottom: 42.0 + 1.5 * size * F64(bottom),
+  }
+}
+
+// A line of text or an empty branch's sign, and the room that it takes.
+data Writing { text: Text, size: F64, area: Area }
+
+fn attribute(element: Str, name: Str) -> F64 {
+  rest = element.cut_text(" {name}=\"").1 else panic("it has no {name}")
+  rest.cut('"').0.to_float() else panic("its {name} isn't a number")
+}
+
+fn writing_on(page: Str) -> List<Writing> {
+  var found = List<Writing>()
+  for line in page.lines() {
+    if line.starts_with("<circle") {
+      (x, y, r) = (attribute(line, "cx"), attribute(line, "cy"), attribute(line, "r"))
+      area = Area { left: x - r, right: x + r, top: y - r, bottom: y + r }
+      found.push(Writing { text: "∅", size: 0.0, area })
+    }
+
+    (element, some(text)) = (line.strip_suffix("</text>") else continue).cut('>') else continue
+    (y, size, width) =
+      (attribute(element, "y"), attribute(element, "font-size"), attribute(element, "textLength"))
+    left = attribute(element, "x") - if element.contains(`direction="rtl"`) { width } else { 0.0 }
+    area = Area { left, right: left + width, top: y - 0.78 * size, bottom: y + 0.24 * size }
+    found.push(Writing { text, size, area })
+  }
+
+  found
+}
+
+// Returns what belongs in one row of a box, from the left.
+fn row_of(content: Content, row: Int) -> List<Text> {
+  match content {
+    :question(words, fan) if fan.has_answers and row == words.lines.size => ["yes", "no"]
+    :caption(words)
+      | :step(words)
+      | :loop_test(words, _)
+      | :question(words, _)
+      | :case_label(words) => if row < words.lines.size { [words.lines[row]] } else { [] }
+    :more_cases(_) => if row == 0 { ["…"] } else { [] }
+    :reference(panel) => if row == 0 { [figures.panel_name("Part", panel.number)] } else { [] }
+    :empty | :loop_bar(_) => []
+  }
+}
+
+// Checks each row of a box that's in the slice, and returns how many things are written there.
+fn check_box(cell: Cell, slice: Slice, sheet: Sheet, writing: [Writing]) -> Int {
+  Rect { x, y, width, height } = cell.area
+  (first, end, shift) = (max(y, slice.first), min(y + height, slice.end), slice.top - slice.first)
+  if first >= end { return 0 }
+  whole = on_paper(sheet, x, x + width, first + shift, end + shift)
+  inside = writing.filter(item => whole.holds(item.area))
+  if cell.content is :empty {
+    expect inside.map(item => item.text) == ["∅"]
+    return 1
+  }
+
+  var count = 0
+  for row in first..end {
+    strip = on_paper(sheet, x, x + width, row + shift, row + shift + 1)
+    found = inside.filter(item => strip.holds(item.area)).sorted_by(item => item.area.left)
+    expect found.map(item => item.text) == row_of(cell.content, row - y)
+    count += found.size
+
+    // Only a yes, a no or a panel's name may be smaller than the font.
+    if found is [only] and cell.content is not :reference(_) {
+      expect only.size == F64(sheet.font_size)
+    }
+  }
+
+  count
+}
+
+test "each line of text is printed in its own box and row, and nothing else is" (job: Job) {
+  Printed { sheet, figures: all, slices, pages: printed } = job.print()
+  grid = on_paper(sheet, 0, sheet.characters(), 0, sheet.rows())
+  paper = Area { left: 0.0, right: sheet.width(), top: 0.0, bottom: sheet.height() }
+  for number, page in printed {
+    writing = writing_on(page)
+    expect writing.all(item => paper.holds(item.area))
+
+    // The margins hold only the sign that a figure goes on, and the page's number.
+    here = slices.filter(slice => slice.page == number)
+    above = writing.filter(item => item.area.bottom <= grid.top).map(item => item.text)
+    below = writing.filter(item => item.area.top >= grid.bottom).map(item => item.text)
+    caption = all[here[0].figure].caption
+    continued = caption.map(text => "… {text}") else "…"
+    expect above == if here[0].first > 0 { [continued] } else { List<Text>() }
+    expect below == if printed.size > 1 { ["{number + 1} / {printed.size}"] } else { List<Text>() }
+
+    boxed =
+      here.sum(slice => all[slice.figure].cells.sum(cell => check_box(cell, slice, sheet, writing)))
+    expect above.size + boxed + below.size == writing.size
+  }
+}
+
+// Returns where the solid lines end that come down from above to the grid line `y`.
+fn line_ends(page: Str, sheet: Sheet, y: Int) -> List<Int> {
+  path = page.lines().first_where(line => line.starts_with("<path")) else panic("it has lines")
+  path.split('"').list()[1].split('M').filter_map(segment => {
+    [_, b, c, d] = segment.split_in(ascii_set("L ")) else return none
+    if b == d or grid_line(d, sheet.row_height()) != y { return none }
+    grid_line(c, sheet.character_width())
+  })
+}
+
+test "the lines below a question lead to the edges of its columns" (job: Job) {
+  Printed { sheet, figures: all, slices, pages: printed } = job.print()
+  for slice in slices {
+    figure = all[slice.figure]
+    for Cell { area, content } in figure.cells {
+      foot = area.y + area.height
+      if content is not (:question(_, _) | :more_cases(_))
+          or not (slice.first < foot <= slice.end) {
+        continue
+      }
+
+      // A column begins wherever a box does, unless that's beside a loop's bar.
+      below = figure.cells.filter(cell => cell.area.y == foot).map(cell => cell.area.x)
+      edges = below.filter(
+        x => area.x < x < area.x + area.width
+          and content_at(figure, x - 1, foot) is not some(:loop_bar(_))
+      )
+      ends = line_ends(printed[slice.page], sheet, foot + slice.top - slice.first)
+
+      // Both slanted lines end at the last edge.
+      expect ends.filter(x => area.x < x < area.x + area.width).sorted()
+        == (edges + edges.last_items(1)).sorted()
+    }
   }
 }

@@ -11,6 +11,7 @@ pub table Phrase | text: Str {
   long           | "print the sum of all the odd numbers so far"
   long_word      | "a measurements b"
   wide           | "合計を表示する"
+  right_to_left  | "הדפס את sum"
 }
 
 // Steps that build a tree. `close` ends the innermost branch or loop, and `leave` ends the one at
