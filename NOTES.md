@@ -45,6 +45,8 @@
 - A chart or a panel is closed across its whole width: by a solid line where it ends, and by dashes
   on both sides of a cut.
 - A word that's wider than its box is cut with no hyphen, which would look like a minus.
+- A single character that's wider than its box, such as a long conjunct in Devanagari, is printed
+  smaller, to fit.
 - Right-to-left text is set from the right, but the chart itself isn't mirrored.
 - Saving replaces this program's earlier pages in the folder, and removes those past the new last
   page. If some other file has the name of a new page, nothing is saved, and the exit code is 2.

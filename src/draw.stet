@@ -26,6 +26,13 @@ fn View.lines(self, words: Wrapped) -> List<Text> {
   copy words.lines[min(@first, words.lines.size)..min(@end, words.lines.size)]
 }
 
+// A line is too wide only if it's a single character, such as a long conjunct in Devanagari, which
+// can't be wrapped. That shrinks to fit.
+fn View.label(self, text: Str) -> Label {
+  scale = min(1.0, (@width() - F64(padding)) / text_width(text))
+  Label { text, left: 0.0, baseline: 0.0, scale }
+}
+
 fn view_of(cell: Cell, slice: Slice) -> View? {
   area = cell.area
   first = max(area.y, slice.first)
@@ -113,9 +120,10 @@ fn draw_content(cell: Cell, view: View, labels: Labels, edit marks: List<Mark>) 
 fn draw_lines(words: Wrapped, view: View, is_bold: Bool, edit marks: List<Mark>) {
   is_right_to_left = reads_right_to_left(words.text)
   for row, text in view.lines(words) {
-    left = if is_right_to_left { view.right - inset - text_width(text) } else { view.left + inset }
+    label = view.label(text)
+    left = if is_right_to_left { view.right - inset - label.width() } else { view.left + inset }
     y = view.top + F64(row) + baseline
-    marks.push(:label(Label { text, left, baseline: y, is_bold, is_right_to_left }))
+    marks.push(:label(Label { ..label, left, baseline: y, is_bold, is_right_to_left }))
   }
 }
 
@@ -138,23 +146,23 @@ fn draw_reference(name: Str, view: View, edit marks: List<Mark>) {
 // question fits between them, and otherwise as little further down the sides as clears it.
 fn draw_question(words: Wrapped, fan: Fan, view: View, labels: Labels, edit marks: List<Mark>) {
   View { left, right, top, bottom, .. } = view
-  lines = view.lines(words)
+  lines = view.lines(words).map(text => view.label(text))
   has_fan = view.end > words.lines.size
   apex = left + F64(fan.edges[fan.edges.size - 1])
   var start = if has_fan { top } else { bottom }
-  for row, text in lines {
+  for row, label in lines {
     foot = top + F64(row) + baseline + descent
-    start = max(start, bottom - (bottom - foot) * view.width() / (text_width(text) + F64(padding)))
+    start = max(start, bottom - (bottom - foot) * view.width() / (label.width() + F64(padding)))
   }
 
   is_right_to_left = reads_right_to_left(words.text)
-  for row, text in lines {
+  for row, label in lines {
     y = top + F64(row) + baseline
     descended = if y + descent > start { (y + descent - start) / (bottom - start) } else { 0.0 }
     middle = (1.0 - descended) * (left + right) / 2.0 + descended * apex
     marks.push(:label(Label {
-      text,
-      left: middle - text_width(text) / 2.0,
+      ..label,
+      left: middle - label.width() / 2.0,
       baseline: y,
       is_right_to_left,
     }))

@@ -36,6 +36,12 @@ test "a Hebrew step keeps to the right, on all its lines" {
   expect lines.map(label => label.left + label.width()) == [9.5, 9.5]
 }
 
+test "a character that's wider than its box is shrunk to fit" {
+  // The five consonants are one character to a reader, so they're never parted.
+  labels = labels_in(drawn("if x\n  र्त्स्न्य", 10)).filter(label => label.text == "र्त्स्न्य")
+  expect labels.map(label => (label.left, label.width())) == [(0.5, 4.0)]
+}
+
 // The corners of a label's ink, less a hair for rounding.
 fn corners(label: Label) -> (Point, Point) {
   (

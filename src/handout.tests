@@ -1,5 +1,6 @@
 // These tests read the lines and the texts back from the SVG, since that's what gets printed.
 import ./boxes { Cell, Rect }
+import ./chart { Statement }
 import ./content { Content }
 import ./keywords { Keywords }
 import ./pages { Slice }
@@ -216,9 +217,11 @@ fn check_box(cell: Cell, slice: Slice, sheet: Sheet, writing: [Writing]) -> Int 
     expect found.map(item => item.text) == row_of(cell.content, row - y)
     count += found.size
 
-    // Only a yes, a no or a panel's name may be smaller than the font.
+    // A statement is in the font's size, unless it's one character that's too wide for the box.
     if found is [only] and cell.content is not :reference(_) {
-      expect only.size == F64(sheet.font_size)
+      is_too_wide =
+        unicode.grapheme_count(only.text) == 1 and unicode.display_width(only.text) >= width
+      expect (only.size == F64(sheet.font_size)) != is_too_wide
     }
   }
 
@@ -246,6 +249,26 @@ test "each line of text is printed in its own box and row, and nothing else is" 
       here.sum(slice => all[slice.figure].cells.sum(cell => check_box(cell, slice, sheet, writing)))
     expect above.size + boxed + below.size == writing.size
   }
+}
+
+test "the notes in the margin stay on the paper, however long the title is" (sheet: Sheet) {
+  body = List.filled(sheet.rows(), Statement.step("a"))
+  room = Room { page: sheet.characters(), minimum: 5 }
+  printed = render(
+    [Chart { title: "title ".repeat(40).trim(), body }],
+    Keywords.of(:en).labels,
+    sheet,
+    room,
+  )
+  printable = Area {
+    left: 42.0,
+    right: sheet.width() - 42.0,
+    top: 20.0,
+    bottom: sheet.height() - 20.0,
+  }
+
+  expect writing_on(printed[1]).any(item => item.text.starts_with("… title"))
+  expect writing_on(printed[1]).all(item => printable.holds(item.area))
 }
 
 // Returns where the solid lines end that come down from above to the grid line `y`.

@@ -5,12 +5,15 @@ import ./parse
 
 pub fn body_of(text: Str) -> List<Statement> { parse.parse(text, Keywords.of(:en))[0].body }
 
+// The last character of `conjunct`, and the only one of `syllable`, is wider than a narrow column.
 pub table Phrase | text: Str {
   short          | "x"
   medium         | "add one to it"
   long           | "print the sum of all the odd numbers so far"
   long_word      | "a measurements b"
   wide           | "合計を表示する"
+  conjunct       | "कार्त्स्न्य"
+  syllable       | "ᄀᄀᄀᄀᄀ가"
   right_to_left  | "הדפס את sum"
 }
 
