@@ -1,8 +1,6 @@
 // What one rectangle of a chart shows.
 import ./chart { Panel, TestPosition, Written, written }
-
-// A text as it was written, and the lines that it's drawn on, one to a row.
-pub data Wrapped { text: Text, lines: List<Text> }
+import ./wrap { Wrapped }
 
 // The row below a question, where slanted lines lead to its columns. `edges` says where each column
 // but the first begins, from the question's left side.

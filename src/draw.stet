@@ -1,11 +1,12 @@
 // Draws the cells of a figure that fall on one page.
 import ./boxes { Cell }
-import ./content { Fan, Wrapped }
+import ./content { Fan }
 import ./figures { Figure, panel_name }
 import ./keywords { Labels }
 import ./marks { Label, Mark, Point, Tint, ascent, descent, reads_right_to_left, text_width }
 import ./metrics { bar_width, padding }
 import ./pages { Slice }
+import ./wrap { Wrapped }
 
 const inset = F64(padding) / 2.0
 
@@ -105,8 +106,7 @@ fn draw_content(cell: Cell, view: View, labels: Labels, edit marks: List<Mark>) 
     :step(words) | :loop_test(words, _) | :case_label(words) =>
       draw_lines(words, view, false, edit marks)
     :question(words, fan) => draw_question(words, fan, view, labels, edit marks)
-    :more_cases(fan) =>
-      draw_question(Wrapped { text: "…", lines: ["…"] }, fan, view, labels, edit marks)
+    :more_cases(fan) => draw_question(Wrapped("…", 1), fan, view, labels, edit marks)
     :reference(panel) => draw_reference(panel_name(labels.part, panel.number), view, edit marks)
     :empty => {
       middle = Point { x: (view.left + view.right) / 2.0, y: (view.top + view.bottom) / 2.0 }

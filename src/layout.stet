@@ -3,15 +3,15 @@ import ./boxes { Block, leaf, shown, side_by_side, stack }
 import ./chart {
   Branch, Decision, Repetition, Statement, written, written_branch, written_statement,
 }
-import ./content { Content, Fan, Wrapped }
+import ./content { Content, Fan }
 import ./metrics { ColumnWidth, bar_width, padding }
 import ./widths
-import ./wrap { Paragraph }
+import ./wrap { Wrapped }
 
 fn wrapped(text: Str, width: Int) -> Wrapped {
   claim result.text == text
 
-  Wrapped { text, lines: Paragraph(text).lines(width - padding) }
+  Wrapped(text, width - padding)
 }
 
 // The block of a whole chart or panel, below its caption.

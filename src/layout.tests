@@ -1,4 +1,5 @@
 import ./samples { Move, body_of, build, narrowest }
+import ./wrap { Paragraph }
 
 fn words_of(content: Content) -> Wrapped? {
   match content {

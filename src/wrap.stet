@@ -6,7 +6,24 @@ import unicode
 data Glyph { start: Size, end: Size, width: Int, is_space: Bool, starts_word: Bool }
 
 // A text that's measured once, so that it can be tried at many widths.
-pub type Paragraph { text: Str, glyphs: List<Glyph>, width: Int }
+pub type Paragraph { pub readonly text: Str, glyphs: List<Glyph>, width: Int }
+  claim if @glyphs.is_empty() { @width == 0 } else { @glyphs[0].start == 0 }
+
+// A text as it was written, and the lines that it's drawn on, one to a row.
+pub type Wrapped { pub readonly text: Text, pub readonly lines: List<Text> }
+  claim spells(@lines, @text.bytes)
+
+// The text is just these lines, in this order, each followed by nothing but spaces.
+pub spec fn spells(lines: [Text], text: [u8]) -> Bool {
+  last = lines.last() else return text.size == 0
+  any at in 0..=text.size {
+    is_line_of(last.bytes, text[at..]) and spells(lines[..lines.size - 1], text[..at])
+  }
+}
+
+pub spec fn is_line_of(line: [u8], piece: [u8]) -> Bool {
+  line.is_prefix_of(piece) and every at in line.size..piece.size { piece[at].is_space() }
+}
 
 // The size of a wrapped text, and how many of its lines end in the middle of a word.
 pub data Extent { lines: Int, cuts: Int }
@@ -25,6 +42,8 @@ fn can_break_between(before: Str, after: Str) -> Bool {
 pub fn is_wide(c: Char) -> Bool { unicode.char_width(c) == 2 }
 
 pub fn Paragraph.new(text: Str) -> Paragraph {
+  claim result.text == text
+
   var glyphs = List<Glyph>(), start = 0
   for glyph in unicode.graphemes(text) {
     glyphs.push(Glyph {
@@ -71,16 +90,32 @@ pub fn Paragraph.extent(self, width: Int) -> Extent {
   extent
 }
 
+// Returns the byte at which a glyph starts, or the text's end after the last one.
+fn Paragraph.offset(self, glyph: Size) -> Size {
+  if glyph < @glyphs.size { @glyphs[glyph].start } else { @text.size }
+}
+
 // An empty text takes one blank line.
 pub fn Paragraph.lines(self, width: Int) -> List<Text> {
+  require width > 0
+  claim spells(result, @text.bytes)
+
   if @width <= width { return [@text] }
 
   var lines = List<Text>(), first = 0
   while first < @glyphs.size {
+    invariant @offset(first) <= @text.size and spells(lines, @text.bytes[..@offset(first)])
+
     next = @next_line(first, width)
-    lines.push(@text[@glyphs[first].start..@glyphs[next - 1].end].trim_end())
+    lines.push(@text[@offset(first)..@offset(next)].trim_end())
     first = next
   }
 
   lines
+}
+
+pub fn Wrapped.new(text: Str, width: Int) -> Wrapped {
+  claim result.text == text
+
+  Wrapped { text, lines: Paragraph(text).lines(width) }
 }
