@@ -1,7 +1,8 @@
 // A rectangle that's divided again and again, across or down. Widths are in characters, and heights
 // in rows of text. This module alone decides where things are, so it's where the tiling is proved.
 import ./chart { Written }
-import ./content { Content, shown_in }
+import ./content { Content, rows_in, shown_in }
+import ./shape { Shape, seen_in }
 
 pub data Rect { x: Int, y: Int, width: Int, height: Int } where width > 0 and height > 0
 
@@ -13,7 +14,7 @@ type Inside = leaf(Content) | stacked(List<Block>) | side_by_side(List<Block>)
 pub type Block { pub readonly width: Int, pub readonly height: Int, inside: Inside }
   claim @width > 0 and @height > 0
   claim match @inside {
-    :leaf(_) => true
+    :leaf(content) => @height >= rows_in(content)
     :stacked(parts) => parts.size > 0
       and @height == parts.sum(part => part.height)
       and every part in parts { part.width == @width }
@@ -30,9 +31,19 @@ pub spec fn shown(block: Block) -> [Written] {
   }
 }
 
+pub spec fn shape_of(block: Block) -> Shape {
+  match block.inside {
+    :leaf(content) => :box(seen_in(content))
+    :stacked(parts) => :stacked(parts.map(part => shape_of(part)))
+    :side_by_side(parts) => :side_by_side(parts.map(part => shape_of(part)))
+  }
+}
+
 pub fn leaf(width: Int, height: Int, take content: Content) -> Block {
   require width > 0 and height > 0
+  proved require height >= rows_in(content)
   claim result.width == width and shown(result) == shown_in(old content)
+  claim shape_of(result) == :box(seen_in(old content))
 
   Block { width, height, inside: :leaf(content) }
 }
@@ -41,6 +52,7 @@ pub fn stack(take parts: List<Block>) -> Block {
   require parts.size > 0 and parts.all(part => part.width == parts[0].width)
   claim result.width == (old parts)[0].width
   claim shown(result) == (old parts).flat_map(part => shown(part))
+  claim shape_of(result) == :stacked((old parts).map(part => shape_of(part)))
 
   Block { width: parts[0].width, height: parts.sum(part => part.height), inside: :stacked(parts) }
 }
@@ -49,6 +61,7 @@ pub fn side_by_side(take parts: List<Block>) -> Block {
   require parts.size > 0
   claim result.width == (old parts).sum(part => part.width)
   claim shown(result) == (old parts).flat_map(part => shown(part))
+  claim shape_of(result) == :side_by_side((old parts).map(part => shape_of(part)))
 
   var height = 1
   for part in parts { height = max(height, part.height) }
@@ -68,10 +81,69 @@ pub spec fn layers(cells: [Cell], x: Int, y: Int) -> Int {
 
 pub spec fn reading(cells: [Cell]) -> [Written] { cells.flat_map(cell => shown_in(cell.content)) }
 
+// The cells divide this rectangle just as the shape says, and each has a row for each of its lines.
+pub spec fn arranged(
+  cells: [Cell],
+  shape: Shape,
+  left: Int,
+  top: Int,
+  width: Int,
+  height: Int,
+) -> Bool {
+  match shape {
+    :box(shown) => cells is [Cell { area, content }]
+      and area.x == left
+      and area.y == top
+      and area.width == width
+      and area.height == height
+      and seen_in(content) == shown
+      and rows_in(content) <= height
+    :stacked(parts) => are_stacked(cells, parts, left, top, width, height)
+    :side_by_side(parts) => are_side_by_side(cells, parts, left, top, width, height)
+  }
+}
+
+// The last part takes the foot of the rectangle, and the others take the rest.
+pub spec fn are_stacked(
+  cells: [Cell],
+  parts: [Shape],
+  left: Int,
+  top: Int,
+  width: Int,
+  height: Int,
+) -> Bool {
+  if parts.size == 0 { return cells.size == 0 and height == 0 }
+  any at in 0..=cells.size {
+    any used in 0..height {
+      are_stacked(cells[..at], parts[..parts.size - 1], left, top, width, used)
+        and arranged(cells[at..], parts[parts.size - 1], left, top + used, width, height - used)
+    }
+  }
+}
+
+// The last part takes the right side of the rectangle, and the others take the rest.
+pub spec fn are_side_by_side(
+  cells: [Cell],
+  parts: [Shape],
+  left: Int,
+  top: Int,
+  width: Int,
+  height: Int,
+) -> Bool {
+  if parts.size == 0 { return cells.size == 0 and width == 0 }
+  any at in 0..=cells.size {
+    any used in 0..width {
+      are_side_by_side(cells[..at], parts[..parts.size - 1], left, top, used, height)
+        and arranged(cells[at..], parts[parts.size - 1], left + used, top, width - used, height)
+    }
+  }
+}
+
 pub fn Block.cells(self) -> List<Cell> {
   // Each point of the block is in exactly one cell, and no other point is in any.
   claim every x: Int, y: Int { layers(result, x, y) == covers(0, 0, @width, @height, x, y) }
   claim reading(result) == shown(self)
+  claim arranged(result, shape_of(self), 0, 0, @width, @height)
 
   var cells = List<Cell>()
   place(self, 0, 0, @height, edit cells)
@@ -86,6 +158,8 @@ fn place(block: Block, left: Int, top: Int, height: Int, edit cells: List<Cell>)
   }
 
   claim reading(cells) == reading(old cells) + shown(block)
+  claim (old cells).is_prefix_of(cells)
+  claim arranged(cells[(old cells).size..], shape_of(block), left, top, block.width, height)
 
   match block.inside {
     :leaf(content) =>
@@ -101,6 +175,15 @@ fn place(block: Block, left: Int, top: Int, height: Int, edit cells: List<Cell>)
         }
 
         invariant reading(cells) == reading(old cells) + parts[..at].flat_map(done => shown(done))
+        invariant (old cells).is_prefix_of(cells)
+        invariant are_stacked(
+          cells[(old cells).size..],
+          parts[..at].map(done => shape_of(done)),
+          left,
+          top,
+          block.width,
+          used,
+        )
 
         share = if at == parts.size - 1 { height - used } else { part.height }
         place(part, left, top + used, share, edit cells)
@@ -116,6 +199,15 @@ fn place(block: Block, left: Int, top: Int, height: Int, edit cells: List<Cell>)
         }
 
         invariant reading(cells) == reading(old cells) + parts[..at].flat_map(done => shown(done))
+        invariant (old cells).is_prefix_of(cells)
+        invariant are_side_by_side(
+          cells[(old cells).size..],
+          parts[..at].map(done => shape_of(done)),
+          left,
+          top,
+          used,
+          height,
+        )
 
         place(part, left + used, top, height, edit cells)
         used += part.width

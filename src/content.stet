@@ -28,3 +28,12 @@ pub spec fn shown_in(content: Content) -> [Written] {
     :reference(panel) => written(panel.body)
   }
 }
+
+// A box with fewer rows than this would lose some of its lines, or its question's fan.
+pub spec fn rows_in(content: Content) -> Int {
+  match content {
+    :caption(words) | :step(words) | :loop_test(words, _) | :case_label(words) => words.lines.size
+    :question(words, _) => words.lines.size + 1
+    :empty | :loop_bar(_) | :more_cases(_) | :reference(_) => 1
+  }
+}

@@ -1,10 +1,18 @@
 // Turns charts into the rectangles of a handout: each chart, and then its panels.
-import ./boxes { Cell, covers, layers, reading }
+import ./boxes { Cell, arranged, covers, layers, reading }
 import ./chart { Chart, Panel, Statement, written }
 import ./layout
 import ./panels { Room }
+import ./shape { figure_shape }
 
-pub data Figure { caption: Text?, width: Int, height: Int, cells: List<Cell> } where height > 0
+// `body` is what the cells show, with a panel in place of each part that moved.
+pub data Figure {
+  caption: Text?,
+  width: Int,
+  height: Int,
+  cells: List<Cell>,
+  body: ProofOnly<List<Statement>>,
+} where height > 0
 
 // Panels are named A to Z, then AA, AB and so on. `part` is the word for one.
 pub fn panel_name(part: Str, number: Int) -> Text {
@@ -29,8 +37,19 @@ fn figure(caption: Text?, body: [Statement], room: Room, edit count: Int) -> Fig
   // order.
   claim reading(result.cells) == written(body)
 
-  block = layout.figure_block(caption, panels.fit(body, room, edit count), room.minimum, room.page)
-  Figure { caption, width: block.width, height: block.height, cells: block.cells() }
+  // Each statement's boxes are inside its own branch or loop.
+  claim written(result.body) == written(body)
+  claim arranged(result.cells, figure_shape(caption, result.body), 0, 0, room.page, result.height)
+
+  fitted = panels.fit(body, room, edit count)
+  block = layout.figure_block(caption, fitted, room.minimum, room.page)
+  Figure {
+    caption,
+    width: block.width,
+    height: block.height,
+    cells: block.cells(),
+    body: proof_only(fitted),
+  }
 }
 
 // Leaves only each panel's number behind. If a reference kept its statements, a long chain of
