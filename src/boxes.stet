@@ -1,7 +1,6 @@
 // A rectangle that's divided again and again, across or down. Widths are in characters, and heights
 // in rows of text. This module alone decides where things are, so it's where the tiling is proved.
-import ./chart { Written }
-import ./content { Content, rows_in, shown_in }
+import ./content { Content, rows_in }
 import ./shape { Shape, seen_in }
 
 pub data Rect { x: Int, y: Int, width: Int, height: Int } where width > 0 and height > 0
@@ -22,15 +21,6 @@ pub type Block { pub readonly width: Int, pub readonly height: Int, inside: Insi
       and every part in parts { part.height <= @height }
   }
 
-// What a block shows, from top to bottom and from left to right.
-pub spec fn shown(block: Block) -> [Written] {
-  match block.inside {
-    :leaf(content) => shown_in(content)
-    :stacked(parts) => parts.flat_map(part => shown(part))
-    :side_by_side(parts) => parts.flat_map(part => shown(part))
-  }
-}
-
 pub spec fn shape_of(block: Block) -> Shape {
   match block.inside {
     :leaf(content) => :box(seen_in(content))
@@ -42,7 +32,7 @@ pub spec fn shape_of(block: Block) -> Shape {
 pub fn leaf(width: Int, height: Int, take content: Content) -> Block {
   require width > 0 and height > 0
   proved require height >= rows_in(content)
-  claim result.width == width and shown(result) == shown_in(old content)
+  claim result.width == width
   claim shape_of(result) == :box(seen_in(old content))
 
   Block { width, height, inside: :leaf(content) }
@@ -51,7 +41,6 @@ pub fn leaf(width: Int, height: Int, take content: Content) -> Block {
 pub fn stack(take parts: List<Block>) -> Block {
   require parts.size > 0 and parts.all(part => part.width == parts[0].width)
   claim result.width == (old parts)[0].width
-  claim shown(result) == (old parts).flat_map(part => shown(part))
   claim shape_of(result) == :stacked((old parts).map(part => shape_of(part)))
 
   Block { width: parts[0].width, height: parts.sum(part => part.height), inside: :stacked(parts) }
@@ -60,7 +49,6 @@ pub fn stack(take parts: List<Block>) -> Block {
 pub fn side_by_side(take parts: List<Block>) -> Block {
   require parts.size > 0
   claim result.width == (old parts).sum(part => part.width)
-  claim shown(result) == (old parts).flat_map(part => shown(part))
   claim shape_of(result) == :side_by_side((old parts).map(part => shape_of(part)))
 
   var height = 1
@@ -78,8 +66,6 @@ pub spec fn covers(left: Int, top: Int, width: Int, height: Int, x: Int, y: Int)
 pub spec fn layers(cells: [Cell], x: Int, y: Int) -> Int {
   cells.sum(cell => covers(cell.area.x, cell.area.y, cell.area.width, cell.area.height, x, y))
 }
-
-pub spec fn reading(cells: [Cell]) -> [Written] { cells.flat_map(cell => shown_in(cell.content)) }
 
 // The cells divide this rectangle just as the shape says, and each has a row for each of its lines.
 pub spec fn arranged(
@@ -142,7 +128,6 @@ pub spec fn are_side_by_side(
 pub fn Block.cells(self) -> List<Cell> {
   // Each point of the block is in exactly one cell, and no other point is in any.
   claim every x: Int, y: Int { layers(result, x, y) == covers(0, 0, @width, @height, x, y) }
-  claim reading(result) == shown(self)
   claim arranged(result, shape_of(self), 0, 0, @width, @height)
 
   var cells = List<Cell>()
@@ -157,7 +142,6 @@ fn place(block: Block, left: Int, top: Int, height: Int, edit cells: List<Cell>)
     layers(cells, x, y) == layers(old cells, x, y) + covers(left, top, block.width, height, x, y)
   }
 
-  claim reading(cells) == reading(old cells) + shown(block)
   claim (old cells).is_prefix_of(cells)
   claim arranged(cells[(old cells).size..], shape_of(block), left, top, block.width, height)
 
@@ -174,7 +158,6 @@ fn place(block: Block, left: Int, top: Int, height: Int, edit cells: List<Cell>)
             == layers(old cells, x, y) + covers(left, top, block.width, used, x, y)
         }
 
-        invariant reading(cells) == reading(old cells) + parts[..at].flat_map(done => shown(done))
         invariant (old cells).is_prefix_of(cells)
         invariant are_stacked(
           cells[(old cells).size..],
@@ -198,7 +181,6 @@ fn place(block: Block, left: Int, top: Int, height: Int, edit cells: List<Cell>)
           layers(cells, x, y) == layers(old cells, x, y) + covers(left, top, used, height, x, y)
         }
 
-        invariant reading(cells) == reading(old cells) + parts[..at].flat_map(done => shown(done))
         invariant (old cells).is_prefix_of(cells)
         invariant are_side_by_side(
           cells[(old cells).size..],

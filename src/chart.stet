@@ -28,36 +28,34 @@ pub fn Question.text(self) -> Str {
   }
 }
 
-// What the teacher wrote: a line's text, or a branch or a loop with nothing in it.
-pub spec type Written = words([u8]) | nothing
+// What the teacher wrote, nested as she wrote it. It's the same whatever has moved to panels.
+pub spec type Written =
+  | step([u8])
+  | repetition([u8], TestPosition, [Written])
+  | decision(Question, [WrittenBranch])
+
+pub spec data WrittenBranch { label: Text?, body: List<Written> }
 
 pub spec fn written(body: [Statement]) -> [Written] {
-  if body.size == 0 { [:nothing] } else { body.flat_map(statement => written_statement(statement)) }
+  body.flat_map(statement => written_statement(statement))
 }
 
 pub spec fn written_statement(statement: Statement) -> [Written] {
   match statement {
-    :step(text) => [:words(text.bytes)]
-    :repetition(repetition) => match repetition.position {
-      :before => [Written.words(repetition.text.bytes)] + written(repetition.body)
-      :after => written(repetition.body) + [Written.words(repetition.text.bytes)]
-    }
-    :decision(decision) => written_question(decision.question)
-      + decision.branches.flat_map(branch => written_branch(branch))
+    :step(text) => [:step(text.bytes)]
+    :repetition(repetition) => [
+      :repetition(repetition.text.bytes, repetition.position, written(repetition.body)),
+    ]
+    :decision(decision) => [
+      :decision(decision.question, decision.branches.flat_map(branch => written_branch(branch))),
+    ]
     :panel(panel) => written(panel.body)
   }
 }
 
-pub spec fn written_question(question: Question) -> [Written] {
-  match question {
-    :condition(text) | :selector(text) => [:words(text.bytes)]
-    :more_cases => []
-  }
-}
-
-pub spec fn written_branch(branch: Branch) -> [Written] {
-  match branch.label {
-    some(label) => [Written.words(label.bytes)] + written(branch.body)
-    none => written(branch.body)
-  }
+// A column that holds a switch's later cases stands for those cases.
+pub spec fn written_branch(branch: Branch) -> [WrittenBranch] {
+  body = written(branch.body)
+  if branch.label is none and body is [:decision(:more_cases, later)] { return later }
+  [WrittenBranch { label: branch.label, body }]
 }

@@ -1,5 +1,5 @@
 // What one rectangle of a chart shows.
-import ./chart { Panel, TestPosition, Written, written }
+import ./chart { Panel, TestPosition }
 import ./wrap { Wrapped }
 
 // The row below a question, where slanted lines lead to its columns. `edges` says where each column
@@ -16,18 +16,6 @@ pub type Content =
   | case_label(Wrapped)
   | more_cases(Fan)
   | reference(Panel)
-
-// What a reader learns of the pseudocode from one rectangle, and the panel that it points to.
-pub spec fn shown_in(content: Content) -> [Written] {
-  match content {
-    :step(words) | :loop_test(words, _) | :question(words, _) | :case_label(words) => [
-      :words(words.text.bytes),
-    ]
-    :empty => [:nothing]
-    :caption(_) | :loop_bar(_) | :more_cases(_) => []
-    :reference(panel) => written(panel.body)
-  }
-}
 
 // A box with fewer rows than this would lose some of its lines, or its question's fan.
 pub spec fn rows_in(content: Content) -> Int {

@@ -1,5 +1,5 @@
 // Turns charts into the rectangles of a handout: each chart, and then its panels.
-import ./boxes { Cell, arranged, covers, layers, reading }
+import ./boxes { Cell, arranged, covers, layers }
 import ./chart { Chart, Panel, Statement, written }
 import ./layout
 import ./panels { Room }
@@ -34,10 +34,7 @@ fn figure(caption: Text?, body: [Statement], room: Room, edit count: Int) -> Fig
   }
 
   // With the panels that they point to, they show each statement and each empty branch once, in
-  // order.
-  claim reading(result.cells) == written(body)
-
-  // Each statement's boxes are inside its own branch or loop.
+  // order, and inside its own branch or loop.
   claim written(result.body) == written(body)
   claim arranged(result.cells, figure_shape(caption, result.body), 0, 0, room.page, result.height)
 

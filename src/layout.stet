@@ -1,8 +1,6 @@
 // Turns statements into blocks of a given width. They have to fit in it at the minimum width.
-import ./boxes { Block, leaf, shape_of, shown, side_by_side, stack }
-import ./chart {
-  Branch, Decision, Repetition, Statement, written, written_branch, written_statement,
-}
+import ./boxes { Block, leaf, shape_of, side_by_side, stack }
+import ./chart { Branch, Decision, Repetition, Statement }
 import ./content { Content, Fan }
 import ./metrics { ColumnWidth, bar_width, padding }
 import ./shape { body_shape, branch_shape, figure_shape, statement_shape }
@@ -18,7 +16,6 @@ fn wrapped(text: Str, width: Int) -> Wrapped {
 // The block of a whole chart or panel, below its caption.
 pub fn figure_block(caption: Text?, body: [Statement], minimum: ColumnWidth, width: Int) -> Block {
   claim result.width == width
-  claim shown(result) == written(body)
   claim shape_of(result) == figure_shape(caption, body)
 
   block = body_block(body, minimum, width)
@@ -30,7 +27,6 @@ pub fn figure_block(caption: Text?, body: [Statement], minimum: ColumnWidth, wid
 fn body_block(body: [Statement], minimum: ColumnWidth, width: Int) -> Block {
   require width >= minimum
   claim result.width == width
-  claim shown(result) == written(body)
   claim shape_of(result) == body_shape(body)
 
   if body.is_empty() { return leaf(width, 1, :empty) }
@@ -39,7 +35,6 @@ fn body_block(body: [Statement], minimum: ColumnWidth, width: Int) -> Block {
 
 fn statement_block(statement: Statement, minimum: ColumnWidth, width: Int) -> Block {
   claim result.width == width
-  claim shown(result) == written_statement(statement)
   claim shape_of(result) == statement_shape(statement)
 
   match statement {
@@ -55,7 +50,6 @@ fn statement_block(statement: Statement, minimum: ColumnWidth, width: Int) -> Bl
 
 fn repetition_block(repetition: Repetition, minimum: ColumnWidth, width: Int) -> Block {
   claim result.width == width
-  claim shown(result) == written_statement(:repetition(repetition))
   claim shape_of(result) == statement_shape(:repetition(repetition))
 
   words = wrapped(repetition.text, width)
@@ -70,14 +64,11 @@ fn repetition_block(repetition: Repetition, minimum: ColumnWidth, width: Int) ->
 
 fn decision_block(decision: Decision, minimum: ColumnWidth, width: Int) -> Block {
   claim result.width == width
-  claim shown(result) == written_statement(:decision(decision))
   claim shape_of(result) == statement_shape(:decision(decision))
 
   shares = widths.choose(decision.branches, minimum, width)
   var columns = List<Block>(), edges = List<Int>(), edge = 0
   for at, branch in decision.branches {
-    invariant columns.flat_map(column => shown(column))
-      == decision.branches[..at].flat_map(done => written_branch(done))
     invariant columns.map(column => shape_of(column))
       == decision.branches[..at].map(done => branch_shape(done))
 
@@ -100,7 +91,6 @@ fn decision_block(decision: Decision, minimum: ColumnWidth, width: Int) -> Block
 
 fn branch_block(branch: Branch, minimum: ColumnWidth, width: Int) -> Block {
   claim result.width == width
-  claim shown(result) == written_branch(branch)
   claim shape_of(result) == branch_shape(branch)
 
   body = body_block(branch.body, minimum, width)
