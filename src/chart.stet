@@ -28,6 +28,20 @@ pub fn Question.text(self) -> Str {
   }
 }
 
+// Nothing in the body has been moved to a panel.
+pub spec fn is_whole(body: [Statement]) -> Bool {
+  every statement in body { is_whole_statement(statement) }
+}
+
+pub spec fn is_whole_statement(statement: Statement) -> Bool {
+  match statement {
+    :step(_) => true
+    :repetition(repetition) => is_whole(repetition.body)
+    :decision(decision) => every branch in decision.branches { is_whole(branch.body) }
+    :panel(_) => false
+  }
+}
+
 // What the teacher wrote, nested as she wrote it. It's the same whatever has moved to panels.
 pub spec type Written =
   | step([u8])

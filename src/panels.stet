@@ -1,7 +1,8 @@
 // Moves the parts that are too deep for the page to panels. It works from the outside in, so the
 // outer structure stays in the main chart for as long as there's room for its columns.
 import ./chart {
-  Branch, Decision, Panel, Repetition, Statement, written, written_branch, written_statement,
+  Branch, Decision, Panel, Repetition, Statement, is_whole, is_whole_statement, written,
+  written_branch, written_statement,
 }
 import ./metrics { ColumnWidth, bar_width }
 
@@ -10,6 +11,9 @@ pub data Room { page: Int, minimum: ColumnWidth } where page >= 2 * minimum
 
 // The width that a body needs when every column in it has the minimum width.
 pub spec fn needed(body: [Statement], minimum: Int) -> Int {
+  claim result >= minimum
+  claim every statement in body { needed_by(statement, minimum) <= result }
+
   if body.size == 0 { return minimum }
   max(needed(body[..body.size - 1], minimum), needed_by(body[body.size - 1], minimum))
 }
@@ -19,6 +23,62 @@ pub spec fn needed_by(statement: Statement, minimum: Int) -> Int {
     :step(_) | :panel(_) => minimum
     :repetition(repetition) => bar_width + needed(repetition.body, minimum)
     :decision(decision) => decision.branches.sum(branch => needed(branch.body, minimum))
+  }
+}
+
+// No panel in the body could come back without the body outgrowing `width`. That's so even if
+// all that's nested in the panel's one statement were left behind.
+pub spec fn moved_only_for_room(body: [Statement], width: Int, minimum: Int) -> Bool {
+  every statement in body { moved_only_for_room_in(statement, width, minimum) }
+}
+
+pub spec fn moved_only_for_room_in(statement: Statement, width: Int, minimum: Int) -> Bool {
+  match statement {
+    :step(_) => true
+    :repetition(repetition) => moved_only_for_room(repetition.body, width - bar_width, minimum)
+    :decision(decision) => every branch in decision.branches {
+      // A branch could have all the room that the others don't need.
+      moved_only_for_room(
+        branch.body,
+        width - needed_by(statement, minimum) + needed(branch.body, minimum),
+        minimum,
+      )
+    }
+    :panel(panel) => match panel.body {
+      [:repetition(_)] => bar_width + minimum > width
+      [:decision(decision)] => decision.branches.size * minimum > width
+      else => false
+    }
+  }
+}
+
+proof fn holds_when_narrower(body: [Statement], width: Int, narrower: Int, minimum: Int) {
+  require is_whole(body) or (narrower <= width and moved_only_for_room(body, width, minimum))
+  claim moved_only_for_room(body, narrower, minimum)
+
+  prove every statement in body { moved_only_for_room_in(statement, narrower, minimum) } by {
+    holds_when_narrower_in(statement, width, narrower, minimum)
+  }
+}
+
+proof fn holds_when_narrower_in(statement: Statement, width: Int, narrower: Int, minimum: Int) {
+  require is_whole_statement(statement)
+    or (narrower <= width and moved_only_for_room_in(statement, width, minimum))
+  claim moved_only_for_room_in(statement, narrower, minimum)
+
+  match statement {
+    :step(_) | :panel(_) => {}
+    :repetition(repetition) =>
+      holds_when_narrower(repetition.body, width - bar_width, narrower - bar_width, minimum)
+    :decision(decision) => {
+      all = needed_by(statement, minimum)
+      prove every branch in decision.branches {
+        moved_only_for_room(branch.body, narrower - all + needed(branch.body, minimum), minimum)
+      } by {
+        own = needed(branch.body, minimum)
+        holds_when_narrower(branch.body, width - all + own, narrower - all + own, minimum)
+      }
+    }
   }
 }
 
@@ -46,17 +106,30 @@ fn least_width_of(statement: Statement, minimum: ColumnWidth) -> Int {
 pub fn fit(body: [Statement], room: Room, edit count: Int) -> List<Statement> {
   claim written(result) == written(body)
   claim if needed(body, room.minimum) <= room.page { result == body }
+  claim needed(result, room.minimum) <= room.page
+  claim if is_whole(body) { moved_only_for_room(result, room.page, room.minimum) }
 
   fit_body(body, room.page, room, edit count)
 }
 
 fn fit_body(body: [Statement], width: Int, room: Room, edit count: Int) -> List<Statement> {
+  proved require width >= room.minimum
   claim written(result) == written(body)
   claim if needed(body, room.minimum) <= width { result == body }
+  claim needed(result, room.minimum) <= width
+  claim if is_whole(body) { moved_only_for_room(result, width, room.minimum) }
+
+  prove if is_whole(body) { moved_only_for_room(body, width, room.minimum) } by {
+    holds_when_narrower(body, width, width, room.minimum)
+  }
 
   if least_width(body, room.minimum) <= width { return copy body }
   var fitted = List<Statement>()
-  for statement in body {
+  for at, statement in body {
+    invariant written(fitted) == written(body[..at])
+    invariant needed(fitted, room.minimum) <= width
+    invariant if is_whole(body) { moved_only_for_room(fitted, width, room.minimum) }
+
     fitted.push(fit_statement(statement, width, room, edit count))
   }
 
@@ -64,7 +137,10 @@ fn fit_body(body: [Statement], width: Int, room: Room, edit count: Int) -> List<
 }
 
 fn fit_statement(statement: Statement, width: Int, room: Room, edit count: Int) -> Statement {
+  proved require width >= room.minimum
   claim written_statement(result) == written_statement(statement)
+  claim needed_by(result, room.minimum) <= width
+  claim if is_whole_statement(statement) { moved_only_for_room_in(result, width, room.minimum) }
 
   match statement {
     :step(_) | :panel(_) => statement
@@ -97,6 +173,8 @@ fn move_out(statement: Statement, edit count: Int) -> Statement {
 fn fold_cases(decision: Decision, columns: Int) -> Decision {
   require 2 <= columns < decision.branches.size
   claim written_statement(:decision(result)) == written_statement(:decision(decision))
+  claim result.branches.size == columns
+  claim if is_whole_statement(:decision(decision)) { is_whole_statement(:decision(result)) }
 
   later = Decision { question: :more_cases, branches: copy decision.branches[columns - 1..] }
   var branches = copy decision.branches[..columns - 1]
@@ -106,16 +184,43 @@ fn fold_cases(decision: Decision, columns: Int) -> Decision {
 
 // Each branch may use all the width that the earlier ones left and the later ones haven't reserved.
 fn fit_decision(decision: Decision, width: Int, room: Room, edit count: Int) -> Statement {
+  proved require decision.branches.size * room.minimum <= width
   claim written_statement(result) == written_statement(:decision(decision))
+  claim needed_by(result, room.minimum) <= width
+  claim if is_whole_statement(:decision(decision)) {
+    moved_only_for_room_in(result, width, room.minimum)
+  }
 
   reserved = reserve(decision.branches, width, room.minimum)
   var branches = List<Branch>(), spare = width - reserved.sum()
   for at, branch in decision.branches {
     invariant branches.flat_map(done => written_branch(done))
       == decision.branches[..at].flat_map(done => written_branch(done))
+    invariant spare >= 0
+      and spare + branches.sum(done => needed(done.body, room.minimum)) + reserved[at..].sum()
+        == width
+    invariant if is_whole_statement(:decision(decision)) {
+      every done in branches {
+        moved_only_for_room(done.body, needed(done.body, room.minimum) + spare, room.minimum)
+      }
+    }
 
     body = fit_body(branch.body, reserved[at] + spare, room, edit count)
+    spec before = spare
     spare -= least_width(body, room.minimum) - reserved[at]
+    prove if is_whole_statement(:decision(decision)) {
+      every done in branches {
+        moved_only_for_room(done.body, needed(done.body, room.minimum) + spare, room.minimum)
+      }
+    } by {
+      prove every done in branches {
+        moved_only_for_room(done.body, needed(done.body, room.minimum) + spare, room.minimum)
+      } by {
+        own = needed(done.body, room.minimum)
+        holds_when_narrower(done.body, own + before, own + spare, room.minimum)
+      }
+    }
+
     branches.push(Branch { label: branch.label, body })
   }
 
@@ -125,9 +230,18 @@ fn fit_decision(decision: Decision, width: Int, room: Room, edit count: Int) -> 
 // Reserves the minimum for every branch, and then all that it needs for as many as possible, the
 // narrowest first. That keeps one deep branch from pushing its small neighbors out to panels.
 fn reserve(branches: [Branch], width: Int, minimum: ColumnWidth) -> List<Int> {
+  proved require branches.size * minimum <= width
+  claim result.size == branches.size and result.sum() <= width
+  claim every at, share in result {
+    share == minimum or share == needed(branches[at].body, minimum)
+  }
+
   needs = branches.map(branch => least_width(branch.body, minimum))
   var reserved = List.filled(branches.size, Int(minimum)), spare = width - branches.size * minimum
   for at in List.filled_by(needs.size, at => at).sorted_by(at => needs[at]) {
+    invariant spare >= 0 and reserved.size == branches.size and reserved.sum() + spare <= width
+    invariant every index, share in reserved { share == minimum or share == needs[index] }
+
     extra = needs[at] - minimum
     if extra > spare { break }
     reserved[at] = needs[at]
