@@ -28,6 +28,20 @@ pub fn Question.text(self) -> Str {
   }
 }
 
+// The panels that a body refers to, in order. Those inside them aren't counted.
+pub spec fn panels_in(body: [Statement]) -> [Panel] {
+  body.flat_map(statement => panels_in_statement(statement))
+}
+
+pub spec fn panels_in_statement(statement: Statement) -> [Panel] {
+  match statement {
+    :step(_) => []
+    :repetition(repetition) => panels_in(repetition.body)
+    :decision(decision) => decision.branches.flat_map(branch => panels_in(branch.body))
+    :panel(panel) => [panel]
+  }
+}
+
 // Nothing in the body has been moved to a panel.
 pub spec fn is_whole(body: [Statement]) -> Bool {
   every statement in body { is_whole_statement(statement) }

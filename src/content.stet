@@ -1,5 +1,5 @@
 // What one rectangle of a chart shows.
-import ./chart { Panel, TestPosition }
+import ./chart { TestPosition }
 import ./wrap { Wrapped }
 
 // The row below a question, where slanted lines lead to its columns. `edges` says where each column
@@ -15,7 +15,7 @@ pub type Content =
   | question(Wrapped, Fan)
   | case_label(Wrapped)
   | more_cases(Fan)
-  | reference(Panel)
+  | reference(Int)  // the panel's number
 
 // A box with fewer rows than this would lose some of its lines, or its question's fan.
 pub spec fn rows_in(content: Content) -> Int {

@@ -107,7 +107,7 @@ fn draw_content(cell: Cell, view: View, labels: Labels, edit marks: List<Mark>) 
       draw_lines(words, view, false, edit marks)
     :question(words, fan) => draw_question(words, fan, view, labels, edit marks)
     :more_cases(fan) => draw_question(Wrapped("…", 1), fan, view, labels, edit marks)
-    :reference(panel) => draw_reference(panel_name(labels.part, panel.number), view, edit marks)
+    :reference(number) => draw_reference(panel_name(labels.part, number), view, edit marks)
     :empty => {
       middle = Point { x: (view.left + view.right) / 2.0, y: (view.top + view.bottom) / 2.0 }
       marks.push(:empty_sign(middle))

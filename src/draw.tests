@@ -107,7 +107,7 @@ test "every line of text is drawn once, wherever the pages end" (
       | :question(words, _)
       | :case_label(words) => words.lines
     :more_cases(_) => ["…"]
-    :reference(panel) => [panel_name("Abschnitt", panel.number)]
+    :reference(number) => [panel_name("Abschnitt", number)]
     :empty | :loop_bar(_) => List<Text>()
   })
 

@@ -1,18 +1,23 @@
 // Turns charts into the rectangles of a handout: each chart, and then its panels.
 import ./boxes { Cell, arranged, covers, layers }
-import ./chart { Chart, Panel, Statement, written }
+import ./chart { Chart, Panel, Statement, is_whole, panels_in, written }
 import ./layout
-import ./panels { Room }
+import ./panels { Room, moved_only_for_room, needed }
 import ./shape { figure_shape }
 
 // `body` is what the cells show, with a panel in place of each part that moved.
-pub data Figure {
-  caption: Text?,
-  width: Int,
-  height: Int,
-  cells: List<Cell>,
-  body: ProofOnly<List<Statement>>,
+pub type Figure {
+  pub readonly caption: Text?,
+  pub readonly width: Int,
+  pub readonly height: Int,
+  pub readonly cells: List<Cell>,
+  pub readonly body: ProofOnly<List<Statement>>,
 } where height > 0
+  // The cells fill one rectangle, with no gap and no overlap.
+  claim every x: Int, y: Int { layers(@cells, x, y) == covers(0, 0, @width, @height, x, y) }
+
+  // They show each statement and each empty branch once, in order, inside its own branch or loop.
+  claim arranged(@cells, figure_shape(@caption, @body), 0, 0, @width, @height)
 
 // Panels are named A to Z, then AA, AB and so on. `part` is the word for one.
 pub fn panel_name(part: Str, number: Int) -> Text {
@@ -25,21 +30,34 @@ pub fn panel_name(part: Str, number: Int) -> Text {
   "{part} {letters}"
 }
 
-// `count` is the number of panels so far.
-fn figure(caption: Text?, body: [Statement], room: Room, edit count: Int) -> Figure {
-  // The cells fill one rectangle as wide as the page, with no gap and no overlap.
-  claim result.width == room.page
-  claim every x: Int, y: Int {
-    layers(result.cells, x, y) == covers(0, 0, room.page, result.height, x, y)
-  }
+fn panel_caption(part: Str, number: Int, title: Text?) -> Text {
+  name = panel_name(part, number)
+  if title is some(text) { "{name} ({text})" } else { name }
+}
 
-  // With the panels that they point to, they show each statement and each empty branch once, in
-  // order, and inside its own branch or loop.
-  claim written(result.body) == written(body)
-  claim arranged(result.cells, figure_shape(caption, result.body), 0, 0, room.page, result.height)
+// With the panels that it refers to, the figure shows just what was written. It's as wide as the
+// page, and a part moved out of it only for lack of room.
+spec fn shows(figure: Figure, body: [Statement], room: Room) -> Bool {
+  written(figure.body) == written(body)
+    and figure.width == room.page
+    and (needed(body, room.minimum) > room.page or figure.body == body)
+    and (not is_whole(body) or moved_only_for_room(figure.body, room.page, room.minimum))
+}
+
+// Adds the parts that it moves out to `moved`. `count` is the number of panels so far.
+fn figure(
+  caption: Text?,
+  body: [Statement],
+  room: Room,
+  edit count: Int,
+  edit moved: List<Panel>,
+) -> Figure {
+  claim result.caption == caption and shows(result, body, room)
+  claim moved == old moved + panels_in(result.body)
 
   fitted = panels.fit(body, room, edit count)
   block = layout.figure_block(caption, fitted, room.minimum, room.page)
+  add_panels(fitted, edit moved)
   Figure {
     caption,
     width: block.width,
@@ -49,35 +67,46 @@ fn figure(caption: Text?, body: [Statement], room: Room, edit count: Int) -> Fig
   }
 }
 
-// Leaves only each panel's number behind. If a reference kept its statements, a long chain of
-// panels would hold a copy of its whole tail in every link.
-fn take_panels(edit figure: Figure) -> List<Panel> {
-  var taken = List<Panel>()
-  for edit cell in figure.cells {
-    if edit cell.content is :reference(panel) {
-      taken.push(Panel { number: panel.number, body: replace(edit panel.body, []) })
+fn add_panels(body: [Statement], edit moved: List<Panel>) {
+  claim moved == old moved + panels_in(body)
+
+  for at, statement in body {
+    invariant moved == old moved + panels_in(body[..at])
+
+    match statement {
+      :step(_) => {}
+      :repetition(repetition) => add_panels(repetition.body, edit moved)
+      :decision(decision) => for index, branch in decision.branches {
+        invariant moved
+          == old moved
+            + panels_in(body[..at])
+            + decision.branches[..index].flat_map(done => panels_in(done.body))
+
+        add_panels(branch.body, edit moved)
+      }
+      :panel(panel) => moved.push(panel)
+    }
+  }
+}
+
+// A panel's statements are dropped once it's drawn. Otherwise a long chain of panels would hold a
+// copy of its whole tail in every link.
+fn chart_figures(chart: Chart, room: Room, part: Str, edit count: Int) -> List<Figure> {
+  var moved = List<Panel>()
+  var found: List<Figure> = [figure(chart.title, chart.body, room, edit count, edit moved)]
+  while not moved.is_empty() {
+    waiting = replace(edit moved, [])
+    for panel in waiting {
+      caption = panel_caption(part, panel.number, chart.title)
+      found.push(figure(caption, panel.body, room, edit count, edit moved))
     }
   }
 
-  taken
+  found
 }
 
 pub fn figures(charts: [Chart], room: Room, part: Str) -> List<Figure> {
   var found = List<Figure>(), count = 0
-  for chart in charts {
-    var next = found.size
-    found.push(figure(chart.title, chart.body, room, edit count))
-    while next < found.size {
-      moved = take_panels(edit found[next])
-      for panel in moved {
-        name = panel_name(part, panel.number)
-        caption = if chart.title is some(title) { "{name} ({title})" } else { name }
-        found.push(figure(caption, panel.body, room, edit count))
-      }
-
-      next += 1
-    }
-  }
-
+  for chart in charts { found.append(chart_figures(chart, room, part, edit count)) }
   found
 }

@@ -23,8 +23,8 @@ fn read_from(figure: Figure, all: [Figure]) -> List<Text> {
   figure.cells.flat_map(cell => match cell.content {
     :step(words) | :loop_test(words, _) | :question(words, _) | :case_label(words) => [words.text]
     :empty => [""]
-    :reference(panel) => {
-      named = all.filter(other => other.caption == panel_name("Part", panel.number))
+    :reference(number) => {
+      named = all.filter(other => other.caption == panel_name("Part", number))
       expect named.size == 1
       read_from(named[0], all)
     }

@@ -193,7 +193,7 @@ fn row_of(content: Content, row: Int) -> List<Text> {
       | :question(words, _)
       | :case_label(words) => if row < words.lines.size { [words.lines[row]] } else { [] }
     :more_cases(_) => if row == 0 { ["…"] } else { [] }
-    :reference(panel) => if row == 0 { [figures.panel_name("Part", panel.number)] } else { [] }
+    :reference(number) => if row == 0 { [figures.panel_name("Part", number)] } else { [] }
     :empty | :loop_bar(_) => []
   }
 }

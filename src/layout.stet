@@ -44,7 +44,7 @@ fn statement_block(statement: Statement, minimum: ColumnWidth, width: Int) -> Bl
     }
     :repetition(repetition) => repetition_block(repetition, minimum, width)
     :decision(decision) => decision_block(decision, minimum, width)
-    :panel(panel) => leaf(width, 1, :reference(panel))
+    :panel(panel) => leaf(width, 1, :reference(panel.number))
   }
 }
 

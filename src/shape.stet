@@ -85,6 +85,6 @@ pub spec fn seen_in(content: Content) -> Shown {
     }
     :case_label(words) => :case_label(words.text.bytes)
     :more_cases(_) => :more_cases
-    :reference(panel) => :reference(panel.number)
+    :reference(number) => :reference(number)
   }
 }
