@@ -1,6 +1,6 @@
 // Makes a handout's pages from its charts.
 import unicode
-import ./chart { Chart }
+import ./chart { Chart, is_whole }
 import ./draw
 import ./figures { Figure }
 import ./keywords { Labels }
@@ -17,6 +17,8 @@ const note_below = 17.0
 
 // Returns each page as an SVG file.
 pub fn render(charts: [Chart], labels: Labels, sheet: Sheet, room: Room) -> List<Text> {
+  proved require every chart in charts { is_whole(chart.body) }
+
   drawn = figures.figures(charts, room, labels.part)
   by_page = pages.paginate(drawn, sheet.rows()).chunks_by(slice => slice.page)
   var files = List<Text>()

@@ -1,8 +1,8 @@
 // Moves the parts that are too deep for the page to panels. It works from the outside in, so the
 // outer structure stays in the main chart for as long as there's room for its columns.
 import ./chart {
-  Branch, Decision, Panel, Repetition, Statement, is_whole, is_whole_statement, written,
-  written_branch, written_statement,
+  Branch, Decision, Panel, Repetition, Statement, is_whole, is_whole_statement, panels_in,
+  panels_in_statement, written, written_branch, written_statement,
 }
 import ./metrics { ColumnWidth, bar_width }
 
@@ -48,6 +48,36 @@ pub spec fn moved_only_for_room_in(statement: Statement, width: Int, minimum: In
       [:repetition(_)] => bar_width + minimum > width
       [:decision(decision)] => decision.branches.size * minimum > width
       else => false
+    }
+  }
+}
+
+// These are the panels after the `before`th, up to the `after`th, and nothing has left them yet.
+pub spec fn are_new(panels: [Panel], before: Int, after: Int) -> Bool {
+  after == before + panels.size
+    and every at, panel in panels { panel.number == before + at + 1 and is_whole(panel.body) }
+}
+
+proof fn whole_has_no_panels(body: [Statement]) {
+  require is_whole(body)
+  claim panels_in(body).size == 0
+
+  prove every statement in body { panels_in_statement(statement).size == 0 } by {
+    whole_has_no_panels_in(statement)
+  }
+}
+
+proof fn whole_has_no_panels_in(statement: Statement) {
+  require is_whole_statement(statement)
+  claim panels_in_statement(statement).size == 0
+
+  match statement {
+    :step(_) | :panel(_) => {}
+    :repetition(repetition) => whole_has_no_panels(repetition.body)
+    :decision(decision) => {
+      prove every branch in decision.branches { panels_in(branch.body).size == 0 } by {
+        whole_has_no_panels(branch.body)
+      }
     }
   }
 }
@@ -104,31 +134,33 @@ fn least_width_of(statement: Statement, minimum: ColumnWidth) -> Int {
 // Returns a body that fits the page. What's in a new panel isn't fitted yet. `count` is the number
 // of panels so far.
 pub fn fit(body: [Statement], room: Room, edit count: Int) -> List<Statement> {
+  proved require is_whole(body)
   claim written(result) == written(body)
   claim if needed(body, room.minimum) <= room.page { result == body }
   claim needed(result, room.minimum) <= room.page
-  claim if is_whole(body) { moved_only_for_room(result, room.page, room.minimum) }
+  claim moved_only_for_room(result, room.page, room.minimum)
+  claim are_new(panels_in(result), old count, count)
 
   fit_body(body, room.page, room, edit count)
 }
 
 fn fit_body(body: [Statement], width: Int, room: Room, edit count: Int) -> List<Statement> {
-  proved require width >= room.minimum
+  proved require is_whole(body) and width >= room.minimum
   claim written(result) == written(body)
   claim if needed(body, room.minimum) <= width { result == body }
   claim needed(result, room.minimum) <= width
-  claim if is_whole(body) { moved_only_for_room(result, width, room.minimum) }
+  claim moved_only_for_room(result, width, room.minimum)
+  claim are_new(panels_in(result), old count, count)
 
-  prove if is_whole(body) { moved_only_for_room(body, width, room.minimum) } by {
-    holds_when_narrower(body, width, width, room.minimum)
-  }
-
+  proof holds_when_narrower(body, width, width, room.minimum)
+  proof whole_has_no_panels(body)
   if least_width(body, room.minimum) <= width { return copy body }
   var fitted = List<Statement>()
   for at, statement in body {
     invariant written(fitted) == written(body[..at])
     invariant needed(fitted, room.minimum) <= width
-    invariant if is_whole(body) { moved_only_for_room(fitted, width, room.minimum) }
+    invariant moved_only_for_room(fitted, width, room.minimum)
+    invariant are_new(panels_in(fitted), old count, count)
 
     fitted.push(fit_statement(statement, width, room, edit count))
   }
@@ -137,10 +169,11 @@ fn fit_body(body: [Statement], width: Int, room: Room, edit count: Int) -> List<
 }
 
 fn fit_statement(statement: Statement, width: Int, room: Room, edit count: Int) -> Statement {
-  proved require width >= room.minimum
+  proved require is_whole_statement(statement) and width >= room.minimum
   claim written_statement(result) == written_statement(statement)
   claim needed_by(result, room.minimum) <= width
-  claim if is_whole_statement(statement) { moved_only_for_room_in(result, width, room.minimum) }
+  claim moved_only_for_room_in(result, width, room.minimum)
+  claim are_new(panels_in_statement(result), old count, count)
 
   match statement {
     :step(_) | :panel(_) => statement
@@ -184,41 +217,38 @@ fn fold_cases(decision: Decision, columns: Int) -> Decision {
 
 // Each branch may use all the width that the earlier ones left and the later ones haven't reserved.
 fn fit_decision(decision: Decision, width: Int, room: Room, edit count: Int) -> Statement {
+  proved require is_whole_statement(:decision(decision))
   proved require decision.branches.size * room.minimum <= width
   claim written_statement(result) == written_statement(:decision(decision))
   claim needed_by(result, room.minimum) <= width
-  claim if is_whole_statement(:decision(decision)) {
-    moved_only_for_room_in(result, width, room.minimum)
-  }
+  claim moved_only_for_room_in(result, width, room.minimum)
+  claim are_new(panels_in_statement(result), old count, count)
 
-  reserved = reserve(decision.branches, width, room.minimum)
+  minimum = room.minimum
+  reserved = reserve(decision.branches, width, minimum)
   var branches = List<Branch>(), spare = width - reserved.sum()
   for at, branch in decision.branches {
     invariant branches.flat_map(done => written_branch(done))
       == decision.branches[..at].flat_map(done => written_branch(done))
     invariant spare >= 0
-      and spare + branches.sum(done => needed(done.body, room.minimum)) + reserved[at..].sum()
-        == width
-    invariant if is_whole_statement(:decision(decision)) {
-      every done in branches {
-        moved_only_for_room(done.body, needed(done.body, room.minimum) + spare, room.minimum)
-      }
+    invariant spare + branches.sum(done => needed(done.body, minimum)) + reserved[at..].sum()
+      == width
+    invariant every done in branches {
+      moved_only_for_room(done.body, needed(done.body, minimum) + spare, minimum)
     }
+
+    invariant are_new(branches.flat_map(done => panels_in(done.body)), old count, count)
 
     body = fit_body(branch.body, reserved[at] + spare, room, edit count)
     spec before = spare
-    spare -= least_width(body, room.minimum) - reserved[at]
-    prove if is_whole_statement(:decision(decision)) {
-      every done in branches {
-        moved_only_for_room(done.body, needed(done.body, room.minimum) + spare, room.minimum)
-      }
+    spare -= least_width(body, minimum) - reserved[at]
+
+    // The spare width never grows, so what an earlier branch had no room for still doesn't fit.
+    prove every done in branches {
+      moved_only_for_room(done.body, needed(done.body, minimum) + spare, minimum)
     } by {
-      prove every done in branches {
-        moved_only_for_room(done.body, needed(done.body, room.minimum) + spare, room.minimum)
-      } by {
-        own = needed(done.body, room.minimum)
-        holds_when_narrower(done.body, own + before, own + spare, room.minimum)
-      }
+      own = needed(done.body, minimum)
+      holds_when_narrower(done.body, own + before, own + spare, minimum)
     }
 
     branches.push(Branch { label: branch.label, body })

@@ -1,5 +1,5 @@
 // Reads indented pseudocode.
-import ./chart { Branch, Chart, Decision, Repetition, Statement }
+import ./chart { Branch, Chart, Decision, Repetition, Statement, is_whole, is_whole_statement }
 import ./keywords { Keywords, Role }
 import ./mistake { Mistake }
 import ./pattern { goes_on_after_colon, without_colon }
@@ -49,6 +49,10 @@ fn misread(line: Int, problem: Str) -> Mistake {
 }
 
 pub fn parse(text: Str, keywords: Keywords) -> List<Chart> {
+  claim if succeeds {
+    every chart in result { is_whole(chart.body) }
+  }
+
   lines = source.lines(text).map(line => classify(line, keywords))
   margin = copy (lines.first() else return []).indent
   var parser = Parser { keywords, lines }, charts = List<Chart>()
@@ -85,6 +89,8 @@ fn Parser.inner_indent(self, at: Size, indent: Str) -> Text? {
 
 // A heading's chart is what's indented below it, or else all that follows up to the next heading.
 fn Parser.chart(edit self, margin: Str) -> Chart {
+  claim if succeeds { is_whole(result.body) }
+
   heading = @eat(margin, :heading)
   title: Text? = if heading is some(line) { without_colon(line.text) } else { none }
   if heading is some(line) and @inner_indent(@next, margin) is not none {
@@ -98,6 +104,8 @@ fn Parser.chart(edit self, margin: Str) -> Chart {
 
 // Reads the statements that are indented below `opener`. There may be none.
 fn Parser.body(edit self, opener: Line, depth: Int) -> List<Statement> {
+  claim if succeeds { is_whole(result) }
+
   indent = @inner_indent(@next, opener.indent) else {
     expect_no_step_after_colon(opener)
     return []
@@ -121,6 +129,8 @@ fn expect_no_step_after_colon(opener: Line) {
 
 // Reads the statement that begins with `line`, which is the next line.
 fn Parser.statement(edit self, line: Line, depth: Int) -> Statement {
+  claim if succeeds { is_whole_statement(result) }
+
   @next += 1
   role = line.role else return @step(line)
   match role {
@@ -157,6 +167,8 @@ fn Parser.expect_no_body(self, line: Line) {
 }
 
 fn Parser.decision(edit self, line: Line, depth: Int) -> Statement {
+  claim if succeeds { is_whole_statement(result) }
+
   yes = @body(line, depth)
   if yes.is_empty() and line.role is some(role) and @keywords.runs_on(role, line.text) {
     fail run_on(line.number, "branch")
@@ -178,6 +190,8 @@ fn Parser.decision(edit self, line: Line, depth: Int) -> Statement {
 
 // With nothing indented below it, a line such as "switch on the light" is a plain step.
 fn Parser.selection(edit self, line: Line, depth: Int) -> Statement {
+  claim if succeeds { is_whole_statement(result) }
+
   indent = @inner_indent(@next, line.indent) else return @step(line)
   var branches = List<Branch>()
   while @eat(indent, :choice) is some(choice) {
@@ -204,6 +218,8 @@ fn Parser.selection(edit self, line: Line, depth: Int) -> Statement {
 
 // The test is an "until", or a "while" with no body of its own. Without one, the loop is endless.
 fn Parser.repeat(edit self, line: Line, depth: Int) -> Statement {
+  claim if succeeds { is_whole_statement(result) }
+
   body = @body(line, depth)
   if @peek(line.indent) is some(next) {
     has_body = @inner_indent(@next + 1, line.indent) is not none
