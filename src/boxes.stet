@@ -1,6 +1,6 @@
 // A rectangle that's divided again and again, across or down. Widths are in characters, and heights
 // in rows of text. This module alone decides where things are, so it's where the tiling is proved.
-import ./content { Content, rows_in }
+import ./content { Content, is_wide_enough, rows_in }
 import ./shape { Shape, seen_in }
 
 pub data Rect { x: Int, y: Int, width: Int, height: Int } where width > 0 and height > 0
@@ -29,6 +29,17 @@ pub spec fn shape_of(block: Block) -> Shape {
   }
 }
 
+pub spec fn has_room(block: Block, minimum: Int) -> Bool {
+  match block.inside {
+    :leaf(content) => is_wide_enough(content, block.width, minimum)
+    :stacked(parts) | :side_by_side(parts) => every part in parts { has_room(part, minimum) }
+  }
+}
+
+pub spec fn all_have_room(cells: [Cell], minimum: Int) -> Bool {
+  every cell in cells { is_wide_enough(cell.content, cell.area.width, minimum) }
+}
+
 pub fn leaf(width: Int, height: Int, take content: Content) -> Block {
   require width > 0 and height > 0
   proved require height >= rows_in(content)
@@ -42,6 +53,9 @@ pub fn stack(take parts: List<Block>) -> Block {
   require parts.size > 0 and parts.all(part => part.width == parts[0].width)
   claim result.width == (old parts)[0].width
   claim shape_of(result) == :stacked((old parts).map(part => shape_of(part)))
+  claim every minimum: Int {
+    has_room(result, minimum) == (old parts).all(part => has_room(part, minimum))
+  }
 
   Block { width: parts[0].width, height: parts.sum(part => part.height), inside: :stacked(parts) }
 }
@@ -50,6 +64,9 @@ pub fn side_by_side(take parts: List<Block>) -> Block {
   require parts.size > 0
   claim result.width == (old parts).sum(part => part.width)
   claim shape_of(result) == :side_by_side((old parts).map(part => shape_of(part)))
+  claim every minimum: Int {
+    has_room(result, minimum) == (old parts).all(part => has_room(part, minimum))
+  }
 
   var height = 1
   for part in parts { height = max(height, part.height) }
@@ -129,6 +146,9 @@ pub fn Block.cells(self) -> List<Cell> {
   // Each point of the block is in exactly one cell, and no other point is in any.
   claim every x: Int, y: Int { layers(result, x, y) == covers(0, 0, @width, @height, x, y) }
   claim arranged(result, shape_of(self), 0, 0, @width, @height)
+  claim every minimum: Int {
+    if has_room(self, minimum) { all_have_room(result, minimum) }
+  }
 
   var cells = List<Cell>()
   place(self, 0, 0, @height, edit cells)
@@ -144,6 +164,11 @@ fn place(block: Block, left: Int, top: Int, height: Int, edit cells: List<Cell>)
 
   claim (old cells).is_prefix_of(cells)
   claim arranged(cells[(old cells).size..], shape_of(block), left, top, block.width, height)
+  claim every minimum: Int {
+    if has_room(block, minimum) and all_have_room(old cells, minimum) {
+      all_have_room(cells, minimum)
+    }
+  }
 
   match block.inside {
     :leaf(content) =>
@@ -156,6 +181,12 @@ fn place(block: Block, left: Int, top: Int, height: Int, edit cells: List<Cell>)
         invariant every x: Int, y: Int {
           layers(cells, x, y)
             == layers(old cells, x, y) + covers(left, top, block.width, used, x, y)
+        }
+
+        invariant every minimum: Int {
+          if has_room(block, minimum) and all_have_room(old cells, minimum) {
+            all_have_room(cells, minimum)
+          }
         }
 
         invariant (old cells).is_prefix_of(cells)
@@ -179,6 +210,12 @@ fn place(block: Block, left: Int, top: Int, height: Int, edit cells: List<Cell>)
         invariant used == parts[..at].sum(done => done.width)
         invariant every x: Int, y: Int {
           layers(cells, x, y) == layers(old cells, x, y) + covers(left, top, used, height, x, y)
+        }
+
+        invariant every minimum: Int {
+          if has_room(block, minimum) and all_have_room(old cells, minimum) {
+            all_have_room(cells, minimum)
+          }
         }
 
         invariant (old cells).is_prefix_of(cells)

@@ -25,3 +25,8 @@ pub spec fn rows_in(content: Content) -> Int {
     :empty | :loop_bar(_) | :more_cases(_) | :reference(_) => 1
   }
 }
+
+// Only a loop's bar may be narrower than the minimum.
+pub spec fn is_wide_enough(content: Content, width: Int, minimum: Int) -> Bool {
+  content is :loop_bar(_) or width >= minimum
+}

@@ -1,5 +1,5 @@
 // Turns charts into the rectangles of a handout: each chart, and then its panels.
-import ./boxes { Cell, arranged, covers, layers }
+import ./boxes { Cell, all_have_room, arranged, covers, layers }
 import ./chart { Chart, Panel, Statement, is_whole, panels_in, written }
 import ./layout
 import ./panels { Room, are_new, moved_only_for_room, needed }
@@ -68,10 +68,11 @@ fn panel_caption(part: Str, number: Int, title: Text?) -> Text {
 }
 
 // With the panels that it refers to, the figure shows just what was written. It's as wide as the
-// page, and a part moved out of it only for lack of room.
+// page, no column is narrower than the minimum, and a part moved out of it only for lack of room.
 spec fn shows(figure: Figure, body: [Statement], room: Room) -> Bool {
   written(figure.body) == written(body)
     and figure.width == room.page
+    and all_have_room(figure.cells, room.minimum)
     and (needed(body, room.minimum) > room.page or figure.body == body)
     and moved_only_for_room(figure.body, room.page, room.minimum)
 }

@@ -1,8 +1,9 @@
-// Turns statements into blocks of a given width. They have to fit in it at the minimum width.
-import ./boxes { Block, leaf, shape_of, side_by_side, stack }
+// Turns statements into blocks of a given width.
+import ./boxes { Block, has_room, leaf, shape_of, side_by_side, stack }
 import ./chart { Branch, Decision, Repetition, Statement }
 import ./content { Content, Fan }
 import ./metrics { ColumnWidth, bar_width, padding }
+import ./panels { needed, needed_by }
 import ./shape { body_shape, branch_shape, figure_shape, statement_shape }
 import ./widths
 import ./wrap { Wrapped }
@@ -15,7 +16,8 @@ fn wrapped(text: Str, width: Int) -> Wrapped {
 
 // The block of a whole chart or panel, below its caption.
 pub fn figure_block(caption: Text?, body: [Statement], minimum: ColumnWidth, width: Int) -> Block {
-  claim result.width == width
+  proved require needed(body, minimum) <= width
+  claim result.width == width and has_room(result, minimum)
   claim shape_of(result) == figure_shape(caption, body)
 
   block = body_block(body, minimum, width)
@@ -25,8 +27,8 @@ pub fn figure_block(caption: Text?, body: [Statement], minimum: ColumnWidth, wid
 }
 
 fn body_block(body: [Statement], minimum: ColumnWidth, width: Int) -> Block {
-  require width >= minimum
-  claim result.width == width
+  proved require needed(body, minimum) <= width
+  claim result.width == width and has_room(result, minimum)
   claim shape_of(result) == body_shape(body)
 
   if body.is_empty() { return leaf(width, 1, :empty) }
@@ -34,7 +36,8 @@ fn body_block(body: [Statement], minimum: ColumnWidth, width: Int) -> Block {
 }
 
 fn statement_block(statement: Statement, minimum: ColumnWidth, width: Int) -> Block {
-  claim result.width == width
+  proved require needed_by(statement, minimum) <= width
+  claim result.width == width and has_room(result, minimum)
   claim shape_of(result) == statement_shape(statement)
 
   match statement {
@@ -49,7 +52,8 @@ fn statement_block(statement: Statement, minimum: ColumnWidth, width: Int) -> Bl
 }
 
 fn repetition_block(repetition: Repetition, minimum: ColumnWidth, width: Int) -> Block {
-  claim result.width == width
+  proved require needed_by(:repetition(repetition), minimum) <= width
+  claim result.width == width and has_room(result, minimum)
   claim shape_of(result) == statement_shape(:repetition(repetition))
 
   words = wrapped(repetition.text, width)
@@ -63,7 +67,8 @@ fn repetition_block(repetition: Repetition, minimum: ColumnWidth, width: Int) ->
 }
 
 fn decision_block(decision: Decision, minimum: ColumnWidth, width: Int) -> Block {
-  claim result.width == width
+  proved require needed_by(:decision(decision), minimum) <= width
+  claim result.width == width and has_room(result, minimum)
   claim shape_of(result) == statement_shape(:decision(decision))
 
   shares = widths.choose(decision.branches, minimum, width)
@@ -71,6 +76,7 @@ fn decision_block(decision: Decision, minimum: ColumnWidth, width: Int) -> Block
   for at, branch in decision.branches {
     invariant columns.map(column => shape_of(column))
       == decision.branches[..at].map(done => branch_shape(done))
+    invariant every column in columns { has_room(column, minimum) }
 
     columns.push(branch_block(branch, minimum, shares[at]))
     if at > 0 { edges.push(edge) }
@@ -90,7 +96,8 @@ fn decision_block(decision: Decision, minimum: ColumnWidth, width: Int) -> Block
 }
 
 fn branch_block(branch: Branch, minimum: ColumnWidth, width: Int) -> Block {
-  claim result.width == width
+  proved require needed(branch.body, minimum) <= width
+  claim result.width == width and has_room(result, minimum)
   claim shape_of(result) == branch_shape(branch)
 
   body = body_block(branch.body, minimum, width)

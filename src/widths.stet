@@ -2,6 +2,7 @@
 // that it could be given, from the inside out, and so compares all the ways to divide the room.
 import ./chart { Branch, Statement }
 import ./metrics { ColumnWidth, bar_width, padding }
+import ./panels { needed, needed_by }
 import ./wrap { Paragraph }
 
 // Costs are compared field by field. `cuts` counts words that are cut in two, and `rows` is the
@@ -47,6 +48,8 @@ fn text_curve(text: Str, minimum: ColumnWidth, widest: Int, extra_rows: Int = 0)
 }
 
 fn body_curve(body: [Statement], minimum: ColumnWidth, widest: Int) -> Curve {
+  claim result.least == needed(body, minimum)
+
   var curve = Curve.of(minimum, widest, _ => Cost { rows: if body.is_empty() { 1 } else { 0 } })
   for statement in body {
     curve = curve.above(statement_curve(statement, minimum, widest))
@@ -56,6 +59,8 @@ fn body_curve(body: [Statement], minimum: ColumnWidth, widest: Int) -> Curve {
 }
 
 fn statement_curve(statement: Statement, minimum: ColumnWidth, widest: Int) -> Curve {
+  claim result.least == needed_by(statement, minimum)
+
   match statement {
     :step(text) => text_curve(text, minimum, widest)
     :repetition(repetition) => {
@@ -73,6 +78,8 @@ fn statement_curve(statement: Statement, minimum: ColumnWidth, widest: Int) -> C
 }
 
 fn column_curves(branches: [Branch], minimum: ColumnWidth, widest: Int) -> List<Curve> {
+  claim result.map(curve => curve.least) == branches.map(branch => needed(branch.body, minimum))
+
   branches.map(branch => {
     var curve = body_curve(branch.body, minimum, widest)
     if branch.label is some(label) { curve = curve.above(text_curve(label, minimum, widest)) }
@@ -85,7 +92,20 @@ fn column_curves(branches: [Branch], minimum: ColumnWidth, widest: Int) -> List<
 
 // Returns, for each column, the curve of that column together with all those to its right.
 fn joint_curves(take curves: List<Curve>, widest: Int) -> List<Curve> {
+  claim result.size == (old curves).size
+  claim every at, joint in result { joint.least == (old curves)[at..].sum(curve => curve.least) }
+
   for at in reverse 1..curves.size {
+    invariant curves.size == (old curves).size
+    invariant every index, curve in curves {
+      curve.least
+        == if index < at - 1 {
+          (old curves)[index].least
+        } else {
+          (old curves)[index..].sum(each => each.least)
+        }
+    }
+
     least = curves[at - 1].least + curves[at].least
     joint = Curve.of(least, widest, width => best_split(curves[at - 1], curves[at], width).1)
     curves[at - 1] = joint
@@ -96,6 +116,8 @@ fn joint_curves(take curves: List<Curve>, widest: Int) -> List<Curve> {
 
 // Returns the best width for `left` when it shares `width` with `right`, and what both then cost.
 fn best_split(left: Curve, right: Curve, width: Int) -> (Int, Cost) {
+  claim if left.least + right.least <= width { left.least <= result.0 <= width - right.least }
+
   var best = (left.least, left.at(left.least).beside(right.at(width - left.least)))
   for share in left.least + 1..=width - right.least {
     cost = left.at(share).beside(right.at(width - share))
@@ -105,16 +127,20 @@ fn best_split(left: Curve, right: Curve, width: Int) -> (Int, Cost) {
   best
 }
 
-// Divides `width` among a decision's branches. They have to fit in it at the minimum width.
+// Divides `width` among a decision's branches.
 pub fn choose(branches: [Branch], minimum: ColumnWidth, width: Int) -> List<Int> {
   require branches.size > 0
+  proved require branches.sum(branch => needed(branch.body, minimum)) <= width
   claim result.size == branches.size and result.sum() == width
+  claim every at, share in result { share >= needed(branches[at].body, minimum) }
 
   columns = column_curves(branches, minimum, width)
   joint = joint_curves(columns, width)
   var widths = List<Int>(), left = width
   for at in 1..branches.size {
     invariant widths.size == at - 1 and widths.sum() + left == width
+    invariant left >= joint[at - 1].least
+    invariant every done, given in widths { given >= columns[done].least }
 
     (share, _) = best_split(columns[at - 1], joint[at], left)
     widths.push(share)
