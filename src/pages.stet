@@ -63,6 +63,11 @@ spec fn is_on_page(slice: Slice, rows: Int) -> Bool {
   slice.first < slice.end and slice.top >= 0 and slice.top + slice.end - slice.first <= rows
 }
 
+spec fn is_whole_if_it_fits(slice: Slice, figures: [Figure], rows: Int) -> Bool {
+  0 <= slice.figure < figures.size
+    and (figures[slice.figure].height > rows or (slice.first == 0 and ends_figure(slice, figures)))
+}
+
 // The slices run without a break from the start of the first figure to row `row` of `figure`.
 spec fn reach(slices: [Slice], figure: Int, row: Int, figures: [Figure]) -> Bool {
   if slices.size == 0 { return figure == 0 and row == 0 }
@@ -85,6 +90,9 @@ pub fn paginate(figures: [Figure], rows: Int) -> List<Slice> {
   claim reach(result, figures.size, 0, figures)
   claim every slice in result { is_on_page(slice, rows) }
 
+  // Only a figure that's taller than a page is cut.
+  claim every slice in result { is_whole_if_it_fits(slice, figures, rows) }
+
   var slices = List<Slice>()
   for index, figure in figures {
     penalties = cut_penalties(figure)
@@ -92,6 +100,8 @@ pub fn paginate(figures: [Figure], rows: Int) -> List<Slice> {
     loop {
       invariant 0 <= first < figure.height and reach(slices, index, first, figures)
       invariant every slice in slices { is_on_page(slice, rows) }
+      invariant first == 0 or figure.height > rows
+      invariant every slice in slices { is_whole_if_it_fits(slice, figures, rows) }
 
       (page, top) = next_place(slices, first, figure.height, rows)
       free = rows - top
