@@ -13,11 +13,21 @@ fn page_number(name: Str) -> Int? {
   if number >= 1 and name == page_name(number) { number } else { none }
 }
 
-fn is_own_page(path: Path) -> Bool { io.read(path).starts_with(svg.signature) }
+fn is_own_page(path: Path) -> Bool {
+  claim never uses files except [files.read]
+  claim if succeeds {
+    any io.read(from, _) returned contents {
+      from == path and result == contents.starts_with(svg.signature)
+    }
+  }
+
+  io.read(path).starts_with(svg.signature)
+}
 
 // Removes the last pages of an earlier, longer handout, so that they aren't printed with this one.
 pub fn save(folder: Path, pages: [Text]) {
   claim before io.remove(removed, _) { is_own_page(removed) returned true }
+  claim never uses files except [files.read, io.make_folders, io.save, io.remove]
 
   io.make_folders(folder)
   names = io.list_names(folder)

@@ -10,6 +10,9 @@ import ./panels { Room }
 import ./parse
 import ./sheet { FontSize, Paper, Sheet }
 
+// Nothing else can change or remove a file, so the claims of `folder.save` cover the whole command.
+claim never uses files except [files.read, folder.save]
+
 // Draws indented pseudocode as a structogram, on printable SVG pages.
 data Options {
   file: cli.FileOrDash?,     // the pseudocode; without it, standard input is read

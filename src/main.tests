@@ -101,6 +101,23 @@ test "an earlier handout's pages go, and the teacher's own files stay" with scen
   })
 }
 
+test "a copy of a page stays under any other name, and so does a drawing under a page's"
+    with scenarios {
+  with_tool(() => {
+    expect run_command("in -o out").exit_code == 0
+    page = read_file("out/page-001.svg") else panic("it was saved")
+    copies = [
+      "page-2.svg", "page-0002.svg", "page-000.svg", "page-002", "002.svg", "page-002.svg.bak",
+    ]
+    for name in copies { write_file("out/{name}", page) }
+    drawing = `<svg xmlns="http://www.w3.org/2000/svg"/>`
+    write_file("out/page-002.svg", drawing)
+    expect run_command("-o out", input: "a").exit_code == 0
+    expect copies.all(name => read_file("out/{name}") == page)
+    expect read_file("out/page-002.svg") == drawing
+  })
+}
+
 test "mistakes are reported, and nothing is drawn" with scenarios {
   with_tool(() => {
     expect run_command("", input: "a\nuntil b")
