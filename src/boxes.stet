@@ -183,13 +183,6 @@ fn place(block: Block, left: Int, top: Int, height: Int, edit cells: List<Cell>)
             == layers(old cells, x, y) + covers(left, top, block.width, used, x, y)
         }
 
-        invariant every minimum: Int {
-          if has_room(block, minimum) and all_have_room(old cells, minimum) {
-            all_have_room(cells, minimum)
-          }
-        }
-
-        invariant (old cells).is_prefix_of(cells)
         invariant are_stacked(
           cells[(old cells).size..],
           parts[..at].map(done => shape_of(done)),
@@ -212,13 +205,6 @@ fn place(block: Block, left: Int, top: Int, height: Int, edit cells: List<Cell>)
           layers(cells, x, y) == layers(old cells, x, y) + covers(left, top, used, height, x, y)
         }
 
-        invariant every minimum: Int {
-          if has_room(block, minimum) and all_have_room(old cells, minimum) {
-            all_have_room(cells, minimum)
-          }
-        }
-
-        invariant (old cells).is_prefix_of(cells)
         invariant are_side_by_side(
           cells[(old cells).size..],
           parts[..at].map(done => shape_of(done)),

@@ -30,15 +30,6 @@ spec fn name_of(part: Str, number: Int) -> [u8] { part.bytes + [' '] + letters(n
 pub proof fn no_two_panels_share_a_name(part: Str, a: Int, b: Int) {
   require 0 <= a < b
   claim name_of(part, a) != name_of(part, b)
-
-  letters_differ(a, b)
-}
-
-proof fn letters_differ(a: Int, b: Int) {
-  require 0 <= a < b
-  claim letters(a) != letters(b)
-
-  if a > 0 and (a - 1) / 26 < (b - 1) / 26 { letters_differ((a - 1) / 26, (b - 1) / 26) }
 }
 
 pub fn panel_name(part: Str, number: Int) -> Text {
@@ -168,7 +159,6 @@ fn chart_figures(chart: Chart, room: Room, part: Str, edit count: Int) -> List<F
   var found: List<Figure> = [figure(chart.title, chart.body, room, edit count, edit moved)]
   while not moved.is_empty() {
     invariant is_under_way(found, moved, chart, room, part)
-    invariant are_new(referred_to(found), old count, count)
 
     waiting = replace(edit moved, [])
     for at, panel in waiting {

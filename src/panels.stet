@@ -1,5 +1,7 @@
 // Moves the parts that are too deep for the page to panels. It works from the outside in, so the
 // outer structure stays in the main chart for as long as there's room for its columns.
+part proofs/panels
+
 import ./chart {
   Branch, Decision, Panel, Repetition, Statement, is_whole, is_whole_statement, panels_in,
   panels_in_statement, written, written_branch, written_statement,
@@ -58,60 +60,6 @@ pub spec fn are_new(panels: [Panel], before: Int, after: Int) -> Bool {
     and every at, panel in panels { panel.number == before + at + 1 and is_whole(panel.body) }
 }
 
-proof fn whole_has_no_panels(body: [Statement]) {
-  require is_whole(body)
-  claim panels_in(body).size == 0
-
-  prove every statement in body { panels_in_statement(statement).size == 0 } by {
-    whole_has_no_panels_in(statement)
-  }
-}
-
-proof fn whole_has_no_panels_in(statement: Statement) {
-  require is_whole_statement(statement)
-  claim panels_in_statement(statement).size == 0
-
-  match statement {
-    :step(_) | :panel(_) => {}
-    :repetition(repetition) => whole_has_no_panels(repetition.body)
-    :decision(decision) => {
-      prove every branch in decision.branches { panels_in(branch.body).size == 0 } by {
-        whole_has_no_panels(branch.body)
-      }
-    }
-  }
-}
-
-proof fn holds_when_narrower(body: [Statement], width: Int, narrower: Int, minimum: Int) {
-  require is_whole(body) or (narrower <= width and moved_only_for_room(body, width, minimum))
-  claim moved_only_for_room(body, narrower, minimum)
-
-  prove every statement in body { moved_only_for_room_in(statement, narrower, minimum) } by {
-    holds_when_narrower_in(statement, width, narrower, minimum)
-  }
-}
-
-proof fn holds_when_narrower_in(statement: Statement, width: Int, narrower: Int, minimum: Int) {
-  require is_whole_statement(statement)
-    or (narrower <= width and moved_only_for_room_in(statement, width, minimum))
-  claim moved_only_for_room_in(statement, narrower, minimum)
-
-  match statement {
-    :step(_) | :panel(_) => {}
-    :repetition(repetition) =>
-      holds_when_narrower(repetition.body, width - bar_width, narrower - bar_width, minimum)
-    :decision(decision) => {
-      all = needed_by(statement, minimum)
-      prove every branch in decision.branches {
-        moved_only_for_room(branch.body, narrower - all + needed(branch.body, minimum), minimum)
-      } by {
-        own = needed(branch.body, minimum)
-        holds_when_narrower(branch.body, width - all + own, narrower - all + own, minimum)
-      }
-    }
-  }
-}
-
 fn least_width(body: [Statement], minimum: ColumnWidth) -> Int {
   claim result == needed(body, minimum)
 
@@ -152,16 +100,10 @@ fn fit_body(body: [Statement], width: Int, room: Room, edit count: Int) -> List<
   claim moved_only_for_room(result, width, room.minimum)
   claim are_new(panels_in(result), old count, count)
 
-  proof holds_when_narrower(body, width, width, room.minimum)
-  proof whole_has_no_panels(body)
+  proof nothing_moved(body, width, room.minimum)
   if least_width(body, room.minimum) <= width { return copy body }
   var fitted = List<Statement>()
-  for at, statement in body {
-    invariant written(fitted) == written(body[..at])
-    invariant needed(fitted, room.minimum) <= width
-    invariant moved_only_for_room(fitted, width, room.minimum)
-    invariant are_new(panels_in(fitted), old count, count)
-
+  for statement in body {
     fitted.push(fit_statement(statement, width, room, edit count))
   }
 

@@ -96,7 +96,6 @@ fn joint_curves(take curves: List<Curve>, widest: Int) -> List<Curve> {
   claim every at, joint in result { joint.least == (old curves)[at..].sum(curve => curve.least) }
 
   for at in reverse 1..curves.size {
-    invariant curves.size == (old curves).size
     invariant every index, curve in curves {
       curve.least
         == if index < at - 1 {
@@ -140,7 +139,6 @@ pub fn choose(branches: [Branch], minimum: ColumnWidth, width: Int) -> List<Int>
   for at in 1..branches.size {
     invariant widths.size == at - 1 and widths.sum() + left == width
     invariant left >= joint[at - 1].least
-    invariant every done, given in widths { given >= columns[done].least }
 
     (share, _) = best_split(columns[at - 1], joint[at], left)
     widths.push(share)
