@@ -158,6 +158,7 @@ fn chart_figures(chart: Chart, room: Room, part: Str, edit count: Int) -> List<F
   var moved = List<Panel>()
   var found: List<Figure> = [figure(chart.title, chart.body, room, edit count, edit moved)]
   while not moved.is_empty() {
+    // Each panel that's referred to is either drawn or in `moved`, in the order of their numbers.
     invariant is_under_way(found, moved, chart, room, part)
 
     waiting = replace(edit moved, [])

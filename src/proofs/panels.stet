@@ -17,10 +17,6 @@ proof fn nothing_moved_in(statement: Statement, width: Int, minimum: Int) {
   claim panels_in_statement(statement).size == 0
     and moved_only_for_room_in(statement, width, minimum)
 
-  if statement is :repetition(repetition) {
-    nothing_moved(repetition.body, width - bar_width, minimum)
-  }
-
   if statement is :decision(decision) {
     prove every branch in decision.branches { panels_in(branch.body).size == 0 } by {
       nothing_moved(branch.body, width, minimum)
