@@ -31,6 +31,11 @@ test "a deep branch doesn't push out a shallow neighbor" {
   expect fitted("if p\n if q\n  if r\n   if s\nelse\n if t", 40) == "p[q[1<r[s[|]|]>|]|t[|]]"
 }
 
+test "when there's room for only one of two branches, the left one has it" {
+  expect fitted("if p\n if q\nelse\n if r", 30) == "p[q[|]|1<r[|]>]"
+  expect fitted("if p\n if q\n  if r\nelse\n if s\n  if t", 30) == "p[q[1<r[|]>|]|2<s[t[|]|]>]"
+}
+
 test "a switch that's wider than the page goes on in a panel" {
   cases = "switch n\n case 1\n  a\n case 2\n  b\n case 3\n  c\n else\n  d"
   expect fitted(cases, 40) == "n[a|b|c|d]"
