@@ -7,13 +7,15 @@
 
 ## Rules that must always hold
 1. The blocks fill their parent, with no gaps and no overlaps.
-2. Every statement that I wrote appears once, in the order that I wrote it.
+2. Every statement that I wrote appears once, in the order that I wrote it, and inside the branch or
+   loop that I indented it under.
 3. An empty branch still gets a column that I can see.
 4. A part moves to its own panel only when it can't fit at the minimum width.
 5. No other choice of column widths gives a shorter chart without cutting more words.
 6. Everything is on the paper: no text leaves its box, and no box leaves its page.
 7. On the printed page, every box is closed on all four sides, except that a loop's bar joins its
    test, a case's label joins its question, and a cut is dashed.
+8. Each panel is drawn once, under the name that refers to it.
 
 ## Other rules that a user would notice
 - The minimum width is the least room for text in a column, empty or not. It's 12 characters unless

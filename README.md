@@ -48,19 +48,36 @@ writer's words, after them or both, as in `if = eğer ... ise`.
 
 ## What's proved and what's tested
 
-Proved, for any statements that get drawn:
-- The boxes of a chart or a panel fill one rectangle as wide as the page's text area, with no gap
-  and no overlap. So do the boxes inside each of its blocks.
-- Those boxes, with the parts that they refer to, hold each statement once and in its written order.
-  Each empty branch has a box of its own, with some width and some height.
-- Every row of every chart and panel is given one place on a page, in order, within the page's rows.
-- A chart that fits the page at the minimum width stays whole, with nothing moved to a panel.
-- A file is removed only after it was seen to begin as this program's pages do.
+The proofs begin with the tree of statements that the parser gives, and end with boxes, their lines
+of text and their rows on the pages. They're about the runs that finish.
 
-Checked on every run: no column is narrower than the minimum.
+Proved, for every chart and panel of a handout:
+- Its boxes fill one rectangle as wide as the page's text area, with no gap and no overlap. So do
+  the boxes inside each of its blocks.
+- With the panels that it refers to, it has each statement once, in its written order, and inside
+  its own branch or loop. A loop's body is beside its bar, and a decision's branches are in order
+  below its question. [src/shape.stet](src/shape.stet) defines that arrangement.
+- A box's lines are its text, in order, less only the spaces at their ends. It has a row for each.
+- Each empty branch has a box of its own. No box but a loop's bar is narrower than the minimum.
+- If it fits the page at the minimum width, nothing moves out of it. Otherwise, no part that moved
+  could be put back beside what stayed, even with every column at the minimum width and all that's
+  nested in that part left out.
+- Each reference has one panel, which holds the part that moved and has that number's name for its
+  caption. No two panels have the same name, and no panel is made without a reference.
+- Each of its rows is given one place on a page, in order, within the page's rows. It's cut only if
+  it's taller than a page.
+
+It's also proved that a file is removed only after it was seen to begin as this program's pages do.
 
 Only tested:
-- Reading the pseudocode and the keywords, wrapping text, naming and listing the panels, and turning
-  boxes into SVG, including that every box is closed and that no line runs through a text.
+- Reading the pseudocode and the keywords. Generated programs check that each line lands in the
+  branch or loop that its indentation gives, and that a tree which is written out reads back.
+- Turning boxes into SVG. Generated handouts are read back, to check that each line and each
+  reference's name is printed in its own box and row, that every box is closed, and that a
+  question's lines lead to its columns. Another test checks that no line runs through a text.
+- Where a text breaks, and that its lines fit across their box.
 - That the widths are the best ones, against a model that tries every split.
-- That in a chart which doesn't fit, what stays does fit, and no part that moved would have.
+- Which part moves when several compete for room, and where a tall chart is cut.
+- That the options give the page's size and the minimum width, and that saving replaces no file but
+  this program's pages.
+- That the command finishes without a crash, on damaged input and on very long, deep or wide input.
