@@ -62,8 +62,8 @@ Proved, for every chart and panel of a handout:
 - If it fits the page at the minimum width, nothing moves out of it. Otherwise, no part that moved
   could be put back beside what stayed, even with every column at the minimum width and all that's
   nested in that part left out.
-- Each reference has one panel, which holds the part that moved and has that number's name for its
-  caption. No two panels have the same name, and no panel is made without a reference.
+- Each reference has one panel, which holds the part that moved, and whose caption begins with that
+  reference's name. No two panels have the same name, and no panel is made without a reference.
 - Each of its rows is given one place on a page, in order, within the page's rows. It's cut only if
   it's taller than a page.
 
