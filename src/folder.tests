@@ -1,0 +1,15 @@
+import system { FakeDisk }
+
+with Fs, Disk, FileInfo, FileControl = FakeDisk.new()
+
+fn handout(name: Str, count: Int) -> List<Text> {
+  List.filled_by(count, at => "{svg.signature}>{name} {at + 1}")
+}
+
+test "on a disk that ignores case, a drawing whose name differs only in case isn't replaced" {
+  Fs.ignores_case = true
+  io.make_folders("out")
+  io.save("out/Page-001.svg", "mine")
+  expect save("out", handout("new", 1)) fails InTheWay { name: "page-001.svg" }
+  expect io.read_text("out/Page-001.svg") == "mine"
+}
