@@ -26,6 +26,10 @@ fn is_own_page(path: Path) -> Bool {
 
 // Removes the last pages of an earlier, longer handout, so that they aren't printed with this one.
 pub fn save(folder: Path, pages: [Text]) {
+  claim before io.save(path, _, _) {
+    io.exists(path) returned false or is_own_page(path) returned true
+  }
+
   claim before io.remove(removed, _) { is_own_page(removed) returned true }
   claim never uses files except [files.read, io.make_folders, io.save, io.remove]
 
