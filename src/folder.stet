@@ -8,6 +8,8 @@ pub data InTheWay { name: Text }
 
 fn page_name(number: Int) -> Text { "page-{number.zero_pad(3)}.svg" }
 
+fn page_path(folder: Path, number: Int) -> Path { "{folder}/{page_name(number)}" }
+
 fn page_number(name: Str) -> Int? {
   number = try name.trim_prefix("page-").trim_suffix(".svg").to_int()
   if number >= 1 and name == page_name(number) { number } else { none }
@@ -24,27 +26,29 @@ fn is_own_page(path: Path) -> Bool {
   io.read(path).starts_with(svg.signature)
 }
 
+// The name was seen to be free, or to hold one of this program's pages.
+spec fn may_write(path: Path) -> Bool {
+  io.exists(path) returned false or is_own_page(path) returned true
+}
+
 // Removes the last pages of an earlier, longer handout, so that they aren't printed with this one.
 pub fn save(folder: Path, pages: [Text]) {
-  claim before io.save(path, _, _) {
-    io.exists(path) returned false or is_own_page(path) returned true
-  }
-
+  claim before io.save(path, _, _) { may_write(path) }
   claim before io.remove(removed, _) { is_own_page(removed) returned true }
   claim never uses files except [files.read, io.make_folders, io.save, io.remove]
 
   io.make_folders(folder)
-  names = io.list_names(folder)
-  for name in names {
-    if page_number(name) is some(number)
-        and number <= pages.size
-        and not is_own_page("{folder}/{name}") {
-      fail InTheWay { name }
-    }
+
+  // Only the disk knows if a name is free. It may ignore case, and list the name another way.
+  paths = List.filled_by(pages.size, index => page_path(folder, index + 1))
+  for index, path in paths {
+    invariant every checked in paths[..index] { may_write(checked) }
+
+    if io.exists(path) and not is_own_page(path) { fail InTheWay { name: page_name(index + 1) } }
   }
 
-  for index, page in pages { io.save("{folder}/{page_name(index + 1)}", page) }
-  for name in names {
+  for index, page in pages { io.save(paths[index], page) }
+  for name in io.list_names(folder) {
     path: Path = "{folder}/{name}"
     if page_number(name) is some(number) and number > pages.size and is_own_page(path) {
       io.remove(path)
