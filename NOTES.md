@@ -51,4 +51,5 @@
   smaller, to fit.
 - Right-to-left text is set from the right, but the chart itself isn't mirrored.
 - Saving replaces this program's earlier pages in the folder, and removes those past the new last
-  page. If some other file has the name of a new page, nothing is saved, and the exit code is 2.
+  page. If anything else has the name of a new page, even a folder or a link, nothing is saved, and
+  the exit code is 2. Past the last page, such a thing is left alone.

@@ -1,9 +1,10 @@
 // Saves a handout's pages in a folder, which may hold an earlier handout and the teacher's own
 // files.
+import file_details
 import io
 import ./svg
 
-// A file that has a page's name, but doesn't begin as this program's pages do.
+// Something that has a page's name, but isn't a file that begins as this program's pages do.
 pub data InTheWay { name: Text }
 
 fn page_name(number: Int) -> Text { "page-{number.zero_pad(3)}.svg" }
@@ -18,12 +19,13 @@ fn page_number(name: Str) -> Int? {
 fn is_own_page(path: Path) -> Bool {
   claim never uses files except [files.read]
   claim if succeeds {
-    any io.read(from, _) returned contents {
-      from == path and result == contents.starts_with(svg.signature)
+    result == any io.read(from, _) returned contents {
+      from == path and contents.starts_with(svg.signature)
     }
   }
 
-  io.read(path).starts_with(svg.signature)
+  is_file = file_details.metadata(path, follow: false)?.kind == :file
+  is_file and io.read(path).starts_with(svg.signature)
 }
 
 // The name was seen to be free, or to hold one of this program's pages.
