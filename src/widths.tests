@@ -16,3 +16,9 @@ test "a word is kept whole even if that takes more rows" {
   // At [5, 15] the columns would take two rows, but "average" would be cut.
   expect choose([steps("average"), steps("aaaa bbbb cccc\naaaa bbbb cccc")], 5, 20)[0] >= 8
 }
+
+test "a word that's cut at any width doesn't make the chart taller, just to be in fewer pieces" {
+  // At [11, 13] the word would be in two pieces and not three, but there would be six rows.
+  expect choose([steps("internationalization"), steps("aaaa bbbb cccc\n".repeat(3))], 5, 24)
+    == [9, 15]
+}
