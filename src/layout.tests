@@ -37,9 +37,11 @@ const model_minimum = 5
 
 fn plus(a: (Int, Int), b: (Int, Int)) -> (Int, Int) { (a.0 + b.0, a.1 + b.1) }
 
+// A word is cut if no line has it whole. East Asian text may break anywhere.
 fn text_score(text: Str, width: Int) -> (Int, Int) {
-  extent = Paragraph(text).extent(width - 1)
-  (extent.cuts, extent.lines)
+  lines = Paragraph(text).lines(width - 1)
+  words = text.words().filter(word => not word.chars.any(wrap.is_wide))
+  (words.count(word => not lines.any(line => line.contains(word))), lines.size)
 }
 
 fn best_score(body: [Statement], width: Int) -> (Int, Int) {
@@ -91,6 +93,23 @@ test "no other widths give a shorter chart without cutting more words" (
 ) {
   body = build(moves.first_items(9))
   width = narrowest(body, model_minimum) + spare
+  expect score_of(body_block(body, model_minimum, width)) == best_score(body, width)
+}
+
+type WordSize = Int where 1 <= it <= 25
+
+// Each word has a letter of its own.
+fn words_sized(sizes: [WordSize]) -> Text {
+  List.filled_by(sizes.size, at => "{Char(u8('a' + at))}".repeat(sizes[at])).join(" ")
+}
+
+test "the widths are the best for words of any length, even those that must be cut" (
+  yes: [WordSize; 3],
+  no: [WordSize; 3],
+  spare: Spare,
+) {
+  body = body_of("if x\n  {words_sized(yes)}\nelse\n  {words_sized(no)}")
+  width = 2 * (model_minimum + spare)
   expect score_of(body_block(body, model_minimum, width)) == best_score(body, width)
 }
 
