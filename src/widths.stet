@@ -5,7 +5,7 @@ import ./metrics { ColumnWidth, bar_width, padding }
 import ./panels { needed, needed_by }
 import ./wrap { Paragraph }
 
-// Costs are compared field by field. `cuts` counts words that are cut in two, and `rows` is the
+// Costs are compared field by field. `cuts` counts the words that are cut, and `rows` is the
 // height. The others only break ties, toward less wrapping and then toward balanced columns.
 data Cost { cuts: Int = 0, rows: Int = 0, lines: Int = 0, imbalance: Int = 0 }
 

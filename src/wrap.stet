@@ -25,7 +25,7 @@ pub spec fn is_line_of(line: [u8], piece: [u8]) -> Bool {
   line.is_prefix_of(piece) and every at in line.size..piece.size { piece[at].is_space() }
 }
 
-// The size of a wrapped text, and how many of its lines end in the middle of a word.
+// The size of a wrapped text, and how many of its words are cut, into however many pieces.
 pub data Extent { lines: Int, cuts: Int }
 
 // Chinese and Japanese break between any two characters, except next to these.
@@ -77,14 +77,22 @@ fn Paragraph.next_line(self, first: Size, width: Int) -> Size {
   @glyphs.size
 }
 
+// Whether a line that ended just before this glyph would cut a word.
+fn Paragraph.is_inside_word(self, glyph: Size) -> Bool {
+  0 < glyph < @glyphs.size and not @glyphs[glyph].starts_word
+}
+
 pub fn Paragraph.extent(self, width: Int) -> Extent {
   if @width <= width { return Extent { lines: 1, cuts: 0 } }
 
   var extent = Extent { lines: 0, cuts: 0 }, first = 0
   while first < @glyphs.size {
-    if first > 0 and not @glyphs[first].starts_word { extent.cuts += 1 }
+    next = @next_line(first, width)
+
+    // A line that both begins and ends inside a word is the middle of one that's been counted.
+    if @is_inside_word(next) and not @is_inside_word(first) { extent.cuts += 1 }
     extent.lines += 1
-    first = @next_line(first, width)
+    first = next
   }
 
   extent

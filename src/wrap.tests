@@ -12,7 +12,7 @@ test "a word is cut only if it's wider than a line" {
   expect wrapped("a temperature b", 11) == "a|temperature|b"
   expect wrapped("a temperature b", 8) == "a|temperat|ure b"
   expect Paragraph("a temperature b").extent(11) == Extent { lines: 3, cuts: 0 }
-  expect Paragraph("a temperature b").extent(4) == Extent { lines: 5, cuts: 2 }
+  expect Paragraph("a temperature b").extent(4) == Extent { lines: 5, cuts: 1 }
 }
 
 test "an accent stays with its letter" { expect wrapped("abe\u{301}cd", 3) == "abe\u{301}|cd" }
