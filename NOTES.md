@@ -36,6 +36,8 @@
   indented below it and it has a colon, a space and more text, as in `case 1: print x`. A colon
   between a pair of straight double quotes doesn't count. Quotes pair up from the left.
 - A full-width colon (`：`) counts as a colon, and any Unicode space as a space.
+- Characters that take no room, such as direction marks, are dropped from the start of a line. A
+  control character or a Unicode line separator inside a line is refused, even in a comment.
 - Nesting deeper than 1,000 levels is refused, to protect the stack. Each `else if` is a level.
 - Outer statements stay, and inner ones move to panels. When branches compete for room, those that
   need least are kept whole, and the leftmost of the others has first call on what's left.

@@ -5,14 +5,26 @@ import ./mistake { Mistake }
 // `text` has no space at either end, and isn't empty.
 pub data Line { number: Int, indent: Text, text: Text }
 
+// Such as a byte-order mark, a direction mark or a zero-width space.
+fn is_unseen(c: Char) -> Bool {
+  unicode.category(c) == :format and unicode.is_default_ignorable(c)
+}
+
+fn takes_room(space: Char) -> Bool { space == '\t' or unicode.category(space) == :space_separator }
+
+fn is_control(c: Char) -> Bool {
+  unicode.category(c) is :control | :line_separator | :paragraph_separator
+}
+
 // Leaves out blank lines and comments, and turns a tab inside a line into a space.
 pub fn lines(file: Str) -> List<Line> {
   var found = List<Line>()
-  for index, line in file.trim_prefix("\u{feff}").lines() {
+  for index, line in file.lines() {
     number = index + 1
-    (indent, rest) = unicode.split_prefix_where(line, c => c.is_space())
+    (lead, rest) = unicode.split_prefix_where(line, c => c.is_space() or is_unseen(c))
+    indent = unicode.split_where(lead, c => not takes_room(c)).join("")
     text = unicode.trim(rest).replace("\t", " ")
-    if text.chars.any(c => unicode.category(c).label == "Cc") {
+    if text.chars.any(is_control) {
       fail Mistake {
         line: number,
         message: "this line has a control character, which can't be drawn",
@@ -25,13 +37,3 @@ pub fn lines(file: Str) -> List<Line> {
 
   found
 }
-
-test "blank lines and comments are left out, but counted" {
-  expect lines("\u{feff}# note\r\n\r\n\tread\tn \r\n  // note\n\u{3000}a # b") == [
-    Line { number: 3, indent: "\t", text: "read n" },
-    Line { number: 5, indent: "\u{3000}", text: "a # b" },
-  ]
-}
-
-expect lines("a\nb\u{1b}c") fails Mistake { line: 2, .. }
-expect lines("# a\rb") fails Mistake { line: 1, .. }

@@ -1,3 +1,13 @@
+test "blank lines and comments are left out, but counted" {
+  expect lines("\u{feff}# note\r\n\r\n\tread\tn \r\n  // note\n\u{3000}a # b") == [
+    Line { number: 3, indent: "\t", text: "read n" },
+    Line { number: 5, indent: "\u{3000}", text: "a # b" },
+  ]
+}
+
+expect lines("a\nb\u{1b}c") fails Mistake { line: 2, .. }
+expect lines("# a\rb") fails Mistake { line: 1, .. }
+
 test "a mark that can't be seen doesn't hide a line's indentation" {
   expect lines("while x\n\u{200f}  a").map(line => line.indent) == ["", "  "]
 }
