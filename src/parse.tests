@@ -398,3 +398,9 @@ test "in any language, a line is refused just if its steps follow a colon, with 
     }
   }
 }
+
+test "an else's step isn't drawn after its decision" {
+  expect read_as("si x\n  a\nsi no, escribir b", :es) fails Mistake { line: 3, .. }
+  expect read_as("if x\n  a\nelse： b") fails Mistake { line: 3, .. }
+  expect read_as("si x\n  a\nsi no entonces\n  b", :es) == "x?[a|b]"
+}
