@@ -357,20 +357,20 @@ table Ending        | text: Str | is_step: Bool {
 
 const keyword_files = embed "../keywords/"
 
-// Returns every language's ways to write a keyword around the writer's words.
-fn forms_of(key: Str) -> List<Text> {
+fn forms_in(file: [u8], key: Str) -> List<Text> {
   var forms = List<Text>()
-  for (_, file) in keyword_files {
-    for line in file.utf8_lossy().lines() {
-      (left, some(right)) = line.cut('=') else continue
-      if left.trim() != key { continue }
-      for form in right.split('|') {
-        if form.contains("...") { forms.push(form.trim()) }
-      }
-    }
+  for line in file.utf8_lossy().lines() {
+    (left, some(right)) = line.cut('=') else continue
+    if left.trim() != key { continue }
+    for form in right.split('|') { forms.push(form.trim()) }
   }
 
   forms
+}
+
+// Returns every language's ways to write a keyword around the writer's words.
+fn forms_of(key: Str) -> List<Text> {
+  keyword_files.flat_map(((_, file)) => forms_in(file, key)).filter(form => form.contains("..."))
 }
 
 test "in any language, a line is refused just if its steps follow a colon, with none below" (
@@ -403,4 +403,32 @@ test "an else's step isn't drawn after its decision" {
   expect read_as("si x\n  a\nsi no, escribir b", :es) fails Mistake { line: 3, .. }
   expect read_as("if x\n  a\nelse： b") fails Mistake { line: 3, .. }
   expect read_as("si x\n  a\nsi no entonces\n  b", :es) == "x?[a|b]"
+}
+
+fn keywords_in(file: [u8]) -> Keywords {
+  var keywords = Keywords.of(:en)
+  keywords.load(file.utf8_lossy())
+  keywords
+}
+
+// A decision on x in a file's language, with the step a for yes.
+fn decision_in(file: [u8]) -> Text { forms_in(file, "if")[0].replace("...", "x") + "\n  a\n" }
+
+test "in any language, a step that a comma or a colon joins to an else is refused" {
+  pause = each(":", ": ", "：", "：\u{3000}", ",", ", ", "，", "、")
+  below = each("", "\n  c")
+  for (_, file) in keyword_files {
+    keywords = keywords_in(file)
+    for form in forms_in(file, "else") {
+      text = decision_in(file) + form
+      expect read_with(text + "\n  b", keywords) == "x?[a|b]"
+      for step in forms_in(file, "for") + ["b"] {
+        expect read_with(text + pause + step + below, keywords) fails Mistake { line: 3, .. }
+      }
+    }
+  }
+}
+
+test "a Spanish condition may begin with no, even after another decision" {
+  expect read_as("si x\n  a\nsi no llueve\n  b", :es) == "x?[a|];no llueve?[b|]"
 }
