@@ -31,7 +31,8 @@
 - A `switch` line with nothing indented below it is a step, as in "switch on the light". So is a
   heading that isn't at the margin. A loop with nothing below it is an empty loop.
 - A heading with nothing indented below it takes the statements up to the next heading.
-- `if x then print x` and `else print x` are refused, since a branch's steps need their own lines.
+- `if x then print x` is refused if nothing is indented below it, since a branch's steps need their
+  own lines. So is `else print x` after an `if`, and the Spanish `si no, escribir x`.
 - So is an `if`, an `else if`, a `case` or a loop with its test on top, in any language, if nothing is
   indented below it and it has a colon, a space and more text, as in `case 1: print x`. A colon
   between a pair of straight double quotes doesn't count. Quotes pair up from the left.

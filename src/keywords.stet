@@ -110,8 +110,12 @@ fn add_rules(edit rules: List<Rule>, line: Int, key: Str, forms: Str) {
 // Returns the longest keyword that the line matches, or none for a plain step.
 pub fn Keywords.find(self, line: Str) -> Match? {
   folded = Folded(line)
+
+  // "si no, escribir x" is an else that runs on, though it has the form of "si ..." too.
+  is_else = @rules.any(rule => rule.role == :otherwise and rule.pattern.is_set_off_in(folded))
   var best: Match? = none, best_size = 0
   for rule in @rules {
+    if is_else and rule.role is not (:otherwise | :next_decision) { continue }
     if rule.pattern.size() > best_size and rule.pattern.words_in(folded) is some(words) {
       best = Match { role: rule.role, words }
       best_size = rule.pattern.size()

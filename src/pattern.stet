@@ -87,13 +87,21 @@ pub fn Pattern.words_in(self, line: Folded) -> Text? {
   unicode.trim(line.text[line.offsets[start]..line.offsets[end]])
 }
 
+fn is_pause(c: Char) -> Bool { c is ':' | '：' | ',' | '，' | '、' }
+fn ends_keyword(c: Char) -> Bool { c == ' ' or is_pause(c) }
+
+// Returns true if the line begins with the keyword, and then a comma or a colon.
+pub fn Pattern.is_set_off_in(self, line: Folded) -> Bool {
+  @start_in(line) is some(end) and line.chars.get(end) is some(next) and is_pause(next)
+}
+
 // Returns true if the pattern is complete before the line ends, as in "if x then print x".
 pub fn Pattern.ends_early_in(self, line: Folded) -> Bool {
   start = @start_in(line) else return false
-  after = @after else return line.chars.get(start) is some(' ' | ':' | ',')
+  after = @after else return line.chars.get(start) is some(next) and ends_keyword(next)
   if after.is_empty() { return false }
   for end in start + after.size..line.chars.size {
-    if line.chars[end] is ' ' | ':' and line.chars[end - after.size..end] == after { return true }
+    if ends_keyword(line.chars[end]) and line.chars[end - after.size..end] == after { return true }
   }
 
   false
