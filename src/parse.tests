@@ -432,3 +432,9 @@ test "in any language, a step that a comma or a colon joins to an else is refuse
 test "a Spanish condition may begin with no, even after another decision" {
   expect read_as("si x\n  a\nsi no llueve\n  b", :es) == "x?[a|];no llueve?[b|]"
 }
+
+test "a then isn't drawn as part of the question" {
+  expect read_as("if x\n  a\nelif y then b") fails Mistake { line: 3, .. }
+  expect read_as("if x\n  a\nelif y then\n  b") == "x?[a|y?[b|]]"
+  expect read_as("if(x)then a") fails Mistake { line: 1, .. }
+}
