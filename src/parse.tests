@@ -438,3 +438,27 @@ test "a then isn't drawn as part of the question" {
   expect read_as("if x\n  a\nelif y then\n  b") == "x?[a|y?[b|]]"
   expect read_as("if(x)then a") fails Mistake { line: 1, .. }
 }
+
+test "in any language, an if or an else if may end in any of the ways that an if does" {
+  is_tight = each(false, true)
+  for (_, file) in keyword_files {
+    keywords = keywords_in(file)
+    endings = forms_in(file, "if").map(form => Text(form.cut_text("...").1 else ""))
+    for (key, tree) in [("if", "x?[a|];(y)?[b|]"), ("else if", "x?[a|(y)?[b|]]")] {
+      for form in forms_in(file, key) {
+        for ending in endings {
+          var line = form.cut_text("...").0 + "(y)" + ending
+          if is_tight { line = line.replace(" (", "(").replace(") ", ")") }
+          text = decision_in(file) + line
+          expect read_with(text + "\n  b", keywords) == tree
+
+          // If a language has to end the line with a keyword, one that goes on is a plain step.
+          if ending.is_empty() or not endings.has("") { continue }
+          for step in [" b", ", b", ":b", "：b"] {
+            expect read_with(text + step, keywords) fails Mistake { line: 3, .. }
+          }
+        }
+      }
+    }
+  }
+}
