@@ -22,7 +22,8 @@
   `--min-width` says otherwise.
 - Whole words come before a shorter chart. Widths are chosen to cut the fewest words first, and then
   to take the fewest rows.
-- Keywords match without regard to case, repeated spaces or a final colon. The longest one wins.
+- Keywords match without regard to case, repeated spaces or a final colon. The longest one wins. A
+  parenthesis does as well as the space beside one, as in `if(x)then`.
 - A keyword file replaces only the entries that it names. The rest come from `--language`.
 - A decision shows its condition without the keyword, and a loop shows its whole line. A bare `else`
   isn't drawn, and nor is a `repeat` that has a test at its foot.

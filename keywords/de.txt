@@ -1,6 +1,6 @@
 # Deutsch
 if      = wenn ... | wenn ... dann | wenn ..., dann | falls ... | falls ... dann | falls ..., dann
-else if = sonst wenn ... | sonst wenn ... dann | sonst wenn ..., dann | sonst falls ... | sonst falls ... dann
+else if = sonst wenn ... | sonst wenn ... dann | sonst wenn ..., dann | sonst falls ... | sonst falls ... dann | sonst falls ..., dann
 else    = sonst | ansonsten | andernfalls
 switch  = je nach ... | unterscheide ...
 case    = fall ...

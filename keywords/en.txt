@@ -1,7 +1,7 @@
 # English. To make another language, copy this file and translate the right-hand sides.
 # "|" separates the ways to write a keyword, and "..." stands for the writer's own words.
 if      = if ... | if ... then
-else if = else if ... | else if ... then | elif ... | otherwise if ... | otherwise if ... then
+else if = else if ... | else if ... then | elif ... | elif ... then | otherwise if ... | otherwise if ... then
 else    = otherwise | else | default
 switch  = switch ... | depending on ...
 case    = case ...

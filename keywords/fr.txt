@@ -1,6 +1,6 @@
 # Français
 if      = si ... | si ... alors | si ..., alors
-else if = sinon si ... | sinon si ... alors | sinon, si ... | sinon, si ... alors
+else if = sinon si ... | sinon si ... alors | sinon si ..., alors | sinon, si ... | sinon, si ... alors | sinon, si ..., alors
 else    = sinon | autrement
 switch  = selon ...
 case    = cas ...

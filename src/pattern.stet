@@ -78,12 +78,21 @@ fn Pattern.start_in(self, line: Folded) -> Size? {
   }
 }
 
+// Returns where the keyword's last part begins, if `chars` end with it. Here too a parenthesis does
+// as well as a space, as in "(x)then".
+fn ending_in(chars: [Char], after: [Char]) -> Size? {
+  if chars.last_items(after.size) == after { return chars.size - after.size }
+  if after.first() != ' ' or chars.size < after.size { return none }
+  at = chars.size - after.size
+  if chars[at] == ')' and chars[at + 1..] == after[1..] { at + 1 } else { none }
+}
+
 // Returns the writer's own words if the line matches, or the whole line if the pattern has no gap.
 pub fn Pattern.words_in(self, line: Folded) -> Text? {
   after = @after else return if line.chars == @before { line.text } else { none }
   start = try @start_in(line)
-  end = line.chars.size - after.size
-  if end <= start or line.chars[end..] != after { return none }
+  end = try ending_in(line.chars, after)
+  if end <= start { return none }
   unicode.trim(line.text[line.offsets[start]..line.offsets[end]])
 }
 
@@ -100,8 +109,10 @@ pub fn Pattern.ends_early_in(self, line: Folded) -> Bool {
   start = @start_in(line) else return false
   after = @after else return line.chars.get(start) is some(next) and ends_keyword(next)
   if after.is_empty() { return false }
-  for end in start + after.size..line.chars.size {
-    if ends_keyword(line.chars[end]) and line.chars[end - after.size..end] == after { return true }
+  for end in start..line.chars.size {
+    if ends_keyword(line.chars[end]) and ending_in(line.chars[start..end], after) is not none {
+      return true
+    }
   }
 
   false
