@@ -113,3 +113,9 @@ test "every line of text is drawn once, wherever the pages end" (
 
   expect texts(figure, rows) == expected.sorted()
 }
+
+test "a panel's Hebrew name reads from the right in its reference" {
+  all = figures_of(body_of("if x\n  if y"), 10)
+  marks = draw(all[0], pages.paginate(all, 99)[0], Labels { ..long_labels, part: "חלק" })
+  expect labels_in(marks).first_where(label => label.text == "חלק A")?.is_right_to_left == true
+}
