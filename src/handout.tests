@@ -306,3 +306,20 @@ test "the lines below a question lead to the edges of its columns" (job: Job) {
     }
   }
 }
+
+test "in a Hebrew handout, every text that begins in Hebrew is set from the right" (
+  moves: List<Move>,
+  font_size: LargeFont,
+) {
+  sheet = Sheet { paper: :a4, is_landscape: false, font_size }
+  labels = Labels { yes: "כן", no: "לא", other: "אחר", part: "חלק" }
+  charts = [Chart { title: "מיון list", body: build(moves.first_items(15)) }]
+  for page in render(charts, labels, sheet, Room { page: sheet.characters(), minimum: 9 }) {
+    for line in page.lines() {
+      (element, some(text)) = (line.strip_suffix("</text>") else continue).cut('>') else continue
+      if text.trim_prefix("… ").char_list().first() is some('א'..='ת') {
+        expect element.contains(`direction="rtl"`)
+      }
+    }
+  }
+}
