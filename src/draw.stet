@@ -139,6 +139,7 @@ fn draw_reference(name: Str, view: View, edit marks: List<Mark>) {
     baseline: view.top + baseline,
     scale,
     is_bold: true,
+    is_right_to_left: reads_right_to_left(name),
   }))
 }
 
@@ -188,5 +189,6 @@ fn draw_question(words: Wrapped, fan: Fan, view: View, labels: Labels, edit mark
 fn answer(text: Str, width: F64, height: F64, bottom: F64) -> Label {
   free = 1.0 - answer_lift / height - 2.0 * inset / width
   scale = min(answer_scale, free / (text_width(text) / width + ascent / height))
-  Label { text, left: 0.0, baseline: bottom - answer_lift, scale }
+  is_right_to_left = reads_right_to_left(text)
+  Label { text, left: 0.0, baseline: bottom - answer_lift, scale, is_right_to_left }
 }

@@ -4,7 +4,7 @@ import ./chart { Chart, is_whole }
 import ./draw
 import ./figures { Figure }
 import ./keywords { Labels }
-import ./marks { Label, Mark, text_width }
+import ./marks { Label, Mark, reads_right_to_left, text_width }
 import ./pages
 import ./panels { Room }
 import ./sheet { Sheet }
@@ -37,7 +37,9 @@ fn continuation(figure: Figure, sheet: Sheet) -> Mark {
   whole = if figure.caption is some(caption) { "… {caption}" } else { "…" }
   scale = F64(note_size) / F64(sheet.font_size)
   text = unicode.truncate(whole, sheet.characters() * sheet.font_size / note_size)
-  :label(Label { text, left: 0.0, baseline: -note_above / sheet.row_height(), scale })
+  is_right_to_left = reads_right_to_left(text)
+  left = if is_right_to_left { F64(sheet.characters()) - text_width(text) * scale } else { 0.0 }
+  :label(Label { text, left, baseline: -note_above / sheet.row_height(), scale, is_right_to_left })
 }
 
 fn page_number(number: Int, count: Int, sheet: Sheet) -> Mark {
