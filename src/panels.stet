@@ -54,6 +54,14 @@ pub spec fn moved_only_for_room_in(statement: Statement, width: Int, minimum: In
   }
 }
 
+// A decision that stays keeps all its columns, or else as many as there's room for. The rule above
+// doesn't say so, since it only asks whether all of a switch's later cases could come back at once.
+spec fn keeps_columns(statement: Statement, fitted: Statement, width: Int, minimum: Int) -> Bool {
+  :decision(whole) = statement else return true
+  :decision(kept) = fitted else return true
+  kept.branches.size == whole.branches.size or (kept.branches.size + 1) * minimum > width
+}
+
 // These are the panels after the `before`th, up to the `after`th, and nothing has left them yet.
 pub spec fn are_new(panels: [Panel], before: Int, after: Int) -> Bool {
   after == before + panels.size
@@ -115,6 +123,7 @@ fn fit_statement(statement: Statement, width: Int, room: Room, edit count: Int) 
   claim written_statement(result) == written_statement(statement)
   claim needed_by(result, room.minimum) <= width
   claim moved_only_for_room_in(result, width, room.minimum)
+  claim keeps_columns(statement, result, width, room.minimum)
   claim are_new(panels_in_statement(result), old count, count)
 
   match statement {
@@ -164,6 +173,7 @@ fn fit_decision(decision: Decision, width: Int, room: Room, edit count: Int) -> 
   claim written_statement(result) == written_statement(:decision(decision))
   claim needed_by(result, room.minimum) <= width
   claim moved_only_for_room_in(result, width, room.minimum)
+  claim result is :decision(kept) and kept.branches.size == decision.branches.size
   claim are_new(panels_in_statement(result), old count, count)
 
   minimum = room.minimum

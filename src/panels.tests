@@ -73,3 +73,9 @@ test "what stays fits the page, and no part that moved would have" (
   expect narrowest(body, 5) <= page
   for number in 1..=count { expect width_with(number, body, 5) > page }
 }
+
+test "a wide switch keeps as many columns as the page has room for" (page: PageWidth) {
+  var count = 0
+  body = fit(body_of("switch n\n" + " case 1\n".repeat(10)), Room { page, minimum: 5 }, edit count)
+  expect body is [:decision(kept)] and kept.branches.size == page / 5
+}
