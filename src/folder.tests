@@ -85,3 +85,17 @@ test "whatever the folder holds, just the handout is replaced, or else nothing c
 
   expect contents() == expected
 }
+
+test "a save that a disk fault stops leaves whole pages, and saving again mends it" {
+  (earlier, later) = (handout("old", 3), handout("new", 2))
+  save("out", earlier)
+  Fs.failing_changes = [each(0..16)]
+  var is_saved = true
+  save("out", later) catch _ { is_saved = false }
+  if is_saved { expect contents().values() == later }
+  expect contents().values().all(page => (earlier + later).has(page))
+
+  Fs.failing_changes = []
+  save("out", later)
+  expect contents().values() == later
+}
