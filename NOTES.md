@@ -3,7 +3,15 @@
 ## Open questions about the spec
 - **Should `repeat 3 times: print x` be refused too?** Its keyword has to end the line, so it opens no
   loop, and it's drawn whole as a plain step with a colon. The same goes for the Japanese decisions
-  and loops, whose keywords all come last.
+  and loops, whose keywords all come last. Refusing it would also refuse a step such as
+  `repeat it 3 times: "hello"`, unless that began with `\`.
+- **Should the Spanish `si no escribir x` be refused after a decision?** It may be an else with its
+  step, but it has the form of `si no llueve`, so it's drawn as a new decision with two empty
+  columns. It could be refused when nothing is indented below it, but then so would a real
+  `si no llueve` with an empty branch.
+- **Should saving be all or nothing?** Pages are replaced one at a time, so a full disk or a kill
+  leaves some new pages and some old ones, until the command is run again. Replacing them together
+  would need room for both handouts, and a journal in the folder.
 
 ## Rules that must always hold
 1. The blocks fill their parent, with no gaps and no overlaps.

@@ -11,7 +11,8 @@ possible column widths to keep each chart short, and moves parts that are too de
 
 `--out` saves page-001.svg and so on in a folder. Without it, the handout goes to standard output,
 and has to be one page. `--help` lists the other options. The exit code is 1 for a mistake in the
-input, 2 for a wrong option or a file that can't be read, and 3 if the pages couldn't be written.
+input, 2 for a wrong option or a file that can't be read or is in a page's way, and 3 if the pages
+couldn't be written. After a 3, the folder may hold both new pages and old ones.
 
 ## Writing the pseudocode
 
@@ -34,8 +35,8 @@ A block ends where its indentation does, so there's no `end if`. Files are UTF-8
 | a line that begins with `#` or `//` | a comment, which isn't drawn |
 | any other line, or one that begins with `\` | a step |
 
-The steps of a branch or a loop go on their own lines, indented below it. `if x then print x` is
-refused, and so are `case 1: print x` and `while n > 0: n = n - 1` with nothing indented below them.
+The steps of a branch or a loop go on their own lines, indented below it. `if x then print x`,
+`case 1: print x` and `while n > 0: n = n - 1` are refused if nothing is indented below them.
 A colon marks a step only if a space and more text follow it, and it isn't between a pair of straight
 double quotes, so `case 10:30` and `case "a: b"` are fine. With no `then` or colon to mark it, a step
 on the same line can't be told from the test, and is drawn as part of it. If a keyword has to end its
@@ -61,13 +62,15 @@ Proved, for every chart and panel of a handout:
 - Each empty branch has a box of its own. No box but a loop's bar is narrower than the minimum.
 - If it fits the page at the minimum width, nothing moves out of it. Otherwise, no part that moved
   could be put back beside what stayed, even with every column at the minimum width and all that's
-  nested in that part left out.
+  nested in that part left out. A switch that's split keeps as many columns as there's room for.
 - Each reference has one panel, which holds the part that moved, and whose caption begins with that
   reference's name. No two panels have the same name, and no panel is made without a reference.
 - Each of its rows is given one place on a page, in order, within the page's rows. It's cut only if
   it's taller than a page.
 
-It's also proved that a file is removed only after it was seen to begin as this program's pages do.
+It's also proved that a file is removed only after it was seen to begin as this program's pages do,
+and that a page is saved only over such a file, or under a name that was seen to be free. Another
+program could still change the folder in between.
 
 Only tested:
 - Reading the pseudocode and the keywords. Generated programs check that each line lands in the
@@ -78,6 +81,6 @@ Only tested:
 - Where a text breaks, and that its lines fit across their box.
 - That the widths are the best ones, against a model that tries every split.
 - Which part moves when several compete for room, and where a tall chart is cut.
-- That the options give the page's size and the minimum width, and that saving replaces no file but
-  this program's pages.
+- That the options give the page's size and the minimum width.
+- That every new page is saved and every old one goes, and that a refused save changes nothing.
 - That the command finishes without a crash, on damaged input and on very long, deep or wide input.
