@@ -169,6 +169,19 @@ test "a colon that marks no step is drawn" with scenarios {
   })
 }
 
+const direction_marks_page: Str = embed "expected/direction_marks.svg"
+
+test "a direction mark doesn't hide a keyword" with scenarios {
+  with_tool(() => {
+    expect texts(run_command("", input: "if x then\u{200e}").stdout) == ["x", "yes", "no"]
+
+    write_file("he.txt", "if = אם ... | אם ... אז\nelse = אחרת\nyes = כן\nno = לא\n")
+    input = "אם\u{200e} x > 0 אז\u{200f}\n    print x\nאחרת\u{200f}\n    print 0\n"
+    expect run_command("--keywords he.txt", input: input)
+      == CommandResult { stdout: direction_marks_page }
+  })
+}
+
 test "any text is either drawn or refused" (text: Text) with scenarios {
   with_tool(() => {
     result = run_command("-o out", input: "if {text}\n  {text}")
