@@ -1,3 +1,5 @@
+import ./samples { Unseen }
+
 fn loaded(file: Str) -> Keywords {
   var keywords = Keywords.of(:en)
   keywords.load(file)
@@ -42,4 +44,26 @@ test "a mistake in a keyword file is reported with its line" {
     "until = MENTRE ...",
   )
   expect loaded("while = mentre ...\n{bad}") fails Mistake { line: 2, .. }
+}
+
+test "a character that takes no room changes no keyword, and no mistake" {
+  unseen = each(Unseen.all)
+  for line in ["else if = a ... b: | c…", "for = fu\u{308}r  ...", "// note", "else = a\r\n"] {
+    expected = loaded(line)
+    for marked in unseen.put_in(line) { expect loaded(marked) == expected }
+  }
+
+  for line in ["yes = ", "if = ...", "if = a ... | ", "else = a ...", "no = a\nno = b"] {
+    _ = loaded(line) catch mistake {
+      for marked in unseen.put_in(line) { expect loaded(marked) fails mistake }
+      continue
+    }
+
+    panic("each of these is a mistake")
+  }
+}
+
+test "a label keeps the characters that take no room, if they touch it" {
+  expect loaded("yes\u{200e} =\u{200e} \u{200f}כן!\u{200f} \u{200e}").labels.yes
+    == "\u{200f}כן!\u{200f}"
 }

@@ -1,4 +1,6 @@
-import ./samples { Move, build, outline }
+import sim
+import unicode
+import ./samples { Move, Unseen, build, outline }
 
 fn read_as(text: Str, language: keywords.Language = :en) -> Text {
   read_with(text, Keywords.of(language))
@@ -412,7 +414,7 @@ fn keywords_in(file: [u8]) -> Keywords {
 }
 
 // A decision on x in a file's language, with the step a for yes.
-fn decision_in(file: [u8]) -> Text { forms_in(file, "if")[0].replace("...", "x") + "\n  a\n" }
+fn decision_in(file: [u8]) -> Text { line_in(file, "if") + "\n  a\n" }
 
 test "in any language, a step that a comma or a colon joins to an else is refused" {
   pause = each(":", ": ", "：", "：\u{3000}", ",", ", ", "，", "、")
@@ -460,5 +462,80 @@ test "in any language, an if or an else if may end in any of the ways that an if
         }
       }
     }
+  }
+}
+
+fn outcome(text: Str, keywords: Keywords) -> Text {
+  read_with(text, keywords) catch e { "line {e.line}: {e.message}" }
+}
+
+// What may be written around a keyword's line, which stands at the @.
+table Frame    | text: Str {
+  bare         | "@"
+  colon        | "@:"
+  spaced_colon | "@  ： "
+  crlf         | "@\r"
+  form_feed    | "@\u{c}\t"
+  step         | "@ b"
+  comma_step   | "@, b"
+  colon_step   | "@: b"
+  tight_step   | "@:b"
+  quoted       | `@ "a: b"`
+  escaped      | "\\@"
+  lone_escape  | "\\ "
+  comment      | "// @"
+}
+
+test "in any language, a character that takes no room changes nothing that can be seen" (
+  role: Role,
+  frame: Frame,
+  unseen: Unseen,
+  has_body: Bool,
+) {
+  for (_, file) in keyword_files {
+    keywords = keywords_in(file)
+    (above, body) = surroundings(file, role)
+    below = if has_body { "\n  {body}\nc" } else { "\nc" }
+
+    // With its accents apart, the character can stand between a letter and its accent too.
+    form = sim.one_of(forms_in(file, role.key))
+    line = unicode.nfd(frame.text.replace("@", form.replace("...", "é")))
+    expected = outcome(above + line + below, keywords).replace(" ", "")
+    for marked in unseen.put_in(line) {
+      found = outcome(above + marked + below, keywords)
+      expect unicode.nfc(found.replace("{unseen.char}", "")).replace(" ", "") == expected
+    }
+  }
+}
+
+// The first way to write a keyword in a file's language, around the word x.
+fn line_in(file: [u8], key: Str) -> Text { forms_in(file, key)[0].replace("...", "x") }
+
+// What leads up to a line of this role, and a line that suits it as a body.
+fn surroundings(file: [u8], role: Role) -> (Text, Text) {
+  match role {
+    :choice => (line_in(file, "switch") + "\n ", "b")
+    :until => (line_in(file, "repeat") + "\n  a\n", "b")
+    :selection => ("", line_in(file, "case"))
+    else => (decision_in(file), "b")
+  }
+}
+
+test "a character that takes no room is printed if it's in or touching the writer's words" {
+  // Each ~ stands for the character.
+  (text, tree) = each(
+    ("i~f~ ~x~y ~ z~ ~then~", "~x~y ~ z~?[|]"),
+    ("if ~ x ~ then", "x?[|]"),
+    ("if x~ ~", "x~?[|]"),
+    ("if x~:~", "x~?[|]"),
+    ("if~(x)~then", "~(x)~?[|]"),
+    ("switch~ ~~n\n case 1~~ :~\n else~", "~~n![1~~:|otherwise:]"),
+    ("a~b ~\n\\~if x:~", "a~b ~;~if x:~"),
+    ("wh~ile~ x ~\nwhile y~:~", "wh~ile~ x ~();while y~~()"),
+    ("do~\nuntil~ x~", "()until~ x~"),
+    ("function~ f()~:\n a", "<function~ f()~>a"),
+  )
+  for unseen in Unseen.all {
+    expect read_as(text.replace("~", "{unseen.char}")) == tree.replace("~", "{unseen.char}")
   }
 }

@@ -127,3 +127,31 @@ pub fn narrowest(body: [Statement], minimum: Int) -> Int {
       .max()
     else minimum
 }
+
+// Characters that take no room.
+pub table Unseen  | char: Char {
+  left_to_right   | '\u{200e}'
+  right_to_left   | '\u{200f}'
+  soft_hyphen     | '\u{ad}'
+  arabic_mark     | '\u{61c}'
+  zero_width      | '\u{200b}'
+  non_joiner      | '\u{200c}'
+  joiner          | '\u{200d}'
+  embedding       | '\u{202b}'
+  word_joiner     | '\u{2060}'
+  isolate         | '\u{2067}'
+  byte_order_mark | '\u{feff}'
+  tag             | '\u{e0067}'
+}
+
+// Returns the text with this character at each place in turn, and then at all of them.
+pub fn Unseen.put_in(self, text: Str) -> List<Text> {
+  var marked = List<Text>(), everywhere = "", at = 0
+  for c in text.chars {
+    marked.push("{text[..at]}{@char}{text[at..]}")
+    everywhere.add("{@char}{c}")
+    at += c.utf8_size()
+  }
+
+  marked + ["{text}{@char}", "{everywhere}{@char}"]
+}
