@@ -24,6 +24,7 @@
 7. On the printed page, every box is closed on all four sides, except that a loop's bar joins its
    test, a case's label joins its question, and a cut is dashed.
 8. Each panel is drawn once, under the name that refers to it.
+9. A character that takes no room never changes how my statements nest.
 
 ## Other rules that a user would notice
 - The minimum width is the least room for text in a column, empty or not. It's 12 characters unless
@@ -46,8 +47,11 @@
   indented below it and it has a colon, a space and more text, as in `case 1: print x`. A colon
   between a pair of straight double quotes doesn't count. Quotes pair up from the left.
 - A full-width colon (`：`) counts as a colon, and any Unicode space as a space.
-- Characters that take no room, such as direction marks, are dropped from the start of a line. A
-  control character or a Unicode line separator inside a line is refused, even in a comment.
+- Characters that take no room, such as direction marks, never change what a line is or whether it's
+  refused, in the pseudocode or a keyword file. They're dropped from the start of a line. A question,
+  a case or a keyword file's label keeps those that are in or touching its words. A step, a title or
+  a loop's line keeps them all, even one after a final colon that isn't drawn.
+- A control character or a Unicode line separator inside a line is refused, even in a comment.
 - Nesting deeper than 1,000 levels is refused, to protect the stack. Each `else if` is a level.
 - Outer statements stay, and inner ones move to panels. When branches compete for room, those that
   need least are kept whole, and the leftmost of the others has first call on what's left.

@@ -3,6 +3,7 @@
 import unicode
 import ./mistake { Mistake }
 import ./pattern { Folded, Pattern }
+import ./seen { Seen }
 import ./source
 
 // `key` is the role's name in a keyword file.
@@ -53,7 +54,8 @@ pub fn Keywords.of(language: Language) -> Keywords {
 pub fn Keywords.load(edit self, file: Str) {
   var keys = Set<Text>(), added = List<Rule>()
   for line in source.lines(file) {
-    (left, right) = line.text.cut('=')
+    seen = Seen(line.text)
+    (left, right) = seen.text.cut('=')
     key = unicode.lower(unicode.trim(left))
     value = unicode.trim(right else "")
     if value.is_empty() {
@@ -67,11 +69,12 @@ pub fn Keywords.load(edit self, file: Str) {
       }
     }
 
+    label = seen.words(left.size + 1, seen.text.size)
     match key {
-      "yes" => @labels.yes = value
-      "no" => @labels.no = value
-      "other" => @labels.other = value
-      "part" => @labels.part = value
+      "yes" => @labels.yes = label
+      "no" => @labels.no = label
+      "other" => @labels.other = label
+      "part" => @labels.part = label
       else => add_rules(edit added, line.number, key, value)
     }
   }

@@ -3,6 +3,7 @@ import ./chart { Branch, Chart, Decision, Repetition, Statement, is_whole, is_wh
 import ./keywords { Keywords, Role }
 import ./mistake { Mistake }
 import ./pattern { goes_on_after_colon, without_colon }
+import ./seen { Seen }
 import ./source
 
 // Deeper pseudocode is refused, since it could overflow the stack. An "else if" is one level.
@@ -22,7 +23,7 @@ type Parser { keywords: read Keywords, lines: List<Line>, next: Size = 0 }
 
 fn classify(line: source.Line, keywords: Keywords) -> Line {
   source.Line { number, indent, text } = line
-  if text.strip_prefix("\\") is some(rest) and not rest.is_blank() {
+  if text.strip_prefix("\\") is some(rest) and Seen(text).text != "\\" {
     return Line { number, indent, role: none, text: rest.trim(), words: "" }
   }
 

@@ -1,13 +1,14 @@
 // One way to write a keyword, such as "if ... then". It may stand before the writer's own words,
 // after them, or both, so that it suits any word order.
 import unicode
+import ./seen { Seen, is_unseen }
 
 // `before` and `after` are folded. A pattern with no `after` has no gap, and is a whole line.
 pub type Pattern { before: List<Char>, after: List<Char>? }
 
 // A line in the form in which it's compared: without case or a final colon, and with single spaces.
-// `offsets` has the byte at which each of `chars` starts in `text`, and then the end of the last.
-pub type Folded { text: Str, chars: List<Char>, offsets: List<Size> }
+// `offsets` has the byte at which each of `chars` starts in `seen`, and then the end of the last.
+pub type Folded { seen: Seen, chars: List<Char>, offsets: List<Size> }
 
 fn fold(c: Char) -> Char {
   match c {
@@ -17,12 +18,22 @@ fn fold(c: Char) -> Char {
   }
 }
 
-pub fn without_colon(line: Str) -> Str { unicode.trim(line.trim_suffix(":").trim_suffix("：")) }
+fn before_final_colon(line: Seen) -> Str { line.text.trim_suffix(":").trim_suffix("：") }
+
+// Any unseen characters after the colon are kept.
+pub fn without_colon(line: Str) -> Text {
+  seen = Seen(line)
+  end = before_final_colon(seen).size
+  if end == seen.text.size { return line }
+  kept = seen.as_written(0, end)
+  unicode.trim(kept) + unicode.split_where(line[kept.size..], c => not is_unseen(c)).join("")
+}
 
 // Returns true if a colon is followed by a space and more text, outside any pair of straight double
 // quotes. Quotes pair up from the left, so an odd one at the end hides nothing.
 pub fn goes_on_after_colon(line: Str) -> Bool {
-  parts = unicode.trim(line).split('"').list()
+  seen = Seen(line)
+  parts = seen.text.split('"').list()
   for index, part in parts {
     is_quoted = index % 2 == 1 and index < parts.size - 1
     if is_quoted { continue }
@@ -37,7 +48,8 @@ pub fn goes_on_after_colon(line: Str) -> Bool {
 }
 
 pub fn Folded.new(line: Str) -> Folded {
-  text = without_colon(line)
+  seen = Seen(line)
+  (text, _) = unicode.split_suffix_where(before_final_colon(seen), c => c.is_space())
   var chars = List<Char>(), offsets = List<Size>()
   for (offset, c) in unicode.char_indices(text) {
     if c.is_space() and chars.last() == ' ' { continue }
@@ -46,7 +58,11 @@ pub fn Folded.new(line: Str) -> Folded {
   }
 
   offsets.push(text.size)
-  Folded { text, chars, offsets }
+  Folded { seen, chars, offsets }
+}
+
+fn Folded.words(self, start: Size, end: Size) -> Text {
+  @seen.words(@offsets[start], @offsets[end])
 }
 
 // Returns none if there's no keyword in `text`, or more than one gap.
@@ -89,11 +105,14 @@ fn ending_in(chars: [Char], after: [Char]) -> Size? {
 
 // Returns the writer's own words if the line matches, or the whole line if the pattern has no gap.
 pub fn Pattern.words_in(self, line: Folded) -> Text? {
-  after = @after else return if line.chars == @before { line.text } else { none }
+  after = @after else {
+    return if line.chars == @before { line.words(0, line.chars.size) } else { none }
+  }
+
   start = try @start_in(line)
   end = try ending_in(line.chars, after)
   if end <= start { return none }
-  unicode.trim(line.text[line.offsets[start]..line.offsets[end]])
+  line.words(start, end)
 }
 
 fn is_pause(c: Char) -> Bool { c is ':' | '：' | ',' | '，' | '、' }
