@@ -135,6 +135,13 @@ test "mistakes are reported, and nothing is drawn" with scenarios {
   })
 }
 
+fn run_on(place: Str, owner: Str) -> CommandResult {
+  refusal(
+    1,
+    "{place}: a {owner}'s steps go on their own lines, indented below it (if this is a plain step, begin it with \\)",
+  )
+}
+
 test "a step after a colon is refused, and nothing is printed or saved" with scenarios {
   (language, text, line, owner) = each(
     (
@@ -150,10 +157,7 @@ test "a step after a colon is refused, and nothing is printed or saved" with sce
   )
   with_tool(() => {
     write_file("in.txt", text)
-    expected = refusal(
-      1,
-      "in.txt:{line}: a {owner}'s steps go on their own lines, indented below it (if this is a plain step, begin it with \\)",
-    )
+    expected = run_on("in.txt:{line}", owner)
     expect run_command("--language {language} in.txt") == expected
     expect run_command("--language {language} in.txt -o out") == expected and saved(1) is none
   })
@@ -179,6 +183,29 @@ test "a direction mark doesn't hide a keyword" with scenarios {
     input = "אם\u{200e} x > 0 אז\u{200f}\n    print x\nאחרת\u{200f}\n    print 0\n"
     expect run_command("--keywords he.txt", input: input)
       == CommandResult { stdout: direction_marks_page }
+  })
+}
+
+test "a step after a then is refused, even with another below it" with scenarios {
+  with_tool(() => {
+    expect run_command("", input: "if x > 0 then print x\n    count = count + 1\n")
+      == run_on("-:1", "branch")
+  })
+}
+
+const harmless_thens_page: Str = embed "expected/harmless_thens.svg"
+
+test "a then that marks no step is drawn" with scenarios {
+  with_tool(() => {
+    input = """
+      if he said "now then stop"
+      if now and then it rains then
+      if she said "then go"
+          go
+      \\repeat it 3 times: "hello"
+      do: homework
+      """
+    expect run_command("", input: input) == CommandResult { stdout: harmless_thens_page }
   })
 }
 
