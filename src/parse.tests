@@ -454,8 +454,7 @@ test "in any language, an if or an else if may end in any of the ways that an if
           text = decision_in(file) + line
           expect read_with(text + "\n  b", keywords) == tree
 
-          // If a language has to end the line with a keyword, one that goes on is a plain step.
-          if ending.is_empty() or not endings.has("") { continue }
+          if ending.is_empty() { continue }
           for step in [" b", ", b", ":b", "：b"] {
             expect read_with(text + step, keywords) fails Mistake { line: 3, .. }
           }
@@ -538,4 +537,73 @@ test "a character that takes no room is printed if it's in or touching the write
   for unseen in Unseen.all {
     expect read_as(text.replace("~", "{unseen.char}")) == tree.replace("~", "{unseen.char}")
   }
+}
+
+fn refused(line: Int, owner: Str = "branch") -> Text {
+  "line {line}: {run_on(line, owner).message}"
+}
+
+// Pieces of a question, in which @ stands for the language's "then", with any space before it.
+table Clause     | text: Str | has_step: Bool {
+  word           | " é"      | false
+  quoted         | ` "a@ b"` | false
+  quoted_at_end  | ` "a@"`   | false
+  step           | "@ b"     | true
+  comma_step     | "@, b"    | true
+  colon_step     | "@:b"     | true
+  quoted_step    | `@"b"`    | true
+  bracketed_step | "@(b)"    | true
+  after_bracket  | " (a)@ b" | true
+  single_quoted  | " 'a@ b'" | true
+}
+
+test "in any language, an if is refused just if it goes on after a then, and doesn't end with one" (
+  clauses: List<Clause>,
+  has_odd_quote: Bool,
+  ends_with_then: Bool,
+  has_final_colon: Bool,
+  has_body: Bool,
+) {
+  written = clauses.first_items(3)
+  question =
+    "y" + written.map(clause => clause.text).join("") + (if has_odd_quote { ` 5"@ b` } else { "" })
+  has_step = has_odd_quote or written.any(clause => clause.has_step)
+  body = if has_body { "c" } else { "" }
+  for (_, file) in keyword_files {
+    keywords = keywords_in(file)
+    for (key, tree) in [("if", "x?[a|];@"), ("else if", "x?[a|@]")] {
+      for form in forms_in(file, key) {
+        (start, some(then)) = form.cut_text("...") else panic("an if has a gap")
+        is_an_if = has_step or ends_with_then or forms_in(file, key).has("{start}...")
+        if then.is_empty() or not is_an_if { continue }
+        words = question.replace("@", then)
+        line = start
+          + words
+          + (if ends_with_then { then } else { "" })
+          + (if has_final_colon { ":" } else { "" })
+        expected = if has_step and not ends_with_then {
+          refused(3)
+        } else {
+          tree.replace("@", "{words}?[{body}|]")
+        }
+
+        expect outcome("{decision_in(file)}{line}\n  {body}", keywords) == expected
+      }
+    }
+  }
+}
+
+test "a then is a whole word, unless its language is written without spaces" {
+  (forms, line, expected) = each(
+    ("if ... | if ... then", "if x thence b", Text("x thence b?[|]")),
+    ("if ... | if ... then", "if x > then_x + 1", "x > then_x + 1?[|]"),
+    ("if ... | if ... then", "stir, then wait", "stir, then wait"),
+    ("如果... | 如果...那么", "如果下雨那么带伞", refused(1)),
+    ("もし...ならば", "もし雨ならば傘を持つ", refused(1)),
+    ("もし...ならば", "\\もし雨ならば傘を持つ", "もし雨ならば傘を持つ"),
+    ("... ise", "x > 3 ise yaz x", refused(1)),
+    ("만약 ...면", "만약 화면이 크다", "만약 화면이 크다"),
+    ("...면", "화면 지우기", "화면 지우기"),
+  )
+  expect outcome(line, keywords_in("if = {forms}")) == expected
 }
