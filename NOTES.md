@@ -1,6 +1,10 @@
 # Notes
 
 ## Open questions about the spec
+- **Should `もし雨ならば傘を持つ` be refused?** Its `then` has to end the line, so it can't land in a
+  question, and could be drawn whole as a plain step. It's refused, as is `eğer x ise yaz`, since an
+  `if` that goes on after its `then` is refused "in any language". So a real step of that form has to
+  begin with `\`.
 - **Should `repeat 3 times: print x` be refused too?** Its keyword has to end the line, so it opens no
   loop, and it's drawn whole as a plain step with a colon. The same goes for the Japanese decisions
   and loops, whose keywords all come last. Refusing it would also refuse a step such as
@@ -41,8 +45,11 @@
 - A `switch` line with nothing indented below it is a step, as in "switch on the light". So is a
   heading that isn't at the margin. A loop with nothing below it is an empty loop.
 - A heading with nothing indented below it takes the statements up to the next heading.
-- `if x then print x` is refused if nothing is indented below it, since a branch's steps need their
-  own lines. So is `else print x` after an `if`, and the Spanish `si no, escribir x`.
+- An `if` or an `else if` whose `then` has more text after it is refused, whatever is below, since a
+  branch's steps need their own lines. A `then` ends at a space, a comma, a colon, `(` or `"`, or
+  anywhere if its form has no spaces, as in `もし雨ならば傘を持つ`. A form that's only a word's ending,
+  such as `...면`, counts only at the line's end.
+- `else print x` is refused after an `if`, and so is the Spanish `si no, escribir x`.
 - So is an `if`, an `else if`, a `case` or a loop with its test on top, in any language, if nothing is
   indented below it and it has a colon, a space and more text, as in `case 1: print x`. A colon
   between a pair of straight double quotes doesn't count. Quotes pair up from the left.

@@ -111,15 +111,13 @@ fn add_rules(edit rules: List<Rule>, line: Int, key: Str, forms: Str) {
 }
 
 // Returns the longest keyword that the line matches, or none for a plain step.
-pub fn Keywords.find(self, line: Str) -> Match? {
-  folded = Folded(line)
-
+pub fn Keywords.find(self, line: Folded) -> Match? {
   // "si no, escribir x" is an else that runs on, though it has the form of "si ..." too.
-  is_else = @rules.any(rule => rule.role == :otherwise and rule.pattern.is_set_off_in(folded))
+  is_else = @rules.any(rule => rule.role == :otherwise and rule.pattern.is_set_off_in(line))
   var best: Match? = none, best_size = 0
   for rule in @rules {
     if is_else and rule.role is not (:otherwise | :next_decision) { continue }
-    if rule.pattern.size() > best_size and rule.pattern.words_in(folded) is some(words) {
+    if rule.pattern.size() > best_size and rule.pattern.words_in(line) is some(words) {
       best = Match { role: rule.role, words }
       best_size = rule.pattern.size()
     }
@@ -129,7 +127,18 @@ pub fn Keywords.find(self, line: Str) -> Match? {
 }
 
 // Returns true if the line goes on after a whole keyword of this role, as "else print x" does.
-pub fn Keywords.runs_on(self, role: Role, line: Str) -> Bool {
-  folded = Folded(line)
-  @rules.any(rule => rule.role == role and rule.pattern.ends_early_in(folded))
+pub fn Keywords.runs_on(self, role: Role, line: Folded) -> Bool {
+  @rules.any(rule => rule.role == role and rule.pattern.ends_early_in(line))
+}
+
+fn Rule.is_an_if(self) -> Bool { @role is :decision | :next_decision }
+
+fn Keywords.ends_with_then(self, line: Folded) -> Bool {
+  @rules.any(rule => rule.is_an_if() and rule.pattern.closes(line))
+}
+
+// In a line that ends with its "then", an earlier one is part of the question.
+pub fn Keywords.goes_on_after_then(self, line: Folded) -> Bool {
+  @rules.any(rule => rule.is_an_if() and rule.pattern.ends_early_in(line))
+    and not @ends_with_then(line)
 }

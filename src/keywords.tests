@@ -14,20 +14,21 @@ test "each built-in language has every keyword and label" {
 }
 
 test "the longest keyword wins" {
-  expect Keywords.of(:en).find("if x then") == Match { role: :decision, words: "x" }
-  expect Keywords.of(:en).find("format the date") is none
-  expect Keywords.of(:es).find("si no")?.role == :otherwise
-  expect Keywords.of(:es).find("si no llueve") == Match { role: :decision, words: "no llueve" }
-  expect Keywords.of(:es).find("si no, si llueve")
+  expect Keywords.of(:en).find(Folded("if x then")) == Match { role: :decision, words: "x" }
+  expect Keywords.of(:en).find(Folded("format the date")) is none
+  expect Keywords.of(:es).find(Folded("si no"))?.role == :otherwise
+  expect Keywords.of(:es).find(Folded("si no llueve"))
+    == Match { role: :decision, words: "no llueve" }
+  expect Keywords.of(:es).find(Folded("si no, si llueve"))
     == Match { role: :next_decision, words: "llueve" }
 }
 
 test "a file replaces the roles that it names, and leaves the others" {
   keywords = loaded("if = se ... allora | case ...\nYes = sì")
-  expect keywords.find("se piove allora") == Match { role: :decision, words: "piove" }
-  expect keywords.find("if x") is none
-  expect keywords.find("case x")?.role == :decision
-  expect keywords.find("while x")?.role == :while_loop
+  expect keywords.find(Folded("se piove allora")) == Match { role: :decision, words: "piove" }
+  expect keywords.find(Folded("if x")) is none
+  expect keywords.find(Folded("case x"))?.role == :decision
+  expect keywords.find(Folded("while x"))?.role == :while_loop
   expect keywords.labels.yes == "sì" and keywords.labels.no == "no"
 }
 

@@ -2,7 +2,7 @@
 import ./chart { Branch, Chart, Decision, Repetition, Statement, is_whole, is_whole_statement }
 import ./keywords { Keywords, Role }
 import ./mistake { Mistake }
-import ./pattern { goes_on_after_colon, without_colon }
+import ./pattern { Folded, without_colon }
 import ./seen { Seen }
 import ./source
 
@@ -17,6 +17,7 @@ data Line {
   text: Text,
   words: Text,
   begins_with_else: Bool = false,
+  goes_on_after_then: Bool = false,
 }
 
 type Parser { keywords: read Keywords, lines: List<Line>, next: Size = 0 }
@@ -27,17 +28,16 @@ fn classify(line: source.Line, keywords: Keywords) -> Line {
     return Line { number, indent, role: none, text: rest.trim(), words: "" }
   }
 
-  if keywords.find(text) is some(found) {
-    return Line { number, indent, role: found.role, text, words: found.words }
-  }
-
+  folded = Folded(text)
+  found = keywords.find(folded)
   Line {
     number,
     indent,
-    role: none,
+    role: found?.role,
     text,
-    words: "",
-    begins_with_else: keywords.runs_on(:otherwise, text),
+    words: found?.words else "",
+    begins_with_else: found is none and keywords.runs_on(:otherwise, folded),
+    goes_on_after_then: keywords.goes_on_after_then(folded),
   }
 }
 
@@ -125,7 +125,7 @@ fn expect_no_step_after_colon(opener: Line) {
     some(:otherwise | :selection | :repeat | :until | :heading) | none => return
   }
 
-  if goes_on_after_colon(opener.text) { fail run_on(opener.number, owner) }
+  if Folded(opener.text).goes_on_after_colon() { fail run_on(opener.number, owner) }
 }
 
 // Reads the statement that begins with `line`, which is the next line.
@@ -140,7 +140,10 @@ fn Parser.statement(edit self, line: Line, depth: Int) -> Statement {
     :while_loop | :counted_loop => repetition(line, :before, @body(line, deeper(line, depth)))
     :repeat => @repeat(line, deeper(line, depth))
     :heading => @step(line)
-    :next_decision | :otherwise => fail misread(line.number, "this branch follows no decision")
+    :next_decision | :otherwise => {
+      expect_no_run_on(line)
+      fail misread(line.number, "this branch follows no decision")
+    }
     :choice => fail misread(line.number, "this case isn't indented below a switch")
     :until => fail misread(line.number, "this test follows no repeat")
   }
@@ -155,8 +158,13 @@ fn deeper(line: Line, depth: Int) -> Int {
 }
 
 fn Parser.step(self, line: Line) -> Statement {
+  expect_no_run_on(line)
   @expect_no_body(line)
   :step(line.text)
+}
+
+fn expect_no_run_on(line: Line) {
+  if line.goes_on_after_then { fail run_on(line.number, "branch") }
 }
 
 fn Parser.expect_no_body(self, line: Line) {
@@ -170,11 +178,8 @@ fn Parser.expect_no_body(self, line: Line) {
 fn Parser.decision(edit self, line: Line, depth: Int) -> Statement {
   claim if succeeds { is_whole_statement(result) }
 
+  expect_no_run_on(line)
   yes = @body(line, depth)
-  if yes.is_empty() and line.role is some(role) and @keywords.runs_on(role, line.text) {
-    fail run_on(line.number, "branch")
-  }
-
   no: List<Statement> = if @eat(line.indent, :next_decision) is some(next) {
     [@decision(next, deeper(next, depth))]
   } else if @eat(line.indent, :otherwise) is some(otherwise) {

@@ -29,24 +29,6 @@ pub fn without_colon(line: Str) -> Text {
   unicode.trim(kept) + unicode.split_where(line[kept.size..], c => not is_unseen(c)).join("")
 }
 
-// Returns true if a colon is followed by a space and more text, outside any pair of straight double
-// quotes. Quotes pair up from the left, so an odd one at the end hides nothing.
-pub fn goes_on_after_colon(line: Str) -> Bool {
-  seen = Seen(line)
-  parts = seen.text.split('"').list()
-  for index, part in parts {
-    is_quoted = index % 2 == 1 and index < parts.size - 1
-    if is_quoted { continue }
-    var follows_colon = false
-    for c in part.chars {
-      if follows_colon and c.is_space() { return true }
-      follows_colon = c is ':' | '：'
-    }
-  }
-
-  false
-}
-
 pub fn Folded.new(line: Str) -> Folded {
   seen = Seen(line)
   (text, _) = unicode.split_suffix_where(before_final_colon(seen), c => c.is_space())
@@ -63,6 +45,31 @@ pub fn Folded.new(line: Str) -> Folded {
 
 fn Folded.words(self, start: Size, end: Size) -> Text {
   @seen.words(@offsets[start], @offsets[end])
+}
+
+// Returns the places in `chars` that are outside any pair of straight double quotes. Quotes pair up
+// from the left, so an odd one at the end hides nothing.
+fn Folded.unquoted(self) -> List<Size> {
+  last_quote = @chars.find_last_where(c => c == '"')
+  var places = List<Size>(), is_quoted = false
+  for at, c in @chars {
+    if not is_quoted { places.push(at) }
+    if c == '"' { is_quoted = not is_quoted and last_quote != at }
+  }
+
+  places
+}
+
+fn is_colon(c: Char) -> Bool { c is ':' | '：' }
+
+// Returns true if a colon outside quotes is followed by a space and more text.
+pub fn Folded.goes_on_after_colon(self) -> Bool {
+  @unquoted().any(at => is_colon(@chars[at]) and @has_space_after(at))
+}
+
+// This looks in `seen`, since a space before the final colon isn't in `chars`.
+fn Folded.has_space_after(self, at: Size) -> Bool {
+  not unicode.split_prefix_where(@seen.text[@offsets[at + 1]..], c => c.is_space()).0.is_empty()
 }
 
 // Returns none if there's no keyword in `text`, or more than one gap.
@@ -115,7 +122,7 @@ pub fn Pattern.words_in(self, line: Folded) -> Text? {
   line.words(start, end)
 }
 
-fn is_pause(c: Char) -> Bool { c is ':' | '：' | ',' | '，' | '、' }
+fn is_pause(c: Char) -> Bool { is_colon(c) or c is ',' | '，' | '、' }
 fn ends_keyword(c: Char) -> Bool { c == ' ' or is_pause(c) }
 
 // Returns true if the line begins with the keyword, and then a comma or a colon.
@@ -123,16 +130,27 @@ pub fn Pattern.is_set_off_in(self, line: Folded) -> Bool {
   @start_in(line) is some(end) and line.chars.get(end) is some(next) and is_pause(next)
 }
 
-// Returns true if the pattern is complete before the line ends, as in "if x then print x".
+// Returns true if the line matches, and ends with a part of the keyword, as "if x then" does.
+pub fn Pattern.closes(self, line: Folded) -> Bool {
+  @after is some(after) and not after.is_empty() and @words_in(line) is not none
+}
+
+// Returns true if the pattern is complete before the line ends, as in "if x then print x". A last
+// part that's in quotes doesn't count.
 pub fn Pattern.ends_early_in(self, line: Folded) -> Bool {
   start = @start_in(line) else return false
   after = @after else return line.chars.get(start) is some(next) and ends_keyword(next)
   if after.is_empty() { return false }
-  for end in start..line.chars.size {
-    if ends_keyword(line.chars[end]) and ending_in(line.chars[start..end], after) is not none {
-      return true
-    }
-  }
 
-  false
+  // A language without spaces has nothing to mark a word's end. There, only the keyword's first
+  // part shows that its last isn't a piece of some other word.
+  has_spaces = @before.has(' ') or after.has(' ')
+  if not has_spaces and @before.is_empty() { return false }
+  line.unquoted().any(at => {
+    end = at + after.size
+    next = line.chars.get(end) else return false
+    at >= start
+      and ending_in(line.chars[at..end], after) is not none
+      and (not has_spaces or ends_keyword(next) or next is '(' | '"')
+  })
 }
