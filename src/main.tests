@@ -209,6 +209,13 @@ test "a then that marks no step is drawn" with scenarios {
   })
 }
 
+test "a loop with its step after a colon isn't drawn as a step" with scenarios {
+  with_tool(() => {
+    expect run_command("", input: "read x\nrepeat 3 times: print x\n") == run_on("-:2", "loop")
+    expect run_command("", input: "repeat forever: blink") == run_on("-:1", "loop")
+  })
+}
+
 test "any text is either drawn or refused" (text: Text) with scenarios {
   with_tool(() => {
     result = run_command("-o out", input: "if {text}\n  {text}")
