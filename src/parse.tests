@@ -48,7 +48,13 @@ test "a step may begin like a keyword" {
 }
 
 test "a plain step may have a colon" {
-  step = each("note: ask first", "repeat 3 times: a", "repeat: a", "default: a")
+  step = each(
+    "note: ask first",
+    `repeat "3 times: a"`,
+    "repeat it: 3 times over",
+    "repeat: a",
+    "default: a",
+  )
   expect read_as(step) == step
   expect read_as("\\for luck: stir") == "for luck: stir"
 }
@@ -606,4 +612,43 @@ test "a then is a whole word, unless its language is written without spaces" {
     ("...면", "화면 지우기", "화면 지우기"),
   )
   expect outcome(line, keywords_in("if = {forms}")) == expected
+}
+
+// What a line with steps below it opens, by its key in a keyword file.
+table opened_by(key: Str) -> Str? {
+  "if" or "else if" or "case" => "branch"
+  "while" or "for"            => "loop"
+  else                        => none
+}
+
+test "in any language, a whole test before a colon isn't drawn as part of a step" {
+  colon = each(":", ": ", " : ", "：", "::")
+  words = each("x", "10:30", `"a: b"`, `5"`)
+  for (_, file) in keyword_files {
+    keywords = keywords_in(file)
+    for role in Role.all {
+      for form in forms_in(file, role.key) {
+        // Otherwise the colon is among the writer's words, which another test covers.
+        if form.ends_with("...") or role == :otherwise { continue }
+        line = form.replace("...", words) + colon + "b"
+        expect outcome("\\{line}", keywords) == line
+        owner = opened_by(role.key) else {
+          expect outcome(line, keywords) == line
+          continue
+        }
+
+        switch = line_in(file, "switch") + "\n "
+        for above in [Text(""), decision_in(file), switch, "{switch}{line_in(file, "case")}\n "] {
+          for below in ["", "\n  c"] {
+            expect outcome(above + line + below, keywords) == refused(above.count("\n") + 1, owner)
+          }
+        }
+      }
+    }
+  }
+}
+
+test "a step that has the form of a heading or a switch can't hide a loop" {
+  line = each("手続きを3回繰り返す：表示する", "3回繰り返す：色によって分ける")
+  expect outcome("繰り返す\n {line}", keywords_in(japanese)) == refused(2, "loop")
 }
