@@ -5,10 +5,6 @@
   question, and could be drawn whole as a plain step. It's refused, as is `eğer x ise yaz`, since an
   `if` that goes on after its `then` is refused "in any language". So a real step of that form has to
   begin with `\`.
-- **Should `repeat 3 times: print x` be refused too?** Its keyword has to end the line, so it opens no
-  loop, and it's drawn whole as a plain step with a colon. The same goes for the Japanese decisions
-  and loops, whose keywords all come last. Refusing it would also refuse a step such as
-  `repeat it 3 times: "hello"`, unless that began with `\`.
 - **Should the Spanish `si no escribir x` be refused after a decision?** It may be an else with its
   step, but it has the form of `si no llueve`, so it's drawn as a new decision with two empty
   columns. It could be refused when nothing is indented below it, but then so would a real
@@ -53,6 +49,9 @@
 - So is an `if`, an `else if`, a `case` or a loop with its test on top, in any language, if nothing is
   indented below it and it has a colon, a space and more text, as in `case 1: print x`. A colon
   between a pair of straight double quotes doesn't count. Quotes pair up from the left.
+- A line that would be a plain step is refused if its part before any colon outside quotes is a whole
+  `if`, `else if`, `case` or loop with its test on top, and text follows that colon. That's so
+  wherever it stands, as for a Japanese case outside a switch.
 - A full-width colon (`：`) counts as a colon, and any Unicode space as a space.
 - Characters that take no room, such as direction marks, never change what a line is or whether it's
   refused, in the pseudocode or a keyword file. They're dropped from the start of a line. A question,

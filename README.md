@@ -35,12 +35,17 @@ A block ends where its indentation does, so there's no `end if`. Files are UTF-8
 | a line that begins with `#` or `//` | a comment, which isn't drawn |
 | any other line, or one that begins with `\` | a step |
 
-The steps of a branch or a loop go on their own lines, indented below it. `if x then print x`,
-`case 1: print x` and `while n > 0: n = n - 1` are refused if nothing is indented below them.
-A colon marks a step only if a space and more text follow it, and it isn't between a pair of straight
-double quotes, so `case 10:30` and `case "a: b"` are fine. With no `then` or colon to mark it, a step
-on the same line can't be told from the test, and is drawn as part of it. If a keyword has to end its
-line, then a line that goes on after it, such as `repeat 3 times: print x`, is one plain step.
+The steps of a branch or a loop go on their own lines, indented below it. So these are refused:
+- `if x then print x`, whatever is below it. No `then` counts in a line that ends with one, so
+  `if now and then it rains then` is fine.
+- `case 1: print x` and `while n > 0: n = n - 1`, if nothing is indented below them. Such a colon
+  marks a step only if a space and more text follow it, so `case 10:30` is fine.
+- `repeat 3 times: print x` and `repeat forever:blink`, where a colon and more text follow the keyword
+  that ends a test. `do: homework` is a step, and so is any line that begins with `\`.
+
+A `then` or a colon between a pair of straight double quotes doesn't count, as in `case "a: b"`. With
+no `then` or colon to mark it, a step on the same line can't be told from the test, and is drawn as
+part of it. `repeat 3 times print x` is one plain step.
 
 `--language` chooses English (`en`), German (`de`), Spanish (`es`) or French (`fr`) keywords, which
 are listed in [keywords/](keywords). For another language, translate a copy of

@@ -111,19 +111,29 @@ fn add_rules(edit rules: List<Rule>, line: Int, key: Str, forms: Str) {
 }
 
 // Returns the longest keyword that the line matches, or none for a plain step.
-pub fn Keywords.find(self, line: Folded) -> Match? {
+fn Keywords.rule_for(self, chars: [Char]) -> read Rule? {
   // "si no, escribir x" is an else that runs on, though it has the form of "si ..." too.
-  is_else = @rules.any(rule => rule.role == :otherwise and rule.pattern.is_set_off_in(line))
-  var best: Match? = none, best_size = 0
-  for rule in @rules {
+  is_else = @rules.any(rule => rule.role == :otherwise and rule.pattern.is_set_off_in(chars))
+  var best: Size? = none, best_size = 0
+  for at, rule in @rules {
     if is_else and rule.role is not (:otherwise | :next_decision) { continue }
-    if rule.pattern.size() > best_size and rule.pattern.words_in(line) is some(words) {
-      best = Match { role: rule.role, words }
+    if rule.pattern.size() > best_size and rule.pattern.matches(chars) {
+      best = at
       best_size = rule.pattern.size()
     }
   }
 
-  best
+  @rules[try best]
+}
+
+pub fn Keywords.find(self, line: Folded) -> Match? {
+  rule = try @rule_for(line.chars)
+  Match { role: rule.role, words: try rule.pattern.words_in(line) }
+}
+
+// Returns each role that the line would have if it ended at one of its colons.
+pub fn Keywords.roles_before_colons(self, line: Folded) -> List<Role> {
+  line.parts_before_colons().filter_map(part => @rule_for(part)?.role)
 }
 
 // Returns true if the line goes on after a whole keyword of this role, as "else print x" does.

@@ -9,7 +9,21 @@ import ./source
 // Deeper pseudocode is refused, since it could overflow the stack. An "else if" is one level.
 const max_nesting = 1000
 
-// `role` is none for a plain step. `words` is the line without its keyword.
+// What has steps indented below it.
+table Owner  | noun: Str {
+  branch     | "branch"
+  repetition | "loop"
+}
+
+// What a line of this role is the test of, if its steps come after it.
+table owner_of(role: Role) -> Owner? {
+  :decision or :next_decision or :choice                    => :branch
+  :while_loop or :counted_loop                              => :repetition
+  :otherwise or :selection or :repeat or :until or :heading => none
+}
+
+// `role` is none for a plain step. `words` is the line without its keyword. A line has a
+// `step_owner` if it's a whole test and then a step, which is refused whatever is below it.
 data Line {
   number: Int,
   indent: Text,
@@ -17,7 +31,7 @@ data Line {
   text: Text,
   words: Text,
   begins_with_else: Bool = false,
-  goes_on_after_then: Bool = false,
+  step_owner: Owner? = none,
 }
 
 type Parser { keywords: read Keywords, lines: List<Line>, next: Size = 0 }
@@ -37,12 +51,21 @@ fn classify(line: source.Line, keywords: Keywords) -> Line {
     text,
     words: found?.words else "",
     begins_with_else: found is none and keywords.runs_on(:otherwise, folded),
-    goes_on_after_then: keywords.goes_on_after_then(folded),
+    step_owner: step_owner(folded, found?.role, keywords),
   }
 }
 
-fn run_on(line: Int, owner: Str) -> Mistake {
-  misread(line, "a {owner}'s steps go on their own lines, indented below it")
+fn step_owner(line: Folded, role: Role?, keywords: Keywords) -> Owner? {
+  // A switch or a heading may turn out to be a plain step.
+  may_be_step = role is none | some(:selection | :heading)
+  is_an_if = role is some(:decision | :next_decision)
+  if (may_be_step or is_an_if) and keywords.goes_on_after_then(line) { return :branch }
+  if not may_be_step { return none }
+  keywords.roles_before_colons(line).filter_map(owner_of).first()
+}
+
+fn run_on(line: Int, owner: Owner) -> Mistake {
+  misread(line, "a {owner.noun}'s steps go on their own lines, indented below it")
 }
 
 fn misread(line: Int, problem: Str) -> Mistake {
@@ -119,12 +142,8 @@ fn Parser.body(edit self, opener: Line, depth: Int) -> List<Statement> {
 
 // The step in "while x: print x" would be drawn as part of the test, over an empty body.
 fn expect_no_step_after_colon(opener: Line) {
-  owner = match opener.role {
-    some(:decision | :next_decision | :choice) => "branch"
-    some(:while_loop | :counted_loop) => "loop"
-    some(:otherwise | :selection | :repeat | :until | :heading) | none => return
-  }
-
+  role = opener.role else return
+  owner = owner_of(role) else return
   if Folded(opener.text).goes_on_after_colon() { fail run_on(opener.number, owner) }
 }
 
@@ -164,7 +183,7 @@ fn Parser.step(self, line: Line) -> Statement {
 }
 
 fn expect_no_run_on(line: Line) {
-  if line.goes_on_after_then { fail run_on(line.number, "branch") }
+  if line.step_owner is some(owner) { fail run_on(line.number, owner) }
 }
 
 fn Parser.expect_no_body(self, line: Line) {
@@ -185,7 +204,7 @@ fn Parser.decision(edit self, line: Line, depth: Int) -> Statement {
   } else if @eat(line.indent, :otherwise) is some(otherwise) {
     @body(otherwise, depth)
   } else if @peek(line.indent) is some(next) and next.begins_with_else {
-    fail run_on(next.number, "branch")
+    fail run_on(next.number, :branch)
   } else {
     []
   }
@@ -205,6 +224,7 @@ fn Parser.selection(edit self, line: Line, depth: Int) -> Statement {
   }
 
   if branches.is_empty() {
+    expect_no_run_on(@lines[@next])
     fail Mistake { line: @lines[@next].number, message: "a switch begins with a case" }
   }
 
@@ -216,6 +236,7 @@ fn Parser.selection(edit self, line: Line, depth: Int) -> Statement {
 
   branches.push(Branch { label: @keywords.labels.other, body: others })
   if @peek(indent) is some(extra) {
+    expect_no_run_on(extra)
     fail Mistake { line: extra.number, message: "a switch holds only cases, and then one else" }
   }
 

@@ -546,7 +546,7 @@ test "a character that takes no room is printed if it's in or touching the write
 }
 
 fn refused(line: Int, owner: Str = "branch") -> Text {
-  "line {line}: {run_on(line, owner).message}"
+  "line {line}: a {owner}'s steps go on their own lines, indented below it (if this is a plain step, begin it with \\)"
 }
 
 // Pieces of a question, in which @ stands for the language's "then", with any space before it.

@@ -8,7 +8,7 @@ pub type Pattern { before: List<Char>, after: List<Char>? }
 
 // A line in the form in which it's compared: without case or a final colon, and with single spaces.
 // `offsets` has the byte at which each of `chars` starts in `seen`, and then the end of the last.
-pub type Folded { seen: Seen, chars: List<Char>, offsets: List<Size> }
+pub type Folded { seen: Seen, pub readonly chars: List<Char>, offsets: List<Size> }
 
 fn fold(c: Char) -> Char {
   match c {
@@ -43,10 +43,6 @@ pub fn Folded.new(line: Str) -> Folded {
   Folded { seen, chars, offsets }
 }
 
-fn Folded.words(self, start: Size, end: Size) -> Text {
-  @seen.words(@offsets[start], @offsets[end])
-}
-
 // Returns the places in `chars` that are outside any pair of straight double quotes. Quotes pair up
 // from the left, so an odd one at the end hides nothing.
 fn Folded.unquoted(self) -> List<Size> {
@@ -61,6 +57,18 @@ fn Folded.unquoted(self) -> List<Size> {
 }
 
 fn is_colon(c: Char) -> Bool { c is ':' | '：' }
+
+// Returns the start of the line up to each colon that's outside quotes, and isn't the final one.
+pub fn Folded.parts_before_colons(self) -> List<[Char]> {
+  var parts = List<[Char]>()
+  for at in @unquoted() {
+    if at > 0 and is_colon(@chars[at]) {
+      parts.push(if @chars[at - 1] == ' ' { @chars[..at - 1] } else { @chars[..at] })
+    }
+  }
+
+  parts
+}
 
 // Returns true if a colon outside quotes is followed by a space and more text.
 pub fn Folded.goes_on_after_colon(self) -> Bool {
@@ -90,15 +98,11 @@ pub fn Pattern.size(self) -> Int { @before.size + (@after?.size else 0) }
 
 // Returns how many of the line's characters the keyword takes at its start, or none if it isn't
 // there. A parenthesis does as well as the space after a keyword, as in "if(x)".
-fn Pattern.start_in(self, line: Folded) -> Size? {
-  if line.chars.first_items(@before.size) == @before { return @before.size }
+fn Pattern.start_in(self, chars: [Char]) -> Size? {
+  if chars.first_items(@before.size) == @before { return @before.size }
   if @before.last() != ' ' { return none }
   size = @before.size - 1
-  if line.chars.first_items(size) == @before[..size] and line.chars.get(size) == '(' {
-    size
-  } else {
-    none
-  }
+  if chars.first_items(size) == @before[..size] and chars.get(size) == '(' { size } else { none }
 }
 
 // Returns where the keyword's last part begins, if `chars` end with it. Here too a parenthesis does
@@ -110,35 +114,39 @@ fn ending_in(chars: [Char], after: [Char]) -> Size? {
   if chars[at] == ')' and chars[at + 1..] == after[1..] { at + 1 } else { none }
 }
 
-// Returns the writer's own words if the line matches, or the whole line if the pattern has no gap.
-pub fn Pattern.words_in(self, line: Folded) -> Text? {
-  after = @after else {
-    return if line.chars == @before { line.words(0, line.chars.size) } else { none }
-  }
+// Returns where the writer's own words begin and end, if the line matches. With no gap, that's the
+// whole line.
+fn Pattern.span_in(self, chars: [Char]) -> (Size, Size)? {
+  after = @after else return if chars == @before { (0, chars.size) } else { none }
+  start = try @start_in(chars)
+  end = try ending_in(chars, after)
+  if start < end { (start, end) } else { none }
+}
 
-  start = try @start_in(line)
-  end = try ending_in(line.chars, after)
-  if end <= start { return none }
-  line.words(start, end)
+pub fn Pattern.matches(self, chars: [Char]) -> Bool { @span_in(chars) is not none }
+
+pub fn Pattern.words_in(self, line: Folded) -> Text? {
+  (start, end) = try @span_in(line.chars)
+  line.seen.words(line.offsets[start], line.offsets[end])
 }
 
 fn is_pause(c: Char) -> Bool { is_colon(c) or c is ',' | '，' | '、' }
 fn ends_keyword(c: Char) -> Bool { c == ' ' or is_pause(c) }
 
 // Returns true if the line begins with the keyword, and then a comma or a colon.
-pub fn Pattern.is_set_off_in(self, line: Folded) -> Bool {
-  @start_in(line) is some(end) and line.chars.get(end) is some(next) and is_pause(next)
+pub fn Pattern.is_set_off_in(self, chars: [Char]) -> Bool {
+  @start_in(chars) is some(end) and chars.get(end) is some(next) and is_pause(next)
 }
 
 // Returns true if the line matches, and ends with a part of the keyword, as "if x then" does.
 pub fn Pattern.closes(self, line: Folded) -> Bool {
-  @after is some(after) and not after.is_empty() and @words_in(line) is not none
+  @after is some(after) and not after.is_empty() and @matches(line.chars)
 }
 
 // Returns true if the pattern is complete before the line ends, as in "if x then print x". A last
 // part that's in quotes doesn't count.
 pub fn Pattern.ends_early_in(self, line: Folded) -> Bool {
-  start = @start_in(line) else return false
+  start = @start_in(line.chars) else return false
   after = @after else return line.chars.get(start) is some(next) and ends_keyword(next)
   if after.is_empty() { return false }
 
