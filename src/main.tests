@@ -216,6 +216,13 @@ test "a loop with its step after a colon isn't drawn as a step" with scenarios {
   })
 }
 
+test "a Spanish else with its step isn't drawn as a new decision" with scenarios {
+  with_tool(() => {
+    input = "si x > 0 entonces\n    escribir 0\nsi no escribir x\n"
+    expect run_command("--language es", input: input) == run_on("-:3", "branch")
+  })
+}
+
 test "any text is either drawn or refused" (text: Text) with scenarios {
   with_tool(() => {
     result = run_command("-o out", input: "if {text}\n  {text}")
