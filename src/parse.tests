@@ -652,3 +652,37 @@ test "a step that has the form of a heading or a switch can't hide a loop" {
   line = each("手続きを3回繰り返す：表示する", "3回繰り返す：色によって分ける")
   expect outcome("繰り返す\n {line}", keywords_in(japanese)) == refused(2, "loop")
 }
+
+test "a line that may be an else or an if is refused just if nothing shows it to be an if" {
+  (above, could_be_else) = each(
+    ("", false),
+    ("si x\n", true),
+    ("si x\n a\n", true),
+    ("si x\n a\nsi no, si y\n a\n", true),
+    ("si x\n si y\n  a\n si no\n  a\n", true),
+    ("mientras x\n si y\n ", true),
+    ("si x\n ", false),
+    ("si x\n a\na\n", false),
+    ("si x\n a\nsi no\n a\n", false),
+    ("mientras x\n si y\n", false),
+    ("según x\n caso 1\n", false),
+  )
+  (question, begins_as_else) =
+    each(("no b", true), ("NO  b", true), (`no "b entonces"`, true), ("nota b", false))
+  (ending, has_then) = each(("", false), (":", false), (" entonces", true), (" entonces:", true))
+  (below, has_body) = each(("", false), ("\nc", false), ("\n   # c", false), ("\n   c", true))
+  text = "{above}si @{ending}{below}"
+  expected = if could_be_else and begins_as_else and not has_then and not has_body {
+    refused(above.count("\n") + 1)
+  } else {
+    read_as(text, :es).replace("@", question)
+  }
+
+  expect outcome(text.replace("@", question), Keywords.of(:es)) == expected
+}
+
+test "a keyword file's else may begin as its if does" {
+  keywords = keywords_in("if = se ... | se ... allora\nelse = se no")
+  expect outcome("se x\n a\nse no scrivi x", keywords) == refused(3)
+  expect outcome("se x\n a\nse no piove allora", keywords) == "x?[a|];no piove?[|]"
+}
