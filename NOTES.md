@@ -5,10 +5,6 @@
   question, and could be drawn whole as a plain step. It's refused, as is `eğer x ise yaz`, since an
   `if` that goes on after its `then` is refused "in any language". So a real step of that form has to
   begin with `\`.
-- **Should the Spanish `si no escribir x` be refused after a decision?** It may be an else with its
-  step, but it has the form of `si no llueve`, so it's drawn as a new decision with two empty
-  columns. It could be refused when nothing is indented below it, but then so would a real
-  `si no llueve` with an empty branch.
 - **Should saving be all or nothing?** Pages are replaced one at a time, so a full disk or a kill
   leaves some new pages and some old ones, until the command is run again. Replacing them together
   would need room for both handouts, and a journal in the folder.

@@ -143,7 +143,7 @@ pub fn Keywords.runs_on(self, role: Role, line: Folded) -> Bool {
 
 fn Rule.is_an_if(self) -> Bool { @role is :decision | :next_decision }
 
-fn Keywords.ends_with_then(self, line: Folded) -> Bool {
+pub fn Keywords.ends_with_then(self, line: Folded) -> Bool {
   @rules.any(rule => rule.is_an_if() and rule.pattern.closes(line))
 }
 

@@ -50,9 +50,15 @@ fn classify(line: source.Line, keywords: Keywords) -> Line {
     role: found?.role,
     text,
     words: found?.words else "",
-    begins_with_else: found is none and keywords.runs_on(:otherwise, folded),
+    begins_with_else: begins_with_else(folded, found?.role, keywords),
     step_owner: step_owner(folded, found?.role, keywords),
   }
+}
+
+// The Spanish "si no escribir x" has the form of an if too. Only a final "then" rules out an else.
+fn begins_with_else(line: Folded, role: Role?, keywords: Keywords) -> Bool {
+  keywords.runs_on(:otherwise, line)
+    and (role is none or (role == :decision and not keywords.ends_with_then(line)))
 }
 
 fn step_owner(line: Folded, role: Role?, keywords: Keywords) -> Owner? {
@@ -203,14 +209,20 @@ fn Parser.decision(edit self, line: Line, depth: Int) -> Statement {
     [@decision(next, deeper(next, depth))]
   } else if @eat(line.indent, :otherwise) is some(otherwise) {
     @body(otherwise, depth)
-  } else if @peek(line.indent) is some(next) and next.begins_with_else {
-    fail run_on(next.number, :branch)
   } else {
+    @expect_no_step_after_else(line.indent)
     []
   }
 
   branches: List<Branch> = [Branch { body: yes }, Branch { body: no }]
   :decision(Decision { question: :condition(line.words), branches })
+}
+
+// Looks at the next line, which is where an else could be. An if with steps below it is no else.
+fn Parser.expect_no_step_after_else(self, indent: Str) {
+  line = @peek(indent) else return
+  is_an_if = line.role == :decision and @inner_indent(@next + 1, indent) is not none
+  if line.begins_with_else and not is_an_if { fail run_on(line.number, :branch) }
 }
 
 // With nothing indented below it, a line such as "switch on the light" is a plain step.
