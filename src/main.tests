@@ -223,6 +223,13 @@ test "a Spanish else with its step isn't drawn as a new decision" with scenarios
   })
 }
 
+test "a step on a switch's else is told to go on its own line" with scenarios {
+  with_tool(() => {
+    input = "switch k\n    case 1\n        a\n    {each("default", "else")}: c\n"
+    expect run_command("", input: input) == run_on("-:4", "branch")
+  })
+}
+
 test "any text is either drawn or refused" (text: Text) with scenarios {
   with_tool(() => {
     result = run_command("-o out", input: "if {text}\n  {text}")
