@@ -686,3 +686,18 @@ test "a keyword file's else may begin as its if does" {
   expect outcome("se x\n a\nse no scrivi x", keywords) == refused(3)
   expect outcome("se x\n a\nse no piove allora", keywords) == "x?[a|];no piove?[|]"
 }
+
+test "in any language, an else with a step is refused alike after an if and in a switch" {
+  pause = each(" ", ":", ": ", " : ", "：", ", ", "、")
+  for (_, file) in keyword_files {
+    keywords = keywords_in(file)
+    switch = "{line_in(file, "switch")}\n {line_in(file, "case")}\n "
+    for form in forms_in(file, "else") {
+      for above in [decision_in(file), switch] {
+        expect outcome(above + form + pause + "b", keywords) == refused(3)
+      }
+    }
+
+    expect outcome(switch + "b", keywords) == "line 3: a switch holds only cases, and then one else"
+  }
+}
