@@ -41,7 +41,7 @@
   branch's steps need their own lines. A `then` ends at a space, a comma, a colon, `(` or `"`, or
   anywhere if its form has no spaces, as in `もし雨ならば傘を持つ`. A form that's only a word's ending,
   such as `...면`, counts only at the line's end.
-- `else print x` is refused after an `if`, and so is the Spanish `si no, escribir x`.
+- With a comma, the Spanish `si no, escribir x` is never an `if`, whatever is below it.
 - So is an `if`, an `else if`, a `case` or a loop with its test on top, in any language, if nothing is
   indented below it and it has a colon, a space and more text, as in `case 1: print x`. A colon
   between a pair of straight double quotes doesn't count. Quotes pair up from the left.

@@ -42,7 +42,7 @@ The steps of a branch or a loop go on their own lines, indented below it. So the
   marks a step only if a space and more text follow it, so `case 10:30` is fine.
 - `repeat 3 times: print x` and `repeat forever:blink`, where a colon and more text follow the keyword
   that ends a test. `do: homework` is a step, and so is any line that begins with `\`.
-- `else print x` and the Spanish `si no escribir x`, where a decision's else could stand.
+- `else print x`, `default: print x` and the Spanish `si no escribir x`, after a decision or a case.
 
 That Spanish line can't be told from a new decision with an empty branch, so `si no llueve` is refused
 there too, unless it has steps below it. `si no llueve entonces` is always a decision.

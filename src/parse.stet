@@ -249,6 +249,7 @@ fn Parser.selection(edit self, line: Line, depth: Int) -> Statement {
   branches.push(Branch { label: @keywords.labels.other, body: others })
   if @peek(indent) is some(extra) {
     expect_no_run_on(extra)
+    @expect_no_step_after_else(indent)
     fail Mistake { line: extra.number, message: "a switch holds only cases, and then one else" }
   }
 
