@@ -5,9 +5,6 @@
   question, and could be drawn whole as a plain step. It's refused, as is `eğer x ise yaz`, since an
   `if` that goes on after its `then` is refused "in any language". So a real step of that form has to
   begin with `\`.
-- **Should saving be all or nothing?** Pages are replaced one at a time, so a full disk or a kill
-  leaves some new pages and some old ones, until the command is run again. Replacing them together
-  would need room for both handouts, and a journal in the folder.
 
 ## Rules that must always hold
 1. The blocks fill their parent, with no gaps and no overlaps.
@@ -71,3 +68,5 @@
 - Saving replaces this program's earlier pages in the folder, and removes those past the new last
   page. If anything else has the name of a new page, even a folder or a link, nothing is saved, and
   the exit code is 2. Past the last page, such a thing is left alone.
+- Saving needn't be all or nothing. Pages are replaced one at a time, so a full disk or a kill leaves
+  some new pages and some old ones, until the command is run again.

@@ -78,8 +78,10 @@ Proved, for every chart and panel of a handout:
   it's taller than a page.
 
 It's also proved that a file is removed only after it was seen to begin as this program's pages do,
-and that a page is saved only over such a file, or under a name that was seen to be free. Another
-program could still change the folder in between.
+and that a page is saved only over such a file, or under a name that was seen to be free. Any plain
+file that can be read and begins that way counts as such a page, whatever its size. A save is refused
+for something in its way only after finding something that doesn't count. Another program could
+still change the folder in between.
 
 Only tested:
 - Reading the pseudocode and the keywords. Generated programs check that each line lands in the

@@ -18,9 +18,19 @@ fn page_number(name: Str) -> Int? {
 
 fn is_own_page(path: Path) -> Bool {
   claim never uses files except [files.read]
+
+  // A plain file is always read, and only its beginning decides. Nothing else is a page.
   claim if succeeds {
-    result == any io.read(from, _) returned contents {
-      from == path and contents.starts_with(svg.signature)
+    any file_details.metadata(asked, follow) returned details {
+      asked == path
+        and not follow
+        and if details?.kind == :file {
+          any io.read(from, _) returned contents {
+            from == path and result == contents.starts_with(svg.signature)
+          }
+        } else {
+          not result
+        }
     }
   }
 
@@ -37,6 +47,7 @@ spec fn may_write(path: Path) -> Bool {
 pub fn save(folder: Path, pages: [Text]) {
   claim before io.save(path, _, _) { may_write(path) }
   claim before io.remove(removed, _) { is_own_page(removed) returned true }
+  claim if fails InTheWay(_) { is_own_page returned false }
   claim never uses files except [files.read, io.make_folders, io.save, io.remove]
 
   io.make_folders(folder)

@@ -101,6 +101,17 @@ test "an earlier handout's pages go, and the teacher's own files stay" with scen
   })
 }
 
+test "a full page is replaced like any other" with scenarios {
+  with_tool(() => {
+    full =
+      "switch k\n" + List.filled_by(5, at => " case {at}\n" + "  print x\n".repeat(30)).join("")
+    expect run_command("--out out", input: full).exit_code == 0
+    expect read_file("out/page-001.svg") is some(page) and page.size >= 30_000
+    expect run_command("--out out", input: "read n\n") == CommandResult { stderr: "saved 1 page\n" }
+    expect saved(1)?.join("|") == "read n"
+  })
+}
+
 test "a copy of a page stays under any other name, and so does a drawing under a page's"
     with scenarios {
   with_tool(() => {
