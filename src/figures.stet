@@ -2,7 +2,7 @@
 import ./boxes { Cell, all_have_room, arranged, covers, layers }
 import ./chart { Chart, Panel, Statement, is_whole, panels_in, written }
 import ./layout
-import ./panels { Room, are_new, moved_only_for_room, needed }
+import ./panels { Room, are_new, keeps_columns, moved_only_for_room, needed }
 import ./shape { figure_shape }
 
 // `body` is what the cells show, with a panel in place of each part that moved.
@@ -60,12 +60,14 @@ fn panel_caption(part: Str, number: Int, title: Text?) -> Text {
 
 // With the panels that it refers to, the figure shows just what was written. It's as wide as the
 // page, no column is narrower than the minimum, and a part moved out of it only for lack of room.
+// A switch that's split has as many columns as the page holds.
 spec fn shows(figure: Figure, body: [Statement], room: Room) -> Bool {
   written(figure.body) == written(body)
     and figure.width == room.page
     and all_have_room(figure.cells, room.minimum)
     and (needed(body, room.minimum) > room.page or figure.body == body)
     and moved_only_for_room(figure.body, room.page, room.minimum)
+    and keeps_columns(body, figure.body, room)
 }
 
 spec fn shows_panel(figure: Figure, panel: Panel, title: Text?, room: Room, part: Str) -> Bool {

@@ -46,6 +46,23 @@ test "the paper, the font and the minimum width can be chosen" with scenarios {
   })
 }
 
+const two_split_switches_page: Str = embed "expected/two_split_switches.svg"
+
+test "a second split switch keeps as many columns as the first" with scenarios {
+  with_tool(() => {
+    var input = ""
+    for name in ["a", "b"] {
+      input.add("switch {name}\n")
+      for number in 1..=3 {
+        input.add("    case {number}\n        print {name}{number}\n")
+      }
+    }
+
+    expect run_command("--min-width 24", input: input)
+      == CommandResult { stdout: two_split_switches_page }
+  })
+}
+
 fn saved(number: Int) -> List<Text>? {
   read_file("out/page-00{number}.svg").map(page => texts(page))
 }

@@ -54,12 +54,40 @@ pub spec fn moved_only_for_room_in(statement: Statement, width: Int, minimum: In
   }
 }
 
-// A decision that stays keeps all its columns, or else as many as there's room for. The rule above
-// doesn't say so, since it only asks whether all of a switch's later cases could come back at once.
-spec fn keeps_columns(statement: Statement, fitted: Statement, width: Int, minimum: Int) -> Bool {
-  :decision(whole) = statement else return true
-  :decision(kept) = fitted else return true
-  kept.branches.size == whole.branches.size or (kept.branches.size + 1) * minimum > width
+// Each decision that stays, at any depth, keeps all its columns, or else as many as the page has
+// room for. The rule above doesn't say so, since it only asks whether all of a switch's later cases
+// could come back at once. What moves is left as it was, so that no switch reaches a panel already
+// split.
+pub spec fn keeps_columns(body: [Statement], fitted: [Statement], room: Room) -> Bool {
+  fitted == body
+    or (fitted.size == body.size
+      and every at, kept in fitted { keeps_columns_in(body[at], kept, room) })
+}
+
+pub spec fn keeps_columns_in(statement: Statement, fitted: Statement, room: Room) -> Bool {
+  match fitted {
+    :step(_) => fitted == statement
+    :panel(panel) => panel.body == [statement]
+    :repetition(kept) =>
+      statement is :repetition(whole) and keeps_columns(whole.body, kept.body, room)
+    :decision(kept) => {
+      :decision(whole) = statement else return false
+      columns = kept.branches.size
+      is_split = columns < whole.branches.size
+      (columns == whole.branches.size or (is_split and (columns + 1) * room.minimum > room.page))
+        and every at, branch in kept.branches {
+          if is_split and at == columns - 1 {
+            refers_to_cases(branch.body, whole.branches[at..])
+          } else {
+            keeps_columns(whole.branches[at].body, branch.body, room)
+          }
+        }
+    }
+  }
+}
+
+pub spec fn refers_to_cases(body: [Statement], cases: [Branch]) -> Bool {
+  body is [:panel(panel)] and panel.body is [:decision(later)] and later.branches == cases
 }
 
 // These are the panels after the `before`th, up to the `after`th, and nothing has left them yet.
@@ -95,6 +123,7 @@ pub fn fit(body: [Statement], room: Room, edit count: Int) -> List<Statement> {
   claim if needed(body, room.minimum) <= room.page { result == body }
   claim needed(result, room.minimum) <= room.page
   claim moved_only_for_room(result, room.page, room.minimum)
+  claim keeps_columns(body, result, room)
   claim are_new(panels_in(result), old count, count)
 
   fit_body(body, room.page, room, edit count)
@@ -106,6 +135,7 @@ fn fit_body(body: [Statement], width: Int, room: Room, edit count: Int) -> List<
   claim if needed(body, room.minimum) <= width { result == body }
   claim needed(result, room.minimum) <= width
   claim moved_only_for_room(result, width, room.minimum)
+  claim keeps_columns(body, result, room)
   claim are_new(panels_in(result), old count, count)
 
   proof nothing_moved(body, width, room.minimum)
@@ -123,7 +153,7 @@ fn fit_statement(statement: Statement, width: Int, room: Room, edit count: Int) 
   claim written_statement(result) == written_statement(statement)
   claim needed_by(result, room.minimum) <= width
   claim moved_only_for_room_in(result, width, room.minimum)
-  claim keeps_columns(statement, result, width, room.minimum)
+  claim keeps_columns_in(statement, result, room)
   claim are_new(panels_in_statement(result), old count, count)
 
   match statement {
@@ -140,7 +170,10 @@ fn fit_statement(statement: Statement, width: Int, room: Room, edit count: Int) 
       }
 
       if width < room.page { return move_out(statement, edit count) }
-      fit_decision(fold_cases(decision, columns), width, room, edit count)
+      folded = fold_cases(decision, columns)
+      fitted = fit_decision(folded, width, room, edit count)
+      proof later_cases_move(decision, folded, fitted, room)
+      fitted
     }
   }
 }
@@ -174,6 +207,7 @@ fn fit_decision(decision: Decision, width: Int, room: Room, edit count: Int) -> 
   claim needed_by(result, room.minimum) <= width
   claim moved_only_for_room_in(result, width, room.minimum)
   claim result is :decision(kept) and kept.branches.size == decision.branches.size
+  claim keeps_columns_in(:decision(decision), result, room)
   claim are_new(panels_in_statement(result), old count, count)
 
   minimum = room.minimum

@@ -41,3 +41,28 @@ proof fn holds_when_narrower_in(statement: Statement, width: Int, narrower: Int,
     holds_when_narrower(repetition.body, width - bar_width, narrower - bar_width, minimum)
   }
 }
+
+// With no room for one more column, the last one can't hold a switch's later cases.
+proof fn later_cases_move(whole: Decision, folded: Decision, fitted: Statement, room: Room) {
+  spec last = folded.branches.size - 1
+
+  require folded.branches.size < whole.branches.size
+  require folded.branches[..last] == whole.branches[..last]
+  require folded.branches[last].body is [:decision(later)]
+    and later.branches == whole.branches[last..]
+  require fitted is :decision(kept) and kept.branches.size == folded.branches.size
+  require keeps_columns_in(:decision(folded), fitted, room)
+  require max(needed_by(fitted, room.minimum), room.page) < (last + 2) * room.minimum
+
+  claim keeps_columns_in(:decision(whole), fitted, room)
+
+  if fitted is :decision(kept) {
+    prove kept.branches[..last].sum(branch => needed(branch.body, room.minimum))
+      >= last * room.minimum
+    prove needed(kept.branches[last].body, room.minimum) < 2 * room.minimum
+    prove keeps_columns(folded.branches[last].body, kept.branches[last].body, room)
+    prove needed_by(kept.branches[last].body[0], room.minimum) < 2 * room.minimum
+    prove kept.branches[last].body[0] is not :decision(_)
+    prove refers_to_cases(kept.branches[last].body, whole.branches[last..])
+  }
+}
