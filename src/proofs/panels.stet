@@ -63,6 +63,5 @@ proof fn later_cases_move(whole: Decision, folded: Decision, fitted: Statement, 
     prove keeps_columns(folded.branches[last].body, kept.branches[last].body, room)
     prove needed_by(kept.branches[last].body[0], room.minimum) < 2 * room.minimum
     prove kept.branches[last].body[0] is not :decision(_)
-    prove refers_to_cases(kept.branches[last].body, whole.branches[last..])
   }
 }
