@@ -60,6 +60,7 @@ fn is_colon(c: Char) -> Bool { c is ':' | '：' }
 
 // Returns the start of the line up to each colon that's outside quotes, and isn't the final one.
 pub fn Folded.parts_before_colons(self) -> List<[Char]> {
+  if not @chars.any(is_colon) { return [] }
   var parts = List<[Char]>()
   for at in @unquoted() {
     if at > 0 and is_colon(@chars[at]) {

@@ -12,7 +12,9 @@ pub type Seen { written: Str, pub readonly text: Text }
 
 // `written` is in NFC, and begins with something that can be seen, as a source line does.
 pub fn Seen.new(written: Str) -> Seen {
-  if not written.chars.any(is_unseen) { return Seen { written, text: written } }
+  if written.is_ascii() or not written.chars.any(is_unseen) {
+    return Seen { written, text: written }
+  }
 
   // One of them may have kept a letter from its accent.
   text = unicode.nfc(unicode.split_where(written, is_unseen).join(""))
