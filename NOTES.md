@@ -4,7 +4,7 @@
 - **Should `もし雨ならば傘を持つ` be refused?** Its `then` has to end the line, so it can't land in a
   question, and could be drawn whole as a plain step. It's refused, as is `eğer x ise yaz`, since an
   `if` that goes on after its `then` is refused "in any language". So a real step of that form has to
-  begin with `\`.
+  begin with `\`. A line that ends as a loop does, such as `もし雨ならば3回繰り返す`, is read as a loop.
 
 ## Rules that must always hold
 1. The blocks fill their parent, with no gaps and no overlaps.
@@ -39,9 +39,10 @@
   anywhere if its form has no spaces, as in `もし雨ならば傘を持つ`. A form that's only a word's ending,
   such as `...면`, counts only at the line's end.
 - With a comma, the Spanish `si no, escribir x` is never an `if`, whatever is below it.
-- So is an `if`, an `else if`, a `case` or a loop with its test on top, in any language, if nothing is
-  indented below it and it has a colon, a space and more text, as in `case 1: print x`. A colon
-  between a pair of straight double quotes doesn't count. Quotes pair up from the left.
+- An `if`, an `else if`, a `case` or a loop with its test on top is refused, in any language, if
+  nothing is indented below it and it has a colon, a space and more text, as in `case 1: print x`.
+- A `then` or a colon between a pair of straight double quotes doesn't count. Quotes pair up from the
+  left.
 - A line that would be a plain step is refused if its part before any colon outside quotes is a whole
   `if`, `else if`, `case` or loop with its test on top, and text follows that colon. That's so
   wherever it stands, as for a Japanese case outside a switch.

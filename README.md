@@ -23,7 +23,8 @@ couldn't be written. After a 3, the folder may hold both new pages and old ones.
                 print n
             n = n - 1
 
-A block ends where its indentation does, so there's no `end if`. Files are UTF-8.
+A block ends where its indentation does, so there's no `end if`. Files are UTF-8. Characters that
+take no room, such as direction marks, don't change what a line means.
 
 | Write | To get |
 |-|-|
@@ -85,7 +86,8 @@ still change the folder in between.
 
 Only tested:
 - Reading the pseudocode and the keywords. Generated programs check that each line lands in the
-  branch or loop that its indentation gives, and that a tree which is written out reads back.
+  branch or loop that its indentation gives, and that a tree which is written out reads back. Others
+  check which lines are refused, and that a character that takes no room changes nothing else.
 - Turning boxes into SVG. Generated handouts are read back, to check that each line and each
   reference's name is printed in its own box and row, that every box is closed, and that a
   question's lines lead to its columns. Another test checks that no line runs through a text.
