@@ -1,10 +1,9 @@
 # Notes
 
 ## Open questions about the spec
-- **Should `もし雨ならば傘を持つ` be refused?** Its `then` has to end the line, so it can't land in a
-  question, and could be drawn whole as a plain step. It's refused, as is `eğer x ise yaz`, since an
-  `if` that goes on after its `then` is refused "in any language". So a real step of that form has to
-  begin with `\`. A line that ends as a loop does, such as `もし雨ならば3回繰り返す`, is read as a loop.
+- **Which loops does `next` close?** "A `for`" is taken to be any form of the keyword file's `for`
+  entry, since nothing else marks one in another language. In English that includes `repeat 3 times`,
+  `repeat while …` and `do while …`, so a step called `next` straight after one has to begin with `\`.
 
 ## Rules that must always hold
 1. The blocks fill their parent, with no gaps and no overlaps.
@@ -18,6 +17,8 @@
    test, a case's label joins its question, and a cut is dashed.
 8. Each panel is drawn once, under the name that refers to it.
 9. A character that takes no room never changes how my statements nest.
+10. A textbook program gives exactly the same pages as that program written the plain way.
+11. A closer never moves a statement into or out of the branch or loop that I indented it under.
 
 ## Other rules that a user would notice
 - The minimum width is the least room for text in a column, empty or not. It's 12 characters unless
@@ -27,18 +28,34 @@
 - Keywords match without regard to case, repeated spaces or a final colon. The longest one wins. A
   parenthesis does as well as the space beside one, as in `if(x)then`.
 - A keyword file replaces only the entries that it names. The rest come from `--language`.
+- A named closer may leave out any space between its words, but can't have one inside a word. A form
+  that begins with the writer's words, such as `...の間繰り返す`, gives no named closer. Words that
+  begin two kinds of block close either. A line that's a whole keyword by itself is never one.
+- The name after `next` is a run of letters, digits and `_` that doesn't begin with a digit. It has to
+  be among the writer's own words in the loop's line, in any case.
+- Lines that are indented below a closer are reported at the closer's line.
+- A `begin` at the margin continues a heading's chart even if the heading has lines indented below
+  it. The lines below a `begin` are outermost statements too, so another `begin` may be among them.
+- After an `else if` that's level with an indented `then`, the next `else` or `else if` may also go
+  back to the level of an earlier line of that decision.
+- Among a switch's cases, `end:`, `begin:`, `then:`, `next:` and a line that begins as an `else` does
+  have a keyword, so they need `case` before them to be labels.
 - A decision shows its condition without the keyword, and a loop shows its whole line. A bare `else`
   isn't drawn, and nor is a `repeat` that has a test at its foot.
 - An `else if` is a decision inside the no column.
 - An `if` with no `else`, and a `switch` with none, get an empty column for it, marked with ∅.
-- A `switch` line with nothing indented below it is a step, as in "switch on the light". So is a
-  heading that isn't at the margin. A loop with nothing below it is an empty loop.
-- A heading with nothing indented below it takes the statements up to the next heading.
+- A `switch` line with nothing indented below it, and no level case straight after it, is a step, as
+  in "switch on the light". So is a heading that isn't at the margin. A loop with nothing below it is
+  an empty loop.
+- A heading with nothing indented below it takes the statements up to the next heading, or to a
+  closer that ends its chart.
 - An `if` or an `else if` whose `then` has more text after it is refused, whatever is below, since a
   branch's steps need their own lines. A `then` ends at a space, a comma, a colon, `(` or `"`, or
   anywhere if its form has no spaces, as in `もし雨ならば傘を持つ`. A form that's only a word's ending,
-  such as `...면`, counts only at the line's end.
+  such as `...면`, counts only at the line's end. A line that ends as a loop does, such as
+  `もし雨ならば3回繰り返す`, is read as a loop.
 - With a comma, the Spanish `si no, escribir x` is never an `if`, whatever is below it.
+- `case else x` is refused as an `else` with its step, unless it has steps below it. Then it's a case.
 - An `if`, an `else if`, a `case` or a loop with its test on top is refused, in any language, if
   nothing is indented below it and it has a colon, a space and more text, as in `case 1: print x`.
 - A `then` or a colon between a pair of straight double quotes doesn't count. Quotes pair up from the
@@ -53,6 +70,7 @@
   a loop's line keeps them all, even one after a final colon that isn't drawn.
 - A control character or a Unicode line separator inside a line is refused, even in a comment.
 - Nesting deeper than 1,000 levels is refused, to protect the stack. Each `else if` is a level.
+  A `begin` isn't, but no more than 1,000 of those can be inside each other.
 - Outer statements stay, and inner ones move to panels. When branches compete for room, those that
   need least are kept whole, and the leftmost of the others has first call on what's left.
 - A `switch` with more cases than a page has columns keeps its first cases, and its last column
