@@ -8,7 +8,7 @@ while   = mientras ...
 for     = para ... | repetir ... veces | repetir mientras ... | repetir hasta ... | repetir siempre
 repeat  = repetir | hacer
 until   = hasta ...
-heading = algoritmo ... | procedimiento ... | función ...
+heading = algoritmo ... | procedimiento ... | función ... | funcion ... | subproceso ...
 
 yes     = sí
 no      = no

@@ -56,9 +56,10 @@ fn classify(line: source.Line, keywords: Keywords) -> Line {
 }
 
 // The Spanish "si no escribir x" has the form of an if too. Only a final "then" rules out an else.
+// In the same way, "case else print x" has the form of a case.
 fn begins_with_else(line: Folded, role: Role?, keywords: Keywords) -> Bool {
   keywords.runs_on(:otherwise, line)
-    and (role is none or (role == :decision and not keywords.ends_with_then(line)))
+    and (role is none | some(:choice) or (role == :decision and not keywords.ends_with_then(line)))
 }
 
 fn step_owner(line: Folded, role: Role?, keywords: Keywords) -> Owner? {
@@ -218,11 +219,18 @@ fn Parser.decision(edit self, line: Line, depth: Int) -> Statement {
   :decision(Decision { question: :condition(line.words), branches })
 }
 
-// Looks at the next line, which is where an else could be. An if with steps below it is no else.
+// Looks at the next line, which is where an else could be. An if or a case with steps below it is
+// no else.
 fn Parser.expect_no_step_after_else(self, indent: Str) {
   line = @peek(indent) else return
-  is_an_if = line.role == :decision and @inner_indent(@next + 1, indent) is not none
-  if line.begins_with_else and not is_an_if { fail run_on(line.number, :branch) }
+  opens_branch = line.role is not none and @inner_indent(@next + 1, indent) is not none
+  if line.begins_with_else and not opens_branch { fail run_on(line.number, :branch) }
+}
+
+// Takes the next line, if it's a case with this indentation.
+fn Parser.eat_case(edit self, indent: Str) -> Line? {
+  if @peek(indent)?.role == :choice { @expect_no_step_after_else(indent) }
+  @eat(indent, :choice)
 }
 
 // With nothing indented below it, a line such as "switch on the light" is a plain step.
@@ -231,7 +239,7 @@ fn Parser.selection(edit self, line: Line, depth: Int) -> Statement {
 
   indent = @inner_indent(@next, line.indent) else return @step(line)
   var branches = List<Branch>()
-  while @eat(indent, :choice) is some(choice) {
+  while @eat_case(indent) is some(choice) {
     branches.push(Branch { label: choice.words, body: @body(choice, depth) })
   }
 

@@ -701,3 +701,17 @@ test "in any language, an else with a step is refused alike after an if and in a
     expect outcome(switch + "b", keywords) == "line 3: a switch holds only cases, and then one else"
   }
 }
+
+test "the textbooks' spellings of an else if, a loop, an else and a heading are read" {
+  expect read_as("if x\n a\nelseif y then\n b\nELSIF z\n c") == "x?[a|y?[b|z?[c|]]]"
+  expect read_as("do while x\n a\ndo until y\n b") == "do while x(a);do until y(b)"
+  expect read_as("do\n a\ndo while x") == "do(a);do while x()"
+  expect read_as("switch n\n case 1\n Case Else\n  a") == "n![1:|otherwise:a]"
+  expect read_as("Funcion f\n a\nSubProceso g\n b", :es) == "<Funcion f>a & <SubProceso g>b"
+  expect read_as("TantQue x\n Si y\n SinonSi z Alors\n  a", :fr) == "TantQue x(y?[|z?[a|]])"
+}
+
+test "a case may begin as an else does, if it has steps below it" {
+  expect read_as("switch n\n case else b\n  a\n case elsewhere")
+    == "n![else b:a|elsewhere:|otherwise:]"
+}
