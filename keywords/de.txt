@@ -9,6 +9,7 @@ for     = für ... | wiederhole ... mal | wiederhole ...-mal | wiederhole solang
 repeat  = wiederhole
 until   = bis ...
 heading = algorithmus ... | prozedur ... | funktion ...
+end     = ende
 
 yes     = ja
 no      = nein

@@ -10,6 +10,7 @@ for     = for ... | repeat ... times | repeat while ... | repeat until ... | rep
 repeat  = repeat | do
 until   = until ...
 heading = algorithm ... | procedure ... | function ...
+end     = end
 
 # Words that are printed on the chart
 yes     = yes

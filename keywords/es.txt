@@ -9,6 +9,7 @@ for     = para ... | repetir ... veces | repetir mientras ... | repetir hasta ..
 repeat  = repetir | hacer
 until   = hasta ...
 heading = algoritmo ... | procedimiento ... | función ... | funcion ... | subproceso ...
+end     = fin
 
 yes     = sí
 no      = no

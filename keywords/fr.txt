@@ -9,6 +9,7 @@ for     = pour ... | répéter ... fois | répéter tant que ... | répéter jus
 repeat  = répéter | faire
 until   = jusqu'à ...
 heading = algorithme ... | procédure ... | fonction ...
+end     = fin
 
 yes     = oui
 no      = non

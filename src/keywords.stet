@@ -18,6 +18,19 @@ pub table Role  | key: Str  | needs_gap: Bool {
   repeat        | "repeat"  | false
   until         | "until"   | false
   heading       | "heading" | false
+  end           | "end"     | false
+}
+
+// What a closer can close.
+pub type Block = decision | selection | repetition | chart
+
+// The block that a keyword names after an "end".
+pub table block_of(role: Role) -> Block? {
+  :decision                                      => :decision
+  :selection or :choice                          => :selection
+  :while_loop or :counted_loop or :repeat        => :repetition
+  :heading                                       => :chart
+  :next_decision or :otherwise or :until or :end => none
 }
 
 pub data Labels { yes: Text = "", no: Text = "", other: Text = "", part: Text = "" }
@@ -26,8 +39,9 @@ data Rule { role: Role, pattern: Pattern }
 
 pub type Keywords { rules: List<Rule> = [], pub readonly labels: Labels = Labels {} }
 
-// A line that has a keyword, and the writer's own words in it.
-pub data Match { role: Role, words: Text }
+// A line that has a keyword, and the writer's own words in it. A named closer, such as "end if",
+// has the role of an "end", and the blocks that it names.
+pub data Match { role: Role, words: Text, named: List<Block> = [] }
 
 pub type Language = en | de | es | fr
 
@@ -97,8 +111,8 @@ fn add_rules(edit rules: List<Rule>, line: Int, key: Str, forms: Str) {
       fail Mistake { line, message: "\"{form}\" needs \"...\" where the writer's own words go" }
     }
 
-    // An "else" or a "repeat" isn't drawn, so words in it would be lost.
-    if role is :otherwise | :repeat and pattern.has_gap() {
+    // These lines aren't drawn, so words in them would be lost.
+    if role is :otherwise | :repeat | :end and pattern.has_gap() {
       fail Mistake { line, message: "\"{key}\" stands alone on its line, so it can't have \"...\"" }
     }
 
@@ -126,7 +140,28 @@ fn Keywords.rule_for(self, chars: [Char]) -> read Rule? {
   @rules[try best]
 }
 
+// Returns the blocks that the line names, if it's a named closer.
+fn Keywords.blocks_named_in(self, line: Folded) -> List<Block> {
+  var blocks = List<Block>()
+  for end in @rules {
+    if end.role != :end { continue }
+    for opener in @rules {
+      if block_of(opener.role) is some(block) and end.pattern.names(opener.pattern, line) {
+        blocks.push_unique(block)
+      }
+    }
+  }
+
+  blocks
+}
+
 pub fn Keywords.find(self, line: Folded) -> Match? {
+  // A named closer is the longest keyword in its line, unless another is the whole line too.
+  named = @blocks_named_in(line)
+  if not named.is_empty() and @rule_for(line.chars)?.pattern.has_gap() != false {
+    return Match { role: :end, words: "", named }
+  }
+
   rule = try @rule_for(line.chars)
   Match { role: rule.role, words: try rule.pattern.words_in(line) }
 }

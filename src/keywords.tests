@@ -43,6 +43,7 @@ test "a mistake in a keyword file is reported with its line" {
     "for = da ... a ...",
     "else = altrimenti ...",
     "until = MENTRE ...",
+    "end = fine ...",
   )
   expect loaded("while = mentre ...\n{bad}") fails Mistake { line: 2, .. }
 }

@@ -1,6 +1,6 @@
 // Reads indented pseudocode.
 import ./chart { Branch, Chart, Decision, Repetition, Statement, is_whole, is_whole_statement }
-import ./keywords { Keywords, Role }
+import ./keywords { Block, Keywords, Role, block_of }
 import ./mistake { Mistake }
 import ./pattern { Folded, without_colon }
 import ./seen { Seen }
@@ -17,19 +17,22 @@ table Owner  | noun: Str {
 
 // What a line of this role is the test of, if its steps come after it.
 table owner_of(role: Role) -> Owner? {
-  :decision or :next_decision or :choice                    => :branch
-  :while_loop or :counted_loop                              => :repetition
+  :decision or :next_decision or :choice => :branch
+  :while_loop or :counted_loop           => :repetition
   :otherwise or :selection or :repeat or :until or :heading => none
+  :end                                   => none
 }
 
 // `role` is none for a plain step. `words` is the line without its keyword. A line has a
-// `step_owner` if it's a whole test and then a step, which is refused whatever is below it.
+// `step_owner` if it's a whole test and then a step, which is refused whatever is below it. A
+// named closer has the blocks that it can close in `named`.
 data Line {
   number: Int,
   indent: Text,
   role: Role?,
   text: Text,
   words: Text,
+  named: List<Block> = [],
   begins_with_else: Bool = false,
   step_owner: Owner? = none,
 }
@@ -50,6 +53,7 @@ fn classify(line: source.Line, keywords: Keywords) -> Line {
     role: found?.role,
     text,
     words: found?.words else "",
+    named: found?.named else [],
     begins_with_else: begins_with_else(folded, found?.role, keywords),
     step_owner: step_owner(folded, found?.role, keywords),
   }
@@ -89,6 +93,7 @@ pub fn parse(text: Str, keywords: Keywords) -> List<Chart> {
   var parser = Parser { keywords, lines }, charts = List<Chart>()
   while parser.peek(margin) is not none { charts.push(parser.chart(margin)) }
   if parser.lines.get(parser.next) is some(line) {
+    expect_no_named_closer(line)
     fail Mistake {
       line: line.number,
       message: "the indentation matches no line above; check for a mix of tabs and spaces",
@@ -118,18 +123,39 @@ fn Parser.inner_indent(self, at: Size, indent: Str) -> Text? {
   if line.indent != indent and line.indent.starts_with(indent) { line.indent } else { none }
 }
 
-// A heading's chart is what's indented below it, or else all that follows up to the next heading.
+// Takes the next line, if it closes the block that began with `opener`.
+fn Parser.eat_closer(edit self, opener: Line, block: Block) -> Bool {
+  line = @peek(opener.indent) else return false
+  if line.role != :end or not (line.named.is_empty() or line.named.has(block)) { return false }
+  @next += 1
+  @expect_no_body(line, "it ends a block")
+  true
+}
+
+// This is for a line that no block took as its closer.
+fn expect_no_named_closer(line: Line) {
+  if line.named.is_empty() { return }
+  fail misread(
+    line.number,
+    "this closes nothing; a closer comes straight after its block, level with the first line",
+  )
+}
+
+// A heading's chart is what's indented below it, or else all that follows up to its closer or the
+// next heading.
 fn Parser.chart(edit self, margin: Str) -> Chart {
   claim if succeeds { is_whole(result.body) }
 
   heading = @eat(margin, :heading)
   title: Text? = if heading is some(line) { without_colon(line.text) } else { none }
-  if heading is some(line) and @inner_indent(@next, margin) is not none {
-    return Chart { title, body: @body(line, 0) }
+  is_indented = heading is not none and @inner_indent(@next, margin) is not none
+  var body: List<Statement> = if heading is some(line) { @body(line, 0) } else { [] }
+  while @peek(margin) is some(line) and line.role != :heading {
+    if heading is some(opener) and @eat_closer(opener, :chart) { break }
+    if is_indented { break }
+    body.push(@statement(line, 0))
   }
 
-  var body = List<Statement>()
-  while @peek(margin) is some(line) and line.role != :heading { body.push(@statement(line, 0)) }
   Chart { title, body }
 }
 
@@ -154,18 +180,18 @@ fn expect_no_step_after_colon(opener: Line) {
   if Folded(opener.text).goes_on_after_colon() { fail run_on(opener.number, owner) }
 }
 
-// Reads the statement that begins with `line`, which is the next line.
+// Reads the statement that begins with `line`, which is the next line, and any closer.
 fn Parser.statement(edit self, line: Line, depth: Int) -> Statement {
   claim if succeeds { is_whole_statement(result) }
 
   @next += 1
   role = line.role else return @step(line)
-  match role {
+  statement = match role {
     :decision => @decision(line, deeper(line, depth))
     :selection => @selection(line, deeper(line, depth))
     :while_loop | :counted_loop => repetition(line, :before, @body(line, deeper(line, depth)))
     :repeat => @repeat(line, deeper(line, depth))
-    :heading => @step(line)
+    :heading | :end => @step(line)
     :next_decision | :otherwise => {
       expect_no_run_on(line)
       fail misread(line.number, "this branch follows no decision")
@@ -173,6 +199,9 @@ fn Parser.statement(edit self, line: Line, depth: Int) -> Statement {
     :choice => fail misread(line.number, "this case isn't indented below a switch")
     :until => fail misread(line.number, "this test follows no repeat")
   }
+
+  if statement is not :step(_) and block_of(role) is some(block) { _ = @eat_closer(line, block) }
+  statement
 }
 
 fn deeper(line: Line, depth: Int) -> Int {
@@ -184,6 +213,7 @@ fn deeper(line: Line, depth: Int) -> Int {
 }
 
 fn Parser.step(self, line: Line) -> Statement {
+  expect_no_named_closer(line)
   expect_no_run_on(line)
   @expect_no_body(line)
   :step(line.text)
@@ -193,12 +223,14 @@ fn expect_no_run_on(line: Line) {
   if line.step_owner is some(owner) { fail run_on(line.number, owner) }
 }
 
-fn Parser.expect_no_body(self, line: Line) {
+fn Parser.expect_no_body(
+  self,
+  line: Line,
+  reason: Str = "it starts no decision or loop; check its keyword and the language",
+) {
   if @inner_indent(@next, line.indent) is none { return }
-  fail Mistake {
-    line: line.number,
-    message: "lines are indented below this one, but it starts no decision or loop; check its keyword and the language",
-  }
+  expect_no_named_closer(@lines[@next])
+  fail Mistake { line: line.number, message: "lines are indented below this one, but {reason}" }
 }
 
 fn Parser.decision(edit self, line: Line, depth: Int) -> Statement {
@@ -244,6 +276,7 @@ fn Parser.selection(edit self, line: Line, depth: Int) -> Statement {
   }
 
   if branches.is_empty() {
+    expect_no_named_closer(@lines[@next])
     expect_no_run_on(@lines[@next])
     fail Mistake { line: @lines[@next].number, message: "a switch begins with a case" }
   }
@@ -256,6 +289,7 @@ fn Parser.selection(edit self, line: Line, depth: Int) -> Statement {
 
   branches.push(Branch { label: @keywords.labels.other, body: others })
   if @peek(indent) is some(extra) {
+    expect_no_named_closer(extra)
     expect_no_run_on(extra)
     @expect_no_step_after_else(indent)
     fail Mistake { line: extra.number, message: "a switch holds only cases, and then one else" }

@@ -503,7 +503,9 @@ test "in any language, a character that takes no room changes nothing that can b
     below = if has_body { "\n  {body}\nc" } else { "\nc" }
 
     // With its accents apart, the character can stand between a letter and its accent too.
-    form = sim.one_of(forms_in(file, role.key))
+    forms = forms_in(file, role.key)
+    if forms.is_empty() { continue }  // Some entries are optional.
+    form = sim.one_of(forms)
     line = unicode.nfd(frame.text.replace("@", form.replace("...", "é")))
     expected = outcome(above + line + below, keywords).replace(" ", "")
     for marked in unseen.put_in(line) {
@@ -714,4 +716,118 @@ test "the textbooks' spellings of an else if, a loop, an else and a heading are 
 test "a case may begin as an else does, if it has steps below it" {
   expect read_as("switch n\n case else b\n  a\n case elsewhere")
     == "n![else b:a|elsewhere:|otherwise:]"
+}
+
+fn closes_nothing(line: Int) -> Text {
+  "line {line}: this closes nothing; a closer comes straight after its block, level with the first line (if this is a plain step, begin it with \\)"
+}
+
+// The kind of block that a keyword names after an "end", by its key in a keyword file.
+table named_by(key: Str) -> Str? {
+  "if"                         => "if"
+  "switch" or "case"           => "switch"
+  "while" or "for" or "repeat" => "loop"
+  "heading"                    => "heading"
+  else                         => none
+}
+
+// Each way to write a block in a file's language, after its kind.
+fn blocks_in(file: [u8]) -> List<(Text, Text)> {
+  block = ["if", "else if", "else", "switch", "case", "while", "for", "repeat", "until", "heading"]
+  [if_x, else_if, other, switch, choice, while_x, for_x, repeat, until, heading] =
+    block.map(key => line_in(file, key) + "\n") else panic("there's one for each")
+  [
+    ("if", if_x),
+    ("if", "{if_x} a\n{else_if} b\n{other} c\n"),
+    ("switch", "{switch} {choice}  a\n"),
+    ("loop", "{while_x} a\n"),
+    ("loop", for_x),
+    ("loop", "{repeat} a\n"),
+    ("loop", "{repeat} a\n{until}"),
+    ("loop", "{repeat} a\n{while_x}"),
+    ("heading", "{heading} a\n"),
+  ]
+}
+
+test "in any language, a named closer closes just its own kind of block, and an end closes any" {
+  (_, file) = keyword_files[each(0..keyword_files.size)]
+  keywords = keywords_in(file)
+  end = forms_in(file, "end").first() else "end"
+  for (kind, block) in blocks_in(file) {
+    plain = read_with(block + "z", keywords)
+    expect read_with("{block}{end}\nz", keywords) == plain
+    for role in Role.all {
+      named = named_by(role.key) else continue
+      for form in forms_in(file, role.key) {
+        words = form.cut_text("...").0
+        if words.is_empty() { continue }
+        expected = if named == kind { plain } else { closes_nothing(block.count("\n") + 1) }
+        for closer in ["{end} {words}", unicode.upper("{end}{words}:").replace(" ", "")] {
+          expect outcome("{block}{closer}\nz", keywords) == expected
+        }
+      }
+    }
+  }
+}
+
+test "a named closer anywhere else closes nothing" {
+  above = each(
+    "",
+    "if x\na\n",
+    "if x\n a\n ",
+    "if x\n a\n  ",
+    "if x\n  a\n ",
+    " if x\n  a\n",
+    "if x\n a\nend if\n",
+    "while x\n if y\n  a\n",
+    "switch on the light\n",
+    "switch n\n ",
+    "switch n\n case 1\n ",
+    "function f\n a\nb\n",
+    "function f\n function g\n ",
+    "function f\nend\n",
+  )
+  closer = each("end if", "endswitch", "end function")
+  expect outcome(above + closer, Keywords.of(:en)) == closes_nothing(above.count("\n") + 1)
+}
+
+test "an end closes the innermost block that it can, or else is a step" {
+  expect read_as("function f\nif x\n a\nend\nb\nend\nc\nend") == "<function f>x?[a|];b & c;end"
+  expect read_as("while x\n if y\n  end\nend\nend") == "while x(y?[end|]);end"
+  expect read_as("function f\n a\n end\nend\nb") == "<function f>a;end & b"
+  expect read_as("function f\nwhile x\n a\nend function\nb") == "<function f>while x(a) & b"
+  expect read_as("switch it off\nend") == "switch it off;end"
+}
+
+test "a line that only resembles a closer is a step" {
+  step = each("end if x", "end until", "end else", "end else if", "en dif", "ending", "end game")
+  expect read_as("if x\n{step}\n\\end if\nif y\n\\end") == "x?[|];{step};end if;y?[|];end"
+}
+
+test "a closed block takes no more lines" {
+  (text, line) = each(
+    ("if x\nend if\nelse", 3),
+    ("if x\nend\nelse if y", 3),
+    ("switch n\n case 1\nend case\ncase 2", 4),
+    ("repeat\n a\nend\nuntil x", 4),
+    ("if x\n a\nend if\n b", 3),
+    ("function f\nend\n a", 2),
+  )
+  expect (read_as(text) catch e { "line {e.line}" }) == "line {line}"
+  expect read_as("do\n a\nend do\nwhile x") == "do(a);while x()"
+  expect read_as("si x\nfin si\nsi no llueve", :es) == "x?[|];no llueve?[|]"
+}
+
+test "a named closer is made of the keywords in use" {
+  keywords = keywords_in("end = fine\nif = se (...)\nfor = se ... ripeti\nuntil = fine while")
+  expect read_with("se (x)\n end if\nfine se\nse y ripeti\nFineSe\nwhile z\nend", keywords)
+    == "x?[end if|];se y ripeti();while z();end"
+  expect read_with("repeat\n a\nfine while", keywords) == "(a)fine while"
+}
+
+test "a character that takes no room doesn't hide a named closer" {
+  unseen = each(Unseen.all)
+  for closer in unseen.put_in(unicode.nfd("Fin Según:")) {
+    expect read_as("según n\n caso 1\n{closer}", :es) == "n![1:|otro caso:]"
+  }
 }

@@ -163,3 +163,21 @@ pub fn Pattern.ends_early_in(self, line: Folded) -> Bool {
       and (not has_spaces or ends_keyword(next) or next is '(' | '"')
   })
 }
+
+// Returns what follows `words` at the start of `chars`. Any space in or after them may be left out.
+fn after_words(chars: [Char], words: [Char]) -> [Char]? {
+  var at: Size = 0
+  for c in words {
+    if chars.get(at) == c { at += 1 } else if c != ' ' { return none }
+  }
+
+  if chars.get(at) == ' ' { chars[at + 1..] } else { chars[at..] }
+}
+
+// Returns true if the line is this keyword and then the words that `opener` begins with, as "end
+// if" and "endif" are.
+pub fn Pattern.names(self, opener: Pattern, line: Folded) -> Bool {
+  rest = after_words(line.chars, @before) else return false
+  last = opener.before.find_last_where(c => not ends_keyword(c) and c != '(') else return false
+  after_words(rest, opener.before[..=last]) is some([])
+}
