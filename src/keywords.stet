@@ -19,6 +19,7 @@ pub table Role  | key: Str  | needs_gap: Bool {
   until         | "until"   | false
   heading       | "heading" | false
   end           | "end"     | false
+  next          | "next"    | false
 }
 
 // What a closer can close.
@@ -26,11 +27,12 @@ pub type Block = decision | selection | repetition | chart
 
 // The block that a keyword names after an "end".
 pub table block_of(role: Role) -> Block? {
-  :decision                                      => :decision
-  :selection or :choice                          => :selection
-  :while_loop or :counted_loop or :repeat        => :repetition
-  :heading                                       => :chart
-  :next_decision or :otherwise or :until or :end => none
+  :decision                               => :decision
+  :selection or :choice                   => :selection
+  :while_loop or :counted_loop or :repeat => :repetition
+  :heading                                => :chart
+  :next_decision or :otherwise or :until  => none
+  :end or :next                           => none
 }
 
 pub data Labels { yes: Text = "", no: Text = "", other: Text = "", part: Text = "" }
@@ -112,7 +114,7 @@ fn add_rules(edit rules: List<Rule>, line: Int, key: Str, forms: Str) {
     }
 
     // These lines aren't drawn, so words in them would be lost.
-    if role is :otherwise | :repeat | :end and pattern.has_gap() {
+    if role is :otherwise | :repeat | :end | :next and pattern.has_gap() {
       fail Mistake { line, message: "\"{key}\" stands alone on its line, so it can't have \"...\"" }
     }
 
@@ -186,4 +188,9 @@ pub fn Keywords.ends_with_then(self, line: Folded) -> Bool {
 pub fn Keywords.goes_on_after_then(self, line: Folded) -> Bool {
   @rules.any(rule => rule.is_an_if() and rule.pattern.ends_early_in(line))
     and not @ends_with_then(line)
+}
+
+// Returns true if the line is a "next" and then one of the names in a loop's `words`.
+pub fn Keywords.is_next_with_name(self, line: Folded, words: Str) -> Bool {
+  @rules.any(rule => rule.role == :next and rule.pattern.precedes_name_in(words, line))
 }

@@ -7,8 +7,13 @@ fn loaded(file: Str) -> Keywords {
 }
 
 test "each built-in language has every keyword and label" {
-  keywords = Keywords.of(each(Language.all))
-  expect Role.all.all(role => keywords.rules.any(rule => rule.role == role))
+  language = each(Language.all)
+  keywords = Keywords.of(language)
+  for role in Role.all {
+    // Only English has a "next".
+    expect keywords.rules.any(rule => rule.role == role) == (role != :next or language == :en)
+  }
+
   Labels { yes, no, other, part } = keywords.labels
   expect yes != "" and no != "" and other != "" and part != ""
 }
@@ -44,6 +49,7 @@ test "a mistake in a keyword file is reported with its line" {
     "else = altrimenti ...",
     "until = MENTRE ...",
     "end = fine ...",
+    "next = prossimo ...",
   )
   expect loaded("while = mentre ...\n{bad}") fails Mistake { line: 2, .. }
 }

@@ -20,7 +20,7 @@ table owner_of(role: Role) -> Owner? {
   :decision or :next_decision or :choice => :branch
   :while_loop or :counted_loop           => :repetition
   :otherwise or :selection or :repeat or :until or :heading => none
-  :end                                   => none
+  :end or :next                          => none
 }
 
 // `role` is none for a plain step. `words` is the line without its keyword. A line has a
@@ -33,6 +33,7 @@ data Line {
   text: Text,
   words: Text,
   named: List<Block> = [],
+  is_escaped: Bool = false,
   begins_with_else: Bool = false,
   step_owner: Owner? = none,
 }
@@ -42,7 +43,7 @@ type Parser { keywords: read Keywords, lines: List<Line>, next: Size = 0 }
 fn classify(line: source.Line, keywords: Keywords) -> Line {
   source.Line { number, indent, text } = line
   if text.strip_prefix("\\") is some(rest) and Seen(text).text != "\\" {
-    return Line { number, indent, role: none, text: rest.trim(), words: "" }
+    return Line { number, indent, role: none, text: rest.trim(), words: "", is_escaped: true }
   }
 
   folded = Folded(text)
@@ -123,10 +124,17 @@ fn Parser.inner_indent(self, at: Size, indent: Str) -> Text? {
   if line.indent != indent and line.indent.starts_with(indent) { line.indent } else { none }
 }
 
+fn Parser.closes(self, line: Line, opener: Line, block: Block) -> Bool {
+  if line.role == :end { return line.named.is_empty() or line.named.has(block) }
+  if opener.role != :counted_loop or line.is_escaped { return false }
+  line.role == :next
+    or (line.role is none and @keywords.is_next_with_name(Folded(line.text), opener.words))
+}
+
 // Takes the next line, if it closes the block that began with `opener`.
 fn Parser.eat_closer(edit self, opener: Line, block: Block) -> Bool {
   line = @peek(opener.indent) else return false
-  if line.role != :end or not (line.named.is_empty() or line.named.has(block)) { return false }
+  if not @closes(line, opener, block) { return false }
   @next += 1
   @expect_no_body(line, "it ends a block")
   true
@@ -191,7 +199,7 @@ fn Parser.statement(edit self, line: Line, depth: Int) -> Statement {
     :selection => @selection(line, deeper(line, depth))
     :while_loop | :counted_loop => repetition(line, :before, @body(line, deeper(line, depth)))
     :repeat => @repeat(line, deeper(line, depth))
-    :heading | :end => @step(line)
+    :heading | :end | :next => @step(line)
     :next_decision | :otherwise => {
       expect_no_run_on(line)
       fail misread(line.number, "this branch follows no decision")

@@ -831,3 +831,36 @@ test "a character that takes no room doesn't hide a named closer" {
     expect read_as("según n\n caso 1\n{closer}", :es) == "n![1:|otro caso:]"
   }
 }
+
+test "a next closes a for, alone or with one name from its line" {
+  top = "FOR Row_2=1 TO size(año) + नाम"
+  closer =
+    each("next", "NEXT:", "next row_2", "next  AÑO :", "next नाम", "ne\u{200e}xt size\u{200e}")
+  expect read_as("{top}\n a\n{closer}\nb") == "{top}(a);b"
+  expect read_as("{top}\n a\n{closer}\n b") fails Mistake { line: 3, .. }
+  expect read_as("for i\n for j\n next j\nnext i\nnext") == "for i(for j());next"
+  expect read_with("for i\nal prossimo i\nnext", keywords_in("next = al prossimo"))
+    == "for i();next"
+}
+
+test "any other next is a step" {
+  step = each(
+    "next lesson",
+    "next row",
+    "next ro",
+    "next i j",
+    "next i,j",
+    "next 10",
+    "next for",
+    "nexti",
+  )
+  expect read_as("for i,j in rows 1 to 10\n a\n{step}") == "for i,j in rows 1 to 10(a);{step}"
+
+  next = each("next", "next i")
+  expect read_as("for i\n\\{next}") == "for i();{next}"
+  expect read_as("for i\n {next}") == "for i({next})"
+  expect read_as("for i\na\n{next}") == "for i();a;{next}"
+  expect read_as("while i\n{next}\nif i\n{next}") == "while i();{next};i?[|];{next}"
+  expect read_as("function i\n{next}") == "<function i>{next}"
+  expect read_as("für i\n{next}", :de) == "für i();{next}"
+}

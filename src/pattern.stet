@@ -181,3 +181,19 @@ pub fn Pattern.names(self, opener: Pattern, line: Folded) -> Bool {
   last = opener.before.find_last_where(c => not ends_keyword(c) and c != '(') else return false
   after_words(rest, opener.before[..=last]) is some([])
 }
+
+fn is_in_name(c: Char) -> Bool {
+  unicode.is_letter(c)
+    or unicode.is_digit(c)
+    or unicode.category(c) is :nonspacing_mark | :spacing_mark | :connector_punctuation
+}
+
+// Returns true if the line is this keyword and then one of the names in `words`, as "next i" is.
+pub fn Pattern.precedes_name_in(self, words: Str, line: Folded) -> Bool {
+  size = @before.size
+  if line.chars.first_items(size) != @before or line.chars.get(size) != ' ' { return false }
+  name = line.chars[size + 1..]
+  name.first() is some(first)
+    and not unicode.is_digit(first)
+    and Folded(words).chars.split_where(c => not is_in_name(c)).any(word => word == name)
+}
