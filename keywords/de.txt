@@ -10,6 +10,7 @@ repeat  = wiederhole
 until   = bis ...
 heading = algorithmus ... | prozedur ... | funktion ...
 end     = ende
+begin   = beginn | anfang
 
 yes     = ja
 no      = nein

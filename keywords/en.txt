@@ -11,6 +11,7 @@ repeat  = repeat | do
 until   = until ...
 heading = algorithm ... | procedure ... | function ...
 end     = end
+begin   = begin
 next    = next
 
 # Words that are printed on the chart

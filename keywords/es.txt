@@ -10,6 +10,7 @@ repeat  = repetir | hacer
 until   = hasta ...
 heading = algoritmo ... | procedimiento ... | función ... | funcion ... | subproceso ...
 end     = fin
+begin   = inicio
 
 yes     = sí
 no      = no

@@ -10,6 +10,7 @@ repeat  = répéter | faire
 until   = jusqu'à ...
 heading = algorithme ... | procédure ... | fonction ...
 end     = fin
+begin   = début | debut
 
 yes     = oui
 no      = non

@@ -19,6 +19,7 @@ pub table Role  | key: Str  | needs_gap: Bool {
   until         | "until"   | false
   heading       | "heading" | false
   end           | "end"     | false
+  begin         | "begin"   | false
   next          | "next"    | false
 }
 
@@ -32,7 +33,7 @@ pub table block_of(role: Role) -> Block? {
   :while_loop or :counted_loop or :repeat => :repetition
   :heading                                => :chart
   :next_decision or :otherwise or :until  => none
-  :end or :next                           => none
+  :end or :begin or :next                 => none
 }
 
 pub data Labels { yes: Text = "", no: Text = "", other: Text = "", part: Text = "" }
@@ -114,7 +115,7 @@ fn add_rules(edit rules: List<Rule>, line: Int, key: Str, forms: Str) {
     }
 
     // These lines aren't drawn, so words in them would be lost.
-    if role is :otherwise | :repeat | :end | :next and pattern.has_gap() {
+    if role is :otherwise | :repeat | :end | :begin | :next and pattern.has_gap() {
       fail Mistake { line, message: "\"{key}\" stands alone on its line, so it can't have \"...\"" }
     }
 

@@ -49,6 +49,7 @@ test "a mistake in a keyword file is reported with its line" {
     "else = altrimenti ...",
     "until = MENTRE ...",
     "end = fine ...",
+    "begin = inizio ...",
     "next = prossimo ...",
   )
   expect loaded("while = mentre ...\n{bad}") fails Mistake { line: 2, .. }

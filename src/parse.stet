@@ -17,10 +17,10 @@ table Owner  | noun: Str {
 
 // What a line of this role is the test of, if its steps come after it.
 table owner_of(role: Role) -> Owner? {
-  :decision or :next_decision or :choice => :branch
-  :while_loop or :counted_loop           => :repetition
+  :decision or :next_decision or :choice                    => :branch
+  :while_loop or :counted_loop                              => :repetition
   :otherwise or :selection or :repeat or :until or :heading => none
-  :end or :next                          => none
+  :end or :begin or :next                                   => none
 }
 
 // `role` is none for a plain step. `words` is the line without its keyword. A line has a
@@ -150,21 +150,69 @@ fn expect_no_named_closer(line: Line) {
 }
 
 // A heading's chart is what's indented below it, or else all that follows up to its closer or the
-// next heading.
+// next heading. Either way, a "begin" at the margin continues it.
 fn Parser.chart(edit self, margin: Str) -> Chart {
   claim if succeeds { is_whole(result.body) }
 
   heading = @eat(margin, :heading)
   title: Text? = if heading is some(line) { without_colon(line.text) } else { none }
   is_indented = heading is not none and @inner_indent(@next, margin) is not none
-  var body: List<Statement> = if heading is some(line) { @body(line, 0) } else { [] }
+  var body: List<Statement> = if heading is some(line) { @outermost(line, 0) } else { [] }
   while @peek(margin) is some(line) and line.role != :heading {
     if heading is some(opener) and @eat_closer(opener, :chart) { break }
-    if is_indented { break }
-    body.push(@statement(line, 0))
+    if @is_at_begin() {
+      if @begin(line, 0, edit body) { break }
+    } else if is_indented {
+      break
+    } else {
+      body.push(@statement(line, 0))
+    }
   }
 
   Chart { title, body }
+}
+
+// Reads a chart's outermost statements below `opener`, which is a heading or a "begin".
+fn Parser.outermost(edit self, opener: Line, begins: Int) -> List<Statement> {
+  claim if succeeds { is_whole(result) }
+
+  indent = @inner_indent(@next, opener.indent) else return []
+  var body = List<Statement>()
+  while @peek(indent) is some(line) {
+    if @is_at_begin() {
+      _ = @begin(line, begins, edit body)
+    } else {
+      body.push(@statement(line, 0))
+    }
+  }
+
+  body
+}
+
+// With nothing indented below it, a "begin" is a plain step.
+fn Parser.is_at_begin(self) -> Bool {
+  @lines.get(@next) is some(line)
+    and line.role == :begin
+    and @inner_indent(@next + 1, line.indent) is not none
+}
+
+// Adds the statements below `line`, which is the next line, and returns true if it has a closer.
+// `begins` is how many others it's inside.
+fn Parser.begin(edit self, line: Line, begins: Int, edit body: List<Statement>) -> Bool {
+  claim if succeeds and is_whole(old body) { is_whole(body) }
+
+  @next += 1
+  body.append(@outermost(line, deeper(line, begins)))
+  @eat_closer(line, :chart)
+}
+
+// A "begin" that was meant to hold a branch's or a loop's steps would leave them outside it.
+fn Parser.expect_no_begin(self) {
+  if not @is_at_begin() { return }
+  fail Mistake {
+    line: @lines[@next].number,
+    message: "lines are indented below this one, but a branch or a loop takes no begin; indent its steps straight below it",
+  }
 }
 
 // Reads the statements that are indented below `opener`. There may be none.
@@ -173,6 +221,7 @@ fn Parser.body(edit self, opener: Line, depth: Int) -> List<Statement> {
 
   indent = @inner_indent(@next, opener.indent) else {
     expect_no_step_after_colon(opener)
+    @expect_no_begin()
     return []
   }
 
@@ -192,6 +241,7 @@ fn expect_no_step_after_colon(opener: Line) {
 fn Parser.statement(edit self, line: Line, depth: Int) -> Statement {
   claim if succeeds { is_whole_statement(result) }
 
+  @expect_no_begin()
   @next += 1
   role = line.role else return @step(line)
   statement = match role {
@@ -199,7 +249,7 @@ fn Parser.statement(edit self, line: Line, depth: Int) -> Statement {
     :selection => @selection(line, deeper(line, depth))
     :while_loop | :counted_loop => repetition(line, :before, @body(line, deeper(line, depth)))
     :repeat => @repeat(line, deeper(line, depth))
-    :heading | :end | :next => @step(line)
+    :heading | :end | :begin | :next => @step(line)
     :next_decision | :otherwise => {
       expect_no_run_on(line)
       fail misread(line.number, "this branch follows no decision")
