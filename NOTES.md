@@ -37,7 +37,7 @@
 - A `begin` at the margin continues a heading's chart even if the heading has lines indented below
   it. The lines below a `begin` are outermost statements too, so another `begin` may be among them.
 - After an `else if` that's level with an indented `then`, the next `else` or `else if` may also go
-  back to the level of an earlier line of that decision.
+  back to the level of the first `if`.
 - Among a switch's cases, `end:`, `begin:`, `then:`, `next:` and a line that begins as an `else` does
   have a keyword, so they need `case` before them to be labels.
 - A decision shows its condition without the keyword, and a loop shows its whole line. A bare `else`

@@ -11,6 +11,7 @@ until   = bis ...
 heading = algorithmus ... | prozedur ... | funktion ...
 end     = ende
 begin   = beginn | anfang
+then    = dann
 
 yes     = ja
 no      = nein

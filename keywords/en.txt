@@ -12,6 +12,7 @@ until   = until ...
 heading = algorithm ... | procedure ... | function ...
 end     = end
 begin   = begin
+then    = then
 next    = next
 
 # Words that are printed on the chart

@@ -11,6 +11,7 @@ until   = hasta ...
 heading = algoritmo ... | procedimiento ... | función ... | funcion ... | subproceso ...
 end     = fin
 begin   = inicio
+then    = entonces
 
 yes     = sí
 no      = no

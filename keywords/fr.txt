@@ -11,6 +11,7 @@ until   = jusqu'à ...
 heading = algorithme ... | procédure ... | fonction ...
 end     = fin
 begin   = début | debut
+then    = alors
 
 yes     = oui
 no      = non

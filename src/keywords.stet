@@ -20,6 +20,7 @@ pub table Role  | key: Str  | needs_gap: Bool {
   heading       | "heading" | false
   end           | "end"     | false
   begin         | "begin"   | false
+  then          | "then"    | false
   next          | "next"    | false
 }
 
@@ -33,7 +34,7 @@ pub table block_of(role: Role) -> Block? {
   :while_loop or :counted_loop or :repeat => :repetition
   :heading                                => :chart
   :next_decision or :otherwise or :until  => none
-  :end or :begin or :next                 => none
+  :end or :begin or :then or :next        => none
 }
 
 pub data Labels { yes: Text = "", no: Text = "", other: Text = "", part: Text = "" }
@@ -115,7 +116,7 @@ fn add_rules(edit rules: List<Rule>, line: Int, key: Str, forms: Str) {
     }
 
     // These lines aren't drawn, so words in them would be lost.
-    if role is :otherwise | :repeat | :end | :begin | :next and pattern.has_gap() {
+    if role is :otherwise | :repeat | :end | :begin | :then | :next and pattern.has_gap() {
       fail Mistake { line, message: "\"{key}\" stands alone on its line, so it can't have \"...\"" }
     }
 

@@ -50,6 +50,7 @@ test "a mistake in a keyword file is reported with its line" {
     "until = MENTRE ...",
     "end = fine ...",
     "begin = inizio ...",
+    "then = allora ...",
     "next = prossimo ...",
   )
   expect loaded("while = mentre ...\n{bad}") fails Mistake { line: 2, .. }

@@ -20,7 +20,7 @@ table owner_of(role: Role) -> Owner? {
   :decision or :next_decision or :choice                    => :branch
   :while_loop or :counted_loop                              => :repetition
   :otherwise or :selection or :repeat or :until or :heading => none
-  :end or :begin or :next                                   => none
+  :end or :begin or :then or :next                          => none
 }
 
 // `role` is none for a plain step. `words` is the line without its keyword. A line has a
@@ -102,6 +102,10 @@ pub fn parse(text: Str, keywords: Keywords) -> List<Chart> {
   }
 
   charts
+}
+
+fn Parser.is_at(self, indent: Str) -> Bool {
+  @lines.get(@next) is some(line) and line.indent == indent
 }
 
 // Returns the next line, if it has exactly this indentation.
@@ -245,11 +249,11 @@ fn Parser.statement(edit self, line: Line, depth: Int) -> Statement {
   @next += 1
   role = line.role else return @step(line)
   statement = match role {
-    :decision => @decision(line, deeper(line, depth))
+    :decision => @decision(line, deeper(line, depth), line.indent)
     :selection => @selection(line, deeper(line, depth))
     :while_loop | :counted_loop => repetition(line, :before, @body(line, deeper(line, depth)))
     :repeat => @repeat(line, deeper(line, depth))
-    :heading | :end | :begin | :next => @step(line)
+    :heading | :end | :begin | :then | :next => @step(line)
     :next_decision | :otherwise => {
       expect_no_run_on(line)
       fail misread(line.number, "this branch follows no decision")
@@ -291,29 +295,64 @@ fn Parser.expect_no_body(
   fail Mistake { line: line.number, message: "lines are indented below this one, but {reason}" }
 }
 
-fn Parser.decision(edit self, line: Line, depth: Int) -> Statement {
+// Returns the line after the one at `at`, if it's a "then" that completes an if or an else if
+// there.
+fn Parser.then_after(self, at: Size) -> Line? {
+  then = try @lines.get(at + 1)
+  line = @lines[at]
+  is_its_own = then.role == :then
+    and line.role is some(:decision | :next_decision)
+    and then.indent.starts_with(line.indent)
+    and not @keywords.ends_with_then(Folded(line.text))
+  if is_its_own { then } else { none }
+}
+
+// `line` is the if or the else if that was just taken. `first` is the indentation of the if.
+fn Parser.decision(edit self, line: Line, depth: Int, first: Str) -> Statement {
   claim if succeeds { is_whole_statement(result) }
 
   expect_no_run_on(line)
-  yes = @body(line, depth)
-  no: List<Statement> = if @eat(line.indent, :next_decision) is some(next) {
-    [@decision(next, deeper(next, depth))]
-  } else if @eat(line.indent, :otherwise) is some(otherwise) {
+  then = @then_after(@next - 1)
+  if then is not none { @next += 1 }
+  opener = then else line
+  yes = @body(opener, depth)
+  if then is not none and yes.is_empty() { expect_no_step_after_colon(line) }
+
+  level = if @is_at(opener.indent) {
+    opener.indent[..]
+  } else if @is_at(first) {
+    first
+  } else {
+    line.indent[..]
+  }
+
+  no: List<Statement> = if @eat(level, :next_decision) is some(next) {
+    [@decision(next, deeper(next, depth), first)]
+  } else if @eat(level, :otherwise) is some(otherwise) {
     @body(otherwise, depth)
   } else {
-    @expect_no_step_after_else(line.indent)
+    @expect_no_step_after_else(level)
     []
+  }
+
+  if opener.indent != line.indent and @peek(opener.indent) is some(extra) {
+    expect_no_named_closer(extra)
+    fail Mistake {
+      line: extra.number,
+      message: "only an else can be level with an indented then; indent the steps below it",
+    }
   }
 
   branches: List<Branch> = [Branch { body: yes }, Branch { body: no }]
   :decision(Decision { question: :condition(line.words), branches })
 }
 
-// Looks at the next line, which is where an else could be. An if or a case with steps below it is
-// no else.
+// Looks at the next line, which is where an else could be. An if or a case with steps or a "then"
+// below it is no else.
 fn Parser.expect_no_step_after_else(self, indent: Str) {
   line = @peek(indent) else return
-  opens_branch = line.role is not none and @inner_indent(@next + 1, indent) is not none
+  opens_branch = line.role is not none
+    and (@inner_indent(@next + 1, indent) is not none or @then_after(@next) is not none)
   if line.begins_with_else and not opens_branch { fail run_on(line.number, :branch) }
 }
 

@@ -893,6 +893,8 @@ test "a begin with nothing below it is a step" {
 test "a begin is refused straight after a line that opens a branch or a loop, or deeper" {
   opener = each(
     "if x then",
+    "if x\nthen",
+    "if x\n then",
     "if x\nelse",
     "if x\nelse if y",
     "while x",
@@ -912,4 +914,57 @@ test "begins are refused beyond the limit on nesting, and use none of it" {
   deepest = "{margin}if x\n" + "{margin}else if y\n".repeat(999)
   expect parse(begins[..1000].join("") + deepest, Keywords.of(:en)).size == 1
   expect read_as(begins.join("") + "{margin} a") fails Mistake { line: 1001, .. }
+}
+
+test "in any language, a then may have its own line, and an else be level with it or with its if" {
+  (then_indent, else_indent) = each(("", ""), (" ", ""), (" ", " "))
+  for (_, file) in keyword_files {
+    then = forms_in(file, "then").first() else continue
+    text = [
+      line_in(file, "if"),
+      "{then_indent}{then}",
+      "   a",
+      else_indent + line_in(file, "else if"),
+      "{else_indent}{then_indent}{then}:",
+      "   b",
+      else_indent + else_indent + line_in(file, "else"),
+      "   c",
+      line_in(file, "end"),
+      "d",
+    ].join("\n")
+    expect read_with(text, keywords_in(file)) == "x?[a|x?[b|c]];d"
+  }
+
+  expect read_as("if x\nthen\na") == "x?[|];a"
+  expect read_as("if x\n then\n  a\nelse\n b") == "x?[a|b]"
+  expect read_as("if x\n then\n elif y\n  then\n{each("", " ", "  ")}else\n   a") == "x?[|y?[|a]]"
+}
+
+test "any other line that's level with an indented then is refused" {
+  above =
+    each("if x\n then\n", "if x\n then\n  a\n", "if x\n then\n else\n", "if x\nelif y\n then\n")
+  line = above.count("\n") + 1
+  text = "{above} {each("b", "end", "then", "\\else", "else b", "if z\n  b")}"
+  expect (read_as(text) catch e { "line {e.line}" }) == "line {line}"
+  expect outcome("{above} end if", Keywords.of(:en)) == closes_nothing(line)
+}
+
+test "any other then is a step" {
+  expect read_as("if x then\n then\n a\nif y then\nthen") == "x?[then;a|];y?[|];then"
+  expect read_as("if x\n a\n then\nelse\n then\nwhile y\nthen") == "x?[a;then|then];while y();then"
+  expect read_as("if x\n \\then\nif y\n then a") == "x?[then|];y?[then a|]"
+  expect read_as("while x\n if y\nthen") == "while x(y?[|]);then"
+  expect read_as("if x\nthen\n then") == "x?[then|]"
+  expect read_as("if x then\nthen\n a") fails Mistake { line: 2, .. }
+}
+
+test "a then on its own line hides no step on the line of its if" {
+  then = each("\nthen", "\n then")
+  expect outcome("if x: print x{then}", Keywords.of(:en)) == refused(1)
+  expect outcome("if x then print x{then}\n  a", Keywords.of(:en)) == refused(1)
+  expect read_as("if odds of 2: 1{then}\n  a") == "odds of 2: 1?[a|]"
+}
+
+test "a then on its own line shows that a Spanish line is an if" {
+  expect read_as("si x\n a\nsi no llueve\nentonces\n b", :es) == "x?[a|];no llueve?[b|]"
 }
