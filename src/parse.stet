@@ -357,18 +357,45 @@ fn Parser.expect_no_step_after_else(self, indent: Str) {
 }
 
 // Takes the next line, if it's a case with this indentation.
-fn Parser.eat_case(edit self, indent: Str) -> Line? {
-  if @peek(indent)?.role == :choice { @expect_no_step_after_else(indent) }
-  @eat(indent, :choice)
+fn Parser.eat_case(edit self, indent: Str, allows_labels: Bool) -> Line? {
+  line = try @peek(indent)
+  choice = if line.role == :choice {
+    line
+  } else if allows_labels {
+    try as_case(line)
+  } else {
+    return none
+  }
+
+  @expect_no_step_after_else(indent)
+  @next += 1
+  choice
 }
 
-// With nothing indented below it, a line such as "switch on the light" is a plain step.
+// Reads a line with no keyword, such as "1, 2:", as a case.
+fn as_case(line: Line) -> Line? {
+  if line.role is not none or line.is_escaped or line.begins_with_else { return none }
+  expect_no_run_on(line)
+  folded = Folded(line.text)
+  if folded.label() is some(words) { return Line { ..line, role: :choice, words } }
+  if folded.goes_on_after_colon() { fail run_on(line.number, :branch) }
+  none
+}
+
+// With no level case after it and nothing indented below it, a line such as "switch on the light"
+// is a plain step.
 fn Parser.selection(edit self, line: Line, depth: Int) -> Statement {
   claim if succeeds { is_whole_statement(result) }
 
-  indent = @inner_indent(@next, line.indent) else return @step(line)
+  is_level = @peek(line.indent)?.role == :choice
+  indent: Text = if is_level {
+    line.indent
+  } else {
+    @inner_indent(@next, line.indent) else return @step(line)
+  }
+
   var branches = List<Branch>()
-  while @eat_case(indent) is some(choice) {
+  while @eat_case(indent, allows_labels: not is_level) is some(choice) {
     branches.push(Branch { label: choice.words, body: @body(choice, depth) })
   }
 
@@ -381,11 +408,12 @@ fn Parser.selection(edit self, line: Line, depth: Int) -> Statement {
   others: List<Statement> = if @eat(indent, :otherwise) is some(otherwise) {
     @body(otherwise, depth)
   } else {
+    if is_level { @expect_no_step_after_else(indent) }
     []
   }
 
   branches.push(Branch { label: @keywords.labels.other, body: others })
-  if @peek(indent) is some(extra) {
+  if not is_level and @peek(indent) is some(extra) {
     expect_no_named_closer(extra)
     expect_no_run_on(extra)
     @expect_no_step_after_else(indent)

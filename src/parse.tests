@@ -695,7 +695,7 @@ test "in any language, an else with a step is refused alike after an if and in a
     keywords = keywords_in(file)
     switch = "{line_in(file, "switch")}\n {line_in(file, "case")}\n "
     for form in forms_in(file, "else") {
-      for above in [decision_in(file), switch] {
+      for above in [decision_in(file), switch, switch.replace("\n ", "\n")] {
         expect outcome(above + form + pause + "b", keywords) == refused(3)
       }
     }
@@ -740,6 +740,7 @@ fn blocks_in(file: [u8]) -> List<(Text, Text)> {
     ("if", if_x),
     ("if", "{if_x} a\n{else_if} b\n{other} c\n"),
     ("switch", "{switch} {choice}  a\n"),
+    ("switch", "{switch}{choice} a\n{other}"),
     ("loop", "{while_x} a\n"),
     ("loop", for_x),
     ("loop", "{repeat} a\n"),
@@ -967,4 +968,53 @@ test "a then on its own line hides no step on the line of its if" {
 
 test "a then on its own line shows that a Spanish line is an if" {
   expect read_as("si x\n a\nsi no llueve\nentonces\n b", :es) == "x?[a|];no llueve?[b|]"
+}
+
+test "cases may be level with their switch, which ends at the first line that's no case or else" {
+  expect read_as("switch n\ncase 1\n a\ncase 2\nelse\n b\nc") == "n![1:a|2:|otherwise:b];c"
+  expect read_as("switch n\ncase 1\n switch m\n case 2\nelse\n a")
+    == "n![1:m![2:|otherwise:]|otherwise:a]"
+  expect read_as("switch n\ncase 1\n2:\n3: a") == "n![1:|otherwise:];2:;3: a"
+  expect read_as("switch n\ncase 1\nelse\ndefault = 0") == "n![1:|otherwise:];default = 0"
+
+  (text, line) = each(
+    ("switch n\ncase 1\na\ncase 2", 4),
+    ("switch n\ncase 1\nelse\ncase 2", 4),
+    ("switch n\ncase 1\nend\nelse", 4),
+    ("switch n\n case 1\ncase 2", 3),
+    ("switch n\ncase 1\n case 2", 3),
+    ("switch n\nelse", 2),
+    ("switch n\n1:\n a", 2),
+    ("switch n\ncase 1: a", 2),
+    ("switch n\ncase 1\nbegin\n a", 3),
+  )
+  expect (read_as(text) catch e { "line {e.line}" }) == "line {line}"
+}
+
+test "among indented cases, a label with a colon is read just as it is after case" (
+  pieces: List<Piece>,
+  ending: Ending,
+  unseen: Unseen,
+  has_body: Bool,
+) {
+  keywords = Keywords.of(:en)
+  above = "switch n\n" + each("", " case 0\n")
+  words = "x" + pieces.first_items(3).map(piece => piece.text).join("") + ending.text
+  label = words + each(":", " ：", "::", "{unseen.char}:{unseen.char}")
+  below = if has_body { "\n  a" } else { "" }
+  expect outcome("{above} {label}{below}", keywords)
+    == outcome("{above} case {label}{below}", keywords)
+}
+
+test "among indented cases, a step on a label's line is refused" {
+  above = "switch n\n" + each("", " 0:\n")
+  text = above + " " + each("1: print x", "1, 2 ： a") + each("", "\n  b")
+  expect outcome(text, Keywords.of(:en)) == refused(above.count("\n") + 1)
+}
+
+test "a line with a keyword or a backslash, or without words or a final colon, is no label" {
+  line = each("\\1:", "if x:", "end:", "next:", "else b:", "repeat 3 times: a:", ":", "1", "10:30")
+  expect read_as("switch n\n 0:\n {line}\n  a") fails Mistake { line: 3, .. }
+  expect read_as("switch n\n 0:\n else\n 1:") fails Mistake { line: 4, .. }
+  expect read_as("switch n\n next week:\n  1:") == "n![next week:1:|otherwise:]"
 }

@@ -71,6 +71,12 @@ pub fn Folded.parts_before_colons(self) -> List<[Char]> {
   parts
 }
 
+// Returns the writer's words, if the line has some and then ends with a colon.
+pub fn Folded.label(self) -> Text? {
+  if @chars.is_empty() or before_final_colon(@seen) == @seen.text { return none }
+  @seen.words(0, @offsets[@chars.size])
+}
+
 // Returns true if a colon outside quotes is followed by a space and more text.
 pub fn Folded.goes_on_after_colon(self) -> Bool {
   @unquoted().any(at => is_colon(@chars[at]) and @has_space_after(at))
