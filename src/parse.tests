@@ -240,8 +240,23 @@ table Tab     | text: Str {
   wide_space  | "\u{3000}"
 }
 
-// Writes a tree as a teacher might, with each block indented by the next of `tabs`.
-data Writer { tabs: List<Tab>, has_else_if: Bool, text: Text = "", blocks: Int = 0 }
+type Closer = omitted | bare | named | joined
+type ThenLine = omitted | level | indented | indented_with_else
+type CaseLine = indented | level | label
+type BeginLine = omitted | at_margin | indented
+
+// The textbook forms that one block is written in. The defaults give the plain way.
+data Style { closer: Closer = :omitted, then: ThenLine = :omitted, cases: CaseLine = :indented }
+
+// Writes a tree as a teacher might, with each block indented by the next of `tabs`, and written in
+// one of `styles`.
+data Writer {
+  tabs: List<Tab>,
+  has_else_if: Bool,
+  styles: List<Style> = [Style {}],
+  text: Text = "",
+  blocks: Int = 0,
+}
 
 fn Writer.line(edit self, indent: Str, text: Str) { @text.add("{indent}{text}\n") }
 
@@ -250,38 +265,67 @@ fn Writer.deeper(edit self, indent: Str) -> Text {
   indent + @tabs[@blocks % @tabs.size].text
 }
 
+fn Writer.style(self) -> Style { @styles[@blocks % @styles.size] }
+
 fn Writer.block(edit self, indent: Str, opener: Str, body: [Statement]) {
   @line(indent, opener)
   inner = @deeper(indent)
   for statement in body { @statement(inner, statement) }
 }
 
-fn Writer.statement(edit self, indent: Str, statement: Statement, keyword: Str = "if") {
+fn Writer.close(edit self, indent: Str, name: Str) {
+  match @style().closer {
+    :omitted => {}
+    :bare => @line(indent, "end")
+    :named => @line(indent, "end {name}")
+    :joined => @line(indent, "END{name}")
+  }
+}
+
+fn Writer.decision(edit self, indent: Str, keyword: Str, decision: Decision) {
+  then = @style().then
+  top = "{keyword} {decision.question.text()}"
+  then_indent: Text = if then is :omitted | :level { indent } else { @deeper(indent) }
+  if then != :omitted { @line(indent, top) }
+  @block(then_indent, if then == :omitted { top } else { "then" }, decision.branches[0].body)
+
+  level: Text = if then == :indented_with_else { then_indent } else { indent }
+  match decision.branches[1].body {
+    [] => {}
+    [:decision(only)] if @has_else_if and only.question is :condition(_) =>
+      @decision(level, "else if", only)
+    else => @block(level, "else", decision.branches[1].body)
+  }
+}
+
+fn Writer.statement(edit self, indent: Str, statement: Statement) {
   match statement {
     :step(text) => @line(indent, text)
     :panel(_) => panic("never written")
-    :repetition(Repetition { text, position: :before, body }) =>
+    :repetition(Repetition { text, position: :before, body }) => {
       @block(indent, "while {text}", body)
+      @close(indent, "while")
+    }
     :repetition(Repetition { text, position: :after, body }) => {
       @block(indent, "repeat", body)
       @line(indent, "until {text}")
+      @close(indent, "repeat")
     }
-    :decision(Decision { question: :condition(text), branches }) => {
-      @block(indent, "{keyword} {text}", branches[0].body)
-      match branches[1].body {
-        [] => {}
-        [only] if @has_else_if and only is :decision(Decision { question: :condition(_), .. }) =>
-          @statement(indent, only, "else if")
-        else => @block(indent, "else", branches[1].body)
-      }
+    :decision(decision) if decision.question is :condition(_) => {
+      @decision(indent, "if", decision)
+      @close(indent, "if")
     }
     :decision(Decision { question, branches }) => {
       @line(indent, "switch {question.text()}")
-      inner = @deeper(indent)
-      for at, branch in branches {
-        opener = if at == branches.size - 1 { "else" } else { "case {branch.label else ""}" }
-        @block(inner, opener, branch.body)
+      cases = @style().cases
+      inner: Text = if cases == :level { indent } else { @deeper(indent) }
+      for branch in branches[..branches.size - 1] {
+        label = branch.label else ""
+        @block(inner, if cases == :label { "{label}:" } else { "case {label}" }, branch.body)
       }
+
+      @block(inner, "else", branches[branches.size - 1].body)
+      @close(indent, "case")
     }
   }
 }
@@ -314,6 +358,36 @@ test "any tree that's written out is accepted, and read as the same tree" (
   writer.block("", "algorithm a", body)
   expect parse(writer.text, Keywords.of(:en))
     == [Chart { title: "algorithm a", body: as_parsed(body) }]
+}
+
+// The pages are made from the tree alone, so the same tree gives the same pages.
+test "a textbook program is read as the same tree as that program written the plain way" (
+  moves: List<Move>,
+  tabs: [Tab; 3],
+  has_else_if: Bool,
+  styles: [Style; 5],
+  begin: BeginLine,
+  is_level: Bool,
+) {
+  body = build(moves)
+  var plain = Writer { tabs: [:four_spaces], has_else_if: false }
+  plain.block("", "algorithm a", body)
+
+  // The first half of the statements come before any begin.
+  var writer = Writer { tabs: copy tabs[..], has_else_if, styles: copy styles[..] }
+  writer.line("", "algorithm a")
+  indent: Text = if is_level { "" } else { writer.deeper("") }
+  half = if begin == :omitted { body.size } else { body.size / 2 }
+  for statement in body[..half] { writer.statement(indent, statement) }
+  if half < body.size {
+    begin_indent: Text = if begin == :at_margin { "" } else { indent }
+    writer.block(begin_indent, "begin", body[half..])
+    if begin_indent != "" { writer.close(begin_indent, "algorithm") }
+  }
+
+  writer.line("", "end algorithm")
+  keywords = Keywords.of(:en)
+  expect parse(writer.text + "z", keywords) == parse(plain.text, keywords) + parse("z", keywords)
 }
 
 const japanese: Str = embed "../keywords/ja.txt"
