@@ -91,17 +91,27 @@ test "nesting is refused beyond its limit" {
 }
 
 // Each # is replaced by a number that marks the line.
-table Form | text: Str {
-  step     | "step #"
-  decision | "if #"
-  else_if  | "else if #"
-  other    | "else"
-  switch   | "switch #"
-  choice   | "case #"
-  while_do | "while #"
-  repeat   | "repeat"
-  until    | "until #"
-  heading  | "procedure #"
+table Form  | text: Str {
+  step      | "step #"
+  decision  | "if #"
+  else_if   | "else if #"
+  other     | "else"
+  switch    | "switch #"
+  choice    | "case #"
+  while_do  | "while #"
+  repeat    | "repeat"
+  until     | "until #"
+  heading   | "procedure #"
+  for_each  | "for #"
+  label     | "#:"
+  begin     | "begin"
+  then      | "then"
+  next      | "next"
+  end       | "end"
+  end_if    | "end if"
+  end_case  | "end case"
+  end_loop  | "end while"
+  end_chart | "end procedure"
 }
 
 type Indent = Int where 0 <= it <= 3
@@ -140,10 +150,67 @@ fn Listing.parent(self, at: Int) -> Int? {
   @lines[..at].find_last_where(line => line.0 < @indent(at))
 }
 
-// The line before this one in its block.
-fn Listing.previous(self, at: Int) -> Int {
-  @lines[..at].find_last_where(line => line.0 == @indent(at))
-    else panic("an else follows something")
+fn Listing.is_own_then(self, at: Int) -> Bool {
+  @form(at) == :then
+    and at > 0
+    and @form(at - 1) is :decision | :else_if
+    and @indent(at) >= @indent(at - 1)
+}
+
+// A line that's level with an indented then counts as level with its if.
+fn Listing.level(self, at: Int) -> Int {
+  if @parent(at) is some(parent)
+      and @is_own_then(parent + 1)
+      and @indent(parent + 1) == @indent(at) {
+    return @level(parent)
+  }
+
+  @indent(at)
+}
+
+// The line before this one in its block, apart from a then.
+fn Listing.before(self, at: Int) -> Int? {
+  for above in reverse 0..at {
+    if @is_own_then(above) or @level(above) > @level(at) { continue }
+    return if @level(above) == @level(at) { above } else { none }
+  }
+
+  none
+}
+
+fn Listing.previous(self, at: Int) -> Int { @before(at) else panic("an else follows something") }
+
+fn Listing.is_begin(self, at: Int) -> Bool { @form(at) == :begin and @has_body(at) }
+
+// Returns true if a decision, a switch or a loop ends straight before this line, level with it.
+fn Listing.follows_block(self, at: Int) -> Bool {
+  above = @before(at) else return false
+  @form(above) is :decision | :else_if | :other | :choice | :while_do | :for_each | :repeat | :until
+    or (@form(above) == :switch and @has_body(above))
+}
+
+// The heading of the chart that's open at a line that's at the margin.
+fn Listing.heading(self, at: Int) -> Int? {
+  heading = try @lines[..=at].find_last_where(line => line == (@indent(at), Form.heading))
+  for line in heading + 1..=at {
+    if @indent(line) != @indent(at) { continue }
+    ends_it = @form(line) == :end_chart or (@form(line) == :end and not @follows_block(line))
+    if ends_it and line < at { return none }
+    if @has_body(heading) and not ends_it and not @is_begin(line) { return none }
+  }
+
+  heading
+}
+
+fn Listing.is_closer(self, at: Int) -> Bool {
+  match @form(at) {
+    :end_if | :end_case | :end_loop | :end_chart => true
+    :next => @before(at) is some(above) and @form(above) == :for_each
+    :end => @follows_block(at)
+      or (@before(at) is some(above) and @is_begin(above))
+      or (@parent(at) is none and @heading(at) is not none)
+    else => false
+  }
 }
 
 // The line that a repeat is tested by.
@@ -156,32 +223,41 @@ fn Listing.foot(self, at: Int) -> Int? {
 // The branches and loops that a line is in, from the outside in.
 fn Listing.place(self, at: Int) -> Text {
   if @form(at) == :else_if { return "{@place(@previous(at))}/no {@previous(at)}" }
-  parent = @parent(at) else {
-    heading =
-      @lines[..=at].find_last_where(line => line == (@indent(at), Form.heading)) else return ""
-    return if heading == at or not @has_body(heading) { "{heading}" } else { "" }
+  if @form(at) == :choice and @before(at) is some(above) {
+    return if @form(above) == :switch { "{@place(above)}/{above}" } else { @place(above) }
   }
 
+  parent = @parent(at) else return @heading(at).map(heading => "{heading}") else ""
   match @form(parent) {
-    :heading => @place(parent)
+    :heading | :begin => @place(parent)
     :decision | :else_if => "{@place(parent)}/yes {parent}"
-    :other if @form(@previous(parent)) == :choice => "{@place(parent)}/otherwise"
+    :then => "{@place(parent - 1)}/yes {parent - 1}"
+    :other if @form(@previous(parent)) is :choice | :label =>
+      "{@place(@previous(parent))}/otherwise"
     :other => "{@place(@previous(parent))}/no {@previous(parent)}"
-    :switch | :choice | :while_do => "{@place(parent)}/{parent}"
+    :switch | :choice | :label | :while_do | :for_each => "{@place(parent)}/{parent}"
     :repeat => "{@place(parent)}/{if @foot(parent) is some(foot) { "{foot}" } else { "repeat" }}"
-    :step | :until => "below a line that opens nothing"
+    :step | :until | :next | :end | :end_if | :end_case | :end_loop | :end_chart =>
+      "below a line that opens nothing"
+  }
+}
+
+fn Listing.is_drawn(self, at: Int) -> Bool {
+  match @form(at) {
+    :other => false
+    :repeat => @foot(at) is none
+    else => not (@is_closer(at) or @is_begin(at) or @is_own_then(at))
   }
 }
 
 fn Listing.places(self) -> List<Text> {
-  List.filled_by(@lines.size, at => at).filter_map(at => match @form(at) {
-    :other => none
-    :repeat => if @foot(at) is none { "repeat in {@place(at)}" } else { none }
-    else => "{at} in {@place(at)}"
-  })
+  List
+    .filled_by(@lines.size, at => at)
+    .filter(at => @is_drawn(at))
+    .map(at => "{last_word(@form(at).text.replace("#", "{at}"))} in {@place(at)}")
 }
 
-fn last_word(text: Str) -> Str { text.words().last() else "" }
+fn last_word(text: Str) -> Str { (text.words().last() else "").trim_suffix(":") }
 
 // Lists the lines of a tree in the same form as `Listing.places`.
 fn places_in(body: [Statement], place: Str) -> List<Text> {
@@ -210,9 +286,7 @@ fn places_in(body: [Statement], place: Str) -> List<Text> {
   })
 }
 
-test "whatever is accepted has each line in the branch or loop that its indentation gives" (
-  drawn: List<(Indent, Form)>,
-) {
+fn expect_lines_in_their_places(drawn: [(Indent, Form)]) {
   keywords = Keywords.of(:en)
   var listing = Listing { lines: [] }
   for line in drawn {
@@ -229,6 +303,25 @@ test "whatever is accepted has each line in the branch or loop that its indentat
 
       break
     }
+  }
+}
+
+test "whatever is accepted has each line in the branch or loop that its indentation gives" (
+  drawn: List<(Indent, Form)>,
+) {
+  expect_lines_in_their_places(drawn)
+}
+
+// With few forms in a program, those that belong together meet more often.
+test "each line is in its place in a program of a few forms, too" (drawn: [(Indent, u8); 20]) {
+  families: List<List<Form>> = [
+    [:step, :decision, :else_if, :other, :then, :end, :end_if],
+    [:step, :decision, :switch, :choice, :label, :other, :end, :end_case],
+    [:step, :while_do, :for_each, :repeat, :until, :next, :end, :end_loop],
+    [:step, :decision, :heading, :begin, :end, :end_chart],
+  ]
+  for forms in families {
+    expect_lines_in_their_places(drawn.map(((indent, pick)) => (indent, forms[pick % forms.size])))
   }
 }
 
