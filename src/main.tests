@@ -258,6 +258,153 @@ test "a step on a switch's else is told to go on its own line" with scenarios {
   })
 }
 
+const spanish_menu_page: Str = embed "expected/spanish_menu.svg"
+
+test "a Spanish textbook's closers and labels are drawn" with scenarios {
+  with_tool(() => {
+    input = """
+      Algoritmo Menu
+      \tLeer n
+      \tMientras n > 0 Hacer
+      \t\tSegun n Hacer
+      \t\t\t1, 2:
+      \t\t\t\tEscribir "poco"
+      \t\t\t3:
+      \t\t\tDe Otro Modo:
+      \t\t\t\tEscribir "mucho"
+      \t\tFinSegun
+      \t\tSi n = 9 Entonces
+      \t\t\tEscribir "tope"
+      \t\tFinSi
+      \t\tsi no llueve
+      \t\tLeer n
+      \tFin Mientras
+      FinAlgoritmo
+      """
+    expect run_command("--language es", input: input) == CommandResult { stdout: spanish_menu_page }
+  })
+}
+
+const exam_marks_page: Str = embed "expected/exam_marks.svg"
+
+test "a then on its own line and a next aren't drawn" with scenarios {
+  with_tool(() => {
+    input = """
+      FOR i=1 TO 10
+        IF mark[i] >= 50
+          THEN
+            OUTPUT "pass"
+          ELSE
+            IF mark[i] >= 45
+            THEN
+              OUTPUT "resit"
+            ENDIF
+        ENDIF
+      NEXT i
+      FOR each desk
+        tidy it
+      next lesson
+      """
+    expect run_command("", input: input) == CommandResult { stdout: exam_marks_page }
+  })
+}
+
+const french_begin_page: Str = embed "expected/french_begin.svg"
+
+test "a French textbook's begin and end make a chart" with scenarios {
+  with_tool(() => {
+    input = """
+      Algorithme Signe
+      Variable n en entier
+      Début
+        Lire n
+        TantQue n <> 0
+          Si n > 9 Alors
+            Ecrire "grand"
+          SinonSi n > 0 Alors
+            Ecrire "petit"
+          Sinon
+            Ecrire "négatif"
+          FinSi
+          Lire n
+        FinTantQue
+      Fin
+      Ecrire "au revoir"
+      """
+    expect run_command("--language fr", input: input) == CommandResult { stdout: french_begin_page }
+  })
+}
+
+const level_cases_page: Str = embed "expected/level_cases.svg"
+
+test "level cases and bare ends are drawn" with scenarios {
+  with_tool(() => {
+    input = """
+      function menu(k)
+      switch k
+      case 1
+          end
+      case else
+          print k
+      print "done"
+      end function
+      do while busy
+          if a then
+              \\end if
+          elseif b then
+              wait
+          end
+      end
+      repeat
+          ask
+      while unsure
+      end while
+      """
+    expect run_command("", input: input) == CommandResult { stdout: level_cases_page }
+  })
+}
+
+const italian_closers_page: Str = embed "expected/italian_closers.svg"
+
+test "a keyword file has its own end, begin and then" with scenarios {
+  with_tool(() => {
+    write_file(
+      "it.txt",
+      "if = se ... | se ... allora\nelse = altrimenti\nwhile = finché ...\nyes = sì\nend = fine\nbegin = inizio\nthen = allora\n",
+    )
+    input = """
+      inizio
+        finché x > 0
+          se x è pari
+          allora
+            scrivi x
+          altrimenti
+            end if
+          FineSe
+        fine finché\u{200e}
+      fine
+      """
+    expect run_command("--keywords it.txt", input: input)
+      == CommandResult { stdout: italian_closers_page }
+  })
+}
+
+test "a closer or a begin that's out of place is refused, with its line" with scenarios {
+  (text, message) = each(
+    ("read x\nif x > 0 then\nprint x\nend if\n", "in.txt:4: this closes nothing"),
+    (
+      "while x > 0\n    if x is odd then\n        print x\n    end while\n",
+      "in.txt:4: this closes nothing",
+    ),
+    ("if x > 0 then\nbegin\n    print x\nend\n", "in.txt:2: lines are indented below this one"),
+  )
+  with_tool(() => {
+    write_file("in.txt", text)
+    result = run_command("in.txt")
+    expect result.exit_code == 1 and result.stdout == "" and result.stderr.contains(message)
+  })
+}
+
 test "any text is either drawn or refused" (text: Text) with scenarios {
   with_tool(() => {
     result = run_command("-o out", input: "if {text}\n  {text}")

@@ -24,3 +24,21 @@ expect_each_once deep
 
 awk 'BEGIN { print "switch n"; for (i = 0; i < 4000; i += 2) print " case s" i "\n  s" i + 1 }' > wide
 expect_each_once wide
+
+awk 'BEGIN {
+  print "algorithm a\nbegin"
+  for (i = 0; i < 20000; i += 5) {
+    print " for k in s" i "\n  if s" i + 1 "\n   then\n    s" i + 2 "\n   else\n    switch n"
+    print "     s" i + 3 ":\n      s" i + 4 "\n    end case\n  endif\n next k"
+  }
+  print "end"
+}' > textbook
+expect_each_once textbook
+
+# The most begins that are allowed, around the deepest nesting.
+awk 'BEGIN {
+  for (i = 0; i < 1000; i++) { print indent "begin"; indent = indent " " }
+  for (i = 0; i < 1000; i++) { print indent "if s" i "\n" indent "then"; indent = indent " " }
+  while (indent != "") { indent = substr(indent, 2); print indent "end" }
+}' > deep_textbook
+expect_each_once deep_textbook
