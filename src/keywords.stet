@@ -149,8 +149,9 @@ fn Keywords.blocks_named_in(self, line: Folded) -> List<Block> {
   var blocks = List<Block>()
   for end in @rules {
     if end.role != :end { continue }
+    name = end.pattern.rest_of(line.chars) else continue
     for opener in @rules {
-      if block_of(opener.role) is some(block) and end.pattern.names(opener.pattern, line) {
+      if block_of(opener.role) is some(block) and opener.pattern.is_named_by(name) {
         blocks.push_unique(block)
       }
     }

@@ -180,12 +180,13 @@ fn after_words(chars: [Char], words: [Char]) -> [Char]? {
   if chars.get(at) == ' ' { chars[at + 1..] } else { chars[at..] }
 }
 
-// Returns true if the line is this keyword and then the words that `opener` begins with, as "end
-// if" and "endif" are.
-pub fn Pattern.names(self, opener: Pattern, line: Folded) -> Bool {
-  rest = after_words(line.chars, @before) else return false
-  last = opener.before.find_last_where(c => not ends_keyword(c) and c != '(') else return false
-  after_words(rest, opener.before[..=last]) is some([])
+// Returns what follows this keyword at the start of the line, with a space between them or not.
+pub fn Pattern.rest_of(self, chars: [Char]) -> [Char]? { after_words(chars, @before) }
+
+// Returns true if `chars` are the words that this keyword begins with, with their spaces or not.
+pub fn Pattern.is_named_by(self, chars: [Char]) -> Bool {
+  last = @before.find_last_where(c => not ends_keyword(c) and c != '(') else return false
+  after_words(chars, @before[..=last]) is some([])
 }
 
 fn is_in_name(c: Char) -> Bool {
