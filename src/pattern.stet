@@ -106,6 +106,8 @@ pub fn Pattern.size(self) -> Int { @before.size + (@after?.size else 0) }
 // Returns how many of the line's characters the keyword takes at its start, or none if it isn't
 // there. A parenthesis does as well as the space after a keyword, as in "if(x)".
 fn Pattern.start_in(self, chars: [Char]) -> Size? {
+  // This is only for speed, since most keywords differ from a line at once.
+  if @before.size > 1 and chars.first() != @before[0] { return none }
   if chars.first_items(@before.size) == @before { return @before.size }
   if @before.last() != ' ' { return none }
   size = @before.size - 1
