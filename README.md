@@ -23,7 +23,7 @@ couldn't be written. After a 3, the folder may hold both new pages and old ones.
                 print n
             n = n - 1
 
-A block ends where its indentation does, so there's no `end if`. Files are UTF-8. Characters that
+A block ends where its indentation does, so it needs no `end if`. Files are UTF-8. Characters that
 take no room, such as direction marks, don't change what a line means.
 
 | Write | To get |
@@ -57,6 +57,67 @@ are listed in [keywords/](keywords). For another language, translate a copy of
 [keywords/en.txt](keywords/en.txt) and pass it with `--keywords`. A keyword may stand before the
 writer's words, after them or both, as in `if = eğer ... ise`.
 
+## As textbooks write it
+
+These forms need no option, and give the same pages as the plain ones. Indentation still decides the
+nesting, so a branch's or a loop's steps have to be indented, even if it has a closer.
+
+    ALGORITHM Marks
+    BEGIN
+        FOR i = 1 TO 10
+            IF mark[i] >= 50
+                THEN
+                    OUTPUT "pass"
+                ELSE
+                    SWITCH tries[i]
+                        1, 2:
+                            OUTPUT "resit"
+                        CASE ELSE
+                            OUTPUT "fail"
+                    END CASE
+            ENDIF
+        NEXT i
+    END
+
+| Entry in a keyword file | English | German | Spanish | French |
+|-|-|-|-|-|
+| `end` | end | ende | fin | fin |
+| `begin` | begin | beginn, anfang | inicio | début, debut |
+| `then` | then | dann | entonces | alors |
+| `next` | next | | | |
+
+Those entries are optional, and their forms have no `...`. There are also `elseif`, `elsif`,
+`case else`, the top-tested `do while …` and `do until …`, the Spanish headings `funcion …` and
+`subproceso …`, and the French `tantque …` and `sinonsi …`. A line that begins with `\` is always a
+step, and one-line branches are still refused.
+
+**Closers** are optional, and aren't drawn. One stands level with its block's first line, straight
+after the whole block. An `if` with all its `else if`s takes one.
+- A named closer is `end` and the words that begin an if, a switch, a loop or a heading, with or
+  without spaces: `end if`, `ENDWHILE`, `FinSegun`, `FinTantQue`. It closes only that kind, though any
+  loop's closer fits any loop, even after a test at its foot. `end case` closes a switch too.
+  Anywhere else it's refused, since it closes nothing. With more words, as in `end function f`, it's
+  a step.
+- `end` alone closes the innermost block that it can. With nothing to close, it's a step.
+- `next`, alone or with one name from the loop's line, closes a `for`. Otherwise it's a step.
+- A closed block takes no further else, case or test, and no lines can be indented below a closer.
+- A heading's closer ends its chart, also where the statements are level with the heading.
+  Statements after it begin an untitled chart.
+
+**`begin`,** with lines indented below it, may stand at the margin or among a chart's outermost
+statements. It isn't drawn, and those lines continue the chart that's open. It takes a heading's
+closers, and at the margin its closer ends the chart. It's refused straight after a line that opens a
+branch or a loop, and inside one. With nothing below it, it's a step.
+
+**`then`** may have its own line, straight after an `if` or an `else if` that lacks one, and level
+with it or indented. The yes branch is what's indented below the `then`. The `else` or `else if` may
+be level with either line, and any other line that's level with an indented `then` is refused.
+Elsewhere, a `then` on its own line is a step.
+
+**Cases** and their else may be level with their switch, which then ends at the first level line
+that's neither. Among cases that are indented below a switch, a line with no keyword that ends with a
+colon, such as `1, 2:`, is a case with that label. `1: print x` is refused there.
+
 ## What's proved and what's tested
 
 The proofs begin with the tree of statements that the parser gives, and end with boxes, their lines
@@ -86,8 +147,9 @@ still change the folder in between.
 
 Only tested:
 - Reading the pseudocode and the keywords. Generated programs check that each line lands in the
-  branch or loop that its indentation gives, and that a tree which is written out reads back. Others
-  check which lines are refused, and that a character that takes no room changes nothing else.
+  branch or loop that its indentation gives, and that a tree which is written out reads back, the
+  same in the textbook forms as in the plain ones. Others check which lines are refused, and that a
+  character that takes no room changes nothing else.
 - Turning boxes into SVG. Generated handouts are read back, to check that each line and each
   reference's name is printed in its own box and row, that every box is closed, and that a
   question's lines lead to its columns. Another test checks that no line runs through a text.

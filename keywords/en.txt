@@ -10,6 +10,8 @@ for     = for ... | repeat ... times | repeat while ... | repeat until ... | rep
 repeat  = repeat | do
 until   = until ...
 heading = algorithm ... | procedure ... | function ...
+
+# Words that textbooks add. These have no "...", and a file may leave them out.
 end     = end
 begin   = begin
 then    = then
