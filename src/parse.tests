@@ -349,9 +349,13 @@ data Writer {
   styles: List<Style> = [Style {}],
   text: Text = "",
   blocks: Int = 0,
+  ends_with_opener: Bool = false,
 }
 
-fn Writer.line(edit self, indent: Str, text: Str) { @text.add("{indent}{text}\n") }
+fn Writer.line(edit self, indent: Str, text: Str) {
+  @text.add("{indent}{text}\n")
+  @ends_with_opener = false
+}
 
 fn Writer.deeper(edit self, indent: Str) -> Text {
   @blocks += 1
@@ -362,6 +366,7 @@ fn Writer.style(self) -> Style { @styles[@blocks % @styles.size] }
 
 fn Writer.block(edit self, indent: Str, opener: Str, body: [Statement]) {
   @line(indent, opener)
+  @ends_with_opener = true
   inner = @deeper(indent)
   for statement in body { @statement(inner, statement) }
 }
@@ -474,7 +479,13 @@ test "a textbook program is read as the same tree as that program written the pl
   for statement in body[..half] { writer.statement(indent, statement) }
   if half < body.size {
     begin_indent: Text = if begin == :at_margin { "" } else { indent }
+    (is_refused, line) = (writer.ends_with_opener, writer.text.count("\n") + 1)
     writer.block(begin_indent, "begin", body[half..])
+    if is_refused {
+      expect (read_as(writer.text) catch e { "line {e.line}" }) == "line {line}"
+      return
+    }
+
     if begin_indent != "" { writer.close(begin_indent, "algorithm") }
   }
 
@@ -1070,6 +1081,7 @@ test "a begin is refused straight after a line that opens a branch or a loop, or
     "repeat",
     "switch n\n case 1",
     "if x\n while y",
+    "algorithm a\n if x",
   )
   between = each("\n", "\n# note\n", "\n   ", "\n   a\n   ")
   line = (opener + between).count("\n") + 1
