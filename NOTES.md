@@ -1,9 +1,7 @@
 # Notes
 
 ## Open questions about the spec
-- **Which loops does `next` close?** "A `for`" is taken to be any form of the keyword file's `for`
-  entry, since nothing else marks one in another language. In English that includes `repeat 3 times`,
-  `repeat while …` and `do while …`, so a step called `next` straight after one has to begin with `\`.
+None.
 
 ## Rules that must always hold
 1. The blocks fill their parent, with no gaps and no overlaps.

@@ -99,7 +99,8 @@ after the whole block. An `if` with all its `else if`s takes one.
   Anywhere else it's refused, since it closes nothing. With more words, as in `end function f`, it's
   a step.
 - `end` alone closes the innermost block that it can. With nothing to close, it's a step.
-- `next`, alone or with one name from the loop's line, closes a `for`. Otherwise it's a step.
+- `next`, alone or with one name from the loop's line, closes a `for`. Otherwise it's a step. Any
+  form of the keyword file's `for` entry counts, so also `repeat 3 times` and `do while …`.
 - A closed block takes no further else, case or test, and no lines can be indented below a closer.
 - A heading's closer ends its chart, also where the statements are level with the heading.
   Statements after it begin an untitled chart.
