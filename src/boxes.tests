@@ -1,4 +1,4 @@
-fn blank(width: Int, height: Int) -> Block { leaf(width, height, :empty) }
+fn blank(width: Int, height: Int) -> Block { leaf(width, height, :empty_body) }
 
 test "a short column is stretched at its last block" {
   columns = side_by_side([stack([blank(3, 1), blank(3, 1)]), blank(7, 5)])

@@ -9,7 +9,8 @@ pub data Fan { edges: List<Int>, has_answers: Bool }
 pub type Content =
   | caption(Wrapped)
   | step(Wrapped)
-  | empty
+  | empty_body  // of a loop or a chart
+  | empty_branch
   | loop_test(Wrapped, TestPosition)
   | loop_bar(TestPosition)
   | question(Wrapped, Fan)
@@ -22,7 +23,7 @@ pub spec fn rows_in(content: Content) -> Int {
   match content {
     :caption(words) | :step(words) | :loop_test(words, _) | :case_label(words) => words.lines.size
     :question(words, _) => words.lines.size + 1
-    :empty | :loop_bar(_) | :more_cases(_) | :reference(_) => 1
+    :empty_body | :empty_branch | :loop_bar(_) | :more_cases(_) | :reference(_) => 1
   }
 }
 

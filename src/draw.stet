@@ -80,7 +80,7 @@ fn draw_box(cell: Cell, view: View, has_top: Bool, edit marks: List<Mark>) {
   View { left, right, top, bottom, .. } = view
   tint: Tint? = match cell.content {
     :caption(_) => return
-    :step(_) | :empty => none
+    :step(_) | :empty_body | :empty_branch => none
     :loop_test(_, _) | :loop_bar(_) => :repetition
     :question(_, _) | :more_cases(_) | :case_label(_) => :decision
     :reference(_) => :reference
@@ -108,7 +108,7 @@ fn draw_content(cell: Cell, view: View, labels: Labels, edit marks: List<Mark>) 
     :question(words, fan) => draw_question(words, fan, view, labels, edit marks)
     :more_cases(fan) => draw_question(Wrapped("…", 1), fan, view, labels, edit marks)
     :reference(number) => draw_reference(panel_name(labels.part, number), view, edit marks)
-    :empty => {
+    :empty_body | :empty_branch => {
       middle = Point { x: (view.left + view.right) / 2.0, y: (view.top + view.bottom) / 2.0 }
       marks.push(:empty_sign(middle))
     }

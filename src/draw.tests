@@ -108,7 +108,7 @@ test "every line of text is drawn once, wherever the pages end" (
       | :case_label(words) => words.lines
     :more_cases(_) => ["…"]
     :reference(number) => [panel_name("Abschnitt", number)]
-    :empty | :loop_bar(_) => List<Text>()
+    :empty_body | :empty_branch | :loop_bar(_) => List<Text>()
   })
 
   expect texts(figure, rows) == expected.sorted()

@@ -23,7 +23,7 @@ test "a chart's panels follow it, and no two panels have the same name" {
 fn read_from(figure: Figure, all: [Figure]) -> List<Text> {
   figure.cells.flat_map(cell => match cell.content {
     :step(words) | :loop_test(words, _) | :question(words, _) | :case_label(words) => [words.text]
-    :empty => [""]
+    :empty_body | :empty_branch => [""]
     :reference(number) => {
       named = all.filter(other => other.caption == panel_name("Part", number))
       expect named.size == 1
@@ -73,7 +73,7 @@ fn Reader.column(self, left: Int, right: Int, edit y: Int, bottom: Int) -> List<
     cell = @box_at(left, y)
     y = foot(cell)
     match cell.content {
-      :caption(_) | :case_label(_) | :empty => {}
+      :caption(_) | :case_label(_) | :empty_body | :empty_branch => {}
       :step(words) => body.push(:step(words.text))
       :reference(number) => body.append(read_panel(number, @all))
       :loop_test(_, _) => {

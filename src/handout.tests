@@ -194,7 +194,7 @@ fn row_of(content: Content, row: Int) -> List<Text> {
       | :case_label(words) => if row < words.lines.size { [words.lines[row]] } else { [] }
     :more_cases(_) => if row == 0 { ["…"] } else { [] }
     :reference(number) => if row == 0 { [figures.panel_name("Part", number)] } else { [] }
-    :empty | :loop_bar(_) => []
+    :empty_body | :empty_branch | :loop_bar(_) => []
   }
 }
 
@@ -205,7 +205,7 @@ fn check_box(cell: Cell, slice: Slice, sheet: Sheet, writing: [Writing]) -> Int 
   if first >= end { return 0 }
   whole = on_paper(sheet, x, x + width, first + shift, end + shift)
   inside = writing.filter(item => whole.holds(item.area))
-  if cell.content is :empty {
+  if cell.content is :empty_body | :empty_branch {
     expect inside.map(item => item.text) == ["∅"]
     return 1
   }

@@ -31,7 +31,7 @@ fn body_block(body: [Statement], minimum: ColumnWidth, width: Int) -> Block {
   claim result.width == width and has_room(result, minimum)
   claim shape_of(result) == body_shape(body)
 
-  if body.is_empty() { return leaf(width, 1, :empty) }
+  if body.is_empty() { return leaf(width, 1, :empty_body) }
   stack(body.map(statement => statement_block(statement, minimum, width)))
 }
 
@@ -100,7 +100,12 @@ fn branch_block(branch: Branch, minimum: ColumnWidth, width: Int) -> Block {
   claim result.width == width and has_room(result, minimum)
   claim shape_of(result) == branch_shape(branch)
 
-  body = body_block(branch.body, minimum, width)
+  body = if branch.body.is_empty() {
+    leaf(width, 1, :empty_branch)
+  } else {
+    body_block(branch.body, minimum, width)
+  }
+
   label = branch.label else return body
   words = wrapped(label, width)
   stack([leaf(width, words.lines.size, :case_label(words)), body])

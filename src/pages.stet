@@ -25,7 +25,7 @@ fn cut_penalties(figure: Figure) -> List<Int> {
       :loop_test(words, :after) => (top, top + words.lines.size - 1)
       :caption(_) | :loop_test(_, :before) | :question(_, _) | :more_cases(_) | :case_label(_) =>
         (top + 1, top + cell.area.height)
-      :empty | :loop_bar(_) | :reference(_) => continue
+      :empty_body | :empty_branch | :loop_bar(_) | :reference(_) => continue
     }
 
     for row in first..last + 1 { penalties[row] += through_text }

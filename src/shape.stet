@@ -75,7 +75,7 @@ pub spec fn seen_in(content: Content) -> Shown {
   match content {
     :caption(words) => :caption(words.text.bytes)
     :step(words) => :step(words.text.bytes)
-    :empty => :empty
+    :empty_body | :empty_branch => :empty
     :loop_test(words, position) => :loop_test(words.text.bytes, position)
     :loop_bar(position) => :loop_bar(position)
     :question(words, fan) => if fan.has_answers {
