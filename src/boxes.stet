@@ -1,6 +1,7 @@
 // A rectangle that's divided again and again, across or down. Widths are in characters, and heights
 // in rows of text. This module alone decides where things are, so it's where the tiling is proved.
 import ./content { Content, is_wide_enough, rows_in }
+import ./metrics { Minimum }
 import ./shape { Shape, seen_in }
 
 pub data Rect { x: Int, y: Int, width: Int, height: Int } where width > 0 and height > 0
@@ -29,14 +30,14 @@ pub spec fn shape_of(block: Block) -> Shape {
   }
 }
 
-pub spec fn has_room(block: Block, minimum: Int) -> Bool {
+pub spec fn has_room(block: Block, minimum: Minimum) -> Bool {
   match block.inside {
     :leaf(content) => is_wide_enough(content, block.width, minimum)
     :stacked(parts) | :side_by_side(parts) => every part in parts { has_room(part, minimum) }
   }
 }
 
-pub spec fn all_have_room(cells: [Cell], minimum: Int) -> Bool {
+pub spec fn all_have_room(cells: [Cell], minimum: Minimum) -> Bool {
   every cell in cells { is_wide_enough(cell.content, cell.area.width, minimum) }
 }
 
@@ -53,7 +54,7 @@ pub fn stack(take parts: List<Block>) -> Block {
   require parts.size > 0 and parts.all(part => part.width == parts[0].width)
   claim result.width == (old parts)[0].width
   claim shape_of(result) == :stacked((old parts).map(part => shape_of(part)))
-  claim every minimum: Int {
+  claim every minimum: Minimum {
     has_room(result, minimum) == (old parts).all(part => has_room(part, minimum))
   }
 
@@ -64,7 +65,7 @@ pub fn side_by_side(take parts: List<Block>) -> Block {
   require parts.size > 0
   claim result.width == (old parts).sum(part => part.width)
   claim shape_of(result) == :side_by_side((old parts).map(part => shape_of(part)))
-  claim every minimum: Int {
+  claim every minimum: Minimum {
     has_room(result, minimum) == (old parts).all(part => has_room(part, minimum))
   }
 
@@ -146,7 +147,7 @@ pub fn Block.cells(self) -> List<Cell> {
   // Each point of the block is in exactly one cell, and no other point is in any.
   claim every x: Int, y: Int { layers(result, x, y) == covers(0, 0, @width, @height, x, y) }
   claim arranged(result, shape_of(self), 0, 0, @width, @height)
-  claim every minimum: Int {
+  claim every minimum: Minimum {
     if has_room(self, minimum) { all_have_room(result, minimum) }
   }
 
@@ -164,7 +165,7 @@ fn place(block: Block, left: Int, top: Int, height: Int, edit cells: List<Cell>)
 
   claim (old cells).is_prefix_of(cells)
   claim arranged(cells[(old cells).size..], shape_of(block), left, top, block.width, height)
-  claim every minimum: Int {
+  claim every minimum: Minimum {
     if has_room(block, minimum) and all_have_room(old cells, minimum) {
       all_have_room(cells, minimum)
     }

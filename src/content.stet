@@ -1,5 +1,6 @@
 // What one rectangle of a chart shows.
 import ./chart { TestPosition }
+import ./metrics { Minimum, empty_minimum }
 import ./wrap { Wrapped }
 
 // The row below a question, where slanted lines lead to its columns. `edges` says where each column
@@ -27,7 +28,12 @@ pub spec fn rows_in(content: Content) -> Int {
   }
 }
 
-// Only a loop's bar may be narrower than the minimum.
-pub spec fn is_wide_enough(content: Content, width: Int, minimum: Int) -> Bool {
-  content is :loop_bar(_) or width >= minimum
+// Only a loop's bar and an empty branch's column may be narrower than the minimum. A case's label
+// is as wide as what's below it.
+pub spec fn is_wide_enough(content: Content, width: Int, minimum: Minimum) -> Bool {
+  match content {
+    :loop_bar(_) => true
+    :empty_branch | :case_label(_) => width >= empty_minimum(minimum)
+    else => width >= minimum.width
+  }
 }

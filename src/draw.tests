@@ -1,11 +1,16 @@
 import ./chart { Chart, Statement }
+import ./metrics { Minimum }
 import ./panels { Room }
 import ./samples { Move, body_of, build }
 
 const long_labels = Labels { yes: "verdadero", no: "いいえ", other: "other", part: "Abschnitt" }
 
 fn figures_of(body: [Statement], page: Int) -> List<Figure> {
-  figures.figures([Chart { title: "a title", body }], Room { page, minimum: 5 }, long_labels.part)
+  figures.figures(
+    [Chart { title: "a title", body }],
+    Room { page, minimum: Minimum { width: 5 } },
+    long_labels.part,
+  )
 }
 
 fn drawn(text: Str, page: Int) -> List<Mark> {

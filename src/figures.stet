@@ -59,7 +59,7 @@ fn panel_caption(part: Str, number: Int, title: Text?) -> Text {
 }
 
 // With the panels that it refers to, the figure shows just what was written. It's as wide as the
-// page, no column is narrower than the minimum, and a part moved out of it only for lack of room.
+// page, no column is narrower than its minimum, and a part moved out of it only for lack of room.
 // A switch that's split has as many columns as the page holds.
 spec fn shows(figure: Figure, body: [Statement], room: Room) -> Bool {
   written(figure.body) == written(body)

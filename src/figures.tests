@@ -1,5 +1,6 @@
 import ./chart { Branch, Decision, Question, Repetition }
 import ./keywords { Keywords }
+import ./metrics { Minimum }
 import ./parse
 import ./samples { Move, build, outline }
 
@@ -8,7 +9,11 @@ expect [1, 26, 27, 702, 703].map(n => panel_name("Teil", n))
 
 test "a chart's panels follow it, and no two panels have the same name" {
   text = "procedure p\n if a\n  if b\n   if c\n else\n  if d\nif e\n if f"
-  found = figures(parse.parse(text, Keywords.of(:en)), Room { page: 20, minimum: 10 }, "Part")
+  found = figures(
+    parse.parse(text, Keywords.of(:en)),
+    Room { page: 20, minimum: Minimum { width: 10 } },
+    "Part",
+  )
   expect found.map(figure => figure.caption else "-") == [
     "procedure p",
     "Part A (procedure p)",
@@ -42,8 +47,15 @@ test "following the panels reads the same as a page wide enough for all" (
   set_time_limit(120s)  // The wide page can have hundreds of characters to divide.
   body = build(moves.first_items(25))
   charts = [Chart { title: none, body }]
-  narrow = figures(charts, Room { page, minimum: 5 }, "Part")
-  wide = figures(charts, Room { page: max(10, samples.narrowest(body, 5)), minimum: 5 }, "Part")
+  narrow = figures(charts, Room { page, minimum: Minimum { width: 5 } }, "Part")
+  wide = figures(
+    charts,
+    Room {
+      page: max(10, samples.narrowest(body, Minimum { width: 5 })),
+      minimum: Minimum { width: 5 },
+    },
+    "Part",
+  )
   expect wide.size == 1
   expect read_from(narrow[0], narrow) == read_from(wide[0], wide)
   expect narrow.size
@@ -158,7 +170,11 @@ test "a student who follows the boxes and the panels finds each statement where 
   page: PageWidth,
 ) {
   bodies = [build(first.first_items(25)), build(second.first_items(25))]
-  all = figures(bodies.map(body => Chart { title: none, body }), Room { page, minimum: 5 }, "Part")
+  all = figures(
+    bodies.map(body => Chart { title: none, body }),
+    Room { page, minimum: Minimum { width: 5 } },
+    "Part",
+  )
   charts = all.filter(figure => figure.caption is none)
   expect charts.map(figure => outline(read_figure(figure, all)))
     == bodies.map(body => outline(body))

@@ -3,6 +3,7 @@ import ./boxes { Cell, Rect }
 import ./chart { Statement }
 import ./content { Content }
 import ./keywords { Keywords }
+import ./metrics { Minimum }
 import ./pages { Slice }
 import ./samples { Move, Phrase, build }
 import ./sheet { Paper }
@@ -108,7 +109,7 @@ fn Job.print(self) -> Printed {
   })
 
   sheet = Sheet { paper: @paper, is_landscape: @is_landscape, font_size: @font_size }
-  room = Room { page: sheet.characters(), minimum: 5 }
+  room = Room { page: sheet.characters(), minimum: Minimum { width: 5 } }
   labels = Keywords.of(:en).labels
   all = figures.figures(charts, room, labels.part)
   slices = pages.paginate(all, sheet.rows())
@@ -253,7 +254,7 @@ test "each line of text is printed in its own box and row, and nothing else is" 
 
 test "the notes in the margin stay on the paper, however long the title is" (sheet: Sheet) {
   body = List.filled(sheet.rows(), Statement.step("a"))
-  room = Room { page: sheet.characters(), minimum: 5 }
+  room = Room { page: sheet.characters(), minimum: Minimum { width: 5 } }
   printed = render(
     [Chart { title: "title ".repeat(40).trim(), body }],
     Keywords.of(:en).labels,
@@ -314,7 +315,10 @@ test "in a Hebrew handout, every text that begins in Hebrew is set from the righ
   sheet = Sheet { paper: :a4, is_landscape: false, font_size }
   labels = Labels { yes: "כן", no: "לא", other: "אחר", part: "חלק" }
   charts = [Chart { title: "מיון list", body: build(moves.first_items(15)) }]
-  for page in render(charts, labels, sheet, Room { page: sheet.characters(), minimum: 9 }) {
+  for page in render(charts, labels, sheet, Room {
+    page: sheet.characters(),
+    minimum: Minimum { width: 9 },
+  }) {
     for line in page.lines() {
       (element, some(text)) = (line.strip_suffix("</text>") else continue).cut('>') else continue
       if text.trim_prefix("… ").char_list().first() is some('א'..='ת') {

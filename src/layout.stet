@@ -2,8 +2,8 @@
 import ./boxes { Block, has_room, leaf, shape_of, side_by_side, stack }
 import ./chart { Branch, Decision, Repetition, Statement }
 import ./content { Content, Fan }
-import ./metrics { ColumnWidth, bar_width, padding }
-import ./panels { needed, needed_by }
+import ./metrics { Minimum, bar_width, padding }
+import ./panels { needed, needed_by, needed_by_branch }
 import ./shape { body_shape, branch_shape, figure_shape, statement_shape }
 import ./widths
 import ./wrap { Wrapped }
@@ -15,7 +15,7 @@ fn wrapped(text: Str, width: Int) -> Wrapped {
 }
 
 // The block of a whole chart or panel, below its caption.
-pub fn figure_block(caption: Text?, body: [Statement], minimum: ColumnWidth, width: Int) -> Block {
+pub fn figure_block(caption: Text?, body: [Statement], minimum: Minimum, width: Int) -> Block {
   proved require needed(body, minimum) <= width
   claim result.width == width and has_room(result, minimum)
   claim shape_of(result) == figure_shape(caption, body)
@@ -26,7 +26,7 @@ pub fn figure_block(caption: Text?, body: [Statement], minimum: ColumnWidth, wid
   stack([leaf(width, words.lines.size, :caption(words)), block])
 }
 
-fn body_block(body: [Statement], minimum: ColumnWidth, width: Int) -> Block {
+fn body_block(body: [Statement], minimum: Minimum, width: Int) -> Block {
   proved require needed(body, minimum) <= width
   claim result.width == width and has_room(result, minimum)
   claim shape_of(result) == body_shape(body)
@@ -35,7 +35,7 @@ fn body_block(body: [Statement], minimum: ColumnWidth, width: Int) -> Block {
   stack(body.map(statement => statement_block(statement, minimum, width)))
 }
 
-fn statement_block(statement: Statement, minimum: ColumnWidth, width: Int) -> Block {
+fn statement_block(statement: Statement, minimum: Minimum, width: Int) -> Block {
   proved require needed_by(statement, minimum) <= width
   claim result.width == width and has_room(result, minimum)
   claim shape_of(result) == statement_shape(statement)
@@ -51,7 +51,7 @@ fn statement_block(statement: Statement, minimum: ColumnWidth, width: Int) -> Bl
   }
 }
 
-fn repetition_block(repetition: Repetition, minimum: ColumnWidth, width: Int) -> Block {
+fn repetition_block(repetition: Repetition, minimum: Minimum, width: Int) -> Block {
   proved require needed_by(:repetition(repetition), minimum) <= width
   claim result.width == width and has_room(result, minimum)
   claim shape_of(result) == statement_shape(:repetition(repetition))
@@ -66,7 +66,7 @@ fn repetition_block(repetition: Repetition, minimum: ColumnWidth, width: Int) ->
   }
 }
 
-fn decision_block(decision: Decision, minimum: ColumnWidth, width: Int) -> Block {
+fn decision_block(decision: Decision, minimum: Minimum, width: Int) -> Block {
   proved require needed_by(:decision(decision), minimum) <= width
   claim result.width == width and has_room(result, minimum)
   claim shape_of(result) == statement_shape(:decision(decision))
@@ -95,8 +95,8 @@ fn decision_block(decision: Decision, minimum: ColumnWidth, width: Int) -> Block
   stack([leaf(width, height, head), side_by_side(columns)])
 }
 
-fn branch_block(branch: Branch, minimum: ColumnWidth, width: Int) -> Block {
-  proved require needed(branch.body, minimum) <= width
+fn branch_block(branch: Branch, minimum: Minimum, width: Int) -> Block {
+  proved require needed_by_branch(branch, minimum) <= width
   claim result.width == width and has_room(result, minimum)
   claim shape_of(result) == branch_shape(branch)
 

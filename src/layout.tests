@@ -10,7 +10,7 @@ fn words_of(content: Content) -> Wrapped? {
 
 // Lists each cell as "x,y widthxheight" and its lines.
 fn picture(text: Str, width: Int) -> List<Text> {
-  body_block(body_of(text), 5, width).cells().map(cell => {
+  body_block(body_of(text), Minimum { width: 5 }, width).cells().map(cell => {
     boxes.Rect { x, y, width: across, height } = cell.area
     "{x},{y} {across}x{height} {words_of(cell.content)?.lines.join("|") else "-"}"
   })
@@ -33,7 +33,7 @@ test "each case has its label above it" {
 }
 
 // A slow model that tries every way to divide every decision. A score is (cut words, rows).
-const model_minimum = 5
+const model_minimum = Minimum { width: 5 }
 
 fn plus(a: (Int, Int), b: (Int, Int)) -> (Int, Int) { (a.0 + b.0, a.1 + b.1) }
 
@@ -109,7 +109,7 @@ test "the widths are the best for words of any length, even those that must be c
   spare: Spare,
 ) {
   body = body_of("if x\n  {words_sized(yes)}\nelse\n  {words_sized(no)}")
-  width = 2 * (model_minimum + spare)
+  width = 2 * (model_minimum.width + spare)
   expect score_of(body_block(body, model_minimum, width)) == best_score(body, width)
 }
 
@@ -130,8 +130,12 @@ test "two wordy branches and a nested one share a wide page as the model says" {
 
 test "every column has the minimum width, and holds its text" (moves: List<Move>, spare: Spare) {
   body = build(moves.first_items(30))
-  for cell in body_block(body, 7, narrowest(body, 7) + spare).cells() {
-    expect cell.content is :loop_bar(_) or cell.area.width >= 7
+  minimum = Minimum { width: 7, narrows_empty: each(false, true) }
+  cells = body_block(body, minimum, narrowest(body, minimum) + spare).cells()
+  for at, cell in cells {
+    below_label = if cell.content is :case_label(_) { at + 1 } else { at }
+    is_narrowed = minimum.narrows_empty and cells[below_label].content is :empty_branch
+    expect cell.content is :loop_bar(_) or cell.area.width >= if is_narrowed { 5 } else { 7 }
     words = words_of(cell.content) else continue
     expect words.lines == Paragraph(words.text).lines(cell.area.width - 1)
     expect words.lines.size <= cell.area.height

@@ -4,7 +4,7 @@ import system
 import ./folder { InTheWay }
 import ./handout
 import ./keywords { Keywords, Language }
-import ./metrics { padding }
+import ./metrics { Minimum, padding }
 import ./mistake { Mistake }
 import ./panels { Room }
 import ./parse
@@ -76,7 +76,7 @@ fn room_on(sheet: Sheet, min_width: MinWidth) -> Room {
     }
   }
 
-  Room { page, minimum }
+  Room { page, minimum: Minimum { width: minimum } }
 }
 
 fn run(options: Options) {

@@ -1,11 +1,12 @@
 import ./chart { Chart }
+import ./metrics { Minimum }
 import ./panels { Room }
 import ./samples { Move, body_of, build }
 
 // Lists each slice as "page@top first..end".
 fn sliced(texts: [Text], rows: Int) -> List<Text> {
   charts = texts.map(text => Chart { title: none, body: body_of(text) })
-  paginate(figures.figures(charts, Room { page: 22, minimum: 10 }, "Part"), rows)
+  paginate(figures.figures(charts, Room { page: 22, minimum: Minimum { width: 10 } }, "Part"), rows)
     .map(slice => "{slice.page}@{slice.top} {slice.first}..{slice.end}")
 }
 
@@ -37,7 +38,7 @@ type Rows = Int where 1 <= it <= 20
 
 test "only a figure that's taller than a page is cut" (moves: List<Move>, rows: Rows) {
   charts = [Chart { title: "title", body: build(moves.first_items(30)) }]
-  drawn = figures.figures(charts, Room { page: 20, minimum: 6 }, "Part")
+  drawn = figures.figures(charts, Room { page: 20, minimum: Minimum { width: 6 } }, "Part")
   slices = paginate(drawn, rows)
   for index, figure in drawn {
     expect (slices.count(slice => slice.figure == index) > 1) == (figure.height > rows)

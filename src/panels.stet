@@ -6,35 +6,52 @@ import ./chart {
   Branch, Decision, Panel, Repetition, Statement, is_whole, is_whole_statement, panels_in,
   panels_in_statement, written, written_branch, written_statement,
 }
-import ./metrics { ColumnWidth, bar_width }
+import ./metrics { Minimum, bar_width, empty_minimum }
 
 // A page has to hold two columns, or moving a decision to a panel wouldn't help.
-pub data Room { page: Int, minimum: ColumnWidth } where page >= 2 * minimum
+pub data Room { page: Int, minimum: Minimum } where page >= 2 * minimum.width
 
-// The width that a body needs when every column in it has the minimum width.
-pub spec fn needed(body: [Statement], minimum: Int) -> Int {
-  claim result >= minimum
+// The width that a body needs when every column in it has its minimum width.
+pub spec fn needed(body: [Statement], minimum: Minimum) -> Int {
+  claim result >= minimum.width
   claim every statement in body { needed_by(statement, minimum) <= result }
 
-  if body.size == 0 { return minimum }
+  if body.size == 0 { return minimum.width }
   max(needed(body[..body.size - 1], minimum), needed_by(body[body.size - 1], minimum))
 }
 
-pub spec fn needed_by(statement: Statement, minimum: Int) -> Int {
+pub spec fn needed_by(statement: Statement, minimum: Minimum) -> Int {
   match statement {
-    :step(_) | :panel(_) => minimum
+    :step(_) | :panel(_) => minimum.width
     :repetition(repetition) => bar_width + needed(repetition.body, minimum)
-    :decision(decision) => decision.branches.sum(branch => needed(branch.body, minimum))
+    :decision(decision) => needed_across(decision.branches, minimum)
   }
+}
+
+pub spec fn needed_across(branches: [Branch], minimum: Minimum) -> Int {
+  branches.sum(branch => needed_by_branch(branch, minimum))
+}
+
+pub spec fn needed_by_branch(branch: Branch, minimum: Minimum) -> Int {
+  if branch.body.size == 0 { empty_minimum(minimum) } else { needed(branch.body, minimum) }
+}
+
+// The width that these columns need if all that's nested in them is left out.
+pub spec fn needed_bare(branches: [Branch], minimum: Minimum) -> Int {
+  branches.sum(branch => minimum_of(branch, minimum))
+}
+
+pub spec fn minimum_of(branch: Branch, minimum: Minimum) -> Int {
+  if branch.body.size == 0 { empty_minimum(minimum) } else { minimum.width }
 }
 
 // No panel in the body could come back without the body outgrowing `width`. That's so even if
 // all that's nested in the panel's one statement were left behind.
-pub spec fn moved_only_for_room(body: [Statement], width: Int, minimum: Int) -> Bool {
+pub spec fn moved_only_for_room(body: [Statement], width: Int, minimum: Minimum) -> Bool {
   every statement in body { moved_only_for_room_in(statement, width, minimum) }
 }
 
-pub spec fn moved_only_for_room_in(statement: Statement, width: Int, minimum: Int) -> Bool {
+pub spec fn moved_only_for_room_in(statement: Statement, width: Int, minimum: Minimum) -> Bool {
   match statement {
     :step(_) => true
     :repetition(repetition) => moved_only_for_room(repetition.body, width - bar_width, minimum)
@@ -42,13 +59,13 @@ pub spec fn moved_only_for_room_in(statement: Statement, width: Int, minimum: In
       // A branch could have all the room that the others don't need.
       moved_only_for_room(
         branch.body,
-        width - needed_by(statement, minimum) + needed(branch.body, minimum),
+        width - needed_by(statement, minimum) + needed_by_branch(branch, minimum),
         minimum,
       )
     }
     :panel(panel) => match panel.body {
-      [:repetition(_)] => bar_width + minimum > width
-      [:decision(decision)] => decision.branches.size * minimum > width
+      [:repetition(_)] => bar_width + minimum.width > width
+      [:decision(decision)] => needed_bare(decision.branches, minimum) > width
       else => false
     }
   }
@@ -74,14 +91,15 @@ pub spec fn keeps_columns_in(statement: Statement, fitted: Statement, room: Room
       :decision(whole) = statement else return false
       columns = kept.branches.size
       is_split = columns < whole.branches.size
-      (columns == whole.branches.size or (is_split and (columns + 1) * room.minimum > room.page))
-        and every at, branch in kept.branches {
-          if is_split and at == columns - 1 {
-            refers_to_cases(branch.body, whole.branches[at..])
-          } else {
-            keeps_columns(whole.branches[at].body, branch.body, room)
-          }
+      is_full = is_split
+        and needed_bare(whole.branches[..columns], room.minimum) + room.minimum.width > room.page
+      (columns == whole.branches.size or is_full) and every at, branch in kept.branches {
+        if is_split and at == columns - 1 {
+          refers_to_cases(branch.body, whole.branches[at..])
+        } else {
+          keeps_columns(whole.branches[at].body, branch.body, room)
         }
+      }
     }
   }
 }
@@ -96,23 +114,36 @@ pub spec fn are_new(panels: [Panel], before: Int, after: Int) -> Bool {
     and every at, panel in panels { panel.number == before + at + 1 and is_whole(panel.body) }
 }
 
-fn least_width(body: [Statement], minimum: ColumnWidth) -> Int {
+fn least_width(body: [Statement], minimum: Minimum) -> Int {
   claim result == needed(body, minimum)
 
-  var least: Int = minimum
+  var least: Int = minimum.width
   for statement in body { least = max(least, least_width_of(statement, minimum)) }
 
   least
 }
 
-fn least_width_of(statement: Statement, minimum: ColumnWidth) -> Int {
+fn least_width_of(statement: Statement, minimum: Minimum) -> Int {
   claim result == needed_by(statement, minimum)
 
   match statement {
-    :step(_) | :panel(_) => minimum
+    :step(_) | :panel(_) => minimum.width
     :repetition(repetition) => bar_width + least_width(repetition.body, minimum)
-    :decision(decision) => decision.branches.sum(branch => least_width(branch.body, minimum))
+    :decision(decision) => decision.branches.sum(branch => least_column(branch, minimum))
   }
+}
+
+fn least_column(branch: Branch, minimum: Minimum) -> Int {
+  claim result == needed_by_branch(branch, minimum)
+
+  if branch.body.is_empty() { minimum.empty_width() } else { least_width(branch.body, minimum) }
+}
+
+// A column's least width if all that's nested in it moves out.
+fn bare_column(branch: Branch, minimum: Minimum) -> Int {
+  claim result == minimum_of(branch, minimum)
+
+  if branch.body.is_empty() { minimum.empty_width() } else { minimum.width }
 }
 
 // Returns a body that fits the page. What's in a new panel isn't fitted yet. `count` is the number
@@ -130,7 +161,7 @@ pub fn fit(body: [Statement], room: Room, edit count: Int) -> List<Statement> {
 }
 
 fn fit_body(body: [Statement], width: Int, room: Room, edit count: Int) -> List<Statement> {
-  proved require is_whole(body) and width >= room.minimum
+  proved require is_whole(body) and width >= room.minimum.width
   claim written(result) == written(body)
   claim if needed(body, room.minimum) <= width { result == body }
   claim needed(result, room.minimum) <= width
@@ -149,7 +180,7 @@ fn fit_body(body: [Statement], width: Int, room: Room, edit count: Int) -> List<
 }
 
 fn fit_statement(statement: Statement, width: Int, room: Room, edit count: Int) -> Statement {
-  proved require is_whole_statement(statement) and width >= room.minimum
+  proved require is_whole_statement(statement) and width >= room.minimum.width
   claim written_statement(result) == written_statement(statement)
   claim needed_by(result, room.minimum) <= width
   claim moved_only_for_room_in(result, width, room.minimum)
@@ -159,18 +190,17 @@ fn fit_statement(statement: Statement, width: Int, room: Room, edit count: Int) 
   match statement {
     :step(_) | :panel(_) => statement
     :repetition(repetition) => {
-      if bar_width + room.minimum > width { return move_out(statement, edit count) }
+      if bar_width + room.minimum.width > width { return move_out(statement, edit count) }
       body = fit_body(repetition.body, width - bar_width, room, edit count)
       :repetition(Repetition { text: repetition.text, position: repetition.position, body })
     }
     :decision(decision) => {
-      columns = width / room.minimum
-      if decision.branches.size <= columns {
+      if decision.branches.sum(branch => bare_column(branch, room.minimum)) <= width {
         return fit_decision(decision, width, room, edit count)
       }
 
       if width < room.page { return move_out(statement, edit count) }
-      folded = fold_cases(decision, columns)
+      folded = fold_cases(decision, most_columns(decision.branches, room))
       fitted = fit_decision(folded, width, room, edit count)
       proof later_cases_move(decision, folded, fitted, room)
       fitted
@@ -183,6 +213,25 @@ fn move_out(statement: Statement, edit count: Int) -> Statement {
 
   count += 1
   :panel(Panel { number: count, body: [statement] })
+}
+
+// Counts the first cases that fit across the page, and one column more to refer to the rest.
+fn most_columns(branches: [Branch], room: Room) -> Int {
+  proved require needed_bare(branches, room.minimum) > room.page
+  claim 2 <= result < branches.size
+  claim needed_bare(branches[..result - 1], room.minimum) + room.minimum.width <= room.page
+  claim needed_bare(branches[..result], room.minimum) + room.minimum.width > room.page
+
+  var columns = 0, used: Int = room.minimum.width
+  while used <= room.page {
+    invariant columns <= branches.size
+      and used == needed_bare(branches[..columns], room.minimum) + room.minimum.width
+
+    used += bare_column(branches[columns], room.minimum)
+    columns += 1
+  }
+
+  columns
 }
 
 // Gives a switch with too many cases for any page just `columns` branches, by putting all the later
@@ -202,7 +251,7 @@ fn fold_cases(decision: Decision, columns: Int) -> Decision {
 // Each branch may use all the width that the earlier ones left and the later ones haven't reserved.
 fn fit_decision(decision: Decision, width: Int, room: Room, edit count: Int) -> Statement {
   proved require is_whole_statement(:decision(decision))
-  proved require decision.branches.size * room.minimum <= width
+  proved require needed_bare(decision.branches, room.minimum) <= width
   claim written_statement(result) == written_statement(:decision(decision))
   claim needed_by(result, room.minimum) <= width
   claim moved_only_for_room_in(result, width, room.minimum)
@@ -217,13 +266,17 @@ fn fit_decision(decision: Decision, width: Int, room: Room, edit count: Int) -> 
     invariant branches.flat_map(done => written_branch(done))
       == decision.branches[..at].flat_map(done => written_branch(done))
     invariant spare >= 0
-    invariant spare + branches.sum(done => needed(done.body, minimum)) + reserved[at..].sum()
-      == width
+    invariant spare + needed_across(branches, minimum) + reserved[at..].sum() == width
     invariant every done in branches {
-      moved_only_for_room(done.body, needed(done.body, minimum) + spare, minimum)
+      moved_only_for_room(done.body, needed_by_branch(done, minimum) + spare, minimum)
     }
 
     invariant are_new(branches.flat_map(done => panels_in(done.body)), old count, count)
+
+    if branch.body.is_empty() {
+      branches.push(branch)
+      continue
+    }
 
     body = fit_body(branch.body, reserved[at] + spare, room, edit count)
     spec before = spare
@@ -231,9 +284,9 @@ fn fit_decision(decision: Decision, width: Int, room: Room, edit count: Int) -> 
 
     // The spare width never grows, so what an earlier branch had no room for still doesn't fit.
     prove every done in branches {
-      moved_only_for_room(done.body, needed(done.body, minimum) + spare, minimum)
+      moved_only_for_room(done.body, needed_by_branch(done, minimum) + spare, minimum)
     } by {
-      own = needed(done.body, minimum)
+      own = needed_by_branch(done, minimum)
       holds_when_narrower(done.body, own + before, own + spare, minimum)
     }
 
@@ -245,20 +298,23 @@ fn fit_decision(decision: Decision, width: Int, room: Room, edit count: Int) -> 
 
 // Reserves the minimum for every branch, and then all that it needs for as many as possible, the
 // narrowest first. That keeps one deep branch from pushing its small neighbors out to panels.
-fn reserve(branches: [Branch], width: Int, minimum: ColumnWidth) -> List<Int> {
-  proved require branches.size * minimum <= width
+fn reserve(branches: [Branch], width: Int, minimum: Minimum) -> List<Int> {
+  proved require needed_bare(branches, minimum) <= width
   claim result.size == branches.size and result.sum() <= width
   claim every at, share in result {
-    share == minimum or share == needed(branches[at].body, minimum)
+    share == minimum_of(branches[at], minimum) or share == needed_by_branch(branches[at], minimum)
   }
 
-  needs = branches.map(branch => least_width(branch.body, minimum))
-  var reserved = List.filled(branches.size, Int(minimum)), spare = width - branches.size * minimum
+  needs = branches.map(branch => least_column(branch, minimum))
+  var reserved = branches.map(branch => bare_column(branch, minimum))
+  var spare = width - reserved.sum()
   for at in List.filled_by(needs.size, at => at).sorted_by(at => needs[at]) {
     invariant spare >= 0 and reserved.size == branches.size and reserved.sum() + spare <= width
-    invariant every index, share in reserved { share == minimum or share == needs[index] }
+    invariant every index, share in reserved {
+      share == minimum_of(branches[index], minimum) or share == needs[index]
+    }
 
-    extra = needs[at] - minimum
+    extra = needs[at] - reserved[at]
     if extra > spare { break }
     reserved[at] = needs[at]
     spare -= extra

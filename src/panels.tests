@@ -13,9 +13,9 @@ fn outline(body: [Statement]) -> Text {
     .join(";")
 }
 
-fn fitted(text: Str, page: Int) -> Text {
+fn fitted(text: Str, page: Int, minimum: Minimum = Minimum { width: 10 }) -> Text {
   var count = 0
-  outline(fit(body_of(text), Room { page, minimum: 10 }, edit count))
+  outline(fit(body_of(text), Room { page, minimum }, edit count))
 }
 
 test "a part that fits exactly stays, and moves when it's one character short" {
@@ -43,23 +43,56 @@ test "a switch that's wider than the page goes on in a panel" {
   expect fitted("while w\n " + cases.replace("\n", "\n "), 40) == "while w(1<n[a|b|c|d]>)"
 }
 
+const narrowing = Minimum { width: 12, narrows_empty: true }
+
+test "a part stays if it fits beside narrow empty columns" {
+  nested = "if o\nelse if p\n  a\n  if q\n    b\n  c"
+  expect fitted(nested, 27, narrowing) == "o[|p[a;q[b|];c|]]"
+  expect fitted(nested, 26, narrowing) == "o[|p[a;1<q[b|]>;c|]]"
+}
+
+test "an empty loop, and a column that holds only empty branches, still need the minimum" {
+  looped = "if p\n a\nelse\n while q"
+  expect fitted(looped, 26, narrowing) == "p[a|while q()]"
+  expect fitted(looped, 25, narrowing) == "p[a|1<while q()>]"
+  expect fitted(looped + "\n  if r", 26, narrowing) == "p[a|while q(r[|])]"
+  expect fitted(looped + "\n  if r", 25, narrowing) == "p[a|1<while q(r[|])>]"
+}
+
+test "a switch keeps more cases if they're narrow, and the minimum for its reference" {
+  cases = "switch n\n case 1\n case 2\n  a\n case 3\n case 4\n case 5\n case 6"
+  expect fitted(cases, 42, narrowing) == "n[|a|||||]"
+  expect fitted(cases, 39, narrowing) == "n[|a|||1<…[||]>]"
+  expect fitted(cases, 38, narrowing) == "n[|a||1<…[|||]>]"
+  expect fitted(cases, 28, narrowing) == "n[|1<…[a|||||]>]"
+}
+
+fn column(branch: Branch, usual: Int, minimum: Minimum) -> Int {
+  if minimum.narrows_empty and branch.body.is_empty() { 5 } else { usual }
+}
+
 // The width that a body would need with one panel put back. Only the panel's outermost statement
 // comes back, and all that's inside it counts as one step, which is the least that could be asked.
-fn width_with(number: Int, body: [Statement], minimum: Int) -> Int {
+fn width_with(number: Int, body: [Statement], minimum: Minimum) -> Int {
   body
       .map(statement => match statement {
-        :step(_) => minimum
+        :step(_) => minimum.width
         :repetition(inner) => 2 + width_with(number, inner.body, minimum)
-        :decision(inner) => inner.branches.sum(branch => width_with(number, branch.body, minimum))
-        :panel(panel) if panel.number != number => minimum
+        :decision(inner) => max(
+          minimum.width,
+          inner.branches.sum(
+            branch => column(branch, width_with(number, branch.body, minimum), minimum)
+          ),
+        )
+        :panel(panel) if panel.number != number => minimum.width
         :panel(panel) => match panel.body {
-          [:repetition(_)] => 2 + minimum
-          [:decision(inner)] => inner.branches.size * minimum
+          [:repetition(_)] => 2 + minimum.width
+          [:decision(inner)] => inner.branches.sum(branch => column(branch, minimum.width, minimum))
           else => panic("only a loop or a decision moves")
         }
       })
       .max()
-    else minimum
+    else minimum.width
 }
 
 type PageWidth = Int where 10 <= it <= 45
@@ -69,13 +102,19 @@ test "what stays fits the page, and no part that moved would have" (
   page: PageWidth,
 ) {
   var count = 0
-  body = fit(build(moves), Room { page, minimum: 5 }, edit count)
-  expect narrowest(body, 5) <= page
-  for number in 1..=count { expect width_with(number, body, 5) > page }
+  room =
+    each(Room { page, minimum: Minimum { width: 5 } }, Room { page: page + 14, minimum: narrowing })
+  body = fit(build(moves), room, edit count)
+  expect narrowest(body, room.minimum) <= room.page
+  for number in 1..=count { expect width_with(number, body, room.minimum) > room.page }
 }
 
 test "a wide switch keeps as many columns as the page has room for" (page: PageWidth) {
   var count = 0
-  body = fit(body_of("switch n\n" + " case 1\n".repeat(10)), Room { page, minimum: 5 }, edit count)
+  body = fit(
+    body_of("switch n\n" + " case 1\n".repeat(10)),
+    Room { page, minimum: Minimum { width: 5 } },
+    edit count,
+  )
   expect body is [:decision(kept)] and kept.branches.size == page / 5
 }

@@ -1,6 +1,7 @@
 // Pseudocode for the tests of other modules.
 import ./chart { Branch, Decision, Repetition, Statement }
 import ./keywords { Keywords }
+import ./metrics { Minimum }
 import ./parse
 
 pub fn body_of(text: Str) -> List<Statement> { parse.parse(text, Keywords.of(:en))[0].body }
@@ -117,15 +118,20 @@ test "moves reach every branch, and number each text" {
 }
 
 // The narrowest that a body can be drawn, worked out from the spec's words.
-pub fn narrowest(body: [Statement], minimum: Int) -> Int {
+pub fn narrowest(body: [Statement], minimum: Minimum) -> Int {
   body
       .map(statement => match statement {
-        :step(_) | :panel(_) => minimum
+        :step(_) | :panel(_) => minimum.width
         :repetition(repetition) => 2 + narrowest(repetition.body, minimum)
-        :decision(decision) => decision.branches.sum(branch => narrowest(branch.body, minimum))
+        :decision(decision) =>
+          max(minimum.width, decision.branches.sum(branch => narrowest_column(branch, minimum)))
       })
       .max()
-    else minimum
+    else minimum.width
+}
+
+pub fn narrowest_column(branch: Branch, minimum: Minimum) -> Int {
+  if minimum.narrows_empty and branch.body.is_empty() { 5 } else { narrowest(branch.body, minimum) }
 }
 
 // Characters that take no room.

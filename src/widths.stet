@@ -1,8 +1,8 @@
 // Chooses the widths of a decision's columns. It works out what each part would cost at every width
 // that it could be given, from the inside out, and so compares all the ways to divide the room.
 import ./chart { Branch, Statement }
-import ./metrics { ColumnWidth, bar_width, padding }
-import ./panels { needed, needed_by }
+import ./metrics { Minimum, bar_width, padding }
+import ./panels { needed, needed_across, needed_by, needed_by_branch }
 import ./wrap { Paragraph }
 
 // Costs are compared field by field. `cuts` counts the words that are cut, and `rows` is the
@@ -39,18 +39,19 @@ fn Curve.above(self, other: Curve) -> Curve {
   Curve.of(max(@least, other.least), @widest(), width => @at(width).above(other.at(width)))
 }
 
-fn text_curve(text: Str, minimum: ColumnWidth, widest: Int, extra_rows: Int = 0) -> Curve {
+fn text_curve(text: Str, least: Int, widest: Int, extra_rows: Int = 0) -> Curve {
   paragraph = Paragraph(text)
-  Curve.of(minimum, widest, width => {
+  Curve.of(least, widest, width => {
     extent = paragraph.extent(width - padding)
     Cost { cuts: extent.cuts, rows: extent.lines + extra_rows, lines: extent.lines }
   })
 }
 
-fn body_curve(body: [Statement], minimum: ColumnWidth, widest: Int) -> Curve {
+fn body_curve(body: [Statement], minimum: Minimum, widest: Int) -> Curve {
   claim result.least == needed(body, minimum)
 
-  var curve = Curve.of(minimum, widest, _ => Cost { rows: if body.is_empty() { 1 } else { 0 } })
+  var curve =
+    Curve.of(minimum.width, widest, _ => Cost { rows: if body.is_empty() { 1 } else { 0 } })
   for statement in body {
     curve = curve.above(statement_curve(statement, minimum, widest))
   }
@@ -58,31 +59,37 @@ fn body_curve(body: [Statement], minimum: ColumnWidth, widest: Int) -> Curve {
   curve
 }
 
-fn statement_curve(statement: Statement, minimum: ColumnWidth, widest: Int) -> Curve {
+fn statement_curve(statement: Statement, minimum: Minimum, widest: Int) -> Curve {
   claim result.least == needed_by(statement, minimum)
 
   match statement {
-    :step(text) => text_curve(text, minimum, widest)
+    :step(text) => text_curve(text, minimum.width, widest)
     :repetition(repetition) => {
       var body = body_curve(repetition.body, minimum, widest - bar_width)
       body.least += bar_width
-      text_curve(repetition.text, minimum, widest).above(body)
+      text_curve(repetition.text, minimum.width, widest).above(body)
     }
     :decision(decision) => {
       columns = column_curves(decision.branches, minimum, widest)
-      text_curve(decision.question.text(), minimum, widest, extra_rows: 1)
+      text_curve(decision.question.text(), minimum.width, widest, extra_rows: 1)
         .above(joint_curves(columns, widest)[0])
     }
-    :panel(_) => Curve.of(minimum, widest, _ => Cost { rows: 1 })
+    :panel(_) => Curve.of(minimum.width, widest, _ => Cost { rows: 1 })
   }
 }
 
-fn column_curves(branches: [Branch], minimum: ColumnWidth, widest: Int) -> List<Curve> {
-  claim result.map(curve => curve.least) == branches.map(branch => needed(branch.body, minimum))
+fn column_curves(branches: [Branch], minimum: Minimum, widest: Int) -> List<Curve> {
+  claim result.map(curve => curve.least)
+    == branches.map(branch => needed_by_branch(branch, minimum))
 
   branches.map(branch => {
-    var curve = body_curve(branch.body, minimum, widest)
-    if branch.label is some(label) { curve = curve.above(text_curve(label, minimum, widest)) }
+    var curve = if branch.body.is_empty() {
+      Curve.of(minimum.empty_width(), widest, _ => Cost { rows: 1 })
+    } else {
+      body_curve(branch.body, minimum, widest)
+    }
+
+    if branch.label is some(label) { curve = curve.above(text_curve(label, curve.least, widest)) }
 
     // The sum of these is least when each column's width is in proportion to what it needs.
     for spare, edit cost in curve.costs { cost.imbalance = 100 * spare * spare / curve.least }
@@ -127,11 +134,11 @@ fn best_split(left: Curve, right: Curve, width: Int) -> (Int, Cost) {
 }
 
 // Divides `width` among a decision's branches.
-pub fn choose(branches: [Branch], minimum: ColumnWidth, width: Int) -> List<Int> {
+pub fn choose(branches: [Branch], minimum: Minimum, width: Int) -> List<Int> {
   require branches.size > 0
-  proved require branches.sum(branch => needed(branch.body, minimum)) <= width
+  proved require needed_across(branches, minimum) <= width
   claim result.size == branches.size and result.sum() == width
-  claim every at, share in result { share >= needed(branches[at].body, minimum) }
+  claim every at, share in result { share >= needed_by_branch(branches[at], minimum) }
 
   columns = column_curves(branches, minimum, width)
   joint = joint_curves(columns, width)

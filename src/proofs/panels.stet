@@ -1,7 +1,7 @@
 // Lemmas about whole trees. Each goes by induction, together with its twin for one statement.
 part of panels
 
-proof fn nothing_moved(body: [Statement], width: Int, minimum: Int) {
+proof fn nothing_moved(body: [Statement], width: Int, minimum: Minimum) {
   require is_whole(body)
   claim panels_in(body).size == 0 and moved_only_for_room(body, width, minimum)
 
@@ -12,7 +12,7 @@ proof fn nothing_moved(body: [Statement], width: Int, minimum: Int) {
   }
 }
 
-proof fn nothing_moved_in(statement: Statement, width: Int, minimum: Int) {
+proof fn nothing_moved_in(statement: Statement, width: Int, minimum: Minimum) {
   require is_whole_statement(statement)
   claim panels_in_statement(statement).size == 0
     and moved_only_for_room_in(statement, width, minimum)
@@ -24,7 +24,7 @@ proof fn nothing_moved_in(statement: Statement, width: Int, minimum: Int) {
   }
 }
 
-proof fn holds_when_narrower(body: [Statement], width: Int, narrower: Int, minimum: Int) {
+proof fn holds_when_narrower(body: [Statement], width: Int, narrower: Int, minimum: Minimum) {
   require narrower <= width and moved_only_for_room(body, width, minimum)
   claim moved_only_for_room(body, narrower, minimum)
 
@@ -33,7 +33,7 @@ proof fn holds_when_narrower(body: [Statement], width: Int, narrower: Int, minim
   }
 }
 
-proof fn holds_when_narrower_in(statement: Statement, width: Int, narrower: Int, minimum: Int) {
+proof fn holds_when_narrower_in(statement: Statement, width: Int, narrower: Int, minimum: Minimum) {
   require narrower <= width and moved_only_for_room_in(statement, width, minimum)
   claim moved_only_for_room_in(statement, narrower, minimum)
 
@@ -52,16 +52,19 @@ proof fn later_cases_move(whole: Decision, folded: Decision, fitted: Statement, 
     and later.branches == whole.branches[last..]
   require fitted is :decision(kept) and kept.branches.size == folded.branches.size
   require keeps_columns_in(:decision(folded), fitted, room)
-  require max(needed_by(fitted, room.minimum), room.page) < (last + 2) * room.minimum
+  require needed_by(fitted, room.minimum) <= room.page < needed_bare(whole.branches, room.minimum)
+  require needed_bare(whole.branches[..last + 1], room.minimum) + room.minimum.width > room.page
 
   claim keeps_columns_in(:decision(whole), fitted, room)
 
   if fitted is :decision(kept) {
-    prove kept.branches[..last].sum(branch => needed(branch.body, room.minimum))
-      >= last * room.minimum
-    prove needed(kept.branches[last].body, room.minimum) < 2 * room.minimum
+    prove needed_across(kept.branches[..last], room.minimum)
+      >= needed_bare(whole.branches[..last], room.minimum)
+    prove needed(kept.branches[last].body, room.minimum)
+      < needed_bare(whole.branches[last..], room.minimum)
     prove keeps_columns(folded.branches[last].body, kept.branches[last].body, room)
-    prove needed_by(kept.branches[last].body[0], room.minimum) < 2 * room.minimum
+    prove needed_by(kept.branches[last].body[0], room.minimum)
+      < needed_bare(whole.branches[last..], room.minimum)
     prove kept.branches[last].body[0] is not :decision(_)
   }
 }
