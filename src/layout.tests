@@ -1,4 +1,4 @@
-import ./samples { Move, body_of, build, narrowest }
+import ./samples { Move, body_of, build, narrowest, narrowest_column }
 import ./wrap { Paragraph }
 
 fn words_of(content: Content) -> Wrapped? {
@@ -44,16 +44,17 @@ fn text_score(text: Str, width: Int) -> (Int, Int) {
   (words.count(word => not lines.any(line => line.contains(word))), lines.size)
 }
 
-fn best_score(body: [Statement], width: Int) -> (Int, Int) {
+fn best_score(body: [Statement], minimum: Minimum, width: Int) -> (Int, Int) {
   var total = (0, if body.is_empty() { 1 } else { 0 })
   for statement in body {
     total = plus(total, match statement {
       :step(text) => text_score(text, width)
       :panel(_) => (0, 1)
-      :repetition(inner) => plus(text_score(inner.text, width), best_score(inner.body, width - 2))
+      :repetition(inner) =>
+        plus(text_score(inner.text, width), best_score(inner.body, minimum, width - 2))
       :decision(decision) => {
         head = plus(text_score(decision.question.text(), width), (0, 1))
-        plus(head, all_scores(decision.branches, width).min() else panic("it fits"))
+        plus(head, all_scores(decision.branches, minimum, width).min() else panic("it fits"))
       }
     })
   }
@@ -61,15 +62,15 @@ fn best_score(body: [Statement], width: Int) -> (Int, Int) {
   total
 }
 
-fn all_scores(branches: [Branch], width: Int) -> List<(Int, Int)> {
+fn all_scores(branches: [Branch], minimum: Minimum, width: Int) -> List<(Int, Int)> {
   [first, ..] = branches else return if width == 0 { [(0, 0)] } else { [] }
   var scores = List<(Int, Int)>()
-  others = branches[1..].sum(branch => narrowest(branch.body, model_minimum))
-  for share in narrowest(first.body, model_minimum)..=width - others {
-    rests = all_scores(branches[1..], width - share)
+  others = branches[1..].sum(branch => narrowest_column(branch, minimum))
+  for share in narrowest_column(first, minimum)..=width - others {
+    rests = all_scores(branches[1..], minimum, width - share)
     if rests.is_empty() { continue }
     label = first.label.map(text => text_score(text, share)) else (0, 0)
-    own = plus(label, best_score(first.body, share))
+    own = plus(label, best_score(first.body, minimum, share))
     for rest in rests { scores.push((own.0 + rest.0, max(own.1, rest.1))) }
   }
 
@@ -93,7 +94,16 @@ test "no other widths give a shorter chart without cutting more words" (
 ) {
   body = build(moves.first_items(9))
   width = narrowest(body, model_minimum) + spare
-  expect score_of(body_block(body, model_minimum, width)) == best_score(body, width)
+  expect score_of(body_block(body, model_minimum, width)) == best_score(body, model_minimum, width)
+}
+
+const narrowing = Minimum { width: 8, narrows_empty: true }
+
+test "narrow empty columns never cost a row or a cut word" (moves: List<Move>, spare: Spare) {
+  set_time_limit(120s)  // The model tries every split of every nested switch.
+  body = build(moves.first_items(9))
+  width = narrowest(body, narrowing) + spare
+  expect score_of(body_block(body, narrowing, width)) == best_score(body, narrowing, width)
 }
 
 type WordSize = Int where 1 <= it <= 25
@@ -110,7 +120,7 @@ test "the widths are the best for words of any length, even those that must be c
 ) {
   body = body_of("if x\n  {words_sized(yes)}\nelse\n  {words_sized(no)}")
   width = 2 * (model_minimum.width + spare)
-  expect score_of(body_block(body, model_minimum, width)) == best_score(body, width)
+  expect score_of(body_block(body, model_minimum, width)) == best_score(body, model_minimum, width)
 }
 
 test "two wordy branches and a nested one share a wide page as the model says" {
@@ -125,7 +135,7 @@ test "two wordy branches and a nested one share a wide page as the model says" {
       print that there was nothing at all to sort
     """)
   width = each(15..=85)
-  expect score_of(body_block(body, model_minimum, width)) == best_score(body, width)
+  expect score_of(body_block(body, model_minimum, width)) == best_score(body, model_minimum, width)
 }
 
 test "every column has the minimum width, and holds its text" (moves: List<Move>, spare: Spare) {

@@ -70,12 +70,31 @@ fn statement_curve(statement: Statement, minimum: Minimum, widest: Int) -> Curve
       text_curve(repetition.text, minimum.width, widest).above(body)
     }
     :decision(decision) => {
-      columns = column_curves(decision.branches, minimum, widest)
-      text_curve(decision.question.text(), minimum.width, widest, extra_rows: 1)
-        .above(joint_curves(columns, widest)[0])
+      columns = branches_curve(decision.branches, minimum, widest)
+      text_curve(decision.question.text(), minimum.width, widest, extra_rows: 1).above(columns)
     }
     :panel(_) => Curve.of(minimum.width, widest, _ => Cost { rows: 1 })
   }
+}
+
+// Empty columns can give up room only if there's another kind to take it.
+fn has_narrow_columns(branches: [Branch], minimum: Minimum) -> Bool {
+  minimum.narrows_empty and 0 < branches.count(is_empty) < branches.size
+}
+
+fn is_empty(branch: Branch) -> Bool { branch.body.is_empty() }
+fn is_filled(branch: Branch) -> Bool { not branch.body.is_empty() }
+
+fn branches_curve(branches: [Branch], minimum: Minimum, widest: Int) -> Curve {
+  claim result.least == needed_across(branches, minimum)
+
+  if not has_narrow_columns(branches, minimum) {
+    return together(column_curves(branches, minimum, widest), widest)
+  }
+
+  empty = together(column_curves(branches.filter(is_empty), minimum, widest), widest)
+  filled = together(column_curves(branches.filter(is_filled), minimum, widest), widest)
+  Curve.of(empty.least + filled.least, widest, width => narrowest_split(empty, filled, width).1)
 }
 
 fn column_curves(branches: [Branch], minimum: Minimum, widest: Int) -> List<Curve> {
@@ -120,6 +139,12 @@ fn joint_curves(take curves: List<Curve>, widest: Int) -> List<Curve> {
   curves
 }
 
+fn together(take curves: List<Curve>, widest: Int) -> Curve {
+  claim result.least == (old curves).sum(curve => curve.least)
+
+  joint_curves(curves, widest)[0]
+}
+
 // Returns the best width for `left` when it shares `width` with `right`, and what both then cost.
 fn best_split(left: Curve, right: Curve, width: Int) -> (Int, Cost) {
   claim if left.least + right.least <= width { left.least <= result.0 <= width - right.least }
@@ -133,17 +158,47 @@ fn best_split(left: Curve, right: Curve, width: Int) -> (Int, Cost) {
   best
 }
 
-// Divides `width` among a decision's branches.
+// Returns the least width for `left` that cuts no more words and takes no more rows than the best
+// one, and what both then cost. Only a case's label can make that more than `left.least`.
+fn narrowest_split(left: Curve, right: Curve, width: Int) -> (Int, Cost) {
+  claim if left.least + right.least <= width { left.least <= result.0 <= width - right.least }
+
+  (best_share, best) = best_split(left, right, width)
+  for share in left.least..best_share {
+    cost = left.at(share).beside(right.at(width - share))
+    if cost.cuts <= best.cuts and cost.rows <= best.rows { return (share, cost) }
+  }
+
+  (best_share, best)
+}
+
+// Divides `width` among a decision's branches. Narrow empty columns take the least that they can
+// between them, and the others share the rest.
 pub fn choose(branches: [Branch], minimum: Minimum, width: Int) -> List<Int> {
   require branches.size > 0
   proved require needed_across(branches, minimum) <= width
   claim result.size == branches.size and result.sum() == width
   claim every at, share in result { share >= needed_by_branch(branches[at], minimum) }
 
-  columns = column_curves(branches, minimum, width)
+  if not has_narrow_columns(branches, minimum) {
+    return divide(column_curves(branches, minimum, width), width)
+  }
+
+  empty = column_curves(branches.filter(is_empty), minimum, width)
+  filled = column_curves(branches.filter(is_filled), minimum, width)
+  (share, _) = narrowest_split(together(empty, width), together(filled, width), width)
+  in_order(branches, divide(empty, share), divide(filled, width - share))
+}
+
+fn divide(columns: List<Curve>, width: Int) -> List<Int> {
+  require columns.size > 0
+  proved require columns.sum(curve => curve.least) <= width
+  claim result.size == columns.size and result.sum() == width
+  claim every at, share in result { share >= columns[at].least }
+
   joint = joint_curves(columns, width)
   var widths = List<Int>(), left = width
-  for at in 1..branches.size {
+  for at in 1..columns.size {
     invariant widths.size == at - 1 and widths.sum() + left == width
     invariant left >= joint[at - 1].least
 
@@ -154,4 +209,19 @@ pub fn choose(branches: [Branch], minimum: Minimum, width: Int) -> List<Int> {
 
   widths.push(left)
   widths
+}
+
+// Puts the empty and the filled columns' shares back in the order of their branches.
+fn in_order(branches: [Branch], empty: [Int], filled: [Int]) -> List<Int> {
+  var shares = List<Int>(), empties = 0
+  for at, branch in branches {
+    if is_empty(branch) {
+      shares.push(empty[empties])
+      empties += 1
+    } else {
+      shares.push(filled[at - empties])
+    }
+  }
+
+  shares
 }

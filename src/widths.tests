@@ -30,3 +30,35 @@ test "a word that's cut at any width doesn't make the chart taller, just to be i
     24,
   ) == [9, 15]
 }
+
+const narrowing = Minimum { width: 13, narrows_empty: true }
+
+fn case_of(label: Str, text: Str) -> Branch { Branch { ..steps(text), label } }
+
+test "a narrow empty column is 5 wide on either side, and the others share the rest" {
+  expect choose([steps("a"), steps("")], narrowing, 85) == [80, 5]
+  expect choose([steps(""), steps("a")], narrowing, 85) == [5, 80]
+  expect choose([steps(""), steps("a"), steps(""), steps("b")], narrowing, 50) == [5, 20, 5, 20]
+  expect choose([steps("a"), steps("")], Minimum { ..narrowing, width: 5 }, 85) == [80, 5]
+}
+
+test "empty columns with no other beside them share the whole width" {
+  expect choose([steps(""), steps("")], narrowing, 84) == [42, 42]
+  expect choose([steps(""), steps("")], narrowing, 13) == [6, 7]
+}
+
+test "an empty case is just wide enough to keep its label's words whole, if there's room" {
+  cases = [case_of("1", "a\nb\nc\nd"), case_of("2", ""), case_of("otherwise", "")]
+  expect choose(cases, narrowing, 85) == [70, 5, 10]
+  expect choose(cases, narrowing, 28) == [13, 5, 10]
+  expect choose(cases, narrowing, 27) == [17, 5, 5]
+}
+
+test "an empty case's label wraps only as far as the tallest column reaches, wherever that is" {
+  (rows, expected) = each((1, 15), (2, 10), (3, 5))
+  (tall, short, empty) =
+    (case_of("1", "a\n".repeat(rows)), case_of("2", "b"), case_of("aaaa bbbb cccc", ""))
+  expect choose([tall, short, empty], narrowing, 85)[2] == expected
+  expect choose([tall, empty, short], narrowing, 85)[1] == expected
+  expect choose([empty, short, tall], narrowing, 85)[0] == expected
+}
