@@ -23,6 +23,7 @@ data Options {
   landscape: Bool,           // turn the paper on its side
   font_size: FontSize = 10,  // the size of the text, in points
   min_width: MinWidth = 12,  // the fewest characters that a column has room for
+  narrow_empty: Bool,        // narrow each empty branch's column, down to 5 characters
 }
 
 type MinWidth = Int where 4 <= it <= 1000
@@ -66,7 +67,7 @@ fn load_keywords(options: Options) -> Keywords {
   keywords
 }
 
-fn room_on(sheet: Sheet, min_width: MinWidth) -> Room {
+fn room_on(sheet: Sheet, min_width: MinWidth, narrows_empty: Bool) -> Room {
   page = sheet.characters()
   minimum = min_width + padding
   if page < 2 * minimum {
@@ -76,7 +77,7 @@ fn room_on(sheet: Sheet, min_width: MinWidth) -> Room {
     }
   }
 
-  Room { page, minimum: Minimum { width: minimum } }
+  Room { page, minimum: Minimum { width: minimum, narrows_empty } }
 }
 
 fn run(options: Options) {
@@ -86,7 +87,7 @@ fn run(options: Options) {
     font_size: options.font_size,
   }
 
-  room = room_on(sheet, options.min_width)
+  room = room_on(sheet, options.min_width, options.narrow_empty)
   keywords = load_keywords(options)
   name = options.file?.text() else "-"
   text = read_text(options.file?.path(), name)

@@ -405,6 +405,128 @@ test "a closer or a begin that's out of place is refused, with its line" with sc
   })
 }
 
+const narrow_no_page: Str = embed "expected/narrow_no.svg"
+const even_columns_page: Str = embed "expected/even_columns.svg"
+
+test "an empty no column is narrow only with --narrow-empty" with scenarios {
+  with_tool(() => {
+    input = """
+      if mark >= 50
+          print "pass"
+      """
+    expect run_command("--narrow-empty", input: input) == CommandResult { stdout: narrow_no_page }
+    expect run_command("", input: input) == CommandResult { stdout: even_columns_page }
+  })
+}
+
+const narrow_yes_page: Str = embed "expected/narrow_yes.svg"
+
+test "an empty yes column is narrowed too" with scenarios {
+  with_tool(() => {
+    input = """
+      wenn Liste leer dann
+      sonst
+          gib das erste Element aus
+      """
+    expect run_command("--narrow-empty --language de", input: input)
+      == CommandResult { stdout: narrow_yes_page }
+  })
+}
+
+const narrow_nested_page: Str = embed "expected/narrow_nested.svg"
+
+test "empty columns are narrowed at any depth" with scenarios {
+  with_tool(() => {
+    input = """
+      algorithm Check a password
+          read password
+          if length(password) >= 8
+              if password has a digit
+                  print "That is a good password, so we keep it"
+      """
+    expect run_command("--narrow-empty --font-size 14", input: input)
+      == CommandResult { stdout: narrow_nested_page }
+  })
+}
+
+const narrow_else_if_page: Str = embed "expected/narrow_else_if.svg"
+
+test "the room that an else if's empty column gives up reaches the first branch" with scenarios {
+  with_tool(() => {
+    input = """
+      while guess <> secret
+          read guess
+          if guess < secret then
+              print "Too low, so try a larger number"
+          else if guess > secret then
+              print "Too high, so try a lower one!"
+          end if
+      end while
+      """
+    expect run_command("--narrow-empty", input: input)
+      == CommandResult { stdout: narrow_else_if_page }
+  })
+}
+
+const narrow_case_page: Str = embed "expected/narrow_case.svg"
+
+test "the cases on both sides of a narrow one share its room" with scenarios {
+  with_tool(() => {
+    input = """
+      switch errors
+          case 1
+              print "one error"
+          case 0
+          else
+              print "many errors"
+      """
+    expect run_command("--narrow-empty", input: input) == CommandResult { stdout: narrow_case_page }
+  })
+}
+
+const narrow_min_width_page: Str = embed "expected/narrow_min_width.svg"
+
+test "--min-width still governs the columns that have statements" with scenarios {
+  with_tool(() => {
+    input = """
+      if sat the exam
+          if mark >= 50
+              print "You have passed, and your award will be in the post by Friday"
+          else
+              resit
+      """
+    expect run_command("--narrow-empty --min-width 20", input: input)
+      == CommandResult { stdout: narrow_min_width_page }
+  })
+}
+
+const empty_loops_page: Str = embed "expected/empty_loops.svg"
+
+test "an empty loop is the same with --narrow-empty" with scenarios {
+  with_tool(() => {
+    input = """
+      while no key is pressed
+      if key = "q"
+          stop
+      else
+          while busy
+          print key
+      """
+    expect run_command(each("", "--narrow-empty"), input: input)
+      == CommandResult { stdout: empty_loops_page }
+  })
+}
+
+test "--narrow-empty takes no value, and leaves the limits of --min-width alone" with scenarios {
+  with_tool(() => {
+    expect run_command("--help").stdout.contains("--narrow-empty  ")
+    expect run_command("--narrow-empty in --min-width {each(4, 41)}").exit_code == 0
+    refused = "in --min-width {each(3, 42)}"
+    expect run_command(refused).exit_code == 2
+    expect run_command("{refused} --narrow-empty") == run_command(refused)
+  })
+}
+
 test "any text is either drawn or refused" (text: Text) with scenarios {
   with_tool(() => {
     result = run_command("-o out", input: "if {text}\n  {text}")
