@@ -20,22 +20,30 @@ pub fn figure_block(caption: Text?, body: [Statement], minimum: Minimum, width: 
   claim result.width == width and has_room(result, minimum)
   claim shape_of(result) == figure_shape(caption, body)
 
-  block = body_block(body, minimum, width)
+  var spare_rows = 0
+  block = body_block(body, minimum, width, edit spare_rows)
   text = caption else return block
   words = wrapped(text, width)
   stack([leaf(width, words.lines.size, :caption(words)), block])
 }
 
-fn body_block(body: [Statement], minimum: Minimum, width: Int) -> Block {
+// `spare_rows` is how much the body can grow without making the chart taller. It loses the rows
+// that narrow empty cases take to wrap their labels.
+fn body_block(body: [Statement], minimum: Minimum, width: Int, edit spare_rows: Int) -> Block {
   proved require needed(body, minimum) <= width
   claim result.width == width and has_room(result, minimum)
   claim shape_of(result) == body_shape(body)
 
   if body.is_empty() { return leaf(width, 1, :empty_body) }
-  stack(body.map(statement => statement_block(statement, minimum, width)))
+  stack(body.map(statement => statement_block(statement, minimum, width, edit spare_rows)))
 }
 
-fn statement_block(statement: Statement, minimum: Minimum, width: Int) -> Block {
+fn statement_block(
+  statement: Statement,
+  minimum: Minimum,
+  width: Int,
+  edit spare_rows: Int,
+) -> Block {
   proved require needed_by(statement, minimum) <= width
   claim result.width == width and has_room(result, minimum)
   claim shape_of(result) == statement_shape(statement)
@@ -45,20 +53,25 @@ fn statement_block(statement: Statement, minimum: Minimum, width: Int) -> Block 
       words = wrapped(text, width)
       leaf(width, words.lines.size, :step(words))
     }
-    :repetition(repetition) => repetition_block(repetition, minimum, width)
-    :decision(decision) => decision_block(decision, minimum, width)
+    :repetition(repetition) => repetition_block(repetition, minimum, width, edit spare_rows)
+    :decision(decision) => decision_block(decision, minimum, width, edit spare_rows)
     :panel(panel) => leaf(width, 1, :reference(panel.number))
   }
 }
 
-fn repetition_block(repetition: Repetition, minimum: Minimum, width: Int) -> Block {
+fn repetition_block(
+  repetition: Repetition,
+  minimum: Minimum,
+  width: Int,
+  edit spare_rows: Int,
+) -> Block {
   proved require needed_by(:repetition(repetition), minimum) <= width
   claim result.width == width and has_room(result, minimum)
   claim shape_of(result) == statement_shape(:repetition(repetition))
 
   words = wrapped(repetition.text, width)
   test_block = leaf(width, words.lines.size, :loop_test(words, repetition.position))
-  body = body_block(repetition.body, minimum, width - bar_width)
+  body = body_block(repetition.body, minimum, width - bar_width, edit spare_rows)
   inside = side_by_side([leaf(bar_width, 1, :loop_bar(repetition.position)), body])
   match repetition.position {
     :before => stack([test_block, inside])
@@ -66,21 +79,24 @@ fn repetition_block(repetition: Repetition, minimum: Minimum, width: Int) -> Blo
   }
 }
 
-fn decision_block(decision: Decision, minimum: Minimum, width: Int) -> Block {
+fn decision_block(decision: Decision, minimum: Minimum, width: Int, edit spare_rows: Int) -> Block {
   proved require needed_by(:decision(decision), minimum) <= width
   claim result.width == width and has_room(result, minimum)
   claim shape_of(result) == statement_shape(:decision(decision))
 
-  shares = widths.choose(decision.branches, minimum, width)
+  shares = widths.choose(decision.branches, minimum, width, edit spare_rows)
+  most_rows = spare_rows + (shares.map(share => share.rows).max() else panic("it has columns"))
   var columns = List<Block>(), edges = List<Int>(), edge = 0
   for at, branch in decision.branches {
     invariant columns.map(column => shape_of(column))
       == decision.branches[..at].map(done => branch_shape(done))
     invariant every column in columns { has_room(column, minimum) }
 
-    columns.push(branch_block(branch, minimum, shares[at]))
+    var spare_here = most_rows - shares[at].rows
+    columns.push(branch_block(branch, minimum, shares[at].width, edit spare_here))
+    spare_rows = min(spare_rows, spare_here)
     if at > 0 { edges.push(edge) }
-    edge += shares[at]
+    edge += shares[at].width
   }
 
   words = wrapped(decision.question.text(), width)
@@ -95,7 +111,7 @@ fn decision_block(decision: Decision, minimum: Minimum, width: Int) -> Block {
   stack([leaf(width, height, head), side_by_side(columns)])
 }
 
-fn branch_block(branch: Branch, minimum: Minimum, width: Int) -> Block {
+fn branch_block(branch: Branch, minimum: Minimum, width: Int, edit spare_rows: Int) -> Block {
   proved require needed_by_branch(branch, minimum) <= width
   claim result.width == width and has_room(result, minimum)
   claim shape_of(result) == branch_shape(branch)
@@ -103,7 +119,7 @@ fn branch_block(branch: Branch, minimum: Minimum, width: Int) -> Block {
   body = if branch.body.is_empty() {
     leaf(width, 1, :empty_branch)
   } else {
-    body_block(branch.body, minimum, width)
+    body_block(branch.body, minimum, width, edit spare_rows)
   }
 
   label = branch.label else return body

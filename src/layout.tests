@@ -10,7 +10,7 @@ fn words_of(content: Content) -> Wrapped? {
 
 // Lists each cell as "x,y widthxheight" and its lines.
 fn picture(text: Str, width: Int) -> List<Text> {
-  body_block(body_of(text), Minimum { width: 5 }, width).cells().map(cell => {
+  figure_block(none, body_of(text), Minimum { width: 5 }, width).cells().map(cell => {
     boxes.Rect { x, y, width: across, height } = cell.area
     "{x},{y} {across}x{height} {words_of(cell.content)?.lines.join("|") else "-"}"
   })
@@ -94,7 +94,8 @@ test "no other widths give a shorter chart without cutting more words" (
 ) {
   body = build(moves.first_items(9))
   width = narrowest(body, model_minimum) + spare
-  expect score_of(body_block(body, model_minimum, width)) == best_score(body, model_minimum, width)
+  expect score_of(figure_block(none, body, model_minimum, width))
+    == best_score(body, model_minimum, width)
 }
 
 const narrowing = Minimum { width: 8, narrows_empty: true }
@@ -103,7 +104,7 @@ test "narrow empty columns never cost a row or a cut word" (moves: List<Move>, s
   set_time_limit(120s)  // The model tries every split of every nested switch.
   body = build(moves.first_items(9))
   width = narrowest(body, narrowing) + spare
-  expect score_of(body_block(body, narrowing, width)) == best_score(body, narrowing, width)
+  expect score_of(figure_block(none, body, narrowing, width)) == best_score(body, narrowing, width)
 }
 
 type WordSize = Int where 1 <= it <= 25
@@ -120,7 +121,8 @@ test "the widths are the best for words of any length, even those that must be c
 ) {
   body = body_of("if x\n  {words_sized(yes)}\nelse\n  {words_sized(no)}")
   width = 2 * (model_minimum.width + spare)
-  expect score_of(body_block(body, model_minimum, width)) == best_score(body, model_minimum, width)
+  expect score_of(figure_block(none, body, model_minimum, width))
+    == best_score(body, model_minimum, width)
 }
 
 test "two wordy branches and a nested one share a wide page as the model says" {
@@ -135,13 +137,14 @@ test "two wordy branches and a nested one share a wide page as the model says" {
       print that there was nothing at all to sort
     """)
   width = each(15..=85)
-  expect score_of(body_block(body, model_minimum, width)) == best_score(body, model_minimum, width)
+  expect score_of(figure_block(none, body, model_minimum, width))
+    == best_score(body, model_minimum, width)
 }
 
 test "every column has the minimum width, and holds its text" (moves: List<Move>, spare: Spare) {
   body = build(moves.first_items(30))
   minimum = Minimum { width: 7, narrows_empty: each(false, true) }
-  cells = body_block(body, minimum, narrowest(body, minimum) + spare).cells()
+  cells = figure_block(none, body, minimum, narrowest(body, minimum) + spare).cells()
   for at, cell in cells {
     below_label = if cell.content is :case_label(_) { at + 1 } else { at }
     is_narrowed = minimum.narrows_empty and cells[below_label].content is :empty_branch
@@ -150,4 +153,87 @@ test "every column has the minimum width, and holds its text" (moves: List<Move>
     expect words.lines == Paragraph(words.text).lines(cell.area.width - 1)
     expect words.lines.size <= cell.area.height
   }
+}
+
+fn empty_widths(text: Str) -> List<Int> {
+  figure_block(none, body_of(text), narrowing, 85)
+    .cells()
+    .filter(cell => cell.content is :empty_branch)
+    .map(cell => cell.area.width)
+}
+
+test "empty cases wrap their labels into the rows beside a taller column, the earlier one first" {
+  (steps, expected) = each((9, [10, 10]), (10, [5, 10]), (11, [5, 5]))
+  cases = "  switch n\n   case aaaa bbbb\n   else\n    b\n"
+  expect empty_widths("if x\n" + " a\n".repeat(steps) + "else\n while y\n" + cases.repeat(2))
+    == expected
+}
+
+// A chart's score if each text's box had the width that's given for it.
+fn score_at(body: [Statement], given: Map<Text, Int>) -> (Int, Int) {
+  var total = (0, if body.is_empty() { 1 } else { 0 })
+  for statement in body {
+    total = plus(total, match statement {
+      :step(text) => given_score(text, given)
+      :panel(_) => (0, 1)
+      :repetition(inner) => plus(given_score(inner.text, given), score_at(inner.body, given))
+      :decision(decision) => {
+        columns = decision.branches.map(
+          branch => plus(
+            branch.label.map(text => given_score(text, given)) else (0, 0),
+            score_at(branch.body, given),
+          )
+        )
+        tallest = columns.map(column => column.1).max() else panic("it has columns")
+        plus(
+          given_score(decision.question.text(), given),
+          (columns.sum(column => column.0), 1 + tallest),
+        )
+      }
+    })
+  }
+
+  total
+}
+
+fn given_score(text: Str, given: Map<Text, Int>) -> (Int, Int) {
+  text_score(text, given.get(text) else panic("each text has a box"))
+}
+
+test "an empty column is wider than 5 only if less would cost the chart a row or a cut word" (
+  moves: List<Move>,
+  spare: Spare,
+) {
+  body = build(moves.first_items(30))
+  block = figure_block(none, body, narrowing, narrowest(body, narrowing) + 4 * spare)
+  cells = block.cells()
+  var given = Map<Text, Int>()
+  for cell in cells {
+    if words_of(cell.content) is some(words) { given[words.text] = cell.area.width }
+  }
+
+  expect score_at(body, given) == score_of(block)
+  for decision in decisions_in(body) {
+    if decision.branches.all(branch => branch.body.is_empty()) { continue }
+    head = cells.first_where(cell => words_of(cell.content)?.text == decision.question.text())
+      else panic("it's drawn")
+    :question(_, fan) = head.content else panic("it's a question")
+    sides = [0] + fan.edges + [head.area.width]
+    for at, branch in decision.branches {
+      width = sides[at + 1] - sides[at]
+      if width == 5 or not branch.body.is_empty() { continue }
+      label = branch.label else panic("only a label needs more than 5")
+      var narrower = copy given
+      narrower[label] = width - 1
+      expect score_at(body, narrower) > score_of(block)
+    }
+  }
+}
+
+fn decisions_in(body: [Statement]) -> List<Decision> {
+  body.flat_map(statement => match statement {
+    :step(_) | :panel(_) => List<Decision>()
+    :repetition(inner) => decisions_in(inner.body)
+    :decision(inner) => inner.branches.flat_map(branch => decisions_in(branch.body)) + [inner]
+  })
 }

@@ -94,7 +94,10 @@ fn branches_curve(branches: [Branch], minimum: Minimum, widest: Int) -> Curve {
 
   empty = together(column_curves(branches.filter(is_empty), minimum, widest), widest)
   filled = together(column_curves(branches.filter(is_filled), minimum, widest), widest)
-  Curve.of(empty.least + filled.least, widest, width => narrowest_split(empty, filled, width).1)
+  Curve.of(empty.least + filled.least, widest, width => {
+    var spare_rows = 0
+    narrowest_split(empty, filled, width, edit spare_rows).1
+  })
 }
 
 fn column_curves(branches: [Branch], minimum: Minimum, widest: Int) -> List<Curve> {
@@ -158,27 +161,38 @@ fn best_split(left: Curve, right: Curve, width: Int) -> (Int, Cost) {
   best
 }
 
-// Returns the least width for `left` that cuts no more words and takes no more rows than the best
-// one, and what both then cost. Only a case's label can make that more than `left.least`.
-fn narrowest_split(left: Curve, right: Curve, width: Int) -> (Int, Cost) {
+// Returns the least width for `left` that cuts no more words than the best one, and adds no more
+// rows than are spare, and what both then cost. Only a case's label makes that over `left.least`.
+fn narrowest_split(left: Curve, right: Curve, width: Int, edit spare_rows: Int) -> (Int, Cost) {
   claim if left.least + right.least <= width { left.least <= result.0 <= width - right.least }
 
   (best_share, best) = best_split(left, right, width)
   for share in left.least..best_share {
     cost = left.at(share).beside(right.at(width - share))
-    if cost.cuts <= best.cuts and cost.rows <= best.rows { return (share, cost) }
+    if cost.cuts <= best.cuts and cost.rows <= best.rows + spare_rows {
+      spare_rows -= cost.rows - best.rows
+      return (share, cost)
+    }
   }
 
   (best_share, best)
 }
 
+// A column's width, and the rows that it then needs.
+pub data Share { width: Int, rows: Int }
+
 // Divides `width` among a decision's branches. Narrow empty columns take the least that they can
-// between them, and the others share the rest.
-pub fn choose(branches: [Branch], minimum: Minimum, width: Int) -> List<Int> {
+// between them, and the others share the rest. Rows that their labels add come out of `spare_rows`.
+pub fn choose(
+  branches: [Branch],
+  minimum: Minimum,
+  width: Int,
+  edit spare_rows: Int,
+) -> List<Share> {
   require branches.size > 0
   proved require needed_across(branches, minimum) <= width
-  claim result.size == branches.size and result.sum() == width
-  claim every at, share in result { share >= needed_by_branch(branches[at], minimum) }
+  claim result.size == branches.size and result.sum(share => share.width) == width
+  claim every at, share in result { share.width >= needed_by_branch(branches[at], minimum) }
 
   if not has_narrow_columns(branches, minimum) {
     return divide(column_curves(branches, minimum, width), width)
@@ -186,34 +200,35 @@ pub fn choose(branches: [Branch], minimum: Minimum, width: Int) -> List<Int> {
 
   empty = column_curves(branches.filter(is_empty), minimum, width)
   filled = column_curves(branches.filter(is_filled), minimum, width)
-  (share, _) = narrowest_split(together(empty, width), together(filled, width), width)
+  (share, _) =
+    narrowest_split(together(empty, width), together(filled, width), width, edit spare_rows)
   in_order(branches, divide(empty, share), divide(filled, width - share))
 }
 
-fn divide(columns: List<Curve>, width: Int) -> List<Int> {
+fn divide(columns: List<Curve>, width: Int) -> List<Share> {
   require columns.size > 0
   proved require columns.sum(curve => curve.least) <= width
-  claim result.size == columns.size and result.sum() == width
-  claim every at, share in result { share >= columns[at].least }
+  claim result.size == columns.size and result.sum(share => share.width) == width
+  claim every at, share in result { share.width >= columns[at].least }
 
   joint = joint_curves(columns, width)
-  var widths = List<Int>(), left = width
+  var shares = List<Share>(), left = width
   for at in 1..columns.size {
-    invariant widths.size == at - 1 and widths.sum() + left == width
+    invariant shares.size == at - 1 and shares.sum(done => done.width) + left == width
     invariant left >= joint[at - 1].least
 
     (share, _) = best_split(columns[at - 1], joint[at], left)
-    widths.push(share)
+    shares.push(Share { width: share, rows: columns[at - 1].at(share).rows })
     left -= share
   }
 
-  widths.push(left)
-  widths
+  shares.push(Share { width: left, rows: columns[columns.size - 1].at(left).rows })
+  shares
 }
 
 // Puts the empty and the filled columns' shares back in the order of their branches.
-fn in_order(branches: [Branch], empty: [Int], filled: [Int]) -> List<Int> {
-  var shares = List<Int>(), empties = 0
+fn in_order(branches: [Branch], empty: [Share], filled: [Share]) -> List<Share> {
+  var shares = List<Share>(), empties = 0
   for at, branch in branches {
     if is_empty(branch) {
       shares.push(empty[empties])
