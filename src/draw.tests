@@ -1,20 +1,16 @@
 import ./chart { Chart, Statement }
 import ./metrics { Minimum }
 import ./panels { Room }
-import ./samples { Move, body_of, build }
+import ./samples { Move, body_of, build, each_room }
 
 const long_labels = Labels { yes: "verdadero", no: "いいえ", other: "other", part: "Abschnitt" }
 
-fn figures_of(body: [Statement], page: Int) -> List<Figure> {
-  figures.figures(
-    [Chart { title: "a title", body }],
-    Room { page, minimum: Minimum { width: 5 } },
-    long_labels.part,
-  )
+fn figures_of(body: [Statement], room: Room) -> List<Figure> {
+  figures.figures([Chart { title: "a title", body }], room, long_labels.part)
 }
 
 fn drawn(text: Str, page: Int) -> List<Mark> {
-  all = figures_of(body_of(text), page)
+  all = figures_of(body_of(text), Room { page, minimum: Minimum { width: 5 } })
   draw(all[0], pages.paginate(all, 99)[0], long_labels)
 }
 
@@ -76,7 +72,7 @@ test "all text is on the page, and no line runs through it" (
   page: PageWidth,
   rows: Rows,
 ) {
-  all = figures_of(build(moves.first_items(15)), page)
+  all = figures_of(build(moves.first_items(15)), each_room(page))
   for slice in pages.paginate(all, rows) {
     marks = draw(all[slice.figure], slice, long_labels)
     for label in labels_in(marks) {
@@ -103,7 +99,7 @@ test "every line of text is drawn once, wherever the pages end" (
   page: PageWidth,
   rows: Rows,
 ) {
-  figure = figures_of(build(moves.first_items(15)), page)[0]
+  figure = figures_of(build(moves.first_items(15)), each_room(page))[0]
   expected = figure.cells.flat_map(cell => match cell.content {
     :question(words, fan) if fan.has_answers => words.lines + [long_labels.yes, long_labels.no]
     :caption(words)
@@ -120,7 +116,7 @@ test "every line of text is drawn once, wherever the pages end" (
 }
 
 test "a panel's Hebrew name reads from the right in its reference" {
-  all = figures_of(body_of("if x\n  if y"), 10)
+  all = figures_of(body_of("if x\n  if y"), each_room(10))
   marks = draw(all[0], pages.paginate(all, 99)[0], Labels { ..long_labels, part: "חלק" })
   expect labels_in(marks).first_where(label => label.text == "חלק A")?.is_right_to_left == true
 }

@@ -2,7 +2,7 @@ import ./chart { Branch, Decision, Question, Repetition }
 import ./keywords { Keywords }
 import ./metrics { Minimum }
 import ./parse
-import ./samples { Move, build, outline }
+import ./samples { Move, build, each_room, outline }
 
 expect [1, 26, 27, 702, 703].map(n => panel_name("Teil", n))
   == ["Teil A", "Teil Z", "Teil AA", "Teil ZZ", "Teil AAA"]
@@ -47,12 +47,13 @@ test "following the panels reads the same as a page wide enough for all" (
   set_time_limit(120s)  // The wide page can have hundreds of characters to divide.
   body = build(moves.first_items(25))
   charts = [Chart { title: none, body }]
-  narrow = figures(charts, Room { page, minimum: Minimum { width: 5 } }, "Part")
+  room = each_room(page)
+  narrow = figures(charts, room, "Part")
   wide = figures(
     charts,
     Room {
-      page: max(10, samples.narrowest(body, Minimum { width: 5 })),
-      minimum: Minimum { width: 5 },
+      page: max(2 * room.minimum.width, samples.narrowest(body, room.minimum)),
+      minimum: room.minimum,
     },
     "Part",
   )
@@ -170,11 +171,7 @@ test "a student who follows the boxes and the panels finds each statement where 
   page: PageWidth,
 ) {
   bodies = [build(first.first_items(25)), build(second.first_items(25))]
-  all = figures(
-    bodies.map(body => Chart { title: none, body }),
-    Room { page, minimum: Minimum { width: 5 } },
-    "Part",
-  )
+  all = figures(bodies.map(body => Chart { title: none, body }), each_room(page), "Part")
   charts = all.filter(figure => figure.caption is none)
   expect charts.map(figure => outline(read_figure(figure, all)))
     == bodies.map(body => outline(body))

@@ -5,7 +5,7 @@ import ./content { Content }
 import ./keywords { Keywords }
 import ./metrics { Minimum }
 import ./pages { Slice }
-import ./samples { Move, Phrase, build }
+import ./samples { Move, Phrase, build, each_room }
 import ./sheet { Paper }
 
 // One character of a line that runs across from (x, y), or one row of a line that runs down.
@@ -109,7 +109,7 @@ fn Job.print(self) -> Printed {
   })
 
   sheet = Sheet { paper: @paper, is_landscape: @is_landscape, font_size: @font_size }
-  room = Room { page: sheet.characters(), minimum: Minimum { width: 5 } }
+  room = each_room(sheet.characters())
   labels = Keywords.of(:en).labels
   all = figures.figures(charts, room, labels.part)
   slices = pages.paginate(all, sheet.rows())
@@ -326,4 +326,36 @@ test "in a Hebrew handout, every text that begins in Hebrew is set from the righ
       }
     }
   }
+}
+
+// Empty loops stay empty.
+fn fill_branches(edit body: List<Statement>) {
+  for edit statement in body {
+    if edit statement is :repetition(inner) { fill_branches(edit inner.body) }
+    if edit statement is :decision(inner) {
+      for edit branch in inner.branches {
+        if branch.body.is_empty() { branch.body.push(:step("wait")) }
+        fill_branches(edit branch.body)
+      }
+    }
+  }
+}
+
+type SmallMinimum = Int where 5 <= it <= 17
+
+test "narrowing empty columns changes nothing in a handout that has none" (
+  moves: List<Move>,
+  font_size: LargeFont,
+  width: SmallMinimum,
+) {
+  var body = build(moves.first_items(15))
+  fill_branches(edit body)
+  charts = [Chart { title: "a title", body }]
+  sheet = Sheet { paper: :a4, is_landscape: true, font_size }
+  printed = [false, true].map(narrows_empty => {
+    room = Room { page: sheet.characters(), minimum: Minimum { width, narrows_empty } }
+    render(charts, Keywords.of(:en).labels, sheet, room)
+  })
+
+  expect printed[0] == printed[1]
 }

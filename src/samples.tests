@@ -2,6 +2,7 @@
 import ./chart { Branch, Decision, Repetition, Statement }
 import ./keywords { Keywords }
 import ./metrics { Minimum }
+import ./panels { Room }
 import ./parse
 
 pub fn body_of(text: Str) -> List<Statement> { parse.parse(text, Keywords.of(:en))[0].body }
@@ -132,6 +133,12 @@ pub fn narrowest(body: [Statement], minimum: Minimum) -> Int {
 
 pub fn narrowest_column(branch: Branch, minimum: Minimum) -> Int {
   if minimum.narrows_empty and branch.body.is_empty() { 5 } else { narrowest(branch.body, minimum) }
+}
+
+// Tries a page both with and without narrow empty columns.
+pub fn each_room(page: Int) -> Room {
+  narrowing = Minimum { width: min(8, page / 2), narrows_empty: true }
+  Room { page, minimum: each(Minimum { width: 5 }, narrowing) }
 }
 
 // Characters that take no room.

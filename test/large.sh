@@ -4,11 +4,13 @@
 set -eu
 
 expect_each_once() {
-  "$PROGRAM" "$1" --out "$1-pages"
   grep -o 's[0-9][0-9]*' "$1" | sort > expected
-  cat "$1-pages"/page-*.svg | grep -o '[> ]s[0-9][0-9]*<' | tr -d '<> ' | sort > found
   test -s expected
-  cmp expected found
+  for option in "" --narrow-empty; do
+    "$PROGRAM" "$1" --out "$1-pages$option" $option
+    cat "$1-pages$option"/page-*.svg | grep -o '[> ]s[0-9][0-9]*<' | tr -d '<> ' | sort > found
+    cmp expected found
+  done
 }
 
 awk 'BEGIN {
@@ -24,6 +26,9 @@ expect_each_once deep
 
 awk 'BEGIN { print "switch n"; for (i = 0; i < 4000; i += 2) print " case s" i "\n  s" i + 1 }' > wide
 expect_each_once wide
+
+awk 'BEGIN { print "switch n"; for (i = 0; i < 1000; i++) print " case s" i (i % 40 ? "" : "\n  a") }' > empty_cases
+expect_each_once empty_cases
 
 awk 'BEGIN {
   print "algorithm a\nbegin"
