@@ -24,7 +24,7 @@ pub spec fn needed_by(statement: Statement, minimum: Minimum) -> Int {
   match statement {
     :step(_) | :panel(_) => minimum.width
     :repetition(repetition) => bar_width + needed(repetition.body, minimum)
-    :decision(decision) => needed_across(decision.branches, minimum)
+    :decision(decision) => max(minimum.width, needed_across(decision.branches, minimum))
   }
 }
 
@@ -59,7 +59,7 @@ pub spec fn moved_only_for_room_in(statement: Statement, width: Int, minimum: Mi
       // A branch could have all the room that the others don't need.
       moved_only_for_room(
         branch.body,
-        width - needed_by(statement, minimum) + needed_by_branch(branch, minimum),
+        width - needed_across(decision.branches, minimum) + needed_by_branch(branch, minimum),
         minimum,
       )
     }
@@ -129,7 +129,8 @@ fn least_width_of(statement: Statement, minimum: Minimum) -> Int {
   match statement {
     :step(_) | :panel(_) => minimum.width
     :repetition(repetition) => bar_width + least_width(repetition.body, minimum)
-    :decision(decision) => decision.branches.sum(branch => least_column(branch, minimum))
+    :decision(decision) =>
+      max(minimum.width, decision.branches.sum(branch => least_column(branch, minimum)))
   }
 }
 
@@ -200,9 +201,9 @@ fn fit_statement(statement: Statement, width: Int, room: Room, edit count: Int) 
       }
 
       if width < room.page { return move_out(statement, edit count) }
-      folded = fold_cases(decision, most_columns(decision.branches, room))
+      folded = fold_cases(decision, most_columns(decision.branches, width, room.minimum))
       fitted = fit_decision(folded, width, room, edit count)
-      proof later_cases_move(decision, folded, fitted, room)
+      proof later_cases_move(decision, folded, fitted, width, room)
       fitted
     }
   }
@@ -215,19 +216,19 @@ fn move_out(statement: Statement, edit count: Int) -> Statement {
   :panel(Panel { number: count, body: [statement] })
 }
 
-// Counts the first cases that fit across the page, and one column more to refer to the rest.
-fn most_columns(branches: [Branch], room: Room) -> Int {
-  proved require needed_bare(branches, room.minimum) > room.page
+// Counts the first cases that fit in `width`, and one column more to refer to the rest.
+fn most_columns(branches: [Branch], width: Int, minimum: Minimum) -> Int {
+  proved require 2 * minimum.width <= width < needed_bare(branches, minimum)
   claim 2 <= result < branches.size
-  claim needed_bare(branches[..result - 1], room.minimum) + room.minimum.width <= room.page
-  claim needed_bare(branches[..result], room.minimum) + room.minimum.width > room.page
+  claim needed_bare(branches[..result - 1], minimum) + minimum.width <= width
+  claim needed_bare(branches[..result], minimum) + minimum.width > width
 
-  var columns = 0, used: Int = room.minimum.width
-  while used <= room.page {
+  var columns = 0, used: Int = minimum.width
+  while used <= width {
     invariant columns <= branches.size
-      and used == needed_bare(branches[..columns], room.minimum) + room.minimum.width
+      and used == needed_bare(branches[..columns], minimum) + minimum.width
 
-    used += bare_column(branches[columns], room.minimum)
+    used += bare_column(branches[columns], minimum)
     columns += 1
   }
 
@@ -250,7 +251,7 @@ fn fold_cases(decision: Decision, columns: Int) -> Decision {
 
 // Each branch may use all the width that the earlier ones left and the later ones haven't reserved.
 fn fit_decision(decision: Decision, width: Int, room: Room, edit count: Int) -> Statement {
-  proved require is_whole_statement(:decision(decision))
+  proved require is_whole_statement(:decision(decision)) and width >= room.minimum.width
   proved require needed_bare(decision.branches, room.minimum) <= width
   claim written_statement(result) == written_statement(:decision(decision))
   claim needed_by(result, room.minimum) <= width

@@ -92,6 +92,7 @@ fn branches_curve(branches: [Branch], minimum: Minimum, widest: Int) -> Curve {
     return together(column_curves(branches, minimum, widest), widest)
   }
 
+  proof filter_sum(branches, is_empty, branch => needed_by_branch(branch, minimum))
   empty = together(column_curves(branches.filter(is_empty), minimum, widest), widest)
   filled = together(column_curves(branches.filter(is_filled), minimum, widest), widest)
   Curve.of(empty.least + filled.least, widest, width => {
@@ -181,6 +182,11 @@ fn narrowest_split(left: Curve, right: Curve, width: Int, edit spare_rows: Int) 
 // A column's width, and the rows that it then needs.
 pub data Share { width: Int, rows: Int }
 
+pub spec fn suffice(shares: [Share], branches: [Branch], minimum: Minimum) -> Bool {
+  shares.size == branches.size
+    and every at, share in shares { share.width >= needed_by_branch(branches[at], minimum) }
+}
+
 // Divides `width` among a decision's branches. Narrow empty columns take the least that they can
 // between them, and the others share the rest. Rows that their labels add come out of `spare_rows`.
 pub fn choose(
@@ -192,7 +198,7 @@ pub fn choose(
   require branches.size > 0
   proved require needed_across(branches, minimum) <= width
   claim result.size == branches.size and result.sum(share => share.width) == width
-  claim every at, share in result { share.width >= needed_by_branch(branches[at], minimum) }
+  claim suffice(result, branches, minimum)
 
   if not has_narrow_columns(branches, minimum) {
     return divide(column_curves(branches, minimum, width), width)
@@ -228,15 +234,51 @@ fn divide(columns: List<Curve>, width: Int) -> List<Share> {
 
 // Puts the empty and the filled columns' shares back in the order of their branches.
 fn in_order(branches: [Branch], empty: [Share], filled: [Share]) -> List<Share> {
+  require empty.size == branches.count(is_empty) and filled.size == branches.count(is_filled)
+  claim result.size == branches.size
+  claim result.sum(share => share.width)
+    == empty.sum(share => share.width) + filled.sum(share => share.width)
+  claim every minimum: Minimum {
+    if suffice(empty, branches.filter(is_empty), minimum)
+        and suffice(filled, branches.filter(is_filled), minimum) {
+      suffice(result, branches, minimum)
+    }
+  }
+
   var shares = List<Share>(), empties = 0
   for at, branch in branches {
+    invariant shares.size == at
+      and empties == branches[..at].count(is_empty)
+      and at - empties == branches[..at].count(is_filled)
+    invariant shares.sum(share => share.width)
+      == empty[..empties].sum(share => share.width)
+        + filled[..at - empties].sum(share => share.width)
+    invariant every minimum: Minimum {
+      if suffice(empty, branches.filter(is_empty), minimum)
+          and suffice(filled, branches.filter(is_filled), minimum) {
+        suffice(shares, branches[..at], minimum)
+      }
+    }
+
     if is_empty(branch) {
+      proof place_in_filter(branches, at, is_empty)
       shares.push(empty[empties])
       empties += 1
     } else {
+      proof place_in_filter(branches, at, is_filled)
       shares.push(filled[at - empties])
     }
   }
 
   shares
+}
+
+// An item that passes a filter comes after just those earlier ones that pass it.
+proof fn place_in_filter<T: Exact>(items: [T], at: Int, passes: fn(T) -> Bool) {
+  require 0 <= at < items.size and passes(items[at])
+  claim items[..at].count(passes) < items.filter(passes).size
+    and identical(items.filter(passes)[items[..at].count(passes)], items[at])
+
+  filter_join(items[..at], items[at..], passes)
+  filter_join([items[at]], items[at + 1..], passes)
 }

@@ -43,7 +43,13 @@ proof fn holds_when_narrower_in(statement: Statement, width: Int, narrower: Int,
 }
 
 // With no room for one more column, the last one can't hold a switch's later cases.
-proof fn later_cases_move(whole: Decision, folded: Decision, fitted: Statement, room: Room) {
+proof fn later_cases_move(
+  whole: Decision,
+  folded: Decision,
+  fitted: Statement,
+  width: Int,
+  room: Room,
+) {
   spec last = folded.branches.size - 1
 
   require folded.branches.size < whole.branches.size
@@ -52,8 +58,10 @@ proof fn later_cases_move(whole: Decision, folded: Decision, fitted: Statement, 
     and later.branches == whole.branches[last..]
   require fitted is :decision(kept) and kept.branches.size == folded.branches.size
   require keeps_columns_in(:decision(folded), fitted, room)
-  require needed_by(fitted, room.minimum) <= room.page < needed_bare(whole.branches, room.minimum)
-  require needed_bare(whole.branches[..last + 1], room.minimum) + room.minimum.width > room.page
+  require max(needed_by(fitted, room.minimum), room.page)
+    <= width
+    < needed_bare(whole.branches, room.minimum)
+  require needed_bare(whole.branches[..last + 1], room.minimum) + room.minimum.width > width
 
   claim keeps_columns_in(:decision(whole), fitted, room)
 
