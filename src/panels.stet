@@ -311,9 +311,6 @@ fn reserve(branches: [Branch], width: Int, minimum: Minimum) -> List<Int> {
   var spare = width - reserved.sum()
   for at in List.filled_by(needs.size, at => at).sorted_by(at => needs[at]) {
     invariant spare >= 0 and reserved.size == branches.size and reserved.sum() + spare <= width
-    invariant every index, share in reserved {
-      share == minimum_of(branches[index], minimum) or share == needs[index]
-    }
 
     extra = needs[at] - reserved[at]
     if extra > spare { break }

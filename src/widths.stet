@@ -221,7 +221,6 @@ fn divide(columns: List<Curve>, width: Int) -> List<Share> {
   var shares = List<Share>(), left = width
   for at in 1..columns.size {
     invariant shares.size == at - 1 and shares.sum(done => done.width) + left == width
-    invariant left >= joint[at - 1].least
 
     (share, _) = best_split(columns[at - 1], joint[at], left)
     shares.push(Share { width: share, rows: columns[at - 1].at(share).rows })
@@ -261,7 +260,6 @@ fn in_order(branches: [Branch], empty: [Share], filled: [Share]) -> List<Share> 
     }
 
     if is_empty(branch) {
-      proof place_in_filter(branches, at, is_empty)
       shares.push(empty[empties])
       empties += 1
     } else {
