@@ -14,6 +14,19 @@ and has to be one page. `--help` lists the other options. The exit code is 1 for
 input, 2 for a wrong option or a file that can't be read or is in a page's way, and 3 if the pages
 couldn't be written. After a 3, the folder may hold both new pages and old ones.
 
+## Narrow empty columns
+
+    tmp/main examples/guess.txt --narrow-empty > tmp/guess.svg
+
+With `--narrow-empty`, an empty branch of an `if`, an `else if` or a `switch` is a thin strip with its
+∅, down to 5 characters from side to side. The columns beside it share the room, so `if mark >= 50`
+over one step has columns of 80 and 5, on A4 at 10 points. `--min-width` still governs every column
+that has statements, and an empty loop doesn't change.
+- An empty case is wider than 5 where its label would otherwise have a word cut, or make the chart
+  taller. So the `otherwise` column of a `switch` with no `else` is 10 wide, if there's room.
+- If all of a decision's branches are empty, they share its whole width.
+- A part that fits with its empty columns at 5 doesn't move to a panel, even if a label is then cut.
+
 ## Writing the pseudocode
 
     algorithm Count down
@@ -132,6 +145,8 @@ Proved, for every chart and panel of a handout:
   below its question. [src/shape.stet](src/shape.stet) defines that arrangement.
 - A box's lines are its text, in order, less only the spaces at their ends. It has a row for each.
 - Each empty branch has a box of its own. No box but a loop's bar is narrower than the minimum.
+  With `--narrow-empty`, a box with ∅ or a case's label may be, but never below 5 characters, and 5
+  is an empty branch's minimum in the next rule.
 - If it fits the page at the minimum width, nothing moves out of it. Otherwise, no part that moved
   could be put back beside what stayed, even with every column at the minimum width and all that's
   nested in that part left out. A switch that's split keeps as many columns as there's room for.
@@ -156,6 +171,8 @@ Only tested:
   question's lines lead to its columns. Another test checks that no line runs through a text.
 - Where a text breaks, and that its lines fit across their box.
 - That the widths are the best ones, against a model that tries every split.
+- That `--narrow-empty` makes each empty column as narrow as it can be, leaves an empty loop its
+  minimum, and changes nothing in a handout that has no empty branch.
 - Which part moves when several compete for room, and where a tall chart is cut.
 - That the options give the page's size and the minimum width.
 - That every new page is saved and every old one goes, and that a refused save changes nothing.
