@@ -1,4 +1,4 @@
-import ./samples { Move, body_of, build, narrowest, narrowest_column }
+import ./samples { Move, body_of, build, narrowest, narrowest_column, outline }
 import ./wrap { Paragraph }
 
 fn words_of(content: Content) -> Wrapped? {
@@ -44,17 +44,30 @@ fn text_score(text: Str, width: Int) -> (Int, Int) {
   (words.count(word => not lines.any(line => line.contains(word))), lines.size)
 }
 
+// Each decision's best score at each width, so that a deep one's splits are tried only once.
+type Known = Map<(Text, Int), (Int, Int)>
+
 fn best_score(body: [Statement], minimum: Minimum, width: Int) -> (Int, Int) {
+  var known: Known = Map()
+  body_score(body, minimum, width, edit known)
+}
+
+fn body_score(body: [Statement], minimum: Minimum, width: Int, edit known: Known) -> (Int, Int) {
   var total = (0, if body.is_empty() { 1 } else { 0 })
   for statement in body {
     total = plus(total, match statement {
       :step(text) => text_score(text, width)
       :panel(_) => (0, 1)
       :repetition(inner) =>
-        plus(text_score(inner.text, width), best_score(inner.body, minimum, width - 2))
+        plus(text_score(inner.text, width), body_score(inner.body, minimum, width - 2, edit known))
       :decision(decision) => {
         head = plus(text_score(decision.question.text(), width), (0, 1))
-        plus(head, all_scores(decision.branches, minimum, width).min() else panic("it fits"))
+        key = (outline([statement]), width)
+        best = known.get(key)
+          else all_scores(decision.branches, minimum, width, edit known).min()
+          else panic("it fits")
+        known[key] = best
+        plus(head, best)
       }
     })
   }
@@ -62,15 +75,20 @@ fn best_score(body: [Statement], minimum: Minimum, width: Int) -> (Int, Int) {
   total
 }
 
-fn all_scores(branches: [Branch], minimum: Minimum, width: Int) -> List<(Int, Int)> {
+fn all_scores(
+  branches: [Branch],
+  minimum: Minimum,
+  width: Int,
+  edit known: Known,
+) -> List<(Int, Int)> {
   [first, ..] = branches else return if width == 0 { [(0, 0)] } else { [] }
   var scores = List<(Int, Int)>()
   others = branches[1..].sum(branch => narrowest_column(branch, minimum))
   for share in narrowest_column(first, minimum)..=width - others {
-    rests = all_scores(branches[1..], minimum, width - share)
+    rests = all_scores(branches[1..], minimum, width - share, edit known)
     if rests.is_empty() { continue }
     label = first.label.map(text => text_score(text, share)) else (0, 0)
-    own = plus(label, best_score(first.body, minimum, share))
+    own = plus(label, body_score(first.body, minimum, share, edit known))
     for rest in rests { scores.push((own.0 + rest.0, max(own.1, rest.1))) }
   }
 
@@ -105,6 +123,14 @@ test "narrow empty columns never cost a row or a cut word" (moves: List<Move>, s
   body = build(moves.first_items(9))
   width = narrowest(body, narrowing) + spare
   expect score_of(figure_block(none, body, narrowing, width)) == best_score(body, narrowing, width)
+}
+
+test "the widths are the best for nine switches inside each other" {
+  set_time_limit(120s)
+  body = build(List.filled(9, Move.select(:long, 6, 1)))
+  minimum = each(model_minimum, narrowing)
+  width = narrowest(body, minimum) + 9
+  expect score_of(figure_block(none, body, minimum, width)) == best_score(body, minimum, width)
 }
 
 type WordSize = Int where 1 <= it <= 25
