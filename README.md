@@ -144,22 +144,23 @@ Proved, for every chart and panel of a handout:
   its own branch or loop. A loop's body is beside its bar, and a decision's branches are in order
   below its question. [src/shape.stet](src/shape.stet) defines that arrangement.
 - A box's lines are its text, in order, less only the spaces at their ends. It has a row for each.
-- Each empty branch has a box of its own. No box but a loop's bar is narrower than the minimum.
-  With `--narrow-empty`, a box with ∅ or a case's label may be, but never below 5 characters, and 5
-  is an empty branch's minimum in the next rule.
-- If it fits the page at the minimum width, nothing moves out of it. Otherwise, no part that moved
-  could be put back beside what stayed, even with every column at the minimum width and all that's
-  nested in that part left out. A switch that's split keeps as many columns as there's room for.
+- Each empty branch has a box of its own.
+- No box but a loop's bar is narrower than the minimum width. With `--narrow-empty`, an empty
+  branch's minimum is 5 characters, and only a box with ∅ or a case's label may go down to that.
+- If it fits the page with every column at its minimum, nothing moves out of it.
+- No part that moved could be put back beside what stayed, even with every column at its minimum
+  and all that's nested in that part left out.
+- A switch that's split keeps as many cases as fit beside the column that refers to the rest.
 - Each reference has one panel, which holds the part that moved, and whose caption begins with that
   reference's name. No two panels have the same name, and no panel is made without a reference.
 - Each of its rows is given one place on a page, in order, within the page's rows. It's cut only if
   it's taller than a page.
 
-It's also proved that a file is removed only after it was seen to begin as this program's pages do,
-and that a page is saved only over such a file, or under a name that was seen to be free. Any plain
-file that can be read and begins that way counts as such a page, whatever its size. A save is refused
-for something in its way only after finding something that doesn't count. Another program could
-still change the folder in between.
+Proved, about saving. Here an old page is any plain file that begins as this program's pages do, even
+one that you've edited since.
+- Only an old page is ever replaced or removed, unless another program changes the folder during
+  the save.
+- A save says that something is in its way only if it found something that isn't an old page.
 
 Only tested:
 - Reading the pseudocode and the keywords. Generated programs check that each line lands in the
@@ -174,6 +175,9 @@ Only tested:
 - That `--narrow-empty` makes each empty column as narrow as it can be, leaves an empty loop its
   minimum, and changes nothing in a handout that has no empty branch.
 - Which part moves when several compete for room, and where a tall chart is cut.
+- That a `switch` with no `else` gets an empty branch for it, and that with `--narrow-empty` a switch
+  isn't split if all its columns fit.
 - That the options give the page's size and the minimum width.
-- That every new page is saved and every old one goes, and that a refused save changes nothing.
+- That every new page is saved, that old pages numbered past the last new one go, that a page which
+  you've renamed, say to lesson1.svg, stays, and that a refused save changes nothing.
 - That the command finishes without a crash, on damaged input and on very long, deep or wide input.
