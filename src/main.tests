@@ -527,6 +527,31 @@ test "--narrow-empty takes no value, and leaves the limits of --min-width alone"
   })
 }
 
+const hebrew_variables_page: Str = embed "expected/hebrew_variables.svg"
+
+test "Hebrew isn't turned round after a Latin variable" with scenarios {
+  with_tool(() => {
+    write_file(
+      "he.txt",
+      "if = אם ...\nelse = אחרת\nswitch = לפי ...\ncase = מקרה ...\nyes = כן\nno = לא\nother = אחר\n",
+    )
+    input = """
+      אם a גדול מ-b
+          a מקבל את b
+          print "שלום"
+      אחרת
+          a מקבל את הסכום של כל המספרים ברשימה הראשונה ושל כל המספרים ברשימה השנייה ועוד total
+      אם x > 0
+          name = "דני"
+      לפי a חלקי b
+          מקרה a או b
+              x = x + 1
+      """
+    expect run_command("--keywords he.txt", input: input)
+      == CommandResult { stdout: hebrew_variables_page }
+  })
+}
+
 test "any text is either drawn or refused" (text: Text) with scenarios {
   with_tool(() => {
     result = run_command("-o out", input: "if {text}\n  {text}")
