@@ -1,6 +1,6 @@
 // These tests read the lines and the texts back from the SVG, since that's what gets printed.
 import ./boxes { Cell, Rect }
-import ./chart { Statement }
+import ./chart { Branch, Decision, Repetition, Statement }
 import ./content { Content }
 import ./keywords { Keywords }
 import ./metrics { Minimum }
@@ -326,6 +326,75 @@ test "in a Hebrew handout, every text that begins in Hebrew is set from the righ
       }
     }
   }
+}
+
+// Pieces of a text. Their straight double quotes are paired, so a piece means the same anywhere.
+table Word      | text: Str       | has_letter: Bool | begins_from_right: Bool | turns_text: Bool {
+  variable      | "a"             | true             | false                   | false
+  long          | "the sum of it" | true             | false                   | false
+  aleph_number  | "\u{2135}"      | true             | false                   | false
+  sign          | "> 0"           | false            | false                   | false
+  arabic_digit  | "٣"             | false            | false                   | false
+  mark          | "1\u{200f}"     | false            | false                   | false
+  hebrew        | "גדול"          | true             | true                    | true
+  arabic        | "أكبر"          | true             | true                    | true
+  adlam         | "\u{1e900}"     | true             | false                   | true
+  joined        | "b-מ"           | true             | false                   | true
+  quoted        | `"שלום"`        | true             | true                    | false
+  quoted_later  | `"a مرحبا b"`   | true             | false                   | false
+  between_pairs | `"a"או"b"`      | true             | false                   | true
+  curly_quoted  | "“a שלום”"      | true             | false                   | true
+}
+
+// Returns each text on the pages, and whether it's set from the right.
+fn directions(printed: [Text]) -> List<(Text, Bool)> {
+  printed.flat_map(page => page.lines().filter_map(line => {
+    (element, text) = (try line.strip_suffix("</text>")).cut('>')
+    (Text(try text), element.contains(`direction="rtl"`))
+  }))
+}
+
+const small_page = Sheet { paper: :a4, is_landscape: false, font_size: 36 }
+const small_room = Room { page: small_page.characters(), minimum: Minimum { width: 5 } }
+
+test "all of a text is set from the right just if it begins so, or has such a letter outside quotes" (
+  first: Word,
+  others: List<Word>,
+  has_odd_quote: Bool,
+) {
+  words = [first] + others.first_items(12)
+  text = words.map(word => word.text).join(" ") + (if has_odd_quote { ` 5" ב` } else { "" })
+  expected = has_odd_quote
+    or words.any(word => word.turns_text)
+    or words.first_where(word => word.has_letter)?.begins_from_right == true
+
+  step = Statement.step(text)
+  cases = List.filled(2, Branch { label: text, body: [step] })
+  body: List<Statement> = [
+    :repetition(Repetition { text, position: :before, body: [step] }),
+    :repetition(Repetition { text, position: :after, body: [step] }),
+    :decision(Decision {
+      question: :condition(text),
+      branches: List.filled(2, Branch { body: [] }),
+    }),
+    :decision(Decision { question: :selector(text), branches: cases }),
+  ]
+
+  // The steps at the end bring the title into the next page's margin, where it may be cut short.
+  chart = Chart { title: text, body: body + List.filled(small_page.rows(), step) }
+  printed = render([chart], Labels { yes: "Y", no: "N" }, small_page, small_room)
+  for (line, is_from_right) in directions(printed) {
+    if line is "Y" | "N" or line.contains(" / ") { continue }
+    expect is_from_right == expected
+  }
+}
+
+test "a panel's caption goes by its title too, but a yes, a no or a reference by its first letter" {
+  chart = Chart { title: "f של x", body: samples.body_of("if x\n" + "elif x\n".repeat(4)) }
+  labels = Labels { yes: "Y כן", no: "לא N", part: "P חלק" }
+  found = directions(render([chart], labels, small_page, small_room))
+  expect found.has(("P חלק A (f של x)", true)) and found.has(("P חלק A", false))
+  expect found.has(("Y כן", false)) and found.has(("לא N", true))
 }
 
 // Empty loops stay empty.
