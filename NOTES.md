@@ -91,7 +91,8 @@
 - A word that's wider than its box is cut with no hyphen, which would look like a minus.
 - A single character that's wider than its box, such as a long conjunct in Devanagari, is printed
   smaller, to fit.
-- Right-to-left text is set from the right, but the chart itself isn't mirrored.
+- A panel's caption is set as a title is, and the note above a continued chart goes the way of its
+  whole title, even if it's cut short. A yes, a no and a reference go by their first letter alone.
 - Saving replaces this program's earlier pages in the folder, and removes those past the new last
   page. If anything else has the name of a new page, even a folder or a link, nothing is saved, and
   the exit code is 2. Past the last page, such a thing is left alone.

@@ -27,6 +27,16 @@ that has statements, and an empty loop doesn't change.
 - If all of a decision's branches are empty, they share its whole width.
 - A part that fits with its empty columns at 5 doesn't move to a panel, even if a label is then cut.
 
+## Right-to-left text
+
+A step, a question, a case's label, a loop's line or a title is set from the right if what's drawn of
+it has a right-to-left letter outside any pair of straight double quotes, as `a מקבל את b` does. So
+is one whose first letter, even in quotes, is Hebrew, Arabic, Syriac, Thaana or N'Ko. All its wrapped
+lines go the same way. Direction changes no box or line break, and the chart isn't mirrored.
+
+`x > 0` and `print "שלום"` stay left to right, whatever the keywords are. Other quotes hide nothing,
+so `print 'שלום'` is set from the right. A direction mark doesn't choose the side.
+
 ## Writing the pseudocode
 
     algorithm Count down
@@ -170,6 +180,7 @@ Only tested:
 - Turning boxes into SVG. Generated handouts are read back, to check that each line and each
   reference's name is printed in its own box and row, that every box is closed, and that a
   question's lines lead to its columns. Another test checks that no line runs through a text.
+- Which texts are set from the right.
 - Where a text breaks, and that its lines fit across their box.
 - That the widths are the best ones, against a model that tries every split.
 - That `--narrow-empty` makes each empty column as narrow as it can be, leaves an empty loop its

@@ -3,7 +3,9 @@ import ./boxes { Cell }
 import ./content { Fan }
 import ./figures { Figure, panel_name }
 import ./keywords { Labels }
-import ./marks { Label, Mark, Point, Tint, ascent, descent, reads_right_to_left, text_width }
+import ./marks {
+  Label, Mark, Point, Tint, ascent, begins_right_to_left, descent, reads_right_to_left, text_width,
+}
 import ./metrics { bar_width, padding }
 import ./pages { Slice }
 import ./wrap { Wrapped }
@@ -139,7 +141,7 @@ fn draw_reference(name: Str, view: View, edit marks: List<Mark>) {
     baseline: view.top + baseline,
     scale,
     is_bold: true,
-    is_right_to_left: reads_right_to_left(name),
+    is_right_to_left: begins_right_to_left(name),
   }))
 }
 
@@ -189,6 +191,6 @@ fn draw_question(words: Wrapped, fan: Fan, view: View, labels: Labels, edit mark
 fn answer(text: Str, width: F64, height: F64, bottom: F64) -> Label {
   free = 1.0 - answer_lift / height - 2.0 * inset / width
   scale = min(answer_scale, free / (text_width(text) / width + ascent / height))
-  is_right_to_left = reads_right_to_left(text)
+  is_right_to_left = begins_right_to_left(text)
   Label { text, left: 0.0, baseline: bottom - answer_lift, scale, is_right_to_left }
 }

@@ -37,7 +37,7 @@ fn continuation(figure: Figure, sheet: Sheet) -> Mark {
   whole = if figure.caption is some(caption) { "… {caption}" } else { "…" }
   scale = F64(note_size) / F64(sheet.font_size)
   text = unicode.truncate(whole, sheet.characters() * sheet.font_size / note_size)
-  is_right_to_left = reads_right_to_left(text)
+  is_right_to_left = reads_right_to_left(whole)
   left = if is_right_to_left { F64(sheet.characters()) - text_width(text) * scale } else { 0.0 }
   :label(Label { text, left, baseline: -note_above / sheet.row_height(), scale, is_right_to_left })
 }

@@ -1,6 +1,7 @@
 // One way to write a keyword, such as "if ... then". It may stand before the writer's own words,
 // after them, or both, so that it suits any word order.
 import unicode
+import ./quotes { unquoted }
 import ./seen { Seen, is_unseen }
 
 // `before` and `after` are folded. A pattern with no `after` has no gap, and is a whole line.
@@ -43,26 +44,13 @@ pub fn Folded.new(line: Str) -> Folded {
   Folded { seen, chars, offsets }
 }
 
-// Returns the places in `chars` that are outside any pair of straight double quotes. Quotes pair up
-// from the left, so an odd one at the end hides nothing.
-fn Folded.unquoted(self) -> List<Size> {
-  last_quote = @chars.find_last_where(c => c == '"')
-  var places = List<Size>(), is_quoted = false
-  for at, c in @chars {
-    if not is_quoted { places.push(at) }
-    if c == '"' { is_quoted = not is_quoted and last_quote != at }
-  }
-
-  places
-}
-
 fn is_colon(c: Char) -> Bool { c is ':' | '：' }
 
 // Returns the start of the line up to each colon that's outside quotes, and isn't the final one.
 pub fn Folded.parts_before_colons(self) -> List<[Char]> {
   if not @chars.any(is_colon) { return [] }
   var parts = List<[Char]>()
-  for at in @unquoted() {
+  for at in unquoted(@chars) {
     if at > 0 and is_colon(@chars[at]) {
       parts.push(if @chars[at - 1] == ' ' { @chars[..at - 1] } else { @chars[..at] })
     }
@@ -79,7 +67,7 @@ pub fn Folded.label(self) -> Text? {
 
 // Returns true if a colon outside quotes is followed by a space and more text.
 pub fn Folded.goes_on_after_colon(self) -> Bool {
-  @unquoted().any(at => is_colon(@chars[at]) and @has_space_after(at))
+  unquoted(@chars).any(at => is_colon(@chars[at]) and @has_space_after(at))
 }
 
 // This looks in `seen`, since a space before the final colon isn't in `chars`.
@@ -163,7 +151,7 @@ pub fn Pattern.ends_early_in(self, line: Folded) -> Bool {
   // part shows that its last isn't a piece of some other word.
   has_spaces = @before.has(' ') or after.has(' ')
   if not has_spaces and @before.is_empty() { return false }
-  line.unquoted().any(at => {
+  unquoted(line.chars).any(at => {
     end = at + after.size
     next = line.chars.get(end) else return false
     at >= start
