@@ -552,6 +552,16 @@ test "Hebrew isn't turned round after a Latin variable" with scenarios {
   })
 }
 
+test "a then and an else with their steps aren't both drawn in the yes column" with scenarios {
+  with_tool(() => {
+    write_file(
+      "in.txt",
+      "IF mark >= 50\n    THEN OUTPUT \"pass\"\n    ELSE OUTPUT \"fail\"\nENDIF\n",
+    )
+    expect run_command("in.txt") == run_on("in.txt:2", "branch")
+  })
+}
+
 test "any text is either drawn or refused" (text: Text) with scenarios {
   with_tool(() => {
     result = run_command("-o out", input: "if {text}\n  {text}")
