@@ -1145,6 +1145,60 @@ test "a then on its own line hides no step on the line of its if" {
   expect read_as("if odds of 2: 1{then}\n  a") == "odds of 2: 1?[a|]"
 }
 
+// What may follow a then at the start of a line.
+table Sequel  | text: Str    | is_set_apart: Bool {
+  spaced      | " b"         | true
+  comma       | ", b"        | true
+  colon       | ":b"         | true
+  wide_colon  | "：b"        | true
+  bracketed   | "(b)"        | true
+  quoted      | `"b"`        | true
+  marked      | "\u{200e} b" | true
+  longer_word | "ce b"       | false
+  name        | "_b = 1"     | false
+}
+
+test "in any language, a then that goes on is refused just straight after an if that lacks one" (
+  sequel: Sequel,
+  is_indented: Bool,
+  is_else_if: Bool,
+) {
+  for (_, file) in keyword_files {
+    keywords = keywords_in(file)
+    then = forms_in(file, "then").first() else continue
+    indent = if is_indented { " " } else { "" }
+    line = unicode.upper(then) + sequel.text
+    for form in forms_in(file, if is_else_if { "else if" } else { "if" }) {
+      above = decision_in(file) + form.replace("...", "y") + "\n"
+      is_refused = sequel.is_set_apart and form.ends_with("...")
+      as_step = read_with("{above}{indent}\\{line}", keywords)
+      expect as_step.contains(line)
+      expect outcome(above + indent + line, keywords)
+        == if is_refused { refused(4) } else { as_step }
+      if is_refused {
+        expect outcome("{above}# c\n{indent}{line}\n  c", keywords) == refused(5)
+      }
+
+      for between in ["{above} c\n", "{above}{then}\n", "{above}{line_in(file, "else")}\n"] {
+        expect read_with(between + indent + line, keywords)
+          == read_with("{between}{indent}\\{line}", keywords)
+      }
+    }
+  }
+}
+
+test "a then that goes on is refused whatever else its line could be" {
+  (file, text) = each(
+    ("if = 如果...\nthen = 那么", "如果下雨\n那么带伞"),
+    ("if = もし...\nthen = ならば\nfor = ...回繰り返す", "もし雨\n ならば3回繰り返す\n  a"),
+    ("if = eğer ...\nthen = o zaman\nwhile = ... iken", "eğer x\no zaman y iken\n a"),
+  )
+  expect outcome(text, keywords_in(file)) == refused(2)
+  expect outcome("si x\n a\nsi no llueve\nentonces b", Keywords.of(:es)) == refused(4)
+  expect read_with("if x\nthen do\n a", keywords_in("then = then | then do")) == "x?[a|]"
+  expect read_as("while x\n if y\nthen stir") == "while x(y?[|]);then stir"
+}
+
 test "a then on its own line shows that a Spanish line is an if" {
   expect read_as("si x\n a\nsi no llueve\nentonces\n b", :es) == "x?[a|];no llueve?[b|]"
 }
