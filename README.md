@@ -136,7 +136,10 @@ branch or a loop, and inside one. With nothing below it, it's a step.
 **`then`** may have its own line, straight after an `if` or an `else if` that lacks one, and level
 with it or indented. The yes branch is what's indented below the `then`. The `else` or `else if` may
 be level with either line, and any other line that's level with an indented `then` is refused.
-Elsewhere, a `then` on its own line is a step.
+A `then` in that place with more text after it, such as `THEN OUTPUT "pass"`, is refused. It ends at a
+space, a comma, a colon, `(` or `"`, and needs none of those if it ends with a Chinese or Japanese
+character. So `thence go home` is a step. Elsewhere, `then` and `then stir` are steps too, as they
+are after `if it boils then`.
 
 **Cases** and their else may be level with their switch, which then ends at the first level line
 that's neither. Among cases that are indented below a switch, a line with no keyword that ends with a

@@ -193,6 +193,11 @@ pub fn Keywords.goes_on_after_then(self, line: Folded) -> Bool {
     and not @ends_with_then(line)
 }
 
+// Returns true if the line begins with a "then" and goes on.
+pub fn Keywords.begins_with_then(self, line: Folded) -> Bool {
+  @rules.any(rule => rule.role == :then and rule.pattern.leads_to_step_in(line.chars))
+}
+
 // Returns true if the line is a "next" and then one of the names in a loop's `words`.
 pub fn Keywords.is_next_with_name(self, line: Folded, words: Str) -> Bool {
   @rules.any(rule => rule.role == :next and rule.pattern.precedes_name_in(words, line))

@@ -34,6 +34,7 @@ data Line {
   words: Text,
   named: List<Block> = [],
   is_escaped: Bool = false,
+  begins_with_then: Bool = false,
   begins_with_else: Bool = false,
   step_owner: Owner? = none,
 }
@@ -55,6 +56,7 @@ fn classify(line: source.Line, keywords: Keywords) -> Line {
     text,
     words: found?.words else "",
     named: found?.named else [],
+    begins_with_then: keywords.begins_with_then(folded),
     begins_with_else: begins_with_else(folded, found?.role, keywords),
     step_owner: step_owner(folded, found?.role, keywords),
   }
@@ -295,12 +297,12 @@ fn Parser.expect_no_body(
   fail Mistake { line: line.number, message: "lines are indented below this one, but {reason}" }
 }
 
-// Returns the line after the one at `at`, if it's a "then" that completes an if or an else if
-// there.
+// Returns the line after the one at `at`, if it begins with a "then" that completes an if or an
+// else if there.
 fn Parser.then_after(self, at: Size) -> Line? {
   then = try @lines.get(at + 1)
   line = @lines[at]
-  is_its_own = then.role == :then
+  is_its_own = (then.role == :then or then.begins_with_then)
     and line.role is some(:decision | :next_decision)
     and then.indent.starts_with(line.indent)
     and not @keywords.ends_with_then(Folded(line.text))
@@ -313,7 +315,11 @@ fn Parser.decision(edit self, line: Line, depth: Int, first: Str) -> Statement {
 
   expect_no_run_on(line)
   then = @then_after(@next - 1)
-  if then is not none { @next += 1 }
+  if then is some(own) {
+    if own.role != :then { fail run_on(own.number, :branch) }
+    @next += 1
+  }
+
   opener = then else line
   yes = @body(opener, depth)
   if then is not none and yes.is_empty() { expect_no_step_after_colon(line) }

@@ -1132,7 +1132,7 @@ test "any other line that's level with an indented then is refused" {
 test "any other then is a step" {
   expect read_as("if x then\n then\n a\nif y then\nthen") == "x?[then;a|];y?[|];then"
   expect read_as("if x\n a\n then\nelse\n then\nwhile y\nthen") == "x?[a;then|then];while y();then"
-  expect read_as("if x\n \\then\nif y\n then a") == "x?[then|];y?[then a|]"
+  expect read_as("if x\n \\then\nif y then\n then a") == "x?[then|];y?[then a|]"
   expect read_as("while x\n if y\nthen") == "while x(y?[|]);then"
   expect read_as("if x\nthen\n then") == "x?[then|]"
   expect read_as("if x then\nthen\n a") fails Mistake { line: 2, .. }
@@ -1179,7 +1179,8 @@ test "in any language, a then that goes on is refused just straight after an if 
         expect outcome("{above}# c\n{indent}{line}\n  c", keywords) == refused(5)
       }
 
-      for between in ["{above} c\n", "{above}{then}\n", "{above}{line_in(file, "else")}\n"] {
+      lone_then = if form.ends_with("...") { then } else { " {then}" }
+      for between in ["{above} c\n", "{above}{lone_then}\n", "{above}{line_in(file, "else")}\n"] {
         expect read_with(between + indent + line, keywords)
           == read_with("{between}{indent}\\{line}", keywords)
       }

@@ -129,10 +129,29 @@ pub fn Pattern.words_in(self, line: Folded) -> Text? {
 
 fn is_pause(c: Char) -> Bool { is_colon(c) or c is ',' | '，' | '、' }
 fn ends_keyword(c: Char) -> Bool { c == ' ' or is_pause(c) }
+fn ends_then(c: Char) -> Bool { ends_keyword(c) or c is '(' | '"' }
+
+// The kana's signs for a long vowel and for voicing belong to no one script.
+fn is_chinese_or_japanese(c: Char) -> Bool {
+  unicode.script(c) is :han | :hiragana | :katakana | :bopomofo or c is 'ー' | 'ｰ' | 'ﾞ' | 'ﾟ'
+}
+
+// Returns the character after the keyword, if the line begins with it and goes on.
+fn Pattern.next_in(self, chars: [Char]) -> Char? { chars.get(try @start_in(chars)) }
+
+// Returns true if the line goes on after a keyword that needs no space, as "ならば傘を持つ" does.
+pub fn Pattern.is_joined_in(self, chars: [Char]) -> Bool {
+  @next_in(chars) is not none and @before.last() is some(last) and is_chinese_or_japanese(last)
+}
+
+// Returns true if the line goes on after this keyword, which is a "then", as "then print x" does.
+pub fn Pattern.leads_to_step_in(self, chars: [Char]) -> Bool {
+  @is_joined_in(chars) or (@next_in(chars) is some(next) and ends_then(next))
+}
 
 // Returns true if the line begins with the keyword, and then a comma or a colon.
 pub fn Pattern.is_set_off_in(self, chars: [Char]) -> Bool {
-  @start_in(chars) is some(end) and chars.get(end) is some(next) and is_pause(next)
+  @next_in(chars) is some(next) and is_pause(next)
 }
 
 // Returns true if the line matches, and ends with a part of the keyword, as "if x then" does.
@@ -156,7 +175,7 @@ pub fn Pattern.ends_early_in(self, line: Folded) -> Bool {
     next = line.chars.get(end) else return false
     at >= start
       and ending_in(line.chars[at..end], after) is not none
-      and (not has_spaces or ends_keyword(next) or next is '(' | '"')
+      and (not has_spaces or ends_then(next))
   })
 }
 
