@@ -562,6 +562,47 @@ test "a then and an else with their steps aren't both drawn in the yes column" w
   })
 }
 
+test "a loop whose test isn't understood isn't drawn as endless" with scenarios {
+  (language, input) = each(
+    ("en", "DO\n    read n\nLOOP UNTIL n = 0\n"),
+    ("en", "repeat\n    read n\nrepeat until x\n"),
+    ("fr", "répéter\n    avancer\njusqu'au mur\n"),
+  )
+  with_tool(() => {
+    result = run_command("--language {language}", input: input)
+    expect result.exit_code == 1 and result.stdout == ""
+    expect result.stderr.starts_with("structogram: -:1: this loop has no test")
+  })
+}
+
+const harmless_lookalikes_page: Str = embed "expected/harmless_lookalikes.svg"
+
+test "endless loops are drawn, and so are steps that begin with then or else" with scenarios {
+  with_tool(() => {
+    input = """
+      if it boils then
+          then stir
+      if it is thick
+          \\then add milk
+      elsewhere, lay the table
+      repeat
+          taste it
+      end
+      repeat forever
+          wait
+      if hungry
+          do
+              eat
+      wash up
+      repeat
+          rest
+      procedure Tidy
+          sweep
+      """
+    expect run_command("", input: input) == CommandResult { stdout: harmless_lookalikes_page }
+  })
+}
+
 test "any text is either drawn or refused" (text: Text) with scenarios {
   with_tool(() => {
     result = run_command("-o out", input: "if {text}\n  {text}")
