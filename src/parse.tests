@@ -213,11 +213,24 @@ fn Listing.is_closer(self, at: Int) -> Bool {
   }
 }
 
+// The line after this one and all that's indented below it, if they're level.
+fn Listing.after(self, at: Int) -> Int? {
+  next = at + 1 + try @lines[at + 1..].find_where(line => line.0 <= @indent(at))
+  if @indent(next) == @indent(at) { next } else { none }
+}
+
 // The line that a repeat is tested by.
 fn Listing.foot(self, at: Int) -> Int? {
-  next = at + 1 + try @lines[at + 1..].find_where(line => line.0 <= @indent(at))
+  next = try @after(at)
   is_test = @form(next) == :until or (@form(next) == :while_do and not @has_body(next))
-  if is_test and @indent(next) == @indent(at) { next } else { none }
+  if is_test { next } else { none }
+}
+
+// A repeat with no test and no closer, which isn't last in its block or its chart.
+fn Listing.lacks_test(self, at: Int) -> Bool {
+  if @form(at) != :repeat or @foot(at) is not none { return false }
+  next = @after(at) else return false
+  not @is_closer(next) and not (@form(next) == :heading and @parent(next) is none)
 }
 
 // The branches and loops that a line is in, from the outside in.
@@ -293,8 +306,13 @@ fn expect_lines_in_their_places(drawn: [(Indent, Form)]) {
     // A line that's refused is tried again further out, and then left out.
     for indent in reverse 0..=line.0 {
       longer = Listing { lines: listing.lines + [(indent, line.1)] }
-      charts = parse(longer.text(), keywords) catch _ { continue }
+      charts = parse(longer.text(), keywords) catch e {
+        if e.message.contains("no test") { expect longer.lacks_test(e.line - 1) }
+        continue
+      }
+
       listing = longer
+      for at in 0..listing.lines.size { expect not listing.lacks_test(at) }
       expect listing.places() == charts.flat_map(chart => {
         name = last_word(chart.title else "")
         own: List<Text> = if chart.title is none { [] } else { ["{name} in {name}"] }
@@ -319,6 +337,7 @@ test "each line is in its place in a program of a few forms, too" (drawn: [(Inde
     [:step, :decision, :switch, :choice, :label, :other, :end, :end_case],
     [:step, :while_do, :for_each, :repeat, :until, :next, :end, :end_loop],
     [:step, :decision, :heading, :begin, :end, :end_chart],
+    [:step, :repeat, :heading, :begin, :end, :end_chart],
   ]
   for forms in families {
     expect_lines_in_their_places(drawn.map(((indent, pick)) => (indent, forms[pick % forms.size])))
@@ -947,6 +966,44 @@ test "in any language, a named closer closes just its own kind of block, and an 
       }
     }
   }
+}
+
+fn no_test(line: Int) -> Text {
+  "line {line}: this loop has no test; after its steps, write one with the keyword for until, or close it with the keyword for end if it's endless (if this is a plain step, begin it with \\)"
+}
+
+test "in any language, a repeat with no test needs a closer just if a statement follows it" {
+  (_, file) = keyword_files[each(0..keyword_files.size)]
+  keywords = keywords_in(file)
+  end = forms_in(file, "end").first() else "end"
+  begin = forms_in(file, "begin").first() else "begin"
+  statements: List<Text> = ["b", "\\{end}", "next", "{begin}\n b", line_in(file, "while") + "\n b"]
+    + ["if", "switch", "repeat"].map(key => line_in(file, key))
+    + forms_in(file, "for")
+  for repeat in forms_in(file, "repeat") {
+    (top, endless) = ("z\n{repeat}\n a\n", "z;{repeat}(a)")
+    expect outcome(top, keywords) == endless
+    expect outcome("{repeat}\nb", keywords) == no_test(1)
+    for statement in statements {
+      expect outcome(top + statement, keywords) == no_test(2)
+      expect outcome("{top}{end}\n{statement}", keywords)
+        == "{endless};{read_with(statement, keywords)}"
+    }
+  }
+}
+
+test "a repeat with no test is endless if it's last in its block or its chart" {
+  expect read_as("if x\n do\n  a\nelse\n do\nb") == "x?[do(a)|do()];b"
+  expect read_as("function f\ndo\n a\nend function\nb") == "<function f>do(a) & b"
+  expect read_as(" do\n  a\n function f") == "do(a) & <function f>"
+  expect read_as("function f\n do\n  a\nbegin\n b") == "<function f>do(a);b"
+  expect read_as("repeat forever\n a\nb") == "repeat forever(a);b"
+  expect outcome("while x\n do\n function keys are off", Keywords.of(:en)) == no_test(2)
+}
+
+test "a line that's no statement is reported itself, even after a repeat with no test" {
+  line = each("else", "else if x", "case 1", "end if", "end function", " b")
+  expect read_as("do\n  a\n{line}") fails Mistake { line: 3, .. }
 }
 
 test "a named closer anywhere else closes nothing" {
