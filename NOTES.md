@@ -52,6 +52,8 @@
   isn't drawn, and nor is a `repeat` that has a test at its foot.
 - An `else if` is a decision inside the no column.
 - An `if` with no `else`, and a `switch` with none, get an empty column for it, marked with ∅.
+- A `begin` with lines below it counts as a statement after a `repeat` that has no test, if it's level
+  with that loop. So does a heading that isn't at the margin.
 - A `switch` line with nothing indented below it, and no level case straight after it, is a step, as
   in "switch on the light". So is a heading that isn't at the margin. A loop with nothing below it is
   an empty loop.

@@ -55,6 +55,7 @@ take no room, such as direction marks, don't change what a line means.
 | `switch …`, and indented below it each `case …`, then `else` | a column for each case |
 | `while …`, `for …`, `repeat … times` | a loop with its test on top |
 | `repeat`, its body, then `until …` or `while …` | a loop with its test at the foot |
+| `repeat forever`, or `repeat`, its body, then `end` | an endless loop |
 | `algorithm …`, `procedure …`, `function …` | a new chart with that title |
 | a line that begins with `#` or `//` | a comment, which isn't drawn |
 | any other line, or one that begins with `\` | a step |
@@ -62,8 +63,9 @@ take no room, such as direction marks, don't change what a line means.
 The steps of a branch or a loop go on their own lines, indented below it. So these are refused:
 - `if x then print x`, whatever is below it. No `then` counts in a line that ends with one, so
   `if now and then it rains then` is fine.
-- `case 1: print x` and `while n > 0: n = n - 1`, if nothing is indented below them. Such a colon
-  marks a step only if a space and more text follow it, so `case 10:30` is fine.
+- `case 1: print x` and `while n > 0: n = n - 1`, if nothing is indented below them, and that `while`
+  isn't at a loop's foot. Such a colon marks a step only if a space and more text follow it, so
+  `case 10:30` is fine.
 - `repeat 3 times: print x` and `repeat forever:blink`, where a colon and more text follow the keyword
   that ends a test. `do: homework` is a step, and so is any line that begins with `\`.
 - `else print x`, `default: print x` and the Spanish `si no escribir x`, after a decision or a case.
@@ -74,6 +76,15 @@ there too, unless it has steps below it. `si no llueve entonces` is always a dec
 A `then` or a colon between a pair of straight double quotes doesn't count, as in `case "a: b"`. With
 no `then` or colon to mark it, a step on the same line can't be told from the test, and is drawn as
 part of it. `repeat 3 times print x` is one plain step.
+
+A bare `repeat` or `do` takes as its test a level `until …`, or a level `while …` with nothing indented
+below it. That's so even with a colon, so `while key is: q` at a loop's foot is its test, and isn't
+refused. No other test is guessed at. If any other statement comes next, level with the loop and with
+no closer between, the loop's first line is refused for having no test. So `LOOP UNTIL n = 0`,
+`repeat until x` and the French `jusqu'au mur` need rewriting as an `until …`. A loop with no test is
+endless if it has a closer, or is last in its block or chart. That includes one whose test was
+indented with its steps, where words that aren't keywords are just a step. `repeat forever` needs no
+closer.
 
 `--language` chooses English (`en`), German (`de`), Spanish (`es`) or French (`fr`) keywords, which
 are listed in [keywords/](keywords). For another language, translate a copy of
@@ -114,8 +125,9 @@ Those entries are optional, and their forms have no `...`. There are also `elsei
 `subproceso …`, and the French `tantque …` and `sinonsi …`. A line that begins with `\` is always a
 step, and one-line branches are still refused.
 
-**Closers** are optional, and aren't drawn. One stands level with its block's first line, straight
-after the whole block. An `if` with all its `else if`s takes one.
+**Closers** aren't drawn, and are optional, except between a `repeat` with no test and a statement
+after it. One stands level with its block's first line, straight after the whole block. An `if` with
+all its `else if`s takes one.
 - A named closer is `end` and the words that begin an if, a switch, a loop or a heading, with or
   without spaces: `end if`, `ENDWHILE`, `FinSegun`, `FinTantQue`. It closes only that kind, though any
   loop's closer fits any loop, even after a test at its foot. `end case` closes a switch too.

@@ -429,7 +429,8 @@ fn Parser.selection(edit self, line: Line, depth: Int) -> Statement {
   :decision(Decision { question: :selector(line.words), branches })
 }
 
-// The test is an "until", or a "while" with no body of its own. Without one, the loop is endless.
+// The test is an "until", or a "while" with no body of its own. Without one, the loop is endless,
+// unless a statement follows it, since that may be a test in words that aren't keywords.
 fn Parser.repeat(edit self, line: Line, depth: Int) -> Statement {
   claim if succeeds { is_whole_statement(result) }
 
@@ -441,9 +442,26 @@ fn Parser.repeat(edit self, line: Line, depth: Int) -> Statement {
       @expect_no_body(next)
       return repetition(next, :after, body)
     }
+
+    if @continues_block(next) {
+      fail misread(
+        line.number,
+        "this loop has no test; after its steps, write one with the keyword for until, or close it with the keyword for end if it's endless",
+      )
+    }
   }
 
   repetition(line, :before, body)
+}
+
+// Returns true if a line that's level with a loop, and straight after it, brings another statement.
+// A closer or a branch that's out of place there has a message of its own.
+fn Parser.continues_block(self, line: Line) -> Bool {
+  match line.role {
+    some(:end | :next_decision | :otherwise | :choice) => false
+    some(:heading) => line.indent != @lines[0].indent
+    else => true
+  }
 }
 
 fn repetition(line: Line, position: chart.TestPosition, take body: List<Statement>) -> Statement {

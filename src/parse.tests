@@ -31,7 +31,7 @@ test "branches and loops may be empty" {
 test "a repeat is tested at its end, or not at all" {
   expect read_as("repeat\n  a\nuntil x") == "(a)until x"
   expect read_as("do\n  a\nwhile x\nb") == "(a)while x;b"
-  expect read_as("repeat\n  a\nwhile x\n  b") == "repeat(a);while x(b)"
+  expect outcome("repeat\n  a\nwhile x\n  b", Keywords.of(:en)) == no_test(1)
 }
 
 test "a switch always has a branch for the other cases" {
@@ -529,8 +529,8 @@ table Place     | key: Str  | above: Str      | body: Str    | has_steps_below: 
   else_if       | "else if" | "if a\n  a\n"   | "  b\n"      | true
   choice        | "case"    | "switch a\n "   | "  b\n"      | true
   while_on_top  | "while"   | ""              | "  b\n"      | true
-  inner_while   | "while"   | "repeat\n "     | "  b\n"      | true
-  counted_loop  | "for"     | "repeat\n  a\n" | "  b\n"      | true
+  inner_while   | "while"   | "if a\n do\n  " | "   b\n"     | true
+  counted_loop  | "for"     | "do\n a\nend\n" | "  b\n"      | true
   while_at_foot | "while"   | "repeat\n  a\n" | "  b\n"      | false
   until         | "until"   | "repeat\n  a\n" | ""           | false
   switch        | "switch"  | ""              | "  case 1\n" | false
@@ -596,6 +596,8 @@ test "in any language, a line is refused just if its steps follow a colon, with 
     if place.has_steps_below and has_step and not has_body {
       expect (read_with(text, keywords) catch e { "line {e.line}" })
         == "line {place.above.count("\n") + 1}"
+    } else if place == :while_at_foot and has_body {
+      expect outcome(text, keywords) == no_test(1)
     } else {
       // It's read just as it would be with one plain word.
       plain = read_with(place.above + form.replace("...", "@") + below + "c", keywords)
@@ -904,7 +906,7 @@ test "in any language, an else with a step is refused alike after an if and in a
 test "the textbooks' spellings of an else if, a loop, an else and a heading are read" {
   expect read_as("if x\n a\nelseif y then\n b\nELSIF z\n c") == "x?[a|y?[b|z?[c|]]]"
   expect read_as("do while x\n a\ndo until y\n b") == "do while x(a);do until y(b)"
-  expect read_as("do\n a\ndo while x") == "do(a);do while x()"
+  expect outcome("do\n a\ndo while x", Keywords.of(:en)) == no_test(1)
   expect read_as("switch n\n case 1\n Case Else\n  a") == "n![1:|otherwise:a]"
   expect read_as("Funcion f\n a\nSubProceso g\n b", :es) == "<Funcion f>a & <SubProceso g>b"
   expect read_as("TantQue x\n Si y\n SinonSi z Alors\n  a", :fr) == "TantQue x(y?[|z?[a|]])"
@@ -952,7 +954,9 @@ test "in any language, a named closer closes just its own kind of block, and an 
   keywords = keywords_in(file)
   end = forms_in(file, "end").first() else "end"
   for (kind, block) in blocks_in(file) {
-    plain = read_with(block + "z", keywords)
+    plain = read_with(block, keywords) + (if kind == "heading" { " & z" } else { ";z" })
+    is_endless = block == line_in(file, "repeat") + "\n a\n"
+    expect outcome(block + "z", keywords) == if is_endless { no_test(1) } else { plain }
     expect read_with("{block}{end}\nz", keywords) == plain
     for role in Role.all {
       named = named_by(role.key) else continue
