@@ -603,6 +603,25 @@ test "endless loops are drawn, and so are steps that begin with then or else" wi
   })
 }
 
+const japanese_keywords = """
+  if = もし...ならば
+  else if = そうでなくもし...ならば
+  else = そうでなければ
+  switch = ...によって分ける
+  case = ...の場合
+  yes = はい
+  no = いいえ
+  other = その他
+  """
+
+test "a Japanese else with its step isn't drawn after the decision" with scenarios {
+  with_tool(() => {
+    write_file("ja.txt", japanese_keywords)
+    write_file("in.txt", "もし雨ならば\n    傘を持つ\nそうでなければ帽子をかぶる\n")
+    expect run_command("--keywords ja.txt in.txt") == run_on("in.txt:3", "branch")
+  })
+}
+
 test "any text is either drawn or refused" (text: Text) with scenarios {
   with_tool(() => {
     result = run_command("-o out", input: "if {text}\n  {text}")
