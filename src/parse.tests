@@ -903,6 +903,65 @@ test "in any language, an else with a step is refused alike after an if and in a
   }
 }
 
+// Japanese keywords, but for the else.
+fn with_else(form: Str) -> Keywords {
+  var keywords = keywords_in(japanese)
+  keywords.load("else = {form}\nelse if = {form}もし...ならば")
+  keywords
+}
+
+// What leads up to a line, with @ for the else.
+table Lead     | text: Str                         | takes_else: Bool {
+  nothing      | ""                                | false
+  empty_yes    | "もしxならば\n"                   | true
+  yes          | "もしxならば\n a\n"               | true
+  else_if      | "もしxならば\n@もしyならば\n a\n" | true
+  inner_if     | "3回繰り返す\n もしxならば\n "    | true
+  inner_case   | "xによって分ける\n 1の場合\n "    | true
+  level_case   | "xによって分ける\n1の場合\n a\n"  | true
+  in_yes       | "もしxならば\n "                  | false
+  after_step   | "もしxならば\na\n"                | false
+  after_else   | "もしxならば\n@\n"                | false
+  after_closer | "もしxならば\nend\n"              | false
+  first_case   | "xによって分ける\n "              | false
+  after_cases  | "xによって分ける\n1の場合\n@\n"   | false
+}
+
+test "a line that goes on from a Chinese or Japanese else is refused just where an else could be" {
+  (form, needs_space) = each(
+    ("そうでなければ", false),
+    ("否则", false),
+    ("エルス", false),
+    ("アザー", false),
+    ("아니면", true),
+    ("else", true),
+    ("他else", true),
+  )
+  keywords = with_else(form)
+  roles = ["if", "switch", "case", "while", "for", "repeat", "until", "heading"]
+  for rest in roles.map(key => "b" + line_in(japanese, key)) + ["b", "b:", "\u{200b}b"] {
+    for lead in Lead.all {
+      above = lead.text.replace("@", form)
+      for below in ["", "\n   c"] {
+        // Otherwise the line is read as it would be if it began with any other word.
+        expected = if lead.takes_else and not needs_space {
+          refused(above.count("\n") + 1)
+        } else {
+          outcome(above + "語" + rest + below, keywords).replace("語", form)
+        }
+
+        expect outcome(above + form + rest + below, keywords) == expected
+      }
+    }
+  }
+}
+
+test "an else if, a longer else or a step with a backslash may begin with a Japanese else" {
+  expect read_with("もしxならば\n否则もしyならば\n a", with_else("否则")) == "x?[|y?[a|]]"
+  expect read_with("if x\n否则的话\n a", keywords_in("else = 否则 | 否则的话")) == "x?[|a]"
+  expect read_with("もしxならば\n\\否则b", with_else("否则")) == "x?[|];否则b"
+}
+
 test "the textbooks' spellings of an else if, a loop, an else and a heading are read" {
   expect read_as("if x\n a\nelseif y then\n b\nELSIF z\n c") == "x?[a|y?[b|z?[c|]]]"
   expect read_as("do while x\n a\ndo until y\n b") == "do while x(a);do until y(b)"
