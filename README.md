@@ -69,6 +69,10 @@ The steps of a branch or a loop go on their own lines, indented below it. So the
 - `repeat 3 times: print x` and `repeat forever:blink`, where a colon and more text follow the keyword
   that ends a test. `do: homework` is a step, and so is any line that begins with `\`.
 - `else print x`, `default: print x` and the Spanish `si no escribir x`, after a decision or a case.
+- `そうでなければ帽子をかぶる`, wherever an else could stand, and whatever is below it. An else keyword that
+  ends with a Chinese or Japanese character needs no space after it, so any line there that begins
+  with one and goes on is refused, unless it's an `else if`. Other keywords, even Korean ones, do
+  need a space, a comma or a colon, so `elsewhere` is a step.
 
 That Spanish line can't be told from a new decision with an empty branch, so `si no llueve` is refused
 there too, unless it has steps below it. `si no llueve entonces` is always a decision.

@@ -181,6 +181,11 @@ pub fn Keywords.runs_on(self, role: Role, line: Folded) -> Bool {
   @rules.any(rule => rule.role == role and rule.pattern.ends_early_in(line))
 }
 
+// Returns true if the line goes on after an else that needs no space.
+pub fn Keywords.has_joined_else(self, line: Folded) -> Bool {
+  @rules.any(rule => rule.role == :otherwise and rule.pattern.is_joined_in(line.chars))
+}
+
 fn Rule.is_an_if(self) -> Bool { @role is :decision | :next_decision }
 
 pub fn Keywords.ends_with_then(self, line: Folded) -> Bool {

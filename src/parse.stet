@@ -36,6 +36,7 @@ data Line {
   is_escaped: Bool = false,
   begins_with_then: Bool = false,
   begins_with_else: Bool = false,
+  has_joined_else: Bool = false,
   step_owner: Owner? = none,
 }
 
@@ -58,6 +59,7 @@ fn classify(line: source.Line, keywords: Keywords) -> Line {
     named: found?.named else [],
     begins_with_then: keywords.begins_with_then(folded),
     begins_with_else: begins_with_else(folded, found?.role, keywords),
+    has_joined_else: keywords.has_joined_else(folded),
     step_owner: step_owner(folded, found?.role, keywords),
   }
 }
@@ -337,6 +339,7 @@ fn Parser.decision(edit self, line: Line, depth: Int, first: Str) -> Statement {
   } else if @eat(level, :otherwise) is some(otherwise) {
     @body(otherwise, depth)
   } else {
+    @expect_no_joined_else(level)
     @expect_no_step_after_else(level)
     []
   }
@@ -360,6 +363,15 @@ fn Parser.expect_no_step_after_else(self, indent: Str) {
   opens_branch = line.role is not none
     and (@inner_indent(@next + 1, indent) is not none or @then_after(@next) is not none)
   if line.begins_with_else and not opens_branch { fail run_on(line.number, :branch) }
+}
+
+// The same, for a line such as "そうでなければ3回繰り返す", whatever its end makes it and whatever
+// is below.
+fn Parser.expect_no_joined_else(self, indent: Str) {
+  line = @peek(indent) else return
+  if line.has_joined_else and line.role is not some(:otherwise | :next_decision) {
+    fail run_on(line.number, :branch)
+  }
 }
 
 // Takes the next line, if it's a case with this indentation.
@@ -403,6 +415,7 @@ fn Parser.selection(edit self, line: Line, depth: Int) -> Statement {
   var branches = List<Branch>()
   while @eat_case(indent, allows_labels: not is_level) is some(choice) {
     branches.push(Branch { label: choice.words, body: @body(choice, depth) })
+    @expect_no_joined_else(indent)
   }
 
   if branches.is_empty() {
