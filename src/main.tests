@@ -622,6 +622,34 @@ test "a Japanese else with its step isn't drawn after the decision" with scenari
   })
 }
 
+const case_otherwise_page: Str = embed "expected/case_otherwise.svg"
+const japanese_other_case_page: Str = embed "expected/japanese_other_case.svg"
+const spanish_other_case_page: Str = embed "expected/spanish_other_case.svg"
+
+test "a switch gets only one column for its other cases" with scenarios {
+  (options, input, page) = each(
+    (
+      "",
+      "SWITCH answer\n    CASE \"otherwise\"\n        ask again\n    CASE OTHERWISE:\n        stop\nEND SWITCH\n",
+      case_otherwise_page,
+    ),
+    (
+      "--keywords ja.txt",
+      "天気によって分ける\n雨の場合\n    傘を持つ\nその他の場合\n    帽子をかぶる\n出かける\n",
+      japanese_other_case_page,
+    ),
+    (
+      "--language es",
+      "según n\n    caso 1\n        escribir \"uno\"\n    caso contrario\n        escribir \"muchos\"\n",
+      spanish_other_case_page,
+    ),
+  )
+  with_tool(() => {
+    write_file("ja.txt", japanese_keywords)
+    expect run_command(options, input: input) == CommandResult { stdout: page }
+  })
+}
+
 test "any text is either drawn or refused" (text: Text) with scenarios {
   with_tool(() => {
     result = run_command("-o out", input: "if {text}\n  {text}")
