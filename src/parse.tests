@@ -1372,3 +1372,67 @@ test "a line with a keyword or a backslash, or without words or a final colon, i
   expect read_as("switch n\n 0:\n else\n 1:") fails Mistake { line: 4, .. }
   expect read_as("switch n\n next week:\n  1:") == "n![next week:1:|otherwise:]"
 }
+
+// A line in a switch.
+type Arm = choice | otherwise | other_case | step
+
+// The line that a text is refused at, or else its tree.
+fn line_or_tree(text: Str, keywords: Keywords) -> Text {
+  read_with(text, keywords) catch e { "line {e.line}" }
+}
+
+test "in any language, a case with the label of the other cases is read as its switch's else" (
+  arms: List<(Arm, Bool)>,
+  cases: CaseLine,
+  is_upper: Bool,
+  unseen: Unseen?,
+) {
+  for (_, file) in keyword_files {
+    keywords = keywords_in(file)
+    other = forms_in(file, "other")[0]
+    mark = unseen.map(it => "{it.char}") else ""
+    label = mark + (if is_upper { unicode.upper(other).replace(" ", "  ") } else { other }) + mark
+    other_case = if cases == :label {
+      "{label}:"
+    } else {
+      forms_in(file, "case")[0].replace("...", label)
+    }
+
+    indent = if cases == :level { "" } else { " " }
+    var text = line_in(file, "switch")
+    for (arm, has_body) in arms.first_items(4) {
+      line: Text = match arm {
+        :choice => line_in(file, "case")
+        :otherwise => line_in(file, "else")
+        :other_case => "@"
+        :step => "b"
+      }
+
+      text.add("\n{indent}{line}" + (if has_body { "\n  a" } else { "" }))
+      expect line_or_tree(text.replace("@", other_case), keywords)
+        == line_or_tree(text.replace("@", line_in(file, "else")), keywords)
+    }
+  }
+}
+
+test "a case whose label only resembles that of the other cases is an ordinary one" {
+  label = each(`"otherwise"`, "(otherwise)", "otherwise b", "other", "default", "sonst")
+  expect read_as("switch n\n case 1\n case {label}\n  a") == "n![1:|{label}:a|otherwise:]"
+  expect read_with("switch n\n case otherwise\n case Rest\n  a", keywords_in("other = rest"))
+    == "n![otherwise:|rest:a]"
+}
+
+test "a case with the label of the other cases is no else for an if" {
+  expect read_as("if x\n a\ncase otherwise\n b") fails Mistake { line: 3, .. }
+}
+
+test "a case with the label of the other cases may begin with a Japanese else" {
+  indent = each("", " ")
+  text = "xによって分ける\n{indent}1の場合\n{indent}その他の場合\n  a"
+  expect read_with(text, with_else("その他")) == "x![1:|その他:a]"
+}
+
+test "caso contrario is a Spanish else" {
+  expect read_as("si x\n a\nCaso Contrario:\n b", :es) == "x?[a|b]"
+  expect read_as("según n\ncaso 1\ncaso contrario\n b", :es) == "n![1:|otro caso:b]"
+}
