@@ -65,7 +65,11 @@
   such as `...면`, counts only at the line's end. A line that ends as a loop does, such as
   `もし雨ならば3回繰り返す`, is read as a loop.
 - With a comma, the Spanish `si no, escribir x` is never an `if`, whatever is below it.
-- `case else x` is refused as an `else` with its step, unless it has steps below it. Then it's a case.
+- `case else x` and `caso contrario x` are refused as an `else` with its step, unless they have steps
+  below them. Then they're cases.
+- A case's label is compared with the word for the other cases as a keyword is, and a bare label such
+  as `otro caso:` counts too. Such a case is the `else` even if it begins with a Japanese else keyword.
+- No `else` can come first in a switch, so its first case may begin with a Japanese else keyword.
 - An `if`, an `else if`, a `case` or a loop with its test on top is refused, in any language, if
   nothing is indented below it and it has a colon, a space and more text, as in `case 1: print x`.
 - A `then` or a colon between a pair of straight double quotes doesn't count. Quotes pair up from the

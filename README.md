@@ -81,6 +81,12 @@ A `then` or a colon between a pair of straight double quotes doesn't count, as i
 no `then` or colon to mark it, a step on the same line can't be told from the test, and is drawn as
 part of it. `repeat 3 times print x` is one plain step.
 
+A case whose label is the word printed for the other cases (`other` in a keyword file), whatever its
+capitals, is its switch's `else`. So `case otherwise` and `その他の場合` give the same pages as an `else`,
+and are refused where one would be: first in a switch, before another case, or beside another `else`.
+They're no `else` for an `if`. Only that word counts, so `case "otherwise"` and `case default` are
+ordinary cases. The Spanish `caso contrario` is an `else` keyword, in a switch or after an `if`.
+
 A bare `repeat` or `do` takes as its test a level `until …`, or a level `while …` with nothing indented
 below it. That's so even with a colon, so `while key is: q` at a loop's foot is its test, and isn't
 refused. No other test is guessed at. If any other statement comes next, level with the loop and with

@@ -1,7 +1,7 @@
 # Español
 if      = si ... | si ... entonces
 else if = si no, si ... | si no, si ... entonces | si no si ... | si no si ... entonces | sino si ... | sino si ... entonces
-else    = si no | si no entonces | sino | de otro modo | en otro caso
+else    = si no | si no entonces | sino | de otro modo | en otro caso | caso contrario
 switch  = según ... | según ... hacer | segun ... | segun ... hacer
 case    = caso ...
 while   = mientras ...

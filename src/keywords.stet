@@ -207,3 +207,8 @@ pub fn Keywords.begins_with_then(self, line: Folded) -> Bool {
 pub fn Keywords.is_next_with_name(self, line: Folded, words: Str) -> Bool {
   @rules.any(rule => rule.role == :next and rule.pattern.precedes_name_in(words, line))
 }
+
+// Returns true if a case's `words` are those that are printed for the other cases.
+pub fn Keywords.is_other_label(self, words: Str) -> Bool {
+  Folded(words).chars == Folded(@labels.other).chars
+}

@@ -374,9 +374,11 @@ fn Parser.expect_no_joined_else(self, indent: Str) {
   }
 }
 
-// Takes the next line, if it's a case with this indentation.
-fn Parser.eat_case(edit self, indent: Str, allows_labels: Bool) -> Line? {
+// Returns the next line, if it's a case or an else with this indentation. A case such as
+// "case otherwise" is returned as an else.
+fn Parser.peek_arm(self, indent: Str, allows_labels: Bool) -> Line? {
   line = try @peek(indent)
+  if line.role == :otherwise { return line }
   choice = if line.role == :choice {
     line
   } else if allows_labels {
@@ -385,9 +387,7 @@ fn Parser.eat_case(edit self, indent: Str, allows_labels: Bool) -> Line? {
     return none
   }
 
-  @expect_no_step_after_else(indent)
-  @next += 1
-  choice
+  if @keywords.is_other_label(choice.words) { Line { ..choice, role: :otherwise } } else { choice }
 }
 
 // Reads a line with no keyword, such as "1, 2:", as a case.
@@ -413,9 +413,12 @@ fn Parser.selection(edit self, line: Line, depth: Int) -> Statement {
   }
 
   var branches = List<Branch>()
-  while @eat_case(indent, allows_labels: not is_level) is some(choice) {
+  while @peek_arm(indent, allows_labels: not is_level) is some(choice) and choice.role == :choice {
+    // No else can come first.
+    if not branches.is_empty() { @expect_no_joined_else(indent) }
+    @expect_no_step_after_else(indent)
+    @next += 1
     branches.push(Branch { label: choice.words, body: @body(choice, depth) })
-    @expect_no_joined_else(indent)
   }
 
   if branches.is_empty() {
@@ -424,9 +427,11 @@ fn Parser.selection(edit self, line: Line, depth: Int) -> Statement {
     fail Mistake { line: @lines[@next].number, message: "a switch begins with a case" }
   }
 
-  others: List<Statement> = if @eat(indent, :otherwise) is some(otherwise) {
+  others: List<Statement> = if @peek_arm(indent, allows_labels: not is_level) is some(otherwise) {
+    @next += 1
     @body(otherwise, depth)
   } else {
+    @expect_no_joined_else(indent)
     if is_level { @expect_no_step_after_else(indent) }
     []
   }
