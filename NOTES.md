@@ -1,9 +1,7 @@
 # Notes
 
 ## Open questions about the spec
-- **Should `--narrow-empty` cut a case's label to reach 5 characters?** At 5, the empty column of a
-  `switch` with no `else` would read `othe`, `rwis`, `e`, on three rows. That breaks rule 5, so the
-  rule is kept, and the column is 10 wide if there's room.
+None.
 
 ## Rules that must always hold
 1. The blocks fill their parent, with no gaps and no overlaps.
@@ -21,6 +19,7 @@
 11. A closer never moves a statement into or out of the branch or loop that I indented it under.
 12. Without `--narrow-empty`, an empty branch's column is sized like any other.
 13. `--narrow-empty` changes nothing in a handout that has no empty branch.
+14. A line that begins with `\` is always a step.
 
 ## Other rules that a user would notice
 - The minimum width is the least room for text in a column, empty or not. It's 12 characters unless
@@ -28,7 +27,7 @@
   side, also in deciding what moves to a panel and how many cases a `switch` keeps.
 - With `--narrow-empty`, a decision's empty columns together take the least of its width that cuts no
   more words and makes the chart no taller. Where several could use the same spare rows to wrap their
-  labels, the outer one has first call, and then the earlier one.
+  labels, the outer one has first call, and then the earlier one. A case's label isn't cut just to reach 5.
 - If all of a decision's branches are empty, they share its whole width, even with `--narrow-empty`.
   The column that holds that decision has a statement, so it isn't narrowed.
 - Whole words come before a shorter chart. Widths are chosen to cut the fewest words first, and then

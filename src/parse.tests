@@ -1436,3 +1436,23 @@ test "caso contrario is a Spanish else" {
   expect read_as("si x\n a\nCaso Contrario:\n b", :es) == "x?[a|b]"
   expect read_as("según n\ncaso 1\ncaso contrario\n b", :es) == "n![1:|otro caso:b]"
 }
+
+test "in any language and any place, a line that begins with a backslash is read as a step is" (
+  role: Role,
+  sequel: Sequel?,
+) {
+  for (_, file) in keyword_files {
+    keywords = keywords_in(file)
+    other = forms_in(file, "other")[0]
+    openers: List<Text> = ["if", "repeat", "for", "switch"].map(key => line_in(file, key) + "\n")
+    for form in forms_in(file, role.key) {
+      line = form.replace("...", other) + (sequel?.text else "")
+      for above in openers + blocks_in(file).map(block => block.1) {
+        for indent in ["", " "] {
+          expect outcome("{above}{indent}\\{line}", keywords)
+            == outcome("{above}{indent}@", keywords).replace("@", line)
+        }
+      }
+    }
+  }
+}
