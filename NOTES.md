@@ -27,7 +27,8 @@ None.
   side, also in deciding what moves to a panel and how many cases a `switch` keeps.
 - With `--narrow-empty`, a decision's empty columns together take the least of its width that cuts no
   more words and makes the chart no taller. Where several could use the same spare rows to wrap their
-  labels, the outer one has first call, and then the earlier one. A case's label isn't cut just to reach 5.
+  labels, the outer one has first call, and then the earlier one. A case's label isn't cut just to
+  reach 5 characters.
 - If all of a decision's branches are empty, they share its whole width, even with `--narrow-empty`.
   The column that holds that decision has a statement, so it isn't narrowed.
 - Whole words come before a shorter chart. Widths are chosen to cut the fewest words first, and then

@@ -92,9 +92,8 @@ below it. That's so even with a colon, so `while key is: q` at a loop's foot is 
 refused. No other test is guessed at. If any other statement comes next, level with the loop and with
 no closer between, the loop's first line is refused for having no test. So `LOOP UNTIL n = 0`,
 `repeat until x` and the French `jusqu'au mur` need rewriting as an `until …`. A loop with no test is
-endless if it has a closer, or is last in its block or chart. That includes one whose test was
-indented with its steps, where words that aren't keywords are just a step. `repeat forever` needs no
-closer.
+endless if it has a closer, or is last in its block or chart. So a `LOOP UNTIL n = 0` that's indented
+with the steps of such a loop is just one more step. `repeat forever` needs no closer.
 
 `--language` chooses English (`en`), German (`de`), Spanish (`es`) or French (`fr`) keywords, which
 are listed in [keywords/](keywords). For another language, translate a copy of
@@ -158,10 +157,11 @@ branch or a loop, and inside one. With nothing below it, it's a step.
 **`then`** may have its own line, straight after an `if` or an `else if` that lacks one, and level
 with it or indented. The yes branch is what's indented below the `then`. The `else` or `else if` may
 be level with either line, and any other line that's level with an indented `then` is refused.
-A `then` in that place with more text after it, such as `THEN OUTPUT "pass"`, is refused. It ends at a
-space, a comma, a colon, `(` or `"`, and needs none of those if it ends with a Chinese or Japanese
-character. So `thence go home` is a step. Elsewhere, `then` and `then stir` are steps too, as they
-are after `if it boils then`.
+
+Straight after such an `if` or `else if`, level or indented, a `then` with more text after it is
+refused, as in `THEN OUTPUT "pass"`. The keyword ends at a space, a comma, a colon, `(` or `"`, so
+`thence go home` is a step. One that ends with a Chinese or Japanese character needs none of those.
+Elsewhere, `then` and `then stir` are steps, as they are after `if it boils then`.
 
 **Cases** and their else may be level with their switch, which then ends at the first level line
 that's neither. Among cases that are indented below a switch, a line with no keyword that ends with a
