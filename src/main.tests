@@ -10,6 +10,22 @@ fn texts(page: Str) -> List<Text> {
   page.lines().filter_map(line => copy (try (try line.strip_suffix("</text>")).cut('>').1))
 }
 
+const expected_pages = embed "expected/"
+
+// Expects just the page that's kept in expected/ under `name`. `keywords` is a keyword file's text.
+fn expect_page(name: Str, input: Str, options: Str = "", keywords: Str? = none) {
+  (_, page) = expected_pages.first_where(file => file.0 == "{name}.svg") else panic("it's kept")
+  with_tool(() => {
+    var arguments: Text = options
+    if keywords is some(file) {
+      write_file("keywords.txt", file)
+      arguments.add(" --keywords keywords.txt")
+    }
+
+    expect run_command(arguments, input: input) == CommandResult { stdout: page.utf8_lossy() }
+  })
+}
+
 fn refusal(exit_code: u8, message: Str) -> CommandResult {
   CommandResult { exit_code, stderr: "structogram: {message}\n" }
 }
@@ -46,21 +62,16 @@ test "the paper, the font and the minimum width can be chosen" with scenarios {
   })
 }
 
-const two_split_switches_page: Str = embed "expected/two_split_switches.svg"
-
 test "a second split switch keeps as many columns as the first" with scenarios {
-  with_tool(() => {
-    var input = ""
-    for name in ["a", "b"] {
-      input.add("switch {name}\n")
-      for number in 1..=3 {
-        input.add("    case {number}\n        print {name}{number}\n")
-      }
+  var input = ""
+  for name in ["a", "b"] {
+    input.add("switch {name}\n")
+    for number in 1..=3 {
+      input.add("    case {number}\n        print {name}{number}\n")
     }
+  }
 
-    expect run_command("--min-width 24", input: input)
-      == CommandResult { stdout: two_split_switches_page }
-  })
+  expect_page("two_split_switches", input, "--min-width 24")
 }
 
 fn saved(number: Int) -> List<Text>? {
@@ -82,18 +93,16 @@ test "a long handout is saved as numbered pages, and isn't printed" with scenari
   })
 }
 
-const repeat_until_page: Str = embed "expected/repeat_until.svg"
-const do_while_page: Str = embed "expected/do_while.svg"
-
 test "a chart that begins with a loop's bar is closed at its foot" with scenarios {
-  with_tool(() => {
-    expect run_command("", input: "repeat\n    read n\nuntil n > 0\n")
-      == CommandResult { stdout: repeat_until_page }
-
-    second = "procedure greet\n    say hello\ndo\n    read key: a letter\nwhile key is: q\nstop\n"
-    expect run_command("--paper letter --font-size 12", input: second)
-      == CommandResult { stdout: do_while_page }
-  })
+  (page, options, input) = each(
+    ("repeat_until", "", "repeat\n    read n\nuntil n > 0\n"),
+    (
+      "do_while",
+      "--paper letter --font-size 12",
+      "procedure greet\n    say hello\ndo\n    read key: a letter\nwhile key is: q\nstop\n",
+    ),
+  )
+  expect_page(page, input, options)
 }
 
 test "a chart that begins with a loop's bar is dashed right across at a cut" with scenarios {
@@ -191,27 +200,21 @@ test "a step after a colon is refused, and nothing is printed or saved" with sce
   })
 }
 
-const harmless_colons_page: Str = embed "expected/harmless_colons.svg"
-
 test "a colon that marks no step is drawn" with scenarios {
-  with_tool(() => {
-    cases = "    case 3:\n    case 10:30\n    case \"a: b\"\n    case odds of 2: 1\n        bet\n"
-    expect run_command("", input: "note: ask first\nswitch t\n" + cases)
-      == CommandResult { stdout: harmless_colons_page }
-  })
+  cases = "    case 3:\n    case 10:30\n    case \"a: b\"\n    case odds of 2: 1\n        bet\n"
+  expect_page("harmless_colons", "note: ask first\nswitch t\n" + cases)
 }
-
-const direction_marks_page: Str = embed "expected/direction_marks.svg"
 
 test "a direction mark doesn't hide a keyword" with scenarios {
   with_tool(() => {
     expect texts(run_command("", input: "if x then\u{200e}").stdout) == ["x", "yes", "no"]
-
-    write_file("he.txt", "if = אם ... | אם ... אז\nelse = אחרת\nyes = כן\nno = לא\n")
-    input = "אם\u{200e} x > 0 אז\u{200f}\n    print x\nאחרת\u{200f}\n    print 0\n"
-    expect run_command("--keywords he.txt", input: input)
-      == CommandResult { stdout: direction_marks_page }
   })
+}
+
+test "a direction mark doesn't hide a keyword file's keyword either" with scenarios {
+  hebrew = "if = אם ... | אם ... אז\nelse = אחרת\nyes = כן\nno = לא\n"
+  input = "אם\u{200e} x > 0 אז\u{200f}\n    print x\nאחרת\u{200f}\n    print 0\n"
+  expect_page("direction_marks", input, keywords: hebrew)
 }
 
 test "a step after a then is refused, even with another below it" with scenarios {
@@ -221,20 +224,16 @@ test "a step after a then is refused, even with another below it" with scenarios
   })
 }
 
-const harmless_thens_page: Str = embed "expected/harmless_thens.svg"
-
 test "a then that marks no step is drawn" with scenarios {
-  with_tool(() => {
-    input = """
-      if he said "now then stop"
-      if now and then it rains then
-      if she said "then go"
-          go
-      \\repeat it 3 times: "hello"
-      do: homework
-      """
-    expect run_command("", input: input) == CommandResult { stdout: harmless_thens_page }
-  })
+  input = """
+    if he said "now then stop"
+    if now and then it rains then
+    if she said "then go"
+        go
+    \\repeat it 3 times: "hello"
+    do: homework
+    """
+  expect_page("harmless_thens", input)
 }
 
 test "a loop with its step after a colon isn't drawn as a step" with scenarios {
@@ -258,135 +257,111 @@ test "a step on a switch's else is told to go on its own line" with scenarios {
   })
 }
 
-const spanish_menu_page: Str = embed "expected/spanish_menu.svg"
-
 test "a Spanish textbook's closers and labels are drawn" with scenarios {
-  with_tool(() => {
-    input = """
-      Algoritmo Menu
-      \tLeer n
-      \tMientras n > 0 Hacer
-      \t\tSegun n Hacer
-      \t\t\t1, 2:
-      \t\t\t\tEscribir "poco"
-      \t\t\t3:
-      \t\t\tDe Otro Modo:
-      \t\t\t\tEscribir "mucho"
-      \t\tFinSegun
-      \t\tSi n = 9 Entonces
-      \t\t\tEscribir "tope"
-      \t\tFinSi
-      \t\tsi no llueve
-      \t\tLeer n
-      \tFin Mientras
-      FinAlgoritmo
-      """
-    expect run_command("--language es", input: input) == CommandResult { stdout: spanish_menu_page }
-  })
+  input = """
+    Algoritmo Menu
+    \tLeer n
+    \tMientras n > 0 Hacer
+    \t\tSegun n Hacer
+    \t\t\t1, 2:
+    \t\t\t\tEscribir "poco"
+    \t\t\t3:
+    \t\t\tDe Otro Modo:
+    \t\t\t\tEscribir "mucho"
+    \t\tFinSegun
+    \t\tSi n = 9 Entonces
+    \t\t\tEscribir "tope"
+    \t\tFinSi
+    \t\tsi no llueve
+    \t\tLeer n
+    \tFin Mientras
+    FinAlgoritmo
+    """
+  expect_page("spanish_menu", input, "--language es")
 }
-
-const exam_marks_page: Str = embed "expected/exam_marks.svg"
 
 test "a then on its own line and a next aren't drawn" with scenarios {
-  with_tool(() => {
-    input = """
-      FOR i=1 TO 10
-        IF mark[i] >= 50
+  input = """
+    FOR i=1 TO 10
+      IF mark[i] >= 50
+        THEN
+          OUTPUT "pass"
+        ELSE
+          IF mark[i] >= 45
           THEN
-            OUTPUT "pass"
-          ELSE
-            IF mark[i] >= 45
-            THEN
-              OUTPUT "resit"
-            ENDIF
-        ENDIF
-      NEXT i
-      FOR each desk
-        tidy it
-      next lesson
-      """
-    expect run_command("", input: input) == CommandResult { stdout: exam_marks_page }
-  })
+            OUTPUT "resit"
+          ENDIF
+      ENDIF
+    NEXT i
+    FOR each desk
+      tidy it
+    next lesson
+    """
+  expect_page("exam_marks", input)
 }
-
-const french_begin_page: Str = embed "expected/french_begin.svg"
 
 test "a French textbook's begin and end make a chart" with scenarios {
-  with_tool(() => {
-    input = """
-      Algorithme Signe
-      Variable n en entier
-      Début
+  input = """
+    Algorithme Signe
+    Variable n en entier
+    Début
+      Lire n
+      TantQue n <> 0
+        Si n > 9 Alors
+          Ecrire "grand"
+        SinonSi n > 0 Alors
+          Ecrire "petit"
+        Sinon
+          Ecrire "négatif"
+        FinSi
         Lire n
-        TantQue n <> 0
-          Si n > 9 Alors
-            Ecrire "grand"
-          SinonSi n > 0 Alors
-            Ecrire "petit"
-          Sinon
-            Ecrire "négatif"
-          FinSi
-          Lire n
-        FinTantQue
-      Fin
-      Ecrire "au revoir"
-      """
-    expect run_command("--language fr", input: input) == CommandResult { stdout: french_begin_page }
-  })
+      FinTantQue
+    Fin
+    Ecrire "au revoir"
+    """
+  expect_page("french_begin", input, "--language fr")
 }
-
-const level_cases_page: Str = embed "expected/level_cases.svg"
 
 test "level cases and bare ends are drawn" with scenarios {
-  with_tool(() => {
-    input = """
-      function menu(k)
-      switch k
-      case 1
-          end
-      case else
-          print k
-      print "done"
-      end function
-      do while busy
-          if a then
-              \\end if
-          elseif b then
-              wait
-          end
-      end
-      repeat
-          ask
-      while unsure
-      end while
-      """
-    expect run_command("", input: input) == CommandResult { stdout: level_cases_page }
-  })
+  input = """
+    function menu(k)
+    switch k
+    case 1
+        end
+    case else
+        print k
+    print "done"
+    end function
+    do while busy
+        if a then
+            \\end if
+        elseif b then
+            wait
+        end
+    end
+    repeat
+        ask
+    while unsure
+    end while
+    """
+  expect_page("level_cases", input)
 }
 
-const italian_closers_page: Str = embed "expected/italian_closers.svg"
-
 test "a keyword file has its own end, begin and then" with scenarios {
-  with_tool(() => {
-    write_file(
-      "it.txt",
-      "if = se ... | se ... allora\nelse = altrimenti\nwhile = finché ...\nyes = sì\nend = fine\nbegin = inizio\nthen = allora\n",
-    )
-    input = """
-      inizio
-        finché x > 0
-          se x è pari
-          allora
-            scrivi x
-          altrimenti
-            end if
-          FineSe
-        fine finché\u{200e}
-      fine
-      """
-    expect run_command("--keywords it.txt", input: input)
-      == CommandResult { stdout: italian_closers_page }
-  })
+  italian = "if = se ... | se ... allora\nelse = altrimenti\nwhile = finché ...\nyes = sì\nend = fine\nbegin = inizio\nthen = allora\n"
+  input = """
+    inizio
+      finché x > 0
+        se x è pari
+        allora
+          scrivi x
+        altrimenti
+          end if
+        FineSe
+      fine finché\u{200e}
+    fine
+    """
+  expect_page("italian_closers", input, keywords: italian)
 }
 
 test "a closer or a begin that's out of place is refused, with its line" with scenarios {
@@ -405,116 +380,82 @@ test "a closer or a begin that's out of place is refused, with its line" with sc
   })
 }
 
-const narrow_no_page: Str = embed "expected/narrow_no.svg"
-const even_columns_page: Str = embed "expected/even_columns.svg"
-
 test "an empty no column is narrow only with --narrow-empty" with scenarios {
-  with_tool(() => {
-    input = """
-      if mark >= 50
-          print "pass"
-      """
-    expect run_command("--narrow-empty", input: input) == CommandResult { stdout: narrow_no_page }
-    expect run_command("", input: input) == CommandResult { stdout: even_columns_page }
-  })
+  (page, options) = each(("narrow_no", "--narrow-empty"), ("even_columns", ""))
+  input = """
+    if mark >= 50
+        print "pass"
+    """
+  expect_page(page, input, options)
 }
-
-const narrow_yes_page: Str = embed "expected/narrow_yes.svg"
 
 test "an empty yes column is narrowed too" with scenarios {
-  with_tool(() => {
-    input = """
-      wenn Liste leer dann
-      sonst
-          gib das erste Element aus
-      """
-    expect run_command("--narrow-empty --language de", input: input)
-      == CommandResult { stdout: narrow_yes_page }
-  })
+  input = """
+    wenn Liste leer dann
+    sonst
+        gib das erste Element aus
+    """
+  expect_page("narrow_yes", input, "--narrow-empty --language de")
 }
-
-const narrow_nested_page: Str = embed "expected/narrow_nested.svg"
 
 test "empty columns are narrowed at any depth" with scenarios {
-  with_tool(() => {
-    input = """
-      algorithm Check a password
-          read password
-          if length(password) >= 8
-              if password has a digit
-                  print "That is a good password, so we keep it"
-      """
-    expect run_command("--narrow-empty --font-size 14", input: input)
-      == CommandResult { stdout: narrow_nested_page }
-  })
+  input = """
+    algorithm Check a password
+        read password
+        if length(password) >= 8
+            if password has a digit
+                print "That is a good password, so we keep it"
+    """
+  expect_page("narrow_nested", input, "--narrow-empty --font-size 14")
 }
-
-const narrow_else_if_page: Str = embed "expected/narrow_else_if.svg"
 
 test "the room that an else if's empty column gives up reaches the first branch" with scenarios {
-  with_tool(() => {
-    input = """
-      while guess <> secret
-          read guess
-          if guess < secret then
-              print "Too low, so try a larger number"
-          else if guess > secret then
-              print "Too high, so try a lower one!"
-          end if
-      end while
-      """
-    expect run_command("--narrow-empty", input: input)
-      == CommandResult { stdout: narrow_else_if_page }
-  })
+  input = """
+    while guess <> secret
+        read guess
+        if guess < secret then
+            print "Too low, so try a larger number"
+        else if guess > secret then
+            print "Too high, so try a lower one!"
+        end if
+    end while
+    """
+  expect_page("narrow_else_if", input, "--narrow-empty")
 }
-
-const narrow_case_page: Str = embed "expected/narrow_case.svg"
 
 test "the cases on both sides of a narrow one share its room" with scenarios {
-  with_tool(() => {
-    input = """
-      switch errors
-          case 1
-              print "one error"
-          case 0
-          else
-              print "many errors"
-      """
-    expect run_command("--narrow-empty", input: input) == CommandResult { stdout: narrow_case_page }
-  })
+  input = """
+    switch errors
+        case 1
+            print "one error"
+        case 0
+        else
+            print "many errors"
+    """
+  expect_page("narrow_case", input, "--narrow-empty")
 }
-
-const narrow_min_width_page: Str = embed "expected/narrow_min_width.svg"
 
 test "--min-width still governs the columns that have statements" with scenarios {
-  with_tool(() => {
-    input = """
-      if sat the exam
-          if mark >= 50
-              print "You have passed, and your award will be in the post by Friday"
-          else
-              resit
-      """
-    expect run_command("--narrow-empty --min-width 20", input: input)
-      == CommandResult { stdout: narrow_min_width_page }
-  })
+  input = """
+    if sat the exam
+        if mark >= 50
+            print "You have passed, and your award will be in the post by Friday"
+        else
+            resit
+    """
+  expect_page("narrow_min_width", input, "--narrow-empty --min-width 20")
 }
 
-const empty_loops_page: Str = embed "expected/empty_loops.svg"
-
 test "an empty loop is the same with --narrow-empty" with scenarios {
-  with_tool(() => {
-    input = """
-      while no key is pressed
-      if key = "q"
-          stop
-      else
-          while busy
-          print key
-      """
-    expect run_command(each("", "--narrow-empty"), input: input)
-      == CommandResult { stdout: empty_loops_page }
-  })
+  input = """
+    while no key is pressed
+    if key = "q"
+        stop
+    else
+        while busy
+        print key
+    """
+  expect_page("empty_loops", input, each("", "--narrow-empty"))
 }
 
 test "--narrow-empty takes no value, and leaves the limits of --min-width alone" with scenarios {
@@ -527,29 +468,22 @@ test "--narrow-empty takes no value, and leaves the limits of --min-width alone"
   })
 }
 
-const hebrew_variables_page: Str = embed "expected/hebrew_variables.svg"
-
 test "Hebrew isn't turned round after a Latin variable" with scenarios {
-  with_tool(() => {
-    write_file(
-      "he.txt",
-      "if = אם ...\nelse = אחרת\nswitch = לפי ...\ncase = מקרה ...\nyes = כן\nno = לא\nother = אחר\n",
-    )
-    input = """
-      אם a גדול מ-b
-          a מקבל את b
-          print "שלום"
-      אחרת
-          a מקבל את הסכום של כל המספרים ברשימה הראשונה ושל כל המספרים ברשימה השנייה ועוד total
-      אם x > 0
-          name = "דני"
-      לפי a חלקי b
-          מקרה a או b
-              x = x + 1
-      """
-    expect run_command("--keywords he.txt", input: input)
-      == CommandResult { stdout: hebrew_variables_page }
-  })
+  hebrew =
+    "if = אם ...\nelse = אחרת\nswitch = לפי ...\ncase = מקרה ...\nyes = כן\nno = לא\nother = אחר\n"
+  input = """
+    אם a גדול מ-b
+        a מקבל את b
+        print "שלום"
+    אחרת
+        a מקבל את הסכום של כל המספרים ברשימה הראשונה ושל כל המספרים ברשימה השנייה ועוד total
+    אם x > 0
+        name = "דני"
+    לפי a חלקי b
+        מקרה a או b
+            x = x + 1
+    """
+  expect_page("hebrew_variables", input, keywords: hebrew)
 }
 
 test "a then and an else with their steps aren't both drawn in the yes column" with scenarios {
@@ -575,32 +509,28 @@ test "a loop whose test isn't understood isn't drawn as endless" with scenarios 
   })
 }
 
-const harmless_lookalikes_page: Str = embed "expected/harmless_lookalikes.svg"
-
 test "endless loops are drawn, and so are steps that begin with then or else" with scenarios {
-  with_tool(() => {
-    input = """
-      if it boils then
-          then stir
-      if it is thick
-          \\then add milk
-      elsewhere, lay the table
-      repeat
-          taste it
-      end
-      repeat forever
-          wait
-      if hungry
-          do
-              eat
-      wash up
-      repeat
-          rest
-      procedure Tidy
-          sweep
-      """
-    expect run_command("", input: input) == CommandResult { stdout: harmless_lookalikes_page }
-  })
+  input = """
+    if it boils then
+        then stir
+    if it is thick
+        \\then add milk
+    elsewhere, lay the table
+    repeat
+        taste it
+    end
+    repeat forever
+        wait
+    if hungry
+        do
+            eat
+    wash up
+    repeat
+        rest
+    procedure Tidy
+        sweep
+    """
+  expect_page("harmless_lookalikes", input)
 }
 
 const japanese_keywords = """
@@ -622,32 +552,19 @@ test "a Japanese else with its step isn't drawn after the decision" with scenari
   })
 }
 
-const case_otherwise_page: Str = embed "expected/case_otherwise.svg"
-const japanese_other_case_page: Str = embed "expected/japanese_other_case.svg"
-const spanish_other_case_page: Str = embed "expected/spanish_other_case.svg"
-
 test "a switch gets only one column for its other cases" with scenarios {
-  (options, input, page) = each(
-    (
-      "",
-      "SWITCH answer\n    CASE \"otherwise\"\n        ask again\n    CASE OTHERWISE:\n        stop\nEND SWITCH\n",
-      case_otherwise_page,
-    ),
-    (
-      "--keywords ja.txt",
-      "天気によって分ける\n雨の場合\n    傘を持つ\nその他の場合\n    帽子をかぶる\n出かける\n",
-      japanese_other_case_page,
-    ),
-    (
-      "--language es",
-      "según n\n    caso 1\n        escribir \"uno\"\n    caso contrario\n        escribir \"muchos\"\n",
-      spanish_other_case_page,
-    ),
-  )
-  with_tool(() => {
-    write_file("ja.txt", japanese_keywords)
-    expect run_command(options, input: input) == CommandResult { stdout: page }
-  })
+  input = "SWITCH answer\n    CASE \"otherwise\"\n        ask again\n    CASE OTHERWISE:\n        stop\nEND SWITCH\n"
+  expect_page("case_otherwise", input)
+}
+
+test "a Japanese switch gets only one column for its other cases" with scenarios {
+  input = "天気によって分ける\n雨の場合\n    傘を持つ\nその他の場合\n    帽子をかぶる\n出かける\n"
+  expect_page("japanese_other_case", input, keywords: japanese_keywords)
+}
+
+test "a Spanish switch gets only one column for its other cases" with scenarios {
+  input = "según n\n    caso 1\n        escribir \"uno\"\n    caso contrario\n        escribir \"muchos\"\n"
+  expect_page("spanish_other_case", input, "--language es")
 }
 
 test "any text is either drawn or refused" (text: Text) with scenarios {
