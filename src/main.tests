@@ -30,6 +30,34 @@ fn refusal(exit_code: u8, message: Str) -> CommandResult {
   CommandResult { exit_code, stderr: "structogram: {message}\n" }
 }
 
+fn run_on(place: Str, owner: Str) -> CommandResult {
+  refusal(
+    1,
+    "{place}: a {owner}'s steps go on their own lines, indented below it (if this is a plain step, begin it with \\)",
+  )
+}
+
+fn saved(number: Int) -> List<Text>? {
+  read_file("out/page-00{number}.svg").map(page => texts(page))
+}
+
+fn steps(first: Int, last: Int) -> List<Text> {
+  List.filled_by(last - first + 1, at => "step {first + at}")
+}
+
+const japanese_keywords = """
+  if = もし...ならば
+  else if = そうでなくもし...ならば
+  else = そうでなければ
+  switch = ...によって分ける
+  case = ...の場合
+  yes = はい
+  no = いいえ
+  other = その他
+  """
+
+// ---- Input, options and mistakes
+
 test "a page is printed, from a file or from standard input" with scenarios {
   with_tool(() => {
     result = run_command("in")
@@ -62,25 +90,41 @@ test "the paper, the font and the minimum width can be chosen" with scenarios {
   })
 }
 
-test "a second split switch keeps as many columns as the first" with scenarios {
-  var input = ""
-  for name in ["a", "b"] {
-    input.add("switch {name}\n")
-    for number in 1..=3 {
-      input.add("    case {number}\n        print {name}{number}\n")
-    }
-  }
-
-  expect_page("two_split_switches", input, "--min-width 24")
+test "mistakes are reported, and nothing is drawn" with scenarios {
+  with_tool(() => {
+    expect run_command("", input: "a\nuntil b")
+      == refusal(1, "-:2: this test follows no repeat (if this is a plain step, begin it with \\)")
+    expect run_command("", input: "# nothing") == refusal(1, "-: there's no statement to draw")
+    expect run_command("", input: [0xfc]) == refusal(1, "-: save this file as UTF-8 text")
+    expect run_command("in -k in")
+      == refusal(1, "in:1: expected a line such as: if = wenn ... dann")
+    expect run_command("x") == refusal(2, "\"x\": no such file or folder")
+    expect run_command("in --min-width 42") == refusal(
+      2,
+      "two columns don't fit on the page; at this font size, --min-width can be at most 41",
+    )
+    expect run_command("in --font-size 0").exit_code == 2
+  })
 }
 
-fn saved(number: Int) -> List<Text>? {
-  read_file("out/page-00{number}.svg").map(page => texts(page))
+test "any text is either drawn or refused" (text: Text) with scenarios {
+  with_tool(() => {
+    result = run_command("-o out", input: "if {text}\n  {text}")
+    page = read_file("out/page-001.svg")
+    expect (result.exit_code == 0 and page?.ends_with("</svg>\n") == true)
+      or (result.exit_code == 1 and page is none)
+  })
 }
 
-fn steps(first: Int, last: Int) -> List<Text> {
-  List.filled_by(last - first + 1, at => "step {first + at}")
+test "a reader that goes away ends the tool with 141" with scenarios {
+  with_tool(() => {
+    process = start_command("in")
+    process.close_output()
+    expect process.wait_for_exit(1m) == 141
+  })
 }
+
+// ---- Saving
 
 test "a long handout is saved as numbered pages, and isn't printed" with scenarios {
   with_tool(() => {
@@ -90,26 +134,6 @@ test "a long handout is saved as numbered pages, and isn't printed" with scenari
     expect run_command("long -o out") == CommandResult { stderr: "saved 2 pages\n" }
     expect saved(1)?.join("|") == "algorithm A|{steps(1, 49).join("|")}|1 / 2"
     expect saved(2)?.join("|") == "{steps(50, 60).join("|")}|… algorithm A|2 / 2"
-  })
-}
-
-test "a chart that begins with a loop's bar is closed at its foot" with scenarios {
-  (page, options, input) = each(
-    ("repeat_until", "", "repeat\n    read n\nuntil n > 0\n"),
-    (
-      "do_while",
-      "--paper letter --font-size 12",
-      "procedure greet\n    say hello\ndo\n    read key: a letter\nwhile key is: q\nstop\n",
-    ),
-  )
-  expect_page(page, input, options)
-}
-
-test "a chart that begins with a loop's bar is dashed right across at a cut" with scenarios {
-  with_tool(() => {
-    expect run_command("-o out", input: "repeat\n" + "  a\n".repeat(60) + "until x").exit_code == 0
-    expect read_file("out/page-001.svg")?.contains(`d="M42 792L552 792" stroke-dasharray`) == true
-    expect read_file("out/page-002.svg")?.contains(`d="M42 42L552 42" stroke-dasharray`) == true
   })
 }
 
@@ -155,29 +179,41 @@ test "a copy of a page stays under any other name, and so does a drawing under a
   })
 }
 
-test "mistakes are reported, and nothing is drawn" with scenarios {
+// ---- Panels, cuts and edges
+
+test "a second split switch keeps as many columns as the first" with scenarios {
+  var input = ""
+  for name in ["a", "b"] {
+    input.add("switch {name}\n")
+    for number in 1..=3 {
+      input.add("    case {number}\n        print {name}{number}\n")
+    }
+  }
+
+  expect_page("two_split_switches", input, "--min-width 24")
+}
+
+test "a chart that begins with a loop's bar is closed at its foot" with scenarios {
+  (page, options, input) = each(
+    ("repeat_until", "", "repeat\n    read n\nuntil n > 0\n"),
+    (
+      "do_while",
+      "--paper letter --font-size 12",
+      "procedure greet\n    say hello\ndo\n    read key: a letter\nwhile key is: q\nstop\n",
+    ),
+  )
+  expect_page(page, input, options)
+}
+
+test "a chart that begins with a loop's bar is dashed right across at a cut" with scenarios {
   with_tool(() => {
-    expect run_command("", input: "a\nuntil b")
-      == refusal(1, "-:2: this test follows no repeat (if this is a plain step, begin it with \\)")
-    expect run_command("", input: "# nothing") == refusal(1, "-: there's no statement to draw")
-    expect run_command("", input: [0xfc]) == refusal(1, "-: save this file as UTF-8 text")
-    expect run_command("in -k in")
-      == refusal(1, "in:1: expected a line such as: if = wenn ... dann")
-    expect run_command("x") == refusal(2, "\"x\": no such file or folder")
-    expect run_command("in --min-width 42") == refusal(
-      2,
-      "two columns don't fit on the page; at this font size, --min-width can be at most 41",
-    )
-    expect run_command("in --font-size 0").exit_code == 2
+    expect run_command("-o out", input: "repeat\n" + "  a\n".repeat(60) + "until x").exit_code == 0
+    expect read_file("out/page-001.svg")?.contains(`d="M42 792L552 792" stroke-dasharray`) == true
+    expect read_file("out/page-002.svg")?.contains(`d="M42 42L552 42" stroke-dasharray`) == true
   })
 }
 
-fn run_on(place: Str, owner: Str) -> CommandResult {
-  refusal(
-    1,
-    "{place}: a {owner}'s steps go on their own lines, indented below it (if this is a plain step, begin it with \\)",
-  )
-}
+// ---- A step on its keyword's line
 
 test "a step after a colon is refused, and nothing is printed or saved" with scenarios {
   (language, text, line, owner) = each(
@@ -200,27 +236,32 @@ test "a step after a colon is refused, and nothing is printed or saved" with sce
   })
 }
 
-test "a colon that marks no step is drawn" with scenarios {
-  cases = "    case 3:\n    case 10:30\n    case \"a: b\"\n    case odds of 2: 1\n        bet\n"
-  expect_page("harmless_colons", "note: ask first\nswitch t\n" + cases)
-}
-
-test "a direction mark doesn't hide a keyword" with scenarios {
+test "a loop with its step after a colon isn't drawn as a step" with scenarios {
   with_tool(() => {
-    expect texts(run_command("", input: "if x then\u{200e}").stdout) == ["x", "yes", "no"]
+    expect run_command("", input: "read x\nrepeat 3 times: print x\n") == run_on("-:2", "loop")
+    expect run_command("", input: "repeat forever: blink") == run_on("-:1", "loop")
   })
 }
 
-test "a direction mark doesn't hide a keyword file's keyword either" with scenarios {
-  hebrew = "if = אם ... | אם ... אז\nelse = אחרת\nyes = כן\nno = לא\n"
-  input = "אם\u{200e} x > 0 אז\u{200f}\n    print x\nאחרת\u{200f}\n    print 0\n"
-  expect_page("direction_marks", input, keywords: hebrew)
+test "a colon that marks no step is drawn" with scenarios {
+  cases = "    case 3:\n    case 10:30\n    case \"a: b\"\n    case odds of 2: 1\n        bet\n"
+  expect_page("harmless_colons", "note: ask first\nswitch t\n" + cases)
 }
 
 test "a step after a then is refused, even with another below it" with scenarios {
   with_tool(() => {
     expect run_command("", input: "if x > 0 then print x\n    count = count + 1\n")
       == run_on("-:1", "branch")
+  })
+}
+
+test "a then and an else with their steps aren't both drawn in the yes column" with scenarios {
+  with_tool(() => {
+    write_file(
+      "in.txt",
+      "IF mark >= 50\n    THEN OUTPUT \"pass\"\n    ELSE OUTPUT \"fail\"\nENDIF\n",
+    )
+    expect run_command("in.txt") == run_on("in.txt:2", "branch")
   })
 }
 
@@ -236,10 +277,10 @@ test "a then that marks no step is drawn" with scenarios {
   expect_page("harmless_thens", input)
 }
 
-test "a loop with its step after a colon isn't drawn as a step" with scenarios {
+test "a step on a switch's else is told to go on its own line" with scenarios {
   with_tool(() => {
-    expect run_command("", input: "read x\nrepeat 3 times: print x\n") == run_on("-:2", "loop")
-    expect run_command("", input: "repeat forever: blink") == run_on("-:1", "loop")
+    input = "switch k\n    case 1\n        a\n    {each("default", "else")}: c\n"
+    expect run_command("", input: input) == run_on("-:4", "branch")
   })
 }
 
@@ -250,12 +291,71 @@ test "a Spanish else with its step isn't drawn as a new decision" with scenarios
   })
 }
 
-test "a step on a switch's else is told to go on its own line" with scenarios {
+test "a Japanese else with its step isn't drawn after the decision" with scenarios {
   with_tool(() => {
-    input = "switch k\n    case 1\n        a\n    {each("default", "else")}: c\n"
-    expect run_command("", input: input) == run_on("-:4", "branch")
+    write_file("ja.txt", japanese_keywords)
+    write_file("in.txt", "もし雨ならば\n    傘を持つ\nそうでなければ帽子をかぶる\n")
+    expect run_command("--keywords ja.txt in.txt") == run_on("in.txt:3", "branch")
   })
 }
+
+// ---- Loops with no test
+
+test "a loop whose test isn't understood isn't drawn as endless" with scenarios {
+  (language, input) = each(
+    ("en", "DO\n    read n\nLOOP UNTIL n = 0\n"),
+    ("en", "repeat\n    read n\nrepeat until x\n"),
+    ("fr", "répéter\n    avancer\njusqu'au mur\n"),
+  )
+  with_tool(() => {
+    result = run_command("--language {language}", input: input)
+    expect result.exit_code == 1 and result.stdout == ""
+    expect result.stderr.starts_with("structogram: -:1: this loop has no test")
+  })
+}
+
+test "endless loops are drawn, and so are steps that begin with then or else" with scenarios {
+  input = """
+    if it boils then
+        then stir
+    if it is thick
+        \\then add milk
+    elsewhere, lay the table
+    repeat
+        taste it
+    end
+    repeat forever
+        wait
+    if hungry
+        do
+            eat
+    wash up
+    repeat
+        rest
+    procedure Tidy
+        sweep
+    """
+  expect_page("harmless_lookalikes", input)
+}
+
+// ---- A switch's other cases
+
+test "a switch gets only one column for its other cases" with scenarios {
+  input = "SWITCH answer\n    CASE \"otherwise\"\n        ask again\n    CASE OTHERWISE:\n        stop\nEND SWITCH\n"
+  expect_page("case_otherwise", input)
+}
+
+test "a Japanese switch gets only one column for its other cases" with scenarios {
+  input = "天気によって分ける\n雨の場合\n    傘を持つ\nその他の場合\n    帽子をかぶる\n出かける\n"
+  expect_page("japanese_other_case", input, keywords: japanese_keywords)
+}
+
+test "a Spanish switch gets only one column for its other cases" with scenarios {
+  input = "según n\n    caso 1\n        escribir \"uno\"\n    caso contrario\n        escribir \"muchos\"\n"
+  expect_page("spanish_other_case", input, "--language es")
+}
+
+// ---- Textbook forms
 
 test "a Spanish textbook's closers and labels are drawn" with scenarios {
   input = """
@@ -380,6 +480,8 @@ test "a closer or a begin that's out of place is refused, with its line" with sc
   })
 }
 
+// ---- Narrow empty columns
+
 test "an empty no column is narrow only with --narrow-empty" with scenarios {
   (page, options) = each(("narrow_no", "--narrow-empty"), ("even_columns", ""))
   input = """
@@ -468,6 +570,20 @@ test "--narrow-empty takes no value, and leaves the limits of --min-width alone"
   })
 }
 
+// ---- Right-to-left text
+
+test "a direction mark doesn't hide a keyword" with scenarios {
+  with_tool(() => {
+    expect texts(run_command("", input: "if x then\u{200e}").stdout) == ["x", "yes", "no"]
+  })
+}
+
+test "a direction mark doesn't hide a keyword file's keyword either" with scenarios {
+  hebrew = "if = אם ... | אם ... אז\nelse = אחרת\nyes = כן\nno = לא\n"
+  input = "אם\u{200e} x > 0 אז\u{200f}\n    print x\nאחרת\u{200f}\n    print 0\n"
+  expect_page("direction_marks", input, keywords: hebrew)
+}
+
 test "Hebrew isn't turned round after a Latin variable" with scenarios {
   hebrew =
     "if = אם ...\nelse = אחרת\nswitch = לפי ...\ncase = מקרה ...\nyes = כן\nno = לא\nother = אחר\n"
@@ -484,102 +600,4 @@ test "Hebrew isn't turned round after a Latin variable" with scenarios {
             x = x + 1
     """
   expect_page("hebrew_variables", input, keywords: hebrew)
-}
-
-test "a then and an else with their steps aren't both drawn in the yes column" with scenarios {
-  with_tool(() => {
-    write_file(
-      "in.txt",
-      "IF mark >= 50\n    THEN OUTPUT \"pass\"\n    ELSE OUTPUT \"fail\"\nENDIF\n",
-    )
-    expect run_command("in.txt") == run_on("in.txt:2", "branch")
-  })
-}
-
-test "a loop whose test isn't understood isn't drawn as endless" with scenarios {
-  (language, input) = each(
-    ("en", "DO\n    read n\nLOOP UNTIL n = 0\n"),
-    ("en", "repeat\n    read n\nrepeat until x\n"),
-    ("fr", "répéter\n    avancer\njusqu'au mur\n"),
-  )
-  with_tool(() => {
-    result = run_command("--language {language}", input: input)
-    expect result.exit_code == 1 and result.stdout == ""
-    expect result.stderr.starts_with("structogram: -:1: this loop has no test")
-  })
-}
-
-test "endless loops are drawn, and so are steps that begin with then or else" with scenarios {
-  input = """
-    if it boils then
-        then stir
-    if it is thick
-        \\then add milk
-    elsewhere, lay the table
-    repeat
-        taste it
-    end
-    repeat forever
-        wait
-    if hungry
-        do
-            eat
-    wash up
-    repeat
-        rest
-    procedure Tidy
-        sweep
-    """
-  expect_page("harmless_lookalikes", input)
-}
-
-const japanese_keywords = """
-  if = もし...ならば
-  else if = そうでなくもし...ならば
-  else = そうでなければ
-  switch = ...によって分ける
-  case = ...の場合
-  yes = はい
-  no = いいえ
-  other = その他
-  """
-
-test "a Japanese else with its step isn't drawn after the decision" with scenarios {
-  with_tool(() => {
-    write_file("ja.txt", japanese_keywords)
-    write_file("in.txt", "もし雨ならば\n    傘を持つ\nそうでなければ帽子をかぶる\n")
-    expect run_command("--keywords ja.txt in.txt") == run_on("in.txt:3", "branch")
-  })
-}
-
-test "a switch gets only one column for its other cases" with scenarios {
-  input = "SWITCH answer\n    CASE \"otherwise\"\n        ask again\n    CASE OTHERWISE:\n        stop\nEND SWITCH\n"
-  expect_page("case_otherwise", input)
-}
-
-test "a Japanese switch gets only one column for its other cases" with scenarios {
-  input = "天気によって分ける\n雨の場合\n    傘を持つ\nその他の場合\n    帽子をかぶる\n出かける\n"
-  expect_page("japanese_other_case", input, keywords: japanese_keywords)
-}
-
-test "a Spanish switch gets only one column for its other cases" with scenarios {
-  input = "según n\n    caso 1\n        escribir \"uno\"\n    caso contrario\n        escribir \"muchos\"\n"
-  expect_page("spanish_other_case", input, "--language es")
-}
-
-test "any text is either drawn or refused" (text: Text) with scenarios {
-  with_tool(() => {
-    result = run_command("-o out", input: "if {text}\n  {text}")
-    page = read_file("out/page-001.svg")
-    expect (result.exit_code == 0 and page?.ends_with("</svg>\n") == true)
-      or (result.exit_code == 1 and page is none)
-  })
-}
-
-test "a reader that goes away ends the tool with 141" with scenarios {
-  with_tool(() => {
-    process = start_command("in")
-    process.close_output()
-    expect process.wait_for_exit(1m) == 141
-  })
 }
