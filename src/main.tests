@@ -90,6 +90,12 @@ test "the paper, the font and the minimum width can be chosen" with scenarios {
   })
 }
 
+test "a Windows file with comments, tabs and a very long word is drawn" with scenarios {
+  input = "\u{feff}# a comment\r\nif a < b && c\r\n\t// another\r\n"
+    + "\tDonaudampfschifffahrtsgesellschaftskapitän\r\n\r\nelse\r\n\t合計を。画面に表示する\r\n"
+  expect_page("cut_word", input, "--landscape --font-size 36 --min-width 4")
+}
+
 test "mistakes are reported, and nothing is drawn" with scenarios {
   with_tool(() => {
     expect run_command("", input: "a\nuntil b")
@@ -104,6 +110,14 @@ test "mistakes are reported, and nothing is drawn" with scenarios {
       "two columns don't fit on the page; at this font size, --min-width can be at most 41",
     )
     expect run_command("in --font-size 0").exit_code == 2
+  })
+}
+
+test "a keyword can't be given two meanings" with scenarios {
+  with_tool(() => {
+    write_file("k.txt", "while = mentre ...\nuntil = MENTRE ...\n")
+    expect run_command("--keywords k.txt", input: "a\n")
+      == refusal(1, `k.txt:2: "MENTRE ..." already means "while"`)
   })
 }
 
@@ -134,6 +148,14 @@ test "a long handout is saved as numbered pages, and isn't printed" with scenari
     expect run_command("long -o out") == CommandResult { stderr: "saved 2 pages\n" }
     expect saved(1)?.join("|") == "algorithm A|{steps(1, 49).join("|")}|1 / 2"
     expect saved(2)?.join("|") == "{steps(50, 60).join("|")}|… algorithm A|2 / 2"
+  })
+}
+
+test "a title's row can bring a second page, which needs a folder" with scenarios {
+  with_tool(() => {
+    input = "algorithm Count\n" + List.filled_by(14, at => "print {at + 1}\n").join("")
+    expect run_command("--font-size 36 --min-width 10", input: input)
+      == refusal(2, "the handout has 2 pages; name a folder for them with --out")
   })
 }
 
@@ -193,6 +215,20 @@ test "a second split switch keeps as many columns as the first" with scenarios {
   expect_page("two_split_switches", input, "--min-width 24")
 }
 
+test "the end of a chain of else ifs moves to a panel" with scenarios {
+  input = """
+    algorithm Grade
+        if mark >= 70
+            print "A"
+        else if mark >= 60
+            print "B"
+        else if mark >= 50
+            print "C"
+        print mark
+    """
+  expect_page("else_if_panel", input, "--min-width 30")
+}
+
 test "a chart that begins with a loop's bar is closed at its foot" with scenarios {
   (page, options, input) = each(
     ("repeat_until", "", "repeat\n    read n\nuntil n > 0\n"),
@@ -243,6 +279,14 @@ test "a loop with its step after a colon isn't drawn as a step" with scenarios {
   })
 }
 
+test "a loop with its step is refused as a loop, even after a switch's else" with scenarios {
+  with_tool(() => {
+    cases = "    case 1\n        print n\n    case otherwise\n        stop\n"
+    write_file("in.txt", "switch n\n{cases}    repeat 3 times: print n\n")
+    expect run_command("in.txt") == run_on("in.txt:6", "loop")
+  })
+}
+
 test "a colon that marks no step is drawn" with scenarios {
   cases = "    case 3:\n    case 10:30\n    case \"a: b\"\n    case odds of 2: 1\n        bet\n"
   expect_page("harmless_colons", "note: ask first\nswitch t\n" + cases)
@@ -289,6 +333,30 @@ test "a Spanish else with its step isn't drawn as a new decision" with scenarios
     input = "si x > 0 entonces\n    escribir 0\nsi no escribir x\n"
     expect run_command("--language es", input: input) == run_on("-:3", "branch")
   })
+}
+
+test "a Spanish if or case that begins as an else does is drawn, if its branch follows"
+    with scenarios {
+  input = """
+    si x > 0
+        escribir x
+    si no llueve
+    entonces
+        salir
+    según n
+        caso 1
+        caso contrario al anterior
+            escribir n
+    si a
+        entonces
+            b
+        sino si c
+            entonces
+                d
+    sino
+        e
+    """
+  expect_page("spanish_lookalikes", input, "--language es")
 }
 
 test "a Japanese else with its step isn't drawn after the decision" with scenarios {
@@ -480,6 +548,16 @@ test "a closer or a begin that's out of place is refused, with its line" with sc
   })
 }
 
+test "a step that's level with an indented then is refused" with scenarios {
+  with_tool(() => {
+    write_file("in.txt", "if x > 0\n    then\n        print x\n    print \"done\"\n")
+    expect run_command("in.txt") == refusal(
+      1,
+      "in.txt:4: only an else can be level with an indented then; indent the steps below it",
+    )
+  })
+}
+
 // ---- Narrow empty columns
 
 test "an empty no column is narrow only with --narrow-empty" with scenarios {
@@ -600,4 +678,15 @@ test "Hebrew isn't turned round after a Latin variable" with scenarios {
             x = x + 1
     """
   expect_page("hebrew_variables", input, keywords: hebrew)
+}
+
+test "a keyword file's labels go by their first letter, and a title by all of it" with scenarios {
+  labels = "yes = Y כן\nno = לא N\npart = P חלק\n"
+  input = """
+    procedure f של x
+        if "שלום" = s
+            if print 'שלום'
+                print "שלום"
+    """
+  expect_page("mixed_labels", input, "--min-width 30", keywords: labels)
 }
