@@ -1,8 +1,9 @@
 // The words of the students' language: those that give the pseudocode its structure, and those that
 // are printed on a chart.
 import unicode
+import ./folded { Folded }
 import ./mistake { Mistake }
-import ./pattern { Folded, Pattern }
+import ./pattern { Pattern }
 import ./seen { Seen }
 import ./source
 

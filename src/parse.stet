@@ -1,8 +1,8 @@
 // Reads indented pseudocode.
 import ./chart { Branch, Chart, Decision, Repetition, Statement, is_whole, is_whole_statement }
+import ./folded { Folded, without_colon }
 import ./keywords { Block, Keywords, Role, block_of }
 import ./mistake { Mistake }
-import ./pattern { Folded, without_colon }
 import ./seen { Seen }
 import ./source
 

@@ -1,79 +1,11 @@
 // One way to write a keyword, such as "if ... then". It may stand before the writer's own words,
 // after them, or both, so that it suits any word order.
 import unicode
+import ./folded { Folded, is_colon }
 import ./quotes { unquoted }
-import ./seen { Seen, is_unseen }
 
 // `before` and `after` are folded. A pattern with no `after` has no gap, and is a whole line.
 pub type Pattern { before: List<Char>, after: List<Char>? }
-
-// A line in the form in which it's compared: without case or a final colon, and with single spaces.
-// `offsets` has the byte at which each of `chars` starts in `seen`, and then the end of the last.
-pub type Folded { seen: Seen, pub readonly chars: List<Char>, offsets: List<Size> }
-
-fn fold(c: Char) -> Char {
-  match c {
-    'İ' | 'ı' => 'i'  // Unicode's default rules don't pair the Turkish capitals.
-    '’' => '\''
-    else => if c.is_space() { ' ' } else { unicode.fold_char(c) }
-  }
-}
-
-fn before_final_colon(line: Seen) -> Str { line.text.trim_suffix(":").trim_suffix("：") }
-
-// Any unseen characters after the colon are kept.
-pub fn without_colon(line: Str) -> Text {
-  seen = Seen(line)
-  end = before_final_colon(seen).size
-  if end == seen.text.size { return line }
-  kept = seen.as_written(0, end)
-  unicode.trim(kept) + unicode.split_where(line[kept.size..], c => not is_unseen(c)).join("")
-}
-
-pub fn Folded.new(line: Str) -> Folded {
-  seen = Seen(line)
-  (text, _) = unicode.split_suffix_where(before_final_colon(seen), c => c.is_space())
-  var chars = List<Char>(), offsets = List<Size>()
-  for (offset, c) in unicode.char_indices(text) {
-    if c.is_space() and chars.last() == ' ' { continue }
-    chars.push(fold(c))
-    offsets.push(offset)
-  }
-
-  offsets.push(text.size)
-  Folded { seen, chars, offsets }
-}
-
-fn is_colon(c: Char) -> Bool { c is ':' | '：' }
-
-// Returns the start of the line up to each colon that's outside quotes, and isn't the final one.
-pub fn Folded.parts_before_colons(self) -> List<[Char]> {
-  if not @chars.any(is_colon) { return [] }
-  var parts = List<[Char]>()
-  for at in unquoted(@chars) {
-    if at > 0 and is_colon(@chars[at]) {
-      parts.push(if @chars[at - 1] == ' ' { @chars[..at - 1] } else { @chars[..at] })
-    }
-  }
-
-  parts
-}
-
-// Returns the writer's words, if the line has some and then ends with a colon.
-pub fn Folded.label(self) -> Text? {
-  if @chars.is_empty() or before_final_colon(@seen) == @seen.text { return none }
-  @seen.words(0, @offsets[@chars.size])
-}
-
-// Returns true if a colon outside quotes is followed by a space and more text.
-pub fn Folded.goes_on_after_colon(self) -> Bool {
-  unquoted(@chars).any(at => is_colon(@chars[at]) and @has_space_after(at))
-}
-
-// This looks in `seen`, since a space before the final colon isn't in `chars`.
-fn Folded.has_space_after(self, at: Size) -> Bool {
-  not unicode.split_prefix_where(@seen.text[@offsets[at + 1]..], c => c.is_space()).0.is_empty()
-}
 
 // Returns none if there's no keyword in `text`, or more than one gap.
 pub fn Pattern.parse(text: Str) -> Pattern? {
@@ -124,7 +56,7 @@ pub fn Pattern.matches(self, chars: [Char]) -> Bool { @span_in(chars) is not non
 
 pub fn Pattern.words_in(self, line: Folded) -> Text? {
   (start, end) = try @span_in(line.chars)
-  line.seen.words(line.offsets[start], line.offsets[end])
+  line.words(start, end)
 }
 
 fn is_pause(c: Char) -> Bool { is_colon(c) or c is ',' | '，' | '、' }
