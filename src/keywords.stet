@@ -132,7 +132,9 @@ fn add_rules(edit rules: List<Rule>, line: Int, key: Str, forms: Str) {
 // Returns the longest keyword that the line matches, or none for a plain step.
 fn Keywords.rule_for(self, chars: [Char]) -> read Rule? {
   // "si no, escribir x" is an else that runs on, though it has the form of "si ..." too.
-  is_else = @rules.any(rule => rule.role == :otherwise and rule.pattern.is_set_off_in(chars))
+  is_else = @rules.any(
+    rule => rule.role == :otherwise and rule.pattern.separator_in(chars) == :comma_or_colon
+  )
   var best: Size? = none, best_size = 0
   for at, rule in @rules {
     if is_else and rule.role is not (:otherwise | :next_decision) { continue }
@@ -162,14 +164,16 @@ fn Keywords.blocks_named_in(self, line: Folded) -> List<Block> {
 }
 
 pub fn Keywords.find(self, line: Folded) -> Match? {
-  // A named closer is the longest keyword in its line, unless another is the whole line too.
-  named = @blocks_named_in(line)
-  if not named.is_empty() and @rule_for(line.chars)?.pattern.has_gap() != false {
-    return Match { role: :end, words: "", named }
-  }
+  rule = @rule_for(line.chars)
 
-  rule = try @rule_for(line.chars)
-  Match { role: rule.role, words: try rule.pattern.words_in(line) }
+  // A named closer wins over a keyword with a gap, since it's longer. It loses to one that's the
+  // whole line too, such as "fine while" in a file that has that for "until".
+  is_whole_keyword = rule is some(found) and not found.pattern.has_gap()
+  named = @blocks_named_in(line)
+  if not named.is_empty() and not is_whole_keyword { return Match { role: :end, words: "", named } }
+
+  Rule { role, pattern } = try rule
+  Match { role, words: try pattern.words_in(line) }
 }
 
 // Returns each role that the line would have if it ended at one of its colons.
@@ -177,31 +181,41 @@ pub fn Keywords.roles_before_colons(self, line: Folded) -> List<Role> {
   line.parts_before_colons().filter_map(part => @rule_for(part)?.role)
 }
 
-// Returns true if the line goes on after a whole keyword of this role, as "else print x" does.
-pub fn Keywords.runs_on(self, role: Role, line: Folded) -> Bool {
-  @rules.any(rule => rule.role == role and rule.pattern.ends_early_in(line))
+// Returns true for a line such as "else print x". Unlike a "then", an else doesn't end at a bracket
+// or a quote, so "default(x)" is a step.
+pub fn Keywords.has_text_after_else(self, line: Folded) -> Bool {
+  @rules.any(
+    rule => rule.role == :otherwise
+      and rule.pattern.separator_in(line.chars) is some(:space | :comma_or_colon)
+  )
 }
 
-// Returns true if the line goes on after an else that needs no space.
-pub fn Keywords.has_joined_else(self, line: Folded) -> Bool {
-  @rules.any(rule => rule.role == :otherwise and rule.pattern.is_joined_in(line.chars))
+// Returns true for a line such as "そうでなければ帽子をかぶる", whose else needs no separator.
+pub fn Keywords.has_text_joined_to_else(self, line: Folded) -> Bool {
+  @rules.any(rule => rule.role == :otherwise and rule.pattern.is_joined_to_text_in(line.chars))
 }
 
 fn Rule.is_an_if(self) -> Bool { @role is :decision | :next_decision }
 
+// Returns true for a line such as "if x then".
 pub fn Keywords.ends_with_then(self, line: Folded) -> Bool {
-  @rules.any(rule => rule.is_an_if() and rule.pattern.closes(line))
+  @rules.any(rule => rule.is_an_if() and rule.pattern.matches_with_ending(line.chars))
 }
 
-// In a line that ends with its "then", an earlier one is part of the question.
-pub fn Keywords.goes_on_after_then(self, line: Folded) -> Bool {
-  @rules.any(rule => rule.is_an_if() and rule.pattern.ends_early_in(line))
+// Returns true for a line such as "if x then print x". In a line that ends with its "then", an
+// earlier one is part of the question.
+pub fn Keywords.has_text_after_if_then(self, line: Folded) -> Bool {
+  @rules.any(rule => rule.is_an_if() and rule.pattern.has_text_after_ending_in(line.chars))
     and not @ends_with_then(line)
 }
 
-// Returns true if the line begins with a "then" and goes on.
-pub fn Keywords.begins_with_then(self, line: Folded) -> Bool {
-  @rules.any(rule => rule.role == :then and rule.pattern.leads_to_step_in(line.chars))
+// Returns true for a line such as "then print x".
+pub fn Keywords.has_text_after_then(self, line: Folded) -> Bool {
+  @rules.any(
+    rule => rule.role == :then
+      and (rule.pattern.separator_in(line.chars) is not none
+        or rule.pattern.is_joined_to_text_in(line.chars))
+  )
 }
 
 // Returns true if the line is a "next" and then one of the names in a loop's `words`.

@@ -57,9 +57,9 @@ fn classify(line: source.Line, keywords: Keywords) -> Line {
     text,
     words: found?.words else "",
     named: found?.named else [],
-    begins_with_then: keywords.begins_with_then(folded),
+    begins_with_then: keywords.has_text_after_then(folded),
     begins_with_else: begins_with_else(folded, found?.role, keywords),
-    has_joined_else: keywords.has_joined_else(folded),
+    has_joined_else: keywords.has_text_joined_to_else(folded),
     step_owner: step_owner(folded, found?.role, keywords),
   }
 }
@@ -67,7 +67,7 @@ fn classify(line: source.Line, keywords: Keywords) -> Line {
 // The Spanish "si no escribir x" has the form of an if too. Only a final "then" rules out an else.
 // In the same way, "case else print x" has the form of a case.
 fn begins_with_else(line: Folded, role: Role?, keywords: Keywords) -> Bool {
-  keywords.runs_on(:otherwise, line)
+  keywords.has_text_after_else(line)
     and (role is none | some(:choice) or (role == :decision and not keywords.ends_with_then(line)))
 }
 
@@ -75,7 +75,7 @@ fn step_owner(line: Folded, role: Role?, keywords: Keywords) -> Owner? {
   // A switch or a heading may turn out to be a plain step.
   may_be_step = role is none | some(:selection | :heading)
   is_an_if = role is some(:decision | :next_decision)
-  if (may_be_step or is_an_if) and keywords.goes_on_after_then(line) { return :branch }
+  if (may_be_step or is_an_if) and keywords.has_text_after_if_then(line) { return :branch }
   if not may_be_step { return none }
   keywords.roles_before_colons(line).filter_map(owner_of).first()
 }

@@ -4,7 +4,8 @@ import unicode
 import ./folded { Folded, is_colon }
 import ./quotes { unquoted }
 
-// `before` and `after` are folded. A pattern with no `after` has no gap, and is a whole line.
+// `before` and `after` are folded, and stand on each side of the gap for the writer's words.
+// `after` is the pattern's ending. A pattern with no `after` has no gap, and is a whole line.
 pub type Pattern { before: List<Char>, after: List<Char>? }
 
 // Returns none if there's no keyword in `text`, or more than one gap.
@@ -34,7 +35,7 @@ fn Pattern.start_in(self, chars: [Char]) -> Size? {
   if chars.first_items(size) == @before[..size] and chars.get(size) == '(' { size } else { none }
 }
 
-// Returns where the keyword's last part begins, if `chars` end with it. Here too a parenthesis does
+// Returns where the pattern's ending begins, if `chars` end with it. Here too a parenthesis does
 // as well as a space, as in "(x)then".
 fn ending_in(chars: [Char], after: [Char]) -> Size? {
   if chars.last_items(after.size) == after { return chars.size - after.size }
@@ -59,9 +60,18 @@ pub fn Pattern.words_in(self, line: Folded) -> Text? {
   line.words(start, end)
 }
 
-fn is_pause(c: Char) -> Bool { is_colon(c) or c is ',' | '，' | '、' }
-fn ends_keyword(c: Char) -> Bool { c == ' ' or is_pause(c) }
-fn ends_then(c: Char) -> Bool { ends_keyword(c) or c is '(' | '"' }
+// What can part a keyword from the text after it.
+pub type Separator = space | comma_or_colon | bracket | quote
+
+fn separator_of(c: Char) -> Separator? {
+  match c {
+    ' ' => :space
+    ',' | '，' | '、' => :comma_or_colon
+    '(' => :bracket
+    '"' => :quote
+    else => if is_colon(c) { :comma_or_colon } else { none }
+  }
+}
 
 // The kana's signs for a long vowel and for voicing belong to no one script.
 fn is_chinese_or_japanese(c: Char) -> Bool {
@@ -71,43 +81,38 @@ fn is_chinese_or_japanese(c: Char) -> Bool {
 // Returns the character after the keyword, if the line begins with it and goes on.
 fn Pattern.next_in(self, chars: [Char]) -> Char? { chars.get(try @start_in(chars)) }
 
-// Returns true if the line goes on after a keyword that needs no space, as "ならば傘を持つ" does.
-pub fn Pattern.is_joined_in(self, chars: [Char]) -> Bool {
+// Returns what parts the keyword from the rest, if the line begins with it. That's a space in
+// "else print x", and none in "else" and in "elsewhere".
+pub fn Pattern.separator_in(self, chars: [Char]) -> Separator? { separator_of(try @next_in(chars)) }
+
+// Returns true if the line goes on after a keyword that needs no separator, as "ならば傘を持つ"
+// does.
+pub fn Pattern.is_joined_to_text_in(self, chars: [Char]) -> Bool {
   @next_in(chars) is not none and @before.last() is some(last) and is_chinese_or_japanese(last)
 }
 
-// Returns true if the line goes on after this keyword, which is a "then", as "then print x" does.
-pub fn Pattern.leads_to_step_in(self, chars: [Char]) -> Bool {
-  @is_joined_in(chars) or (@next_in(chars) is some(next) and ends_then(next))
+// Returns true if the line matches, and the pattern has an ending, as with "if x then".
+pub fn Pattern.matches_with_ending(self, chars: [Char]) -> Bool {
+  @after is some(after) and not after.is_empty() and @matches(chars)
 }
 
-// Returns true if the line begins with the keyword, and then a comma or a colon.
-pub fn Pattern.is_set_off_in(self, chars: [Char]) -> Bool {
-  @next_in(chars) is some(next) and is_pause(next)
-}
-
-// Returns true if the line matches, and ends with a part of the keyword, as "if x then" does.
-pub fn Pattern.closes(self, line: Folded) -> Bool {
-  @after is some(after) and not after.is_empty() and @matches(line.chars)
-}
-
-// Returns true if the pattern is complete before the line ends, as in "if x then print x". A last
-// part that's in quotes doesn't count.
-pub fn Pattern.ends_early_in(self, line: Folded) -> Bool {
-  start = @start_in(line.chars) else return false
-  after = @after else return line.chars.get(start) is some(next) and ends_keyword(next)
+// Returns true if the line goes on after the pattern's ending, as "if x then print x" does. An
+// ending that's in quotes doesn't count.
+pub fn Pattern.has_text_after_ending_in(self, chars: [Char]) -> Bool {
+  start = @start_in(chars) else return false
+  after = @after else return false
   if after.is_empty() { return false }
 
   // A language without spaces has nothing to mark a word's end. There, only the keyword's first
-  // part shows that its last isn't a piece of some other word.
+  // part shows that its ending isn't a piece of some other word.
   has_spaces = @before.has(' ') or after.has(' ')
   if not has_spaces and @before.is_empty() { return false }
-  unquoted(line.chars).any(at => {
+  unquoted(chars).any(at => {
     end = at + after.size
-    next = line.chars.get(end) else return false
+    next = chars.get(end) else return false
     at >= start
-      and ending_in(line.chars[at..end], after) is not none
-      and (not has_spaces or ends_then(next))
+      and ending_in(chars[at..end], after) is not none
+      and (not has_spaces or separator_of(next) is not none)
   })
 }
 
@@ -126,7 +131,7 @@ pub fn Pattern.rest_of(self, chars: [Char]) -> [Char]? { after_words(chars, @bef
 
 // Returns true if `chars` are the words that this keyword begins with, with their spaces or not.
 pub fn Pattern.is_named_by(self, chars: [Char]) -> Bool {
-  last = @before.find_last_where(c => not ends_keyword(c) and c != '(') else return false
+  last = @before.find_last_where(c => separator_of(c) is none | some(:quote)) else return false
   after_words(chars, @before[..=last]) is some([])
 }
 

@@ -27,16 +27,28 @@ test "a pattern has a keyword, and at most one gap" {
   expect Pattern.parse(each("", "...", " … ", "for ... to ...")) is none
 }
 
-test "a line may go on after its keyword has ended" {
-  expect parsed("if ... then").ends_early_in(Folded("if x then print x"))
-  expect parsed("else").ends_early_in(Folded("else: print x"))
-  expect not parsed("if ... then").ends_early_in(Folded("if x then"))
-  expect not parsed("if ...").ends_early_in(Folded("if x and y"))
-  expect not parsed("else").ends_early_in(Folded("elsewhere = 3"))
+test "a line may go on after a pattern's ending" {
+  expect parsed("if ... then").has_text_after_ending_in(Folded("if x then print x").chars)
+  expect not parsed("if ... then").has_text_after_ending_in(Folded("if x then").chars)
+  expect not parsed("if ...").has_text_after_ending_in(Folded("if x and y").chars)
+}
+
+fn separator(pattern: Str, line: Str) -> Separator? {
+  parsed(pattern).separator_in(Folded(line).chars)
+}
+
+test separator {
+  "else", "else print x"  => :space
+  "else", "else: print x" => :comma_or_colon
+  "then", "then(x)"       => :bracket
+  "then", `then"x"`       => :quote
+  "else", "else:"         => none
+  "else", "elsewhere = 3" => none
 }
 
 test "any pattern can be tried on any line" (pattern: Text, line: Text) {
   found = Pattern.parse(pattern) else return
-  _ = found.ends_early_in(Folded(line))
+  _ = found.has_text_after_ending_in(Folded(line).chars)
+  _ = found.separator_in(Folded(line).chars)
   if found.words_in(Folded(line)) is some(kept) { expect line.contains(kept) }
 }
