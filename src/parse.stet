@@ -27,6 +27,7 @@ table owner_of(role: Role) -> Owner? {
 // `step_owner` if it's a whole test and then a step, which is refused whatever is below it. A
 // named closer has the blocks that it can close in `named`.
 data Line {
+  index: Size,  // among the lines that say something
   number: Int,
   indent: Text,
   role: Role?,
@@ -42,15 +43,28 @@ data Line {
 
 type Parser { keywords: read Keywords, lines: List<Line>, next: Size = 0 }
 
-fn classify(line: source.Line, keywords: Keywords) -> Line {
+fn classify_all(lines: [source.Line], keywords: Keywords) -> List<Line> {
+  List.filled_by(lines.size, index => classify(index, lines[index], keywords))
+}
+
+fn classify(index: Size, line: source.Line, keywords: Keywords) -> Line {
   source.Line { number, indent, text } = line
   if text.strip_prefix("\\") is some(rest) and Seen(text).text != "\\" {
-    return Line { number, indent, role: none, text: rest.trim(), words: "", is_escaped: true }
+    return Line {
+      index,
+      number,
+      indent,
+      role: none,
+      text: rest.trim(),
+      words: "",
+      is_escaped: true,
+    }
   }
 
   folded = Folded(text)
   found = keywords.find(folded)
   Line {
+    index,
     number,
     indent,
     role: found?.role,
@@ -93,7 +107,7 @@ pub fn parse(text: Str, keywords: Keywords) -> List<Chart> {
     every chart in result { is_whole(chart.body) }
   }
 
-  lines = source.lines(text).map(line => classify(line, keywords))
+  lines = classify_all(source.lines(text), keywords)
   margin = copy (lines.first() else return []).indent
   var parser = Parser { keywords, lines }, charts = List<Chart>()
   while parser.peek(margin) is not none { charts.push(parser.chart(margin)) }
@@ -126,11 +140,17 @@ fn Parser.eat(edit self, indent: Str, role: Role) -> Line? {
   line
 }
 
-// Returns the indentation of the line at `at`, if it's further in than `indent`.
-fn Parser.inner_indent(self, at: Size, indent: Str) -> Text? {
-  line = try @lines.get(at)
-  if line.indent != indent and line.indent.starts_with(indent) { line.indent } else { none }
+// Returns the indentation of the line after `line`, if it's further in.
+fn Parser.indent_below(self, line: Line) -> Text? {
+  below = try @lines.get(line.index + 1)
+  if below.indent != line.indent and below.indent.starts_with(line.indent) {
+    below.indent
+  } else {
+    none
+  }
 }
+
+fn Parser.has_body(self, line: Line) -> Bool { @indent_below(line) is not none }
 
 fn Parser.closes(self, line: Line, opener: Line, block: Block) -> Bool {
   if line.role == :end { return line.named.is_empty() or line.named.has(block) }
@@ -164,7 +184,7 @@ fn Parser.chart(edit self, margin: Str) -> Chart {
 
   heading = @eat(margin, :heading)
   title: Text? = if heading is some(line) { without_colon(line.text) } else { none }
-  is_indented = heading is not none and @inner_indent(@next, margin) is not none
+  is_indented = heading is some(line) and @has_body(line)
   var body: List<Statement> = if heading is some(line) { @outermost(line, 0) } else { [] }
   while @peek(margin) is some(line) and line.role != :heading {
     if heading is some(opener) and @eat_closer(opener, :chart) { break }
@@ -184,7 +204,7 @@ fn Parser.chart(edit self, margin: Str) -> Chart {
 fn Parser.outermost(edit self, opener: Line, begins: Int) -> List<Statement> {
   claim if succeeds { is_whole(result) }
 
-  indent = @inner_indent(@next, opener.indent) else return []
+  indent = @indent_below(opener) else return []
   var body = List<Statement>()
   while @peek(indent) is some(line) {
     if @is_at_begin() {
@@ -199,9 +219,7 @@ fn Parser.outermost(edit self, opener: Line, begins: Int) -> List<Statement> {
 
 // With nothing indented below it, a "begin" is a plain step.
 fn Parser.is_at_begin(self) -> Bool {
-  @lines.get(@next) is some(line)
-    and line.role == :begin
-    and @inner_indent(@next + 1, line.indent) is not none
+  @lines.get(@next) is some(line) and line.role == :begin and @has_body(line)
 }
 
 // Adds the statements below `line`, which is the next line, and returns true if it has a closer.
@@ -227,7 +245,7 @@ fn Parser.expect_no_begin(self) {
 fn Parser.body(edit self, opener: Line, depth: Int) -> List<Statement> {
   claim if succeeds { is_whole(result) }
 
-  indent = @inner_indent(@next, opener.indent) else {
+  indent = @indent_below(opener) else {
     expect_no_step_after_colon(opener)
     @expect_no_begin()
     return []
@@ -294,16 +312,14 @@ fn Parser.expect_no_body(
   line: Line,
   reason: Str = "it starts no decision or loop; check its keyword and the language",
 ) {
-  if @inner_indent(@next, line.indent) is none { return }
+  if not @has_body(line) { return }
   expect_no_named_closer(@lines[@next])
   fail Mistake { line: line.number, message: "lines are indented below this one, but {reason}" }
 }
 
-// Returns the line after the one at `at`, if it begins with a "then" that completes an if or an
-// else if there.
-fn Parser.then_after(self, at: Size) -> Line? {
-  then = try @lines.get(at + 1)
-  line = @lines[at]
+// Returns the line after an if or an else if, if it begins with the "then" that `line` lacks.
+fn Parser.then_after(self, line: Line) -> Line? {
+  then = try @lines.get(line.index + 1)
   is_its_own = (then.role == :then or then.begins_with_then)
     and line.role is some(:decision | :next_decision)
     and then.indent.starts_with(line.indent)
@@ -316,7 +332,7 @@ fn Parser.decision(edit self, line: Line, depth: Int, first: Str) -> Statement {
   claim if succeeds { is_whole_statement(result) }
 
   expect_no_run_on(line)
-  then = @then_after(@next - 1)
+  then = @then_after(line)
   if then is some(own) {
     if own.role != :then { fail run_on(own.number, :branch) }
     @next += 1
@@ -360,8 +376,7 @@ fn Parser.decision(edit self, line: Line, depth: Int, first: Str) -> Statement {
 // below it is no else.
 fn Parser.expect_no_step_after_else(self, indent: Str) {
   line = @peek(indent) else return
-  opens_branch = line.role is not none
-    and (@inner_indent(@next + 1, indent) is not none or @then_after(@next) is not none)
+  opens_branch = line.role is not none and (@has_body(line) or @then_after(line) is not none)
   if line.begins_with_else and not opens_branch { fail run_on(line.number, :branch) }
 }
 
@@ -406,11 +421,7 @@ fn Parser.selection(edit self, line: Line, depth: Int) -> Statement {
   claim if succeeds { is_whole_statement(result) }
 
   is_level = @peek(line.indent)?.role == :choice
-  indent: Text = if is_level {
-    line.indent
-  } else {
-    @inner_indent(@next, line.indent) else return @step(line)
-  }
+  indent: Text = if is_level { line.indent } else { @indent_below(line) else return @step(line) }
 
   var branches = List<Branch>()
   while @peek_arm(indent, allows_labels: not is_level) is some(choice) and choice.role == :choice {
@@ -454,8 +465,7 @@ fn Parser.repeat(edit self, line: Line, depth: Int) -> Statement {
 
   body = @body(line, depth)
   if @peek(line.indent) is some(next) {
-    has_body = @inner_indent(@next + 1, line.indent) is not none
-    if next.role == :until or (next.role == :while_loop and not has_body) {
+    if next.role == :until or (next.role == :while_loop and not @has_body(next)) {
       @next += 1
       @expect_no_body(next)
       return repetition(next, :after, body)
