@@ -1456,3 +1456,28 @@ test "in any language and any place, a line that begins with a backslash is read
     }
   }
 }
+
+test "in a switch, an else with its step is reported as the place where it stands has it" {
+  (above, spaced, joined) = each(
+    ("", Text("line 2: a switch begins with a case"), Text("line 2: a switch begins with a case")),
+    (" 1の場合\n", refused(3), refused(3)),
+    (" 1の場合\n 否则\n", refused(4), "line 4: a switch holds only cases, and then one else"),
+  )
+  expect outcome("xによって分ける\n{above} 否则 b", with_else("否则")) == spaced
+  expect outcome("xによって分ける\n{above} 否则b", with_else("否则")) == joined
+}
+
+test "an else that's also a loop with its step is reported as a loop just inside a switch" {
+  (above, owner) = each(
+    ("if x\n a\n", "branch"),
+    ("switch x\ncase 1\n", "branch"),
+    ("switch x\n case 1\n ", "loop"),
+  )
+  expect outcome("{above}else 3 times: b", keywords_in("for = ... times")) == refused(3, owner)
+}
+
+test "the label of the other cases may have a colon in it, even with no steps below it" {
+  keywords = keywords_in("other = rest: any")
+  expect read_with("switch n\n case 1\n {each("case rest: any", "rest: any:")}", keywords)
+    == "n![1:|rest: any:]"
+}
