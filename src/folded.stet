@@ -67,7 +67,7 @@ pub fn Folded.label(self) -> Text? {
 
 // Returns true if a colon outside quotes is followed by a space and more text.
 pub fn Folded.goes_on_after_colon(self) -> Bool {
-  unquoted(@chars).any(at => is_colon(@chars[at]) and @has_space_after(at))
+  @chars.any(is_colon) and unquoted(@chars).any(at => is_colon(@chars[at]) and @has_space_after(at))
 }
 
 // This looks in `seen`, since a space before the final colon isn't in `chars`.

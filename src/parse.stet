@@ -3,42 +3,23 @@ import ./chart { Branch, Chart, Decision, Repetition, Statement, is_whole, is_wh
 import ./folded { Folded, without_colon }
 import ./keywords { Block, Keywords, Role, block_of }
 import ./mistake { Mistake }
+import ./run_on { RunOn, run_ons_in }
 import ./seen { Seen }
 import ./source
 
 // Deeper pseudocode is refused, since it could overflow the stack. An "else if" is one level.
 const max_nesting = 1000
 
-// What has steps indented below it.
-table Owner  | noun: Str {
-  branch     | "branch"
-  repetition | "loop"
-}
-
-// What a line of this role is the test of, if its steps come after it.
-table owner_of(role: Role) -> Owner? {
-  :decision or :next_decision or :choice                    => :branch
-  :while_loop or :counted_loop                              => :repetition
-  :otherwise or :selection or :repeat or :until or :heading => none
-  :end or :begin or :then or :next                          => none
-}
-
-// `role` is none for a plain step. `words` is the line without its keyword. A line has a
-// `step_owner` if it's a whole test and then a step, which is refused whatever is below it. A
-// named closer has the blocks that it can close in `named`.
 data Line {
   index: Size,  // among the lines that say something
-  number: Int,
+  number: Int,  // in the file
   indent: Text,
-  role: Role?,
+  role: Role?,  // none for a plain step
   text: Text,
-  words: Text,
-  named: List<Block> = [],
-  is_escaped: Bool = false,
-  begins_with_then: Bool = false,
-  begins_with_else: Bool = false,
-  has_joined_else: Bool = false,
-  step_owner: Owner? = none,
+  words: Text,                // the text without its keyword
+  named: List<Block> = [],    // what it can close, if it's a named closer
+  is_escaped: Bool = false,   // it began with a backslash
+  run_ons: List<RunOn> = [],  // each way in which it may have a step beside its keyword
 }
 
 type Parser { keywords: read Keywords, lines: List<Line>, next: Size = 0 }
@@ -71,31 +52,8 @@ fn classify(index: Size, line: source.Line, keywords: Keywords) -> Line {
     text,
     words: found?.words else "",
     named: found?.named else [],
-    begins_with_then: keywords.has_text_after_then(folded),
-    begins_with_else: begins_with_else(folded, found?.role, keywords),
-    has_joined_else: keywords.has_text_joined_to_else(folded),
-    step_owner: step_owner(folded, found?.role, keywords),
+    run_ons: run_ons_in(folded, found?.role, keywords),
   }
-}
-
-// The Spanish "si no escribir x" has the form of an if too. Only a final "then" rules out an else.
-// In the same way, "case else print x" has the form of a case.
-fn begins_with_else(line: Folded, role: Role?, keywords: Keywords) -> Bool {
-  keywords.has_text_after_else(line)
-    and (role is none | some(:choice) or (role == :decision and not keywords.ends_with_then(line)))
-}
-
-fn step_owner(line: Folded, role: Role?, keywords: Keywords) -> Owner? {
-  // A switch or a heading may turn out to be a plain step.
-  may_be_step = role is none | some(:selection | :heading)
-  is_an_if = role is some(:decision | :next_decision)
-  if (may_be_step or is_an_if) and keywords.has_text_after_if_then(line) { return :branch }
-  if not may_be_step { return none }
-  keywords.roles_before_colons(line).filter_map(owner_of).first()
-}
-
-fn run_on(line: Int, owner: Owner) -> Mistake {
-  misread(line, "a {owner.noun}'s steps go on their own lines, indented below it")
 }
 
 fn misread(line: Int, problem: Str) -> Mistake {
@@ -246,7 +204,7 @@ fn Parser.body(edit self, opener: Line, depth: Int) -> List<Statement> {
   claim if succeeds { is_whole(result) }
 
   indent = @indent_below(opener) else {
-    expect_no_step_after_colon(opener)
+    @expect_no_run_on(opener, :over_no_steps)
     @expect_no_begin()
     return []
   }
@@ -254,13 +212,6 @@ fn Parser.body(edit self, opener: Line, depth: Int) -> List<Statement> {
   var body = List<Statement>()
   while @peek(indent) is some(line) { body.push(@statement(line, depth)) }
   body
-}
-
-// The step in "while x: print x" would be drawn as part of the test, over an empty body.
-fn expect_no_step_after_colon(opener: Line) {
-  role = opener.role else return
-  owner = owner_of(role) else return
-  if Folded(opener.text).goes_on_after_colon() { fail run_on(opener.number, owner) }
 }
 
 // Reads the statement that begins with `line`, which is the next line, and any closer.
@@ -277,7 +228,7 @@ fn Parser.statement(edit self, line: Line, depth: Int) -> Statement {
     :repeat => @repeat(line, deeper(line, depth))
     :heading | :end | :begin | :then | :next => @step(line)
     :next_decision | :otherwise => {
-      expect_no_run_on(line)
+      @expect_no_run_on(line, :statement)
       fail misread(line.number, "this branch follows no decision")
     }
     :choice => fail misread(line.number, "this case isn't indented below a switch")
@@ -298,13 +249,23 @@ fn deeper(line: Line, depth: Int) -> Int {
 
 fn Parser.step(self, line: Line) -> Statement {
   expect_no_named_closer(line)
-  expect_no_run_on(line)
+  @expect_no_run_on(line, :statement)
   @expect_no_body(line)
   :step(line.text)
 }
 
-fn expect_no_run_on(line: Line) {
-  if line.step_owner is some(owner) { fail run_on(line.number, owner) }
+fn Parser.expect_no_run_on(self, line: Line, place: run_on.Place) {
+  for found in line.run_ons {
+    if not run_on.counts(place, found) { continue }
+
+    // "si no llueve" and "case else x" are an if and a case after all, if their branch follows.
+    if found == :after_else and @opens_branch(line) { continue }
+    fail misread(line.number, found.problem())
+  }
+}
+
+fn Parser.opens_branch(self, line: Line) -> Bool {
+  line.role is not none and (@has_body(line) or @then_after(line) is not none)
 }
 
 fn Parser.expect_no_body(
@@ -320,7 +281,7 @@ fn Parser.expect_no_body(
 // Returns the line after an if or an else if, if it begins with the "then" that `line` lacks.
 fn Parser.then_after(self, line: Line) -> Line? {
   then = try @lines.get(line.index + 1)
-  is_its_own = (then.role == :then or then.begins_with_then)
+  is_its_own = (then.role == :then or then.run_ons.has(:after_then))
     and line.role is some(:decision | :next_decision)
     and then.indent.starts_with(line.indent)
     and not @keywords.ends_with_then(Folded(line.text))
@@ -331,16 +292,16 @@ fn Parser.then_after(self, line: Line) -> Line? {
 fn Parser.decision(edit self, line: Line, depth: Int, first: Str) -> Statement {
   claim if succeeds { is_whole_statement(result) }
 
-  expect_no_run_on(line)
+  @expect_no_run_on(line, :statement)
   then = @then_after(line)
   if then is some(own) {
-    if own.role != :then { fail run_on(own.number, :branch) }
+    @expect_no_run_on(own, :after_if)
     @next += 1
   }
 
   opener = then else line
   yes = @body(opener, depth)
-  if then is not none and yes.is_empty() { expect_no_step_after_colon(line) }
+  if then is not none and yes.is_empty() { @expect_no_run_on(line, :over_no_steps) }
 
   level = if @is_at(opener.indent) {
     opener.indent[..]
@@ -355,8 +316,7 @@ fn Parser.decision(edit self, line: Line, depth: Int, first: Str) -> Statement {
   } else if @eat(level, :otherwise) is some(otherwise) {
     @body(otherwise, depth)
   } else {
-    @expect_no_joined_else(level)
-    @expect_no_step_after_else(level)
+    if @peek(level) is some(next) { @expect_no_run_on(next, :after_branch) }
     []
   }
 
@@ -372,23 +332,6 @@ fn Parser.decision(edit self, line: Line, depth: Int, first: Str) -> Statement {
   :decision(Decision { question: :condition(line.words), branches })
 }
 
-// Looks at the next line, which is where an else could be. An if or a case with steps or a "then"
-// below it is no else.
-fn Parser.expect_no_step_after_else(self, indent: Str) {
-  line = @peek(indent) else return
-  opens_branch = line.role is not none and (@has_body(line) or @then_after(line) is not none)
-  if line.begins_with_else and not opens_branch { fail run_on(line.number, :branch) }
-}
-
-// The same, for a line such as "そうでなければ3回繰り返す", whatever its end makes it and whatever
-// is below.
-fn Parser.expect_no_joined_else(self, indent: Str) {
-  line = @peek(indent) else return
-  if line.has_joined_else and line.role is not some(:otherwise | :next_decision) {
-    fail run_on(line.number, :branch)
-  }
-}
-
 // Returns the next line, if it's a case or an else with this indentation. A case such as
 // "case otherwise" is returned as an else.
 fn Parser.peek_arm(self, indent: Str, allows_labels: Bool) -> Line? {
@@ -397,22 +340,27 @@ fn Parser.peek_arm(self, indent: Str, allows_labels: Bool) -> Line? {
   choice = if line.role == :choice {
     line
   } else if allows_labels {
-    try as_case(line)
+    try @as_case(line)
   } else {
     return none
   }
 
-  if @keywords.is_other_label(choice.words) { Line { ..choice, role: :otherwise } } else { choice }
+  if not @keywords.is_other_label(choice.words) { return choice }
+
+  // All its words are that label, so none of them is a step.
+  Line { ..choice, role: :otherwise, run_ons: [] }
 }
 
 // Reads a line with no keyword, such as "1, 2:", as a case.
-fn as_case(line: Line) -> Line? {
-  if line.role is not none or line.is_escaped or line.begins_with_else { return none }
-  expect_no_run_on(line)
-  folded = Folded(line.text)
-  if folded.label() is some(words) { return Line { ..line, role: :choice, words } }
-  if folded.goes_on_after_colon() { fail run_on(line.number, :branch) }
-  none
+fn Parser.as_case(self, line: Line) -> Line? {
+  if line.role is not none or line.is_escaped or line.run_ons.has(:after_else) { return none }
+  words = Folded(line.text).label() else {
+    @expect_no_run_on(line, :instead_of_label)
+    return none
+  }
+
+  @expect_no_run_on(line, :statement)
+  Line { ..line, role: :choice, words }
 }
 
 // With no level case after it and nothing indented below it, a line such as "switch on the light"
@@ -425,16 +373,14 @@ fn Parser.selection(edit self, line: Line, depth: Int) -> Statement {
 
   var branches = List<Branch>()
   while @peek_arm(indent, allows_labels: not is_level) is some(choice) and choice.role == :choice {
-    // No else can come first.
-    if not branches.is_empty() { @expect_no_joined_else(indent) }
-    @expect_no_step_after_else(indent)
+    @expect_no_run_on(choice, if branches.is_empty() { :first_case } else { :after_case })
     @next += 1
     branches.push(Branch { label: choice.words, body: @body(choice, depth) })
   }
 
   if branches.is_empty() {
     expect_no_named_closer(@lines[@next])
-    expect_no_run_on(@lines[@next])
+    @expect_no_run_on(@lines[@next], :statement)
     fail Mistake { line: @lines[@next].number, message: "a switch begins with a case" }
   }
 
@@ -442,16 +388,17 @@ fn Parser.selection(edit self, line: Line, depth: Int) -> Statement {
     @next += 1
     @body(otherwise, depth)
   } else {
-    @expect_no_joined_else(indent)
-    if is_level { @expect_no_step_after_else(indent) }
+    if @peek(indent) is some(next) {
+      @expect_no_run_on(next, if is_level { :after_branch } else { :after_case })
+    }
+
     []
   }
 
   branches.push(Branch { label: @keywords.labels.other, body: others })
   if not is_level and @peek(indent) is some(extra) {
     expect_no_named_closer(extra)
-    expect_no_run_on(extra)
-    @expect_no_step_after_else(indent)
+    @expect_no_run_on(extra, :after_others)
     fail Mistake { line: extra.number, message: "a switch holds only cases, and then one else" }
   }
 
