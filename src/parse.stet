@@ -11,11 +11,11 @@ import ./source
 const max_nesting = 1000
 
 data Line {
-  index: Size,  // among the lines that say something
-  number: Int,  // in the file
-  indent: Text,
-  role: Role?,  // none for a plain step
-  text: Text,
+  index: Size,                // among the lines that say something
+  number: Int,                // in the file
+  indent: Text,               // the spaces and tabs before it
+  role: Role?,                // none for a plain step
+  text: Text,                 // without its indentation or a first backslash
   words: Text,                // the text without its keyword
   named: List<Block> = [],    // what it can close, if it's a named closer
   is_escaped: Bool = false,   // it began with a backslash
@@ -70,11 +70,10 @@ pub fn parse(text: Str, keywords: Keywords) -> List<Chart> {
   var parser = Parser { keywords, lines }, charts = List<Chart>()
   while parser.peek(margin) is not none { charts.push(parser.chart(margin)) }
   if parser.lines.get(parser.next) is some(line) {
-    expect_no_named_closer(line)
-    fail Mistake {
-      line: line.number,
-      message: "the indentation matches no line above; check for a mix of tabs and spaces",
-    }
+    fail out_of_place(
+      line,
+      "the indentation matches no line above; check for a mix of tabs and spaces",
+    )
   }
 
   charts
@@ -133,6 +132,12 @@ fn expect_no_named_closer(line: Line) {
     line.number,
     "this closes nothing; a closer comes straight after its block, level with the first line",
   )
+}
+
+// The mistake for a line that can't stand where it does. A closer has a message of its own.
+fn out_of_place(line: Line, message: Str) -> Mistake {
+  expect_no_named_closer(line) catch mistake { return mistake }
+  Mistake { line: line.number, message }
 }
 
 // A heading's chart is what's indented below it, or else all that follows up to its closer or the
@@ -254,6 +259,7 @@ fn Parser.step(self, line: Line) -> Statement {
   :step(line.text)
 }
 
+// This alone refuses a step on its keyword's line. run_on.stet says which count in each place.
 fn Parser.expect_no_run_on(self, line: Line, place: run_on.Place) {
   for found in line.run_ons {
     if not run_on.counts(place, found) { continue }
@@ -278,6 +284,36 @@ fn Parser.expect_no_body(
   fail Mistake { line: line.number, message: "lines are indented below this one, but {reason}" }
 }
 
+// An if or an else if, its "then" if that has its own line, the yes branch, and any else if or
+// else. `line` was just taken. `first` is the indentation of the if that began the chain.
+fn Parser.decision(edit self, line: Line, depth: Int, first: Str) -> Statement {
+  claim if succeeds { is_whole_statement(result) }
+
+  @expect_no_run_on(line, :statement)
+  then = @eat_then(line)
+  yes = @yes_branch(line, then, depth)
+
+  level = @else_indent(line, then, first)
+  no: List<Statement> = if @eat(level, :next_decision) is some(next) {
+    [@decision(next, deeper(next, depth), first)]
+  } else if @eat_else(level) is some(otherwise) {
+    @body(otherwise, depth)
+  } else {
+    []
+  }
+
+  @expect_end_of_decision(line, then)
+  branches: List<Branch> = [Branch { body: yes }, Branch { body: no }]
+  :decision(Decision { question: :condition(line.words), branches })
+}
+
+fn Parser.eat_then(edit self, line: Line) -> Line? {
+  then = try @then_after(line)
+  @expect_no_run_on(then, :after_if)
+  @next += 1
+  then
+}
+
 // Returns the line after an if or an else if, if it begins with the "then" that `line` lacks.
 fn Parser.then_after(self, line: Line) -> Line? {
   then = try @lines.get(line.index + 1)
@@ -288,58 +324,118 @@ fn Parser.then_after(self, line: Line) -> Line? {
   if is_its_own { then } else { none }
 }
 
-// `line` is the if or the else if that was just taken. `first` is the indentation of the if.
-fn Parser.decision(edit self, line: Line, depth: Int, first: Str) -> Statement {
+// With a "then" on its own line, the steps are below that, but the test is still in `line`.
+fn Parser.yes_branch(edit self, line: Line, then: Line?, depth: Int) -> List<Statement> {
+  claim if succeeds { is_whole(result) }
+
+  opener = then else return @body(line, depth)
+  yes = @body(opener, depth)
+  if yes.is_empty() { @expect_no_run_on(line, :over_no_steps) }
+  yes
+}
+
+// An else may be level with its "then", or with its own if or else if. An else if that was level
+// with an indented "then" has moved the chain in, so an else may also go back to the `first` if.
+// This returns whichever of the three the next line has.
+fn Parser.else_indent(self, line: Line, then: Line?, first: Str) -> Text {
+  if then is some(own) and @is_at(own.indent) { return own.indent }
+  if @is_at(first) { first } else { line.indent }
+}
+
+// Takes an if's else. A line in its place that has a step beside the keyword is refused.
+fn Parser.eat_else(edit self, indent: Str) -> Line? {
+  if @eat(indent, :otherwise) is some(otherwise) { return otherwise }
+  @expect_no_run_on(try @peek(indent), :after_branch)
+  none
+}
+
+// A line that's level with an indented "then" would be in neither branch.
+fn Parser.expect_end_of_decision(self, line: Line, then: Line?) {
+  if then is some(own) and own.indent != line.indent and @peek(own.indent) is some(extra) {
+    fail out_of_place(
+      extra,
+      "only an else can be level with an indented then; indent the steps below it",
+    )
+  }
+}
+
+// A switch, its cases, and any else. With no level case after it and nothing indented below it, a
+// line such as "switch on the light" is a plain step.
+fn Parser.selection(edit self, line: Line, depth: Int) -> Statement {
   claim if succeeds { is_whole_statement(result) }
 
-  @expect_no_run_on(line, :statement)
-  then = @then_after(line)
-  if then is some(own) {
-    @expect_no_run_on(own, :after_if)
-    @next += 1
+  arms = @arms_of(line) else return @step(line)
+  first = @first_case(arms)
+  var branches: List<Branch> = [Branch { label: first.words, body: @body(first, depth) }]
+  while @eat_case(arms, :after_case) is some(choice) {
+    branches.push(Branch { label: choice.words, body: @body(choice, depth) })
   }
 
-  opener = then else line
-  yes = @body(opener, depth)
-  if then is not none and yes.is_empty() { @expect_no_run_on(line, :over_no_steps) }
-
-  level = if @is_at(opener.indent) {
-    opener.indent[..]
-  } else if @is_at(first) {
-    first
-  } else {
-    line.indent[..]
-  }
-
-  no: List<Statement> = if @eat(level, :next_decision) is some(next) {
-    [@decision(next, deeper(next, depth), first)]
-  } else if @eat(level, :otherwise) is some(otherwise) {
+  others: List<Statement> = if @eat_others(arms) is some(otherwise) {
     @body(otherwise, depth)
   } else {
-    if @peek(level) is some(next) { @expect_no_run_on(next, :after_branch) }
     []
   }
 
-  if opener.indent != line.indent and @peek(opener.indent) is some(extra) {
-    expect_no_named_closer(extra)
-    fail Mistake {
-      line: extra.number,
-      message: "only an else can be level with an indented then; indent the steps below it",
-    }
-  }
-
-  branches: List<Branch> = [Branch { body: yes }, Branch { body: no }]
-  :decision(Decision { question: :condition(line.words), branches })
+  @expect_end_of_selection(arms)
+  branches.push(Branch { label: @keywords.labels.other, body: others })
+  :decision(Decision { question: :selector(line.words), branches })
 }
 
-// Returns the next line, if it's a case or an else with this indentation. A case such as
+// Where a switch's cases and its else stand. Level ones share their indentation with the statements
+// after the switch. Indented ones have theirs to themselves, so a bare label is a case there, and
+// any other line is a mistake.
+data Arms { indent: Text, are_level: Bool }
+
+fn Parser.arms_of(self, line: Line) -> Arms? {
+  if @peek(line.indent)?.role == :choice { return Arms { indent: line.indent, are_level: true } }
+  Arms { indent: try @indent_below(line), are_level: false }
+}
+
+// An else can't come first, so one with its step is told that a case is missing.
+fn Parser.first_case(edit self, arms: Arms) -> Line {
+  if @eat_case(arms, :first_case) is some(choice) { return choice }
+  @expect_no_run_on(@lines[@next], :statement)
+  fail out_of_place(@lines[@next], "a switch begins with a case")
+}
+
+fn Parser.eat_case(edit self, arms: Arms, place: run_on.Place) -> Line? {
+  choice = try @peek_arm(arms)
+  if choice.role != :choice { return none }
+  @expect_no_run_on(choice, place)
+  @next += 1
+  choice
+}
+
+// Takes the switch's else, once all its cases have been taken.
+fn Parser.eat_others(edit self, arms: Arms) -> Line? {
+  if @peek_arm(arms) is some(otherwise) {
+    @next += 1
+    return otherwise
+  }
+
+  @expect_no_run_on(
+    try @peek(arms.indent),
+    if arms.are_level { :after_branch } else { :after_case },
+  )
+  none
+}
+
+fn Parser.expect_end_of_selection(self, arms: Arms) {
+  if not arms.are_level and @peek(arms.indent) is some(extra) {
+    @expect_no_run_on(extra, :after_others)
+    fail out_of_place(extra, "a switch holds only cases, and then one else")
+  }
+}
+
+// Returns the next line, if it's a case or an else of this switch. A case such as
 // "case otherwise" is returned as an else.
-fn Parser.peek_arm(self, indent: Str, allows_labels: Bool) -> Line? {
-  line = try @peek(indent)
+fn Parser.peek_arm(self, arms: Arms) -> Line? {
+  line = try @peek(arms.indent)
   if line.role == :otherwise { return line }
   choice = if line.role == :choice {
     line
-  } else if allows_labels {
+  } else if not arms.are_level {
     try @as_case(line)
   } else {
     return none
@@ -361,48 +457,6 @@ fn Parser.as_case(self, line: Line) -> Line? {
 
   @expect_no_run_on(line, :statement)
   Line { ..line, role: :choice, words }
-}
-
-// With no level case after it and nothing indented below it, a line such as "switch on the light"
-// is a plain step.
-fn Parser.selection(edit self, line: Line, depth: Int) -> Statement {
-  claim if succeeds { is_whole_statement(result) }
-
-  is_level = @peek(line.indent)?.role == :choice
-  indent: Text = if is_level { line.indent } else { @indent_below(line) else return @step(line) }
-
-  var branches = List<Branch>()
-  while @peek_arm(indent, allows_labels: not is_level) is some(choice) and choice.role == :choice {
-    @expect_no_run_on(choice, if branches.is_empty() { :first_case } else { :after_case })
-    @next += 1
-    branches.push(Branch { label: choice.words, body: @body(choice, depth) })
-  }
-
-  if branches.is_empty() {
-    expect_no_named_closer(@lines[@next])
-    @expect_no_run_on(@lines[@next], :statement)
-    fail Mistake { line: @lines[@next].number, message: "a switch begins with a case" }
-  }
-
-  others: List<Statement> = if @peek_arm(indent, allows_labels: not is_level) is some(otherwise) {
-    @next += 1
-    @body(otherwise, depth)
-  } else {
-    if @peek(indent) is some(next) {
-      @expect_no_run_on(next, if is_level { :after_branch } else { :after_case })
-    }
-
-    []
-  }
-
-  branches.push(Branch { label: @keywords.labels.other, body: others })
-  if not is_level and @peek(indent) is some(extra) {
-    expect_no_named_closer(extra)
-    @expect_no_run_on(extra, :after_others)
-    fail Mistake { line: extra.number, message: "a switch holds only cases, and then one else" }
-  }
-
-  :decision(Decision { question: :selector(line.words), branches })
 }
 
 // The test is an "until", or a "while" with no body of its own. Without one, the loop is endless,
