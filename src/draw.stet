@@ -1,11 +1,10 @@
 // Draws the cells of a figure that fall on one page.
 import ./boxes { Cell }
 import ./content { Fan }
+import ./direction { begins_right_to_left }
 import ./figures { Figure, panel_name }
 import ./keywords { Labels }
-import ./marks {
-  Label, Mark, Point, Tint, ascent, begins_right_to_left, descent, reads_right_to_left, text_width,
-}
+import ./marks { Label, Mark, Point, Tint, ascent, descent, text_width }
 import ./metrics { bar_width, padding }
 import ./pages { Slice }
 import ./wrap { Wrapped }
@@ -118,9 +117,8 @@ fn draw_content(cell: Cell, view: View, labels: Labels, edit marks: List<Mark>) 
   }
 }
 
-// The direction is the whole statement's, since a later line may begin with a variable's name.
 fn draw_lines(words: Wrapped, view: View, is_bold: Bool, edit marks: List<Mark>) {
-  is_right_to_left = reads_right_to_left(words.text)
+  is_right_to_left = words.is_right_to_left
   for row, text in view.lines(words) {
     label = view.label(text)
     left = if is_right_to_left { view.right - inset - label.width() } else { view.left + inset }
@@ -158,7 +156,7 @@ fn draw_question(words: Wrapped, fan: Fan, view: View, labels: Labels, edit mark
     start = max(start, bottom - (bottom - foot) * view.width() / (label.width() + F64(padding)))
   }
 
-  is_right_to_left = reads_right_to_left(words.text)
+  is_right_to_left = words.is_right_to_left
   for row, label in lines {
     y = top + F64(row) + baseline
     descended = if y + descent > start { (y + descent - start) / (bottom - start) } else { 0.0 }

@@ -19,6 +19,11 @@ pub type Figure {
   // They show each statement and each empty branch once, in order, inside its own branch or loop.
   claim arranged(@cells, figure_shape(@caption, @body), 0, 0, @width, @height)
 
+// A caption is the figure's first cell.
+pub fn Figure.has_right_to_left_caption(self) -> Bool {
+  @cells[0].content is :caption(words) and words.is_right_to_left
+}
+
 // Panels are lettered A to Z, then AA, AB and so on.
 spec fn letters(number: Int) -> [u8] {
   if number <= 0 { [] } else { letters((number - 1) / 26) + [u8('A' + (number - 1) % 26)] }

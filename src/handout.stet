@@ -4,7 +4,7 @@ import ./chart { Chart, is_whole }
 import ./draw
 import ./figures { Figure }
 import ./keywords { Labels }
-import ./marks { Label, Mark, reads_right_to_left, text_width }
+import ./marks { Label, Mark, text_width }
 import ./pages
 import ./panels { Room }
 import ./sheet { Sheet }
@@ -32,12 +32,13 @@ pub fn render(charts: [Chart], labels: Labels, sheet: Sheet, room: Room) -> List
   files
 }
 
-// Says, above the page, which figure goes on there.
+// Says, above the page, which figure goes on there. It goes the way of the whole caption, even if
+// it's cut short.
 fn continuation(figure: Figure, sheet: Sheet) -> Mark {
   whole = if figure.caption is some(caption) { "… {caption}" } else { "…" }
   scale = F64(note_size) / F64(sheet.font_size)
   text = unicode.truncate(whole, sheet.characters() * sheet.font_size / note_size)
-  is_right_to_left = reads_right_to_left(whole)
+  is_right_to_left = figure.has_right_to_left_caption()
   left = if is_right_to_left { F64(sheet.characters()) - text_width(text) * scale } else { 0.0 }
   :label(Label { text, left, baseline: -note_above / sheet.row_height(), scale, is_right_to_left })
 }

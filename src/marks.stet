@@ -1,6 +1,5 @@
 // What's drawn on a page. Distances across are in characters, and distances down in rows.
 import unicode
-import ./quotes { unquoted }
 
 pub data Point { x: F64, y: F64 }
 
@@ -28,25 +27,5 @@ pub const ascent = 0.52
 pub const descent = 0.16
 
 pub fn text_width(text: Str) -> F64 { F64(unicode.display_width(text)) }
-
-// This alone decides for a yes, a no and a reference, whose words come from the keyword file.
-pub fn begins_right_to_left(text: Str) -> Bool {
-  first = text.char_list().first_where(c => unicode.is_letter(c)) else return false
-  unicode.script(first) is :arabic | :hebrew | :syriac | :thaana | :nko
-}
-
-// These are the blocks that Unicode keeps for right-to-left scripts.
-fn is_right_to_left_letter(c: Char) -> Bool {
-  c is '\u{590}'..='\u{8ff}' | '\u{fb1d}'..='\u{fdff}' | '\u{fe70}'..='\u{feff}'
-      | '\u{10800}'..='\u{10fff}' | '\u{1e800}'..='\u{1efff}'
-    and unicode.is_letter(c)
-}
-
-// A Hebrew statement may begin with a Latin variable, and an English one may quote Hebrew.
-pub fn reads_right_to_left(text: Str) -> Bool {
-  if not text.chars.any(is_right_to_left_letter) { return false }
-  chars = text.char_list()
-  begins_right_to_left(text) or unquoted(chars).any(at => is_right_to_left_letter(chars[at]))
-}
 
 pub fn Label.width(self) -> F64 { text_width(@text) * @scale }

@@ -1,6 +1,7 @@
 // Breaks a statement into lines. Widths are in characters of a fixed-width font, where an East
 // Asian character counts as two.
 import unicode
+import ./direction { reads_right_to_left }
 
 // One character as a reader sees it, with its accents. `start` and `end` are byte offsets.
 data Glyph { start: Size, end: Size, width: Int, is_space: Bool, starts_word: Bool }
@@ -9,8 +10,13 @@ data Glyph { start: Size, end: Size, width: Int, is_space: Bool, starts_word: Bo
 pub type Paragraph { pub readonly text: Str, glyphs: List<Glyph>, width: Int }
   claim if @glyphs.is_empty() { @width == 0 } else { @glyphs[0].start == 0 }
 
-// A text as it was written, and the lines that it's drawn on, one to a row.
-pub type Wrapped { pub readonly text: Text, pub readonly lines: List<Text> }
+// A text as it was written, and the lines that it's drawn on, one to a row. They all go the way of
+// the whole text, since a later line may begin with a variable's name.
+pub type Wrapped {
+  pub readonly text: Text,
+  pub readonly lines: List<Text>,
+  pub readonly is_right_to_left: Bool,
+}
   claim spells(@lines, @text.bytes)
 
 // The text is just these lines, in this order, each followed by nothing but spaces.
@@ -125,5 +131,5 @@ pub fn Paragraph.lines(self, width: Int) -> List<Text> {
 pub fn Wrapped.new(text: Str, width: Int) -> Wrapped {
   claim result.text == text
 
-  Wrapped { text, lines: Paragraph(text).lines(width) }
+  Wrapped { text, lines: Paragraph(text).lines(width), is_right_to_left: reads_right_to_left(text) }
 }
