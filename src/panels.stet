@@ -41,6 +41,7 @@ pub spec fn needed_bare(branches: [Branch], minimum: Minimum) -> Int {
   branches.sum(branch => minimum_of(branch, minimum))
 }
 
+// A column's least width if all that's nested in it moves out.
 pub spec fn minimum_of(branch: Branch, minimum: Minimum) -> Int {
   if branch.body.size == 0 { empty_minimum(minimum) } else { minimum.width }
 }
@@ -114,34 +115,35 @@ pub spec fn are_new(panels: [Panel], before: Int, after: Int) -> Bool {
     and every at, panel in panels { panel.number == before + at + 1 and is_whole(panel.body) }
 }
 
-fn least_width(body: [Statement], minimum: Minimum) -> Int {
+// Each `compute_` function works out the spec function that it's named after. The two are kept
+// apart, so that one slip can't change both the code and what it's checked against.
+fn compute_needed(body: [Statement], minimum: Minimum) -> Int {
   claim result == needed(body, minimum)
 
   var least: Int = minimum.width
-  for statement in body { least = max(least, least_width_of(statement, minimum)) }
+  for statement in body { least = max(least, compute_needed_by(statement, minimum)) }
 
   least
 }
 
-fn least_width_of(statement: Statement, minimum: Minimum) -> Int {
+fn compute_needed_by(statement: Statement, minimum: Minimum) -> Int {
   claim result == needed_by(statement, minimum)
 
   match statement {
     :step(_) | :panel(_) => minimum.width
-    :repetition(repetition) => bar_width + least_width(repetition.body, minimum)
+    :repetition(repetition) => bar_width + compute_needed(repetition.body, minimum)
     :decision(decision) =>
-      max(minimum.width, decision.branches.sum(branch => least_column(branch, minimum)))
+      max(minimum.width, decision.branches.sum(branch => compute_needed_by_branch(branch, minimum)))
   }
 }
 
-fn least_column(branch: Branch, minimum: Minimum) -> Int {
+fn compute_needed_by_branch(branch: Branch, minimum: Minimum) -> Int {
   claim result == needed_by_branch(branch, minimum)
 
-  if branch.body.is_empty() { minimum.empty_width() } else { least_width(branch.body, minimum) }
+  if branch.body.is_empty() { minimum.empty_width() } else { compute_needed(branch.body, minimum) }
 }
 
-// A column's least width if all that's nested in it moves out.
-fn bare_column(branch: Branch, minimum: Minimum) -> Int {
+fn compute_minimum_of(branch: Branch, minimum: Minimum) -> Int {
   claim result == minimum_of(branch, minimum)
 
   if branch.body.is_empty() { minimum.empty_width() } else { minimum.width }
@@ -171,7 +173,7 @@ fn fit_body(body: [Statement], width: Int, room: Room, edit count: Int) -> List<
   claim are_new(panels_in(result), old count, count)
 
   proof nothing_moved(body, width, room.minimum)
-  if least_width(body, room.minimum) <= width { return copy body }
+  if compute_needed(body, room.minimum) <= width { return copy body }
   var fitted = List<Statement>()
   for statement in body {
     fitted.push(fit_statement(statement, width, room, edit count))
@@ -196,7 +198,7 @@ fn fit_statement(statement: Statement, width: Int, room: Room, edit count: Int) 
       :repetition(Repetition { text: repetition.text, position: repetition.position, body })
     }
     :decision(decision) => {
-      if decision.branches.sum(branch => bare_column(branch, room.minimum)) <= width {
+      if decision.branches.sum(branch => compute_minimum_of(branch, room.minimum)) <= width {
         return fit_decision(decision, width, room, edit count)
       }
 
@@ -228,7 +230,7 @@ fn most_columns(branches: [Branch], width: Int, minimum: Minimum) -> Int {
     invariant columns <= branches.size
       and used == needed_bare(branches[..columns], minimum) + minimum.width
 
-    used += bare_column(branches[columns], minimum)
+    used += compute_minimum_of(branches[columns], minimum)
     columns += 1
   }
 
@@ -281,7 +283,7 @@ fn fit_decision(decision: Decision, width: Int, room: Room, edit count: Int) -> 
 
     body = fit_body(branch.body, reserved[at] + spare, room, edit count)
     spec before = spare
-    spare -= least_width(body, minimum) - reserved[at]
+    spare -= compute_needed(body, minimum) - reserved[at]
 
     // The spare width never grows, so what an earlier branch had no room for still doesn't fit.
     prove every done in branches {
@@ -306,8 +308,8 @@ fn reserve(branches: [Branch], width: Int, minimum: Minimum) -> List<Int> {
     share == minimum_of(branches[at], minimum) or share == needed_by_branch(branches[at], minimum)
   }
 
-  needs = branches.map(branch => least_column(branch, minimum))
-  var reserved = branches.map(branch => bare_column(branch, minimum))
+  needs = branches.map(branch => compute_needed_by_branch(branch, minimum))
+  var reserved = branches.map(branch => compute_minimum_of(branch, minimum))
   var spare = width - reserved.sum()
   for at in List.filled_by(needs.size, at => at).sorted_by(at => needs[at]) {
     invariant spare >= 0 and reserved.size == branches.size and reserved.sum() + spare <= width
