@@ -39,6 +39,11 @@ fn Curve.above(self, other: Curve) -> Curve {
   Curve.of(max(@least, other.least), @widest(), width => @at(width).above(other.at(width)))
 }
 
+// Both parts side by side, with each width split between them in the best way.
+fn Curve.beside(self, other: Curve) -> Curve {
+  Curve.of(@least + other.least, @widest(), width => best_split(self, other, width).1)
+}
+
 fn text_curve(text: Str, least: Int, widest: Int, extra_rows: Int = 0) -> Curve {
   paragraph = Paragraph(text)
   Curve.of(least, widest, width => {
@@ -70,83 +75,101 @@ fn statement_curve(statement: Statement, minimum: Minimum, widest: Int) -> Curve
       text_curve(repetition.text, minimum.width, widest).above(body)
     }
     :decision(decision) => {
-      columns = branches_curve(decision.branches, minimum, widest)
+      columns = Columns(decision.branches, minimum, widest).curve(widest)
       text_curve(decision.question.text(), minimum.width, widest, extra_rows: 1).above(columns)
     }
     :panel(_) => Curve.of(minimum.width, widest, _ => Cost { rows: 1 })
   }
 }
 
-// Empty columns can give up room only if there's another kind to take it.
-fn has_narrow_columns(branches: [Branch], minimum: Minimum) -> Bool {
-  minimum.narrows_empty and 0 < branches.count(is_empty) < branches.size
-}
+fn branch_curve(branch: Branch, minimum: Minimum, widest: Int) -> Curve {
+  claim result.least == needed_by_branch(branch, minimum)
 
-fn is_empty(branch: Branch) -> Bool { branch.body.is_empty() }
-fn is_filled(branch: Branch) -> Bool { not branch.body.is_empty() }
-
-fn branches_curve(branches: [Branch], minimum: Minimum, widest: Int) -> Curve {
-  claim result.least == needed_across(branches, minimum)
-
-  if not has_narrow_columns(branches, minimum) {
-    return together(column_curves(branches, minimum, widest), widest)
+  var curve = if branch.body.is_empty() {
+    Curve.of(minimum.empty_width(), widest, _ => Cost { rows: 1 })
+  } else {
+    body_curve(branch.body, minimum, widest)
   }
 
-  proof filter_sum(branches, is_empty, branch => needed_by_branch(branch, minimum))
-  empty = together(column_curves(branches.filter(is_empty), minimum, widest), widest)
-  filled = together(column_curves(branches.filter(is_filled), minimum, widest), widest)
-  Curve.of(empty.least + filled.least, widest, width => {
+  if branch.label is some(label) { curve = curve.above(text_curve(label, curve.least, widest)) }
+
+  // The sum of these is least when each column's width is in proportion to what it needs.
+  for spare, edit cost in curve.costs { cost.imbalance = 100 * spare * spare / curve.least }
+  curve
+}
+
+// A decision's narrow columns take the least of its width that they can between them, and its wide
+// ones share the rest. Only `--narrow-empty` makes a column narrow.
+type Kind = narrow | wide
+
+// `later` is the curve of all the columns of the same kind to its right, if there are any.
+data Column { kind: Kind, curve: Curve, later: Curve? }
+
+// A decision's columns from the left, and the curve of all those of each kind, if there are any.
+data Columns { all: List<Column> = [], narrow: Curve? = none, wide: Curve? = none }
+
+// The width that the columns of one kind need between them.
+spec fn least_of(columns: [Column], kind: Kind) -> Int {
+  columns.sum(column => if column.kind == kind { column.curve.least } else { 0 })
+}
+
+// `joint` is none just if no column is of this kind, and otherwise needs what all of those do.
+spec fn joins(joint: Curve?, columns: [Column], kind: Kind) -> Bool {
+  match joint {
+    some(curve) => curve.least == least_of(columns, kind) and curve.least > 0
+    none => least_of(columns, kind) == 0
+  }
+}
+
+// Each column needs what its branch does, and each joint curve what its columns do.
+spec fn stand_for(columns: Columns, branches: [Branch], minimum: Minimum) -> Bool {
+  columns.all.size == branches.size
+    and joins(columns.narrow, columns.all, :narrow)
+    and joins(columns.wide, columns.all, :wide)
+    and least_of(columns.all, :narrow) + least_of(columns.all, :wide)
+      == needed_across(branches, minimum)
+    and every at, column in columns.all {
+      column.curve.least == needed_by_branch(branches[at], minimum)
+        and joins(column.later, columns.all[at + 1..], column.kind)
+    }
+}
+
+fn Columns.new(branches: [Branch], minimum: Minimum, widest: Int) -> Columns {
+  claim stand_for(result, branches, minimum)
+
+  // Empty columns can give up room only if there's another to take it.
+  narrows_empty = minimum.narrows_empty and branches.any(branch => not branch.body.is_empty())
+  var columns = Columns {}
+  for at in reverse 0..branches.size {
+    invariant stand_for(columns, branches[at..], minimum)
+
+    kind: Kind = if narrows_empty and branches[at].body.is_empty() { :narrow } else { :wide }
+    columns.add_on_left(kind, branch_curve(branches[at], minimum, widest))
+  }
+
+  columns
+}
+
+fn Columns.add_on_left(edit self, kind: Kind, take curve: Curve) {
+  edit joint = if kind == :narrow { @narrow } else { @wide }
+  later = joint.take()
+  joint = if later is some(rest) { curve.beside(rest) } else { copy curve }
+  @all.insert(0, Column { kind, curve, later })
+}
+
+fn Columns.curve(self, widest: Int) -> Curve {
+  least = (@narrow?.least else 0) + (@wide?.least else 0)
+  Curve.of(least, widest, width => {
     var spare_rows = 0
-    narrowest_split(empty, filled, width, edit spare_rows).1
+    @split(width, edit spare_rows).1
   })
 }
 
-fn column_curves(branches: [Branch], minimum: Minimum, widest: Int) -> List<Curve> {
-  claim result.map(curve => curve.least)
-    == branches.map(branch => needed_by_branch(branch, minimum))
-
-  branches.map(branch => {
-    var curve = if branch.body.is_empty() {
-      Curve.of(minimum.empty_width(), widest, _ => Cost { rows: 1 })
-    } else {
-      body_curve(branch.body, minimum, widest)
-    }
-
-    if branch.label is some(label) { curve = curve.above(text_curve(label, curve.least, widest)) }
-
-    // The sum of these is least when each column's width is in proportion to what it needs.
-    for spare, edit cost in curve.costs { cost.imbalance = 100 * spare * spare / curve.least }
-    curve
-  })
-}
-
-// Returns, for each column, the curve of that column together with all those to its right.
-fn joint_curves(take curves: List<Curve>, widest: Int) -> List<Curve> {
-  claim result.size == (old curves).size
-  claim every at, joint in result { joint.least == (old curves)[at..].sum(curve => curve.least) }
-
-  for at in reverse 1..curves.size {
-    invariant every index, curve in curves {
-      curve.least
-        == if index < at - 1 {
-          (old curves)[index].least
-        } else {
-          (old curves)[index..].sum(each => each.least)
-        }
-    }
-
-    least = curves[at - 1].least + curves[at].least
-    joint = Curve.of(least, widest, width => best_split(curves[at - 1], curves[at], width).1)
-    curves[at - 1] = joint
-  }
-
-  curves
-}
-
-fn together(take curves: List<Curve>, widest: Int) -> Curve {
-  claim result.least == (old curves).sum(curve => curve.least)
-
-  joint_curves(curves, widest)[0]
+// Returns how much of `width` the narrow columns take, and what all the columns then cost.
+fn Columns.split(self, width: Int, edit spare_rows: Int) -> (Int, Cost) {
+  wide = @wide else panic("a column is narrow only beside a wide one")
+  narrow = @narrow else return (0, wide.at(width))
+  narrowest_split(narrow, wide, width, edit spare_rows)
 }
 
 // Returns the best width for `left` when it shares `width` with `right`, and what both then cost.
@@ -200,83 +223,26 @@ pub fn choose(
   claim result.size == branches.size and result.sum(share => share.width) == width
   claim suffice(result, branches, minimum)
 
-  if not has_narrow_columns(branches, minimum) {
-    return divide(column_curves(branches, minimum, width), width)
-  }
+  columns = Columns(branches, minimum, width)
+  var for_narrow = columns.split(width, edit spare_rows).0, for_wide = width - for_narrow
+  var shares = List<Share>()
+  for at, column in columns.all {
+    invariant shares.sum(done => done.width) + for_narrow + for_wide == width
+    invariant suffice(shares, branches[..at], minimum)
+    invariant is_room_for(for_narrow, columns.all[at..], :narrow)
+    invariant is_room_for(for_wide, columns.all[at..], :wide)
 
-  empty = column_curves(branches.filter(is_empty), minimum, width)
-  filled = column_curves(branches.filter(is_filled), minimum, width)
-  (share, _) =
-    narrowest_split(together(empty, width), together(filled, width), width, edit spare_rows)
-  in_order(branches, divide(empty, share), divide(filled, width - share))
-}
-
-fn divide(columns: List<Curve>, width: Int) -> List<Share> {
-  require columns.size > 0
-  proved require columns.sum(curve => curve.least) <= width
-  claim result.size == columns.size and result.sum(share => share.width) == width
-  claim every at, share in result { share.width >= columns[at].least }
-
-  joint = joint_curves(columns, width)
-  var shares = List<Share>(), left = width
-  for at in 1..columns.size {
-    invariant shares.size == at - 1 and shares.sum(done => done.width) + left == width
-
-    (share, _) = best_split(columns[at - 1], joint[at], left)
-    shares.push(Share { width: share, rows: columns[at - 1].at(share).rows })
+    // The last column of each kind takes all that's left for that kind.
+    edit left = if column.kind == :narrow { for_narrow } else { for_wide }
+    share = if column.later is some(later) { best_split(column.curve, later, left).0 } else { left }
+    shares.push(Share { width: share, rows: column.curve.at(share).rows })
     left -= share
   }
 
-  shares.push(Share { width: left, rows: columns[columns.size - 1].at(left).rows })
   shares
 }
 
-// Puts the empty and the filled columns' shares back in the order of their branches.
-fn in_order(branches: [Branch], empty: [Share], filled: [Share]) -> List<Share> {
-  require empty.size == branches.count(is_empty) and filled.size == branches.count(is_filled)
-  claim result.size == branches.size
-  claim result.sum(share => share.width)
-    == empty.sum(share => share.width) + filled.sum(share => share.width)
-  claim every minimum: Minimum {
-    if suffice(empty, branches.filter(is_empty), minimum)
-        and suffice(filled, branches.filter(is_filled), minimum) {
-      suffice(result, branches, minimum)
-    }
-  }
-
-  var shares = List<Share>(), empties = 0
-  for at, branch in branches {
-    invariant shares.size == at
-      and empties == branches[..at].count(is_empty)
-      and at - empties == branches[..at].count(is_filled)
-    invariant shares.sum(share => share.width)
-      == empty[..empties].sum(share => share.width)
-        + filled[..at - empties].sum(share => share.width)
-    invariant every minimum: Minimum {
-      if suffice(empty, branches.filter(is_empty), minimum)
-          and suffice(filled, branches.filter(is_filled), minimum) {
-        suffice(shares, branches[..at], minimum)
-      }
-    }
-
-    if is_empty(branch) {
-      shares.push(empty[empties])
-      empties += 1
-    } else {
-      proof place_in_filter(branches, at, is_filled)
-      shares.push(filled[at - empties])
-    }
-  }
-
-  shares
-}
-
-// An item that passes a filter comes after just those earlier ones that pass it.
-proof fn place_in_filter<T: Exact>(items: [T], at: Int, passes: fn(T) -> Bool) {
-  require 0 <= at < items.size and passes(items[at])
-  claim items[..at].count(passes) < items.filter(passes).size
-    and identical(items.filter(passes)[items[..at].count(passes)], items[at])
-
-  filter_join(items[..at], items[at..], passes)
-  filter_join([items[at]], items[at + 1..], passes)
+// `width` is enough for the columns of this kind, and none of it is left over if there are none.
+spec fn is_room_for(width: Int, columns: [Column], kind: Kind) -> Bool {
+  if least_of(columns, kind) == 0 { width == 0 } else { width >= least_of(columns, kind) }
 }
