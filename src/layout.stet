@@ -3,7 +3,7 @@ import ./boxes { Block, has_room, leaf, shape_of, side_by_side, stack }
 import ./chart { Branch, Decision, Repetition, Statement }
 import ./content { Content, Fan }
 import ./metrics { Minimum, bar_width, padding }
-import ./panels { needed, needed_by, needed_by_branch }
+import ./panels { needed, needed_across, needed_by, needed_by_branch }
 import ./shape { body_shape, branch_shape, figure_shape, statement_shape }
 import ./widths
 import ./wrap { Wrapped }
@@ -14,38 +14,38 @@ fn wrapped(text: Str, width: Int) -> Wrapped {
   Wrapped(text, width - padding)
 }
 
+// Lays out a whole figure or one branch, from the top down.
+//
+// `spare_rows` is how much taller that can still get without making the figure taller, because
+// something beside it is taller. With `--narrow-empty`, an empty case may use such rows to wrap its
+// label into less width. Only `Layout.branch_blocks` hands them out.
+type Layout { minimum: Minimum, spare_rows: Int }
+
 // The block of a whole chart or panel, below its caption.
 pub fn figure_block(caption: Text?, body: [Statement], minimum: Minimum, width: Int) -> Block {
   proved require needed(body, minimum) <= width
   claim result.width == width and has_room(result, minimum)
   claim shape_of(result) == figure_shape(caption, body)
 
-  var spare_rows = 0
-  block = body_block(body, minimum, width, edit spare_rows)
+  var layout = Layout { minimum, spare_rows: 0 }
+  block = layout.body_block(body, width)
   text = caption else return block
   words = wrapped(text, width)
   stack([leaf(width, words.lines.size, :caption(words)), block])
 }
 
-// `spare_rows` is how much the body can grow without making the chart taller. It loses the rows
-// that narrow empty cases take to wrap their labels.
-fn body_block(body: [Statement], minimum: Minimum, width: Int, edit spare_rows: Int) -> Block {
-  proved require needed(body, minimum) <= width
-  claim result.width == width and has_room(result, minimum)
+fn Layout.body_block(edit self, body: [Statement], width: Int) -> Block {
+  proved require needed(body, @minimum) <= width
+  claim result.width == width and has_room(result, @minimum)
   claim shape_of(result) == body_shape(body)
 
   if body.is_empty() { return leaf(width, 1, :empty_body) }
-  stack(body.map(statement => statement_block(statement, minimum, width, edit spare_rows)))
+  stack(body.map(statement => @statement_block(statement, width)))
 }
 
-fn statement_block(
-  statement: Statement,
-  minimum: Minimum,
-  width: Int,
-  edit spare_rows: Int,
-) -> Block {
-  proved require needed_by(statement, minimum) <= width
-  claim result.width == width and has_room(result, minimum)
+fn Layout.statement_block(edit self, statement: Statement, width: Int) -> Block {
+  proved require needed_by(statement, @minimum) <= width
+  claim result.width == width and has_room(result, @minimum)
   claim shape_of(result) == statement_shape(statement)
 
   match statement {
@@ -53,25 +53,20 @@ fn statement_block(
       words = wrapped(text, width)
       leaf(width, words.lines.size, :step(words))
     }
-    :repetition(repetition) => repetition_block(repetition, minimum, width, edit spare_rows)
-    :decision(decision) => decision_block(decision, minimum, width, edit spare_rows)
+    :repetition(repetition) => @repetition_block(repetition, width)
+    :decision(decision) => @decision_block(decision, width)
     :panel(panel) => leaf(width, 1, :reference(panel.number))
   }
 }
 
-fn repetition_block(
-  repetition: Repetition,
-  minimum: Minimum,
-  width: Int,
-  edit spare_rows: Int,
-) -> Block {
-  proved require needed_by(:repetition(repetition), minimum) <= width
-  claim result.width == width and has_room(result, minimum)
+fn Layout.repetition_block(edit self, repetition: Repetition, width: Int) -> Block {
+  proved require needed_by(:repetition(repetition), @minimum) <= width
+  claim result.width == width and has_room(result, @minimum)
   claim shape_of(result) == statement_shape(:repetition(repetition))
 
   words = wrapped(repetition.text, width)
   test_block = leaf(width, words.lines.size, :loop_test(words, repetition.position))
-  body = body_block(repetition.body, minimum, width - bar_width, edit spare_rows)
+  body = @body_block(repetition.body, width - bar_width)
   inside = side_by_side([leaf(bar_width, 1, :loop_bar(repetition.position)), body])
   match repetition.position {
     :before => stack([test_block, inside])
@@ -79,28 +74,14 @@ fn repetition_block(
   }
 }
 
-fn decision_block(decision: Decision, minimum: Minimum, width: Int, edit spare_rows: Int) -> Block {
-  proved require needed_by(:decision(decision), minimum) <= width
-  claim result.width == width and has_room(result, minimum)
+fn Layout.decision_block(edit self, decision: Decision, width: Int) -> Block {
+  proved require needed_by(:decision(decision), @minimum) <= width
+  claim result.width == width and has_room(result, @minimum)
   claim shape_of(result) == statement_shape(:decision(decision))
 
-  shares = widths.choose(decision.branches, minimum, width, edit spare_rows)
-  most_rows = spare_rows + (shares.map(share => share.rows).max() else panic("it has columns"))
-  var columns = List<Block>(), edges = List<Int>(), edge = 0
-  for at, branch in decision.branches {
-    invariant columns.map(column => shape_of(column))
-      == decision.branches[..at].map(done => branch_shape(done))
-    invariant every column in columns { has_room(column, minimum) }
-
-    var spare_here = most_rows - shares[at].rows
-    columns.push(branch_block(branch, minimum, shares[at].width, edit spare_here))
-    spare_rows = min(spare_rows, spare_here)
-    if at > 0 { edges.push(edge) }
-    edge += shares[at].width
-  }
-
+  columns = @branch_blocks(decision.branches, width)
   words = wrapped(decision.question.text(), width)
-  fan = Fan { edges, has_answers: decision.question is :condition(_) }
+  fan = Fan { edges: inner_edges(columns), has_answers: decision.question is :condition(_) }
   height = words.lines.size + 1
   head: Content = if decision.question is :more_cases {
     :more_cases(fan)
@@ -111,15 +92,44 @@ fn decision_block(decision: Decision, minimum: Minimum, width: Int, edit spare_r
   stack([leaf(width, height, head), side_by_side(columns)])
 }
 
-fn branch_block(branch: Branch, minimum: Minimum, width: Int, edit spare_rows: Int) -> Block {
-  proved require needed_by_branch(branch, minimum) <= width
-  claim result.width == width and has_room(result, minimum)
+// Returns where each column but the first begins.
+fn inner_edges(columns: [Block]) -> List<Int> {
+  List.filled_by(columns.size - 1, at => columns[..=at].sum(column => column.width))
+}
+
+// Branches stand side by side, so each has spare rows of its own, and none takes another's. The
+// decision grows as far as the one with the fewest left, and only those remain for what's below it.
+fn Layout.branch_blocks(edit self, branches: [Branch], width: Int) -> List<Block> {
+  require branches.size > 0
+  proved require needed_across(branches, @minimum) <= width
+  claim result.sum(column => column.width) == width
+  claim every column in result { has_room(column, @minimum) }
+  claim result.map(column => shape_of(column)) == branches.map(branch => branch_shape(branch))
+
+  shares = widths.choose(branches, @minimum, width, @spare_rows)
+  var columns = List<Block>()
+  for at, branch in branches {
+    invariant columns.map(column => shape_of(column))
+      == branches[..at].map(done => branch_shape(done))
+    invariant every column in columns { has_room(column, @minimum) }
+
+    var inner = Layout { minimum: @minimum, spare_rows: shares[at].spare_rows }
+    columns.push(inner.branch_block(branch, shares[at].width))
+    @spare_rows = min(@spare_rows, inner.spare_rows)
+  }
+
+  columns
+}
+
+fn Layout.branch_block(edit self, branch: Branch, width: Int) -> Block {
+  proved require needed_by_branch(branch, @minimum) <= width
+  claim result.width == width and has_room(result, @minimum)
   claim shape_of(result) == branch_shape(branch)
 
   body = if branch.body.is_empty() {
     leaf(width, 1, :empty_branch)
   } else {
-    body_block(branch.body, minimum, width, edit spare_rows)
+    @body_block(branch.body, width)
   }
 
   label = branch.label else return body

@@ -159,17 +159,14 @@ fn Columns.add_on_left(edit self, kind: Kind, take curve: Curve) {
 
 fn Columns.curve(self, widest: Int) -> Curve {
   least = (@narrow?.least else 0) + (@wide?.least else 0)
-  Curve.of(least, widest, width => {
-    var spare_rows = 0
-    @split(width, edit spare_rows).1
-  })
+  Curve.of(least, widest, width => @split(width, spare_rows: 0).1)
 }
 
 // Returns how much of `width` the narrow columns take, and what all the columns then cost.
-fn Columns.split(self, width: Int, edit spare_rows: Int) -> (Int, Cost) {
+fn Columns.split(self, width: Int, spare_rows: Int) -> (Int, Cost) {
   wide = @wide else panic("a column is narrow only beside a wide one")
   narrow = @narrow else return (0, wide.at(width))
-  narrowest_split(narrow, wide, width, edit spare_rows)
+  narrowest_split(narrow, wide, width, spare_rows)
 }
 
 // Returns the best width for `left` when it shares `width` with `right`, and what both then cost.
@@ -187,44 +184,39 @@ fn best_split(left: Curve, right: Curve, width: Int) -> (Int, Cost) {
 
 // Returns the least width for `left` that cuts no more words than the best one, and adds no more
 // rows than are spare, and what both then cost. Only a case's label makes that over `left.least`.
-fn narrowest_split(left: Curve, right: Curve, width: Int, edit spare_rows: Int) -> (Int, Cost) {
+fn narrowest_split(left: Curve, right: Curve, width: Int, spare_rows: Int) -> (Int, Cost) {
   claim if left.least + right.least <= width { left.least <= result.0 <= width - right.least }
 
   (best_share, best) = best_split(left, right, width)
   for share in left.least..best_share {
     cost = left.at(share).beside(right.at(width - share))
-    if cost.cuts <= best.cuts and cost.rows <= best.rows + spare_rows {
-      spare_rows -= cost.rows - best.rows
-      return (share, cost)
-    }
+    if cost.cuts <= best.cuts and cost.rows <= best.rows + spare_rows { return (share, cost) }
   }
 
   (best_share, best)
 }
 
-// A column's width, and the rows that it then needs.
-pub data Share { width: Int, rows: Int }
+// A column's width, and how many rows it can then grow by without making the chart taller.
+pub data Share { width: Int, spare_rows: Int }
 
 pub spec fn suffice(shares: [Share], branches: [Branch], minimum: Minimum) -> Bool {
   shares.size == branches.size
     and every at, share in shares { share.width >= needed_by_branch(branches[at], minimum) }
 }
 
-// Divides `width` among a decision's branches. Narrow empty columns take the least that they can
-// between them, and the others share the rest. Rows that their labels add come out of `spare_rows`.
-pub fn choose(
-  branches: [Branch],
-  minimum: Minimum,
-  width: Int,
-  edit spare_rows: Int,
-) -> List<Share> {
+// Divides `width` among a decision's branches. The decision may be up to `spare_rows` taller
+// than it has to be, if that lets its narrow columns wrap their labels into less width.
+pub fn choose(branches: [Branch], minimum: Minimum, width: Int, spare_rows: Int) -> List<Share> {
   require branches.size > 0
   proved require needed_across(branches, minimum) <= width
   claim result.size == branches.size and result.sum(share => share.width) == width
   claim suffice(result, branches, minimum)
 
   columns = Columns(branches, minimum, width)
-  var for_narrow = columns.split(width, edit spare_rows).0, for_wide = width - for_narrow
+
+  // Any column can reach this height without making the chart taller.
+  most_rows = columns.split(width, spare_rows: 0).1.rows + spare_rows
+  var for_narrow = columns.split(width, spare_rows).0, for_wide = width - for_narrow
   var shares = List<Share>()
   for at, column in columns.all {
     invariant shares.sum(done => done.width) + for_narrow + for_wide == width
@@ -235,7 +227,7 @@ pub fn choose(
     // The last column of each kind takes all that's left for that kind.
     edit left = if column.kind == :narrow { for_narrow } else { for_wide }
     share = if column.later is some(later) { best_split(column.curve, later, left).0 } else { left }
-    shares.push(Share { width: share, rows: column.curve.at(share).rows })
+    shares.push(Share { width: share, spare_rows: most_rows - column.curve.at(share).rows })
     left -= share
   }
 

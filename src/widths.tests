@@ -3,8 +3,7 @@ fn steps(text: Str) -> Branch {
 }
 
 fn chosen(branches: [Branch], minimum: Minimum, width: Int) -> List<Int> {
-  var spare_rows = 0
-  choose(branches, minimum, width, edit spare_rows).map(share => share.width)
+  choose(branches, minimum, width, spare_rows: 0).map(share => share.width)
 }
 
 test "columns are equal when that costs nothing" {
