@@ -29,6 +29,8 @@ pub fn Folded.new(line: Str) -> Folded {
   seen = Seen(line)
   (text, _) = unicode.split_suffix_where(before_final_colon(seen), c => c.is_space())
   var chars = List<Char>(), offsets = List<Size>()
+  chars.reserve(text.size)
+  offsets.reserve(text.size + 1)
   for (offset, c) in unicode.char_indices(text) {
     if c.is_space() and chars.last() == ' ' { continue }
     chars.push(fold(c))

@@ -5,6 +5,7 @@
 pub fn unquoted(chars: [Char]) -> List<Size> {
   last_quote = chars.find_last_where(c => c == '"')
   var places = List<Size>(), is_quoted = false
+  places.reserve(chars.size)
   for at, c in chars {
     if not is_quoted { places.push(at) }
     if c == '"' { is_quoted = not is_quoted and last_quote != at }
