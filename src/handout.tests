@@ -5,6 +5,7 @@ import ./content { Content }
 import ./keywords { Keywords }
 import ./metrics { Minimum }
 import ./pages { Slice }
+import ./readback { TextElement, attribute, text_elements }
 import ./samples { Move, Phrase, build, each_room }
 import ./sheet { Paper }
 
@@ -159,29 +160,17 @@ fn on_paper(sheet: Sheet, left: Int, right: Int, top: Int, bottom: Int) -> Area 
 // A line of text or an empty branch's sign, and the room that it takes.
 data Writing { text: Text, size: F64, area: Area }
 
-fn attribute(element: Str, name: Str) -> F64 {
-  rest = element.cut_text(" {name}=\"").1 else panic("it has no {name}")
-  rest.cut('"').0.to_float() else panic("its {name} isn't a number")
-}
-
 fn writing_on(page: Str) -> List<Writing> {
-  var found = List<Writing>()
-  for line in page.lines() {
-    if line.starts_with("<circle") {
-      (x, y, r) = (attribute(line, "cx"), attribute(line, "cy"), attribute(line, "r"))
-      area = Area { left: x - r, right: x + r, top: y - r, bottom: y + r }
-      found.push(Writing { text: "∅", size: 0.0, area })
-    }
+  signs = page.lines().filter(line => line.starts_with("<circle")).map(line => {
+    (x, y, r) = (attribute(line, "cx"), attribute(line, "cy"), attribute(line, "r"))
+    area = Area { left: x - r, right: x + r, top: y - r, bottom: y + r }
+    Writing { text: "∅", size: 0.0, area }
+  })
 
-    (element, some(text)) = (line.strip_suffix("</text>") else continue).cut('>') else continue
-    (y, size, width) =
-      (attribute(element, "y"), attribute(element, "font-size"), attribute(element, "textLength"))
-    left = attribute(element, "x") - if element.contains(`direction="rtl"`) { width } else { 0.0 }
-    area = Area { left, right: left + width, top: y - 0.78 * size, bottom: y + 0.24 * size }
-    found.push(Writing { text, size, area })
-  }
-
-  found
+  signs + text_elements(page).map(TextElement { text, left, width, baseline, size, .. } => {
+    (top, bottom) = (baseline - 0.78 * size, baseline + 0.24 * size)
+    Writing { text, size, area: Area { left, right: left + width, top, bottom } }
+  })
 }
 
 // Returns what belongs in one row of a box, from the left.
@@ -308,26 +297,6 @@ test "the lines below a question lead to the edges of its columns" (job: Job) {
   }
 }
 
-test "in a Hebrew handout, every text that begins in Hebrew is set from the right" (
-  moves: List<Move>,
-  font_size: LargeFont,
-) {
-  sheet = Sheet { paper: :a4, is_landscape: false, font_size }
-  labels = Labels { yes: "כן", no: "לא", other: "אחר", part: "חלק" }
-  charts = [Chart { title: "מיון list", body: build(moves.first_items(15)) }]
-  for page in render(charts, labels, sheet, Room {
-    page: sheet.characters(),
-    minimum: Minimum { width: 9 },
-  }) {
-    for line in page.lines() {
-      (element, some(text)) = (line.strip_suffix("</text>") else continue).cut('>') else continue
-      if text.trim_prefix("… ").char_list().first() is some('א'..='ת') {
-        expect element.contains(`direction="rtl"`)
-      }
-    }
-  }
-}
-
 // Pieces of a text. Their straight double quotes are paired, so a piece means the same anywhere.
 table Word      | text: Str       | has_letter: Bool | begins_from_right: Bool | turns_text: Bool {
   variable      | "a"             | true             | false                   | false
@@ -348,10 +317,9 @@ table Word      | text: Str       | has_letter: Bool | begins_from_right: Bool |
 
 // Returns each text on the pages, and whether it's set from the right.
 fn directions(printed: [Text]) -> List<(Text, Bool)> {
-  printed.flat_map(page => page.lines().filter_map(line => {
-    (element, text) = (try line.strip_suffix("</text>")).cut('>')
-    (Text(try text), element.contains(`direction="rtl"`))
-  }))
+  printed.flat_map(
+    page => text_elements(page).map(element => (element.text, element.is_from_right))
+  )
 }
 
 const small_page = Sheet { paper: :a4, is_landscape: false, font_size: 36 }
@@ -395,6 +363,24 @@ test "a panel's caption goes by its title too, but a yes, a no or a reference by
   found = directions(render([chart], labels, small_page, small_room))
   expect found.has(("P חלק A (f של x)", true)) and found.has(("P חלק A", false))
   expect found.has(("Y כן", false)) and found.has(("לא N", true))
+}
+
+// The tests above have no Hebrew yes or panel's name, and no page or panel of mixed statements.
+test "Hebrew is set from the right beside English, in labels, and in panels that go on overleaf" {
+  sheet = Sheet { ..small_page, font_size: each(24..=36) }
+  room = Room { page: sheet.characters(), minimum: Minimum { width: 9 } }
+  nested = "if x\n if אב\n  if x\n" + "   הדפס x\n   print x\n".repeat(sheet.rows())
+  chart = Chart { title: each("מיון x", "sort"), body: samples.body_of(nested) }
+  labels = Labels { yes: "כן", no: "לא", part: "חלק" }
+  found = directions(render([chart], labels, sheet, room))
+  for start in ["כן", "לא", "אב", "הדפס", "print", "חלק A (", "… חלק"] {
+    expect found.any(((text, _)) => text.starts_with(start))
+  }
+
+  expect found.has(("חלק A", true))
+  for (text, is_from_right) in found {
+    expect is_from_right == (text.trim_prefix("… ").char_list().first() is some('א'..='ת'))
+  }
 }
 
 // Empty loops stay empty.

@@ -1,14 +1,13 @@
 // These tests run the real main on a simulated machine.
 import server/scenarios { CommandResult, read_file, run_command, start_command, write_file }
+import ./readback { text_elements }
 
 fn with_tool(scene: fn()) {
   scenarios.run(main, autostart: false, files: [("in", "read n\nif n < 0\n  print minus\n")], scene)
 }
 
 // Returns what's written on a page, in the file's order.
-fn texts(page: Str) -> List<Text> {
-  page.lines().filter_map(line => copy (try (try line.strip_suffix("</text>")).cut('>').1))
-}
+fn texts(page: Str) -> List<Text> { text_elements(page).map(element => element.text) }
 
 const expected_pages = embed "expected/"
 
