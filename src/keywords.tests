@@ -1,10 +1,4 @@
-import ./samples { Unseen }
-
-fn loaded(file: Str) -> Keywords {
-  var keywords = Keywords.of(:en)
-  keywords.load(file)
-  keywords
-}
+import ./samples { Unseen, keywords_in }
 
 test "each built-in language has every keyword and label" {
   language = each(Language.all)
@@ -29,7 +23,7 @@ test "the longest keyword wins" {
 }
 
 test "a file replaces the roles that it names, and leaves the others" {
-  keywords = loaded("if = se ... allora | case ...\nYes = sì")
+  keywords = keywords_in("if = se ... allora | case ...\nYes = sì")
   expect keywords.find(Folded("se piove allora")) == Match { role: :decision, words: "piove" }
   expect keywords.find(Folded("if x")) is none
   expect keywords.find(Folded("case x"))?.role == :decision
@@ -53,19 +47,19 @@ test "a mistake in a keyword file is reported with its line" {
     "then = allora ...",
     "next = prossimo ...",
   )
-  expect loaded("while = mentre ...\n{bad}") fails Mistake { line: 2, .. }
+  expect keywords_in("while = mentre ...\n{bad}") fails Mistake { line: 2, .. }
 }
 
 test "a character that takes no room changes no keyword, and no mistake" {
   unseen = each(Unseen.all)
   for line in ["else if = a ... b: | c…", "for = fu\u{308}r  ...", "// note", "else = a\r\n"] {
-    expected = loaded(line)
-    for marked in unseen.put_in(line) { expect loaded(marked) == expected }
+    expected = keywords_in(line)
+    for marked in unseen.put_in(line) { expect keywords_in(marked) == expected }
   }
 
   for line in ["yes = ", "if = ...", "if = a ... | ", "else = a ...", "no = a\nno = b"] {
-    _ = loaded(line) catch mistake {
-      for marked in unseen.put_in(line) { expect loaded(marked) fails mistake }
+    _ = keywords_in(line) catch mistake {
+      for marked in unseen.put_in(line) { expect keywords_in(marked) fails mistake }
       continue
     }
 
@@ -74,6 +68,6 @@ test "a character that takes no room changes no keyword, and no mistake" {
 }
 
 test "a label keeps the characters that take no room, if they touch it" {
-  expect loaded("yes\u{200e} =\u{200e} \u{200f}כן!\u{200f} \u{200e}").labels.yes
+  expect keywords_in("yes\u{200e} =\u{200e} \u{200f}כן!\u{200f} \u{200e}").labels.yes
     == "\u{200f}כן!\u{200f}"
 }

@@ -1,6 +1,6 @@
 import sim
 import unicode
-import ./samples { Move, Unseen, build, outline }
+import ./samples { Move, Unseen, build, keywords_in, outline }
 
 fn read_as(text: Str, language: keywords.Language = :en) -> Text {
   read_with(text, Keywords.of(language))
@@ -610,12 +610,6 @@ test "an else's step isn't drawn after its decision" {
   expect read_as("si x\n  a\nsi no, escribir b", :es) fails Mistake { line: 3, .. }
   expect read_as("if x\n  a\nelse： b") fails Mistake { line: 3, .. }
   expect read_as("si x\n  a\nsi no entonces\n  b", :es) == "x?[a|b]"
-}
-
-fn keywords_in(file: [u8]) -> Keywords {
-  var keywords = Keywords.of(:en)
-  keywords.load(file.utf8_lossy())
-  keywords
 }
 
 // A decision on x in a file's language, with the step a for yes.

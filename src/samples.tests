@@ -7,6 +7,13 @@ import ./parse
 
 pub fn body_of(text: Str) -> List<Statement> { parse.parse(text, Keywords.of(:en))[0].body }
 
+// The English keywords, with those of a keyword file in their place.
+pub fn keywords_in(file: [u8]) -> Keywords {
+  var keywords = Keywords.of(:en)
+  keywords.load(file.utf8() else panic("a test's keyword file is text"))
+  keywords
+}
+
 // The last character of `conjunct`, and the only one of `syllable`, is wider than a narrow column.
 pub table Phrase | text: Str {
   short          | "x"
