@@ -1,15 +1,11 @@
 import sim
 import unicode
 import ./samples { Move, Unseen, build, keywords_in, outline }
-
-fn read_as(text: Str, language: keywords.Language = :en) -> Text {
-  read_with(text, Keywords.of(language))
+import ./syntax/languages {
+  blocks_in, decision_in, forms_in, japanese, keyword_files, line_in, with_else,
 }
-
-fn read_with(text: Str, keywords: Keywords) -> Text {
-  parse(text, keywords)
-    .map(chart => (chart.title.map(title => "<{title}>") else "") + outline(chart.body))
-    .join(" & ")
+import ./syntax/reading {
+  closes_nothing, line_or_tree, no_test, outcome, read_as, read_with, refused,
 }
 
 test "steps, decisions and loops nest by their indentation" {
@@ -31,7 +27,7 @@ test "branches and loops may be empty" {
 test "a repeat is tested at its end, or not at all" {
   expect read_as("repeat\n  a\nuntil x") == "(a)until x"
   expect read_as("do\n  a\nwhile x\nb") == "(a)while x;b"
-  expect outcome("repeat\n  a\nwhile x\n  b", Keywords.of(:en)) == no_test(1)
+  expect outcome("repeat\n  a\nwhile x\n  b") == no_test(1)
 }
 
 test "a switch always has a branch for the other cases" {
@@ -82,7 +78,7 @@ test "a mistake is reported with its line" {
     ("switch n\n  a", 2),
     ("switch n\n  case 1\n  else\n  case 2", 4),
   )
-  expect (read_as(text) catch e { "line {e.line}" }) == "line {line}"
+  expect line_or_tree(text) == "line {line}"
 }
 
 test "nesting is refused beyond its limit" {
@@ -501,7 +497,7 @@ test "a textbook program is read as the same tree as that program written the pl
     (is_refused, line) = (writer.ends_with_opener, writer.text.count("\n") + 1)
     writer.block(begin_indent, "begin", body[half..])
     if is_refused {
-      expect (read_as(writer.text) catch e { "line {e.line}" }) == "line {line}"
+      expect line_or_tree(writer.text) == "line {line}"
       return
     }
 
@@ -513,13 +509,10 @@ test "a textbook program is read as the same tree as that program written the pl
   expect parse(writer.text + "z", keywords) == parse(plain.text, keywords) + parse("z", keywords)
 }
 
-const japanese: Str = embed "../keywords/ja.txt"
 const japanese_example: Str = embed "../examples/kasa.txt"
 
 test "keywords may follow their words, with no spaces" {
-  var keywords = Keywords.of(:en)
-  keywords.load(japanese)
-  expect parse(japanese_example, keywords).map(chart => outline(chart.body))
+  expect parse(japanese_example, keywords_in(japanese)).map(chart => outline(chart.body))
     == ["雨が降っている?[傘を持つ|3回繰り返す(深呼吸する)];家を出る"]
 }
 
@@ -560,19 +553,6 @@ table Ending        | text: Str | is_step: Bool {
   step_after_inches | ` 5": a`  | true
 }
 
-const keyword_files = embed "../keywords/"
-
-fn forms_in(file: [u8], key: Str) -> List<Text> {
-  var forms = List<Text>()
-  for line in file.utf8_lossy().lines() {
-    (left, some(right)) = line.cut('=') else continue
-    if left.trim() != key { continue }
-    for form in right.split('|') { forms.push(form.trim()) }
-  }
-
-  forms
-}
-
 // Returns every language's ways to write a keyword around the writer's words.
 fn forms_of(key: Str) -> List<Text> {
   keyword_files.flat_map(((_, file)) => forms_in(file, key)).filter(form => form.contains("..."))
@@ -590,12 +570,10 @@ test "in any language, a line is refused just if its steps follow a colon, with 
   has_step = ending.is_step or written.any(piece => piece.is_step)
   below = (if has_final_colon { ": \n" } else { "\n" }) + (if has_body { place.body } else { "" })
   for form in forms_of(place.key) {
-    var keywords = Keywords.of(:en)
-    keywords.load("{place.key} = {form}")
+    keywords = keywords_in("{place.key} = {form}")
     text = place.above + form.replace("...", words) + below + "c"
     if place.has_steps_below and has_step and not has_body {
-      expect (read_with(text, keywords) catch e { "line {e.line}" })
-        == "line {place.above.count("\n") + 1}"
+      expect line_or_tree(text, keywords) == "line {place.above.count("\n") + 1}"
     } else if place == :while_at_foot and has_body {
       expect outcome(text, keywords) == no_test(1)
     } else {
@@ -611,9 +589,6 @@ test "an else's step isn't drawn after its decision" {
   expect read_as("if x\n  a\nelse： b") fails Mistake { line: 3, .. }
   expect read_as("si x\n  a\nsi no entonces\n  b", :es) == "x?[a|b]"
 }
-
-// A decision on x in a file's language, with the step a for yes.
-fn decision_in(file: [u8]) -> Text { line_in(file, "if") + "\n  a\n" }
 
 test "in any language, a step that a comma or a colon joins to an else is refused" {
   pause = each(":", ": ", "：", "：\u{3000}", ",", ", ", "，", "、")
@@ -663,10 +638,6 @@ test "in any language, an if or an else if may end in any of the ways that an if
   }
 }
 
-fn outcome(text: Str, keywords: Keywords) -> Text {
-  read_with(text, keywords) catch e { "line {e.line}: {e.message}" }
-}
-
 // What may be written around a keyword's line, which stands at the @.
 table Frame    | text: Str {
   bare         | "@"
@@ -708,9 +679,6 @@ test "in any language, a character that takes no room changes nothing that can b
   }
 }
 
-// The first way to write a keyword in a file's language, around the word x.
-fn line_in(file: [u8], key: Str) -> Text { forms_in(file, key)[0].replace("...", "x") }
-
 // What leads up to a line of this role, and a line that suits it as a body.
 fn surroundings(file: [u8], role: Role) -> (Text, Text) {
   match role {
@@ -738,10 +706,6 @@ test "a character that takes no room is printed if it's in or touching the write
   for unseen in Unseen.all {
     expect read_as(text.replace("~", "{unseen.char}")) == tree.replace("~", "{unseen.char}")
   }
-}
-
-fn refused(line: Int, owner: Str = "branch") -> Text {
-  "line {line}: a {owner}'s steps go on their own lines, indented below it (if this is a plain step, begin it with \\)"
 }
 
 // Pieces of a question, in which @ stands for the language's "then", with any space before it.
@@ -897,13 +861,6 @@ test "in any language, an else with a step is refused alike after an if and in a
   }
 }
 
-// Japanese keywords, but for the else.
-fn with_else(form: Str) -> Keywords {
-  var keywords = keywords_in(japanese)
-  keywords.load("else = {form}\nelse if = {form}もし...ならば")
-  keywords
-}
-
 // What leads up to a line, with @ for the else.
 table Lead     | text: Str                         | takes_else: Bool {
   nothing      | ""                                | false
@@ -959,7 +916,7 @@ test "an else if, a longer else or a step with a backslash may begin with a Japa
 test "the textbooks' spellings of an else if, a loop, an else and a heading are read" {
   expect read_as("if x\n a\nelseif y then\n b\nELSIF z\n c") == "x?[a|y?[b|z?[c|]]]"
   expect read_as("do while x\n a\ndo until y\n b") == "do while x(a);do until y(b)"
-  expect outcome("do\n a\ndo while x", Keywords.of(:en)) == no_test(1)
+  expect outcome("do\n a\ndo while x") == no_test(1)
   expect read_as("switch n\n case 1\n Case Else\n  a") == "n![1:|otherwise:a]"
   expect read_as("Funcion f\n a\nSubProceso g\n b", :es) == "<Funcion f>a & <SubProceso g>b"
   expect read_as("TantQue x\n Si y\n SinonSi z Alors\n  a", :fr) == "TantQue x(y?[|z?[a|]])"
@@ -970,10 +927,6 @@ test "a case may begin as an else does, if it has steps below it" {
     == "n![else b:a|elsewhere:|otherwise:]"
 }
 
-fn closes_nothing(line: Int) -> Text {
-  "line {line}: this closes nothing; a closer comes straight after its block, level with the first line (if this is a plain step, begin it with \\)"
-}
-
 // The kind of block that a keyword names after an "end", by its key in a keyword file.
 table named_by(key: Str) -> Str? {
   "if"                         => "if"
@@ -981,25 +934,6 @@ table named_by(key: Str) -> Str? {
   "while" or "for" or "repeat" => "loop"
   "heading"                    => "heading"
   else                         => none
-}
-
-// Each way to write a block in a file's language, after its kind.
-fn blocks_in(file: [u8]) -> List<(Text, Text)> {
-  block = ["if", "else if", "else", "switch", "case", "while", "for", "repeat", "until", "heading"]
-  [if_x, else_if, other, switch, choice, while_x, for_x, repeat, until, heading] =
-    block.map(key => line_in(file, key) + "\n") else panic("there's one for each")
-  [
-    ("if", if_x),
-    ("if", "{if_x} a\n{else_if} b\n{other} c\n"),
-    ("switch", "{switch} {choice}  a\n"),
-    ("switch", "{switch}{choice} a\n{other}"),
-    ("loop", "{while_x} a\n"),
-    ("loop", for_x),
-    ("loop", "{repeat} a\n"),
-    ("loop", "{repeat} a\n{until}"),
-    ("loop", "{repeat} a\n{while_x}"),
-    ("heading", "{heading} a\n"),
-  ]
 }
 
 test "in any language, a named closer closes just its own kind of block, and an end closes any" {
@@ -1023,10 +957,6 @@ test "in any language, a named closer closes just its own kind of block, and an 
       }
     }
   }
-}
-
-fn no_test(line: Int) -> Text {
-  "line {line}: this loop has no test; after its steps, write one with the keyword for until, or close it with the keyword for end if it's endless (if this is a plain step, begin it with \\)"
 }
 
 test "in any language, a repeat with no test needs a closer just if a statement follows it" {
@@ -1055,7 +985,7 @@ test "a repeat with no test is endless if it's last in its block or its chart" {
   expect read_as(" do\n  a\n function f") == "do(a) & <function f>"
   expect read_as("function f\n do\n  a\nbegin\n b") == "<function f>do(a);b"
   expect read_as("repeat forever\n a\nb") == "repeat forever(a);b"
-  expect outcome("while x\n do\n function keys are off", Keywords.of(:en)) == no_test(2)
+  expect outcome("while x\n do\n function keys are off") == no_test(2)
 }
 
 test "a line that's no statement is reported itself, even after a repeat with no test" {
@@ -1081,7 +1011,7 @@ test "a named closer anywhere else closes nothing" {
     "function f\nend\n",
   )
   closer = each("end if", "endswitch", "end function")
-  expect outcome(above + closer, Keywords.of(:en)) == closes_nothing(above.count("\n") + 1)
+  expect outcome(above + closer) == closes_nothing(above.count("\n") + 1)
 }
 
 test "an end closes the innermost block that it can, or else is a step" {
@@ -1106,7 +1036,7 @@ test "a closed block takes no more lines" {
     ("if x\n a\nend if\n b", 3),
     ("function f\nend\n a", 2),
   )
-  expect (read_as(text) catch e { "line {e.line}" }) == "line {line}"
+  expect line_or_tree(text) == "line {line}"
   expect read_as("do\n a\nend do\nwhile x") == "do(a);while x()"
   expect read_as("si x\nfin si\nsi no llueve", :es) == "x?[|];no llueve?[|]"
 }
@@ -1175,7 +1105,7 @@ test "a begin takes a heading's closers, which end the chart just at the margin"
   expect read_as("algorithm f\nbegin\n a\n{closer}\nend") == "<algorithm f>a & end"
   expect read_as("algorithm f\n begin\n  a\n {closer}\n b\n{closer}") == "<algorithm f>a;b"
   expect read_as("begin\n begin\n  a\n {closer}\n b\n{closer}") == "a;b"
-  expect outcome("begin\n a\nend if", Keywords.of(:en)) == closes_nothing(3)
+  expect outcome("begin\n a\nend if") == closes_nothing(3)
 }
 
 test "a begin with nothing below it is a step" {
@@ -1199,7 +1129,7 @@ test "a begin is refused straight after a line that opens a branch or a loop, or
   )
   between = each("\n", "\n# note\n", "\n   ", "\n   a\n   ")
   line = (opener + between).count("\n") + 1
-  expect (read_as("{opener}{between}begin\n    b") catch e { "line {e.line}" }) == "line {line}"
+  expect line_or_tree("{opener}{between}begin\n    b") == "line {line}"
 }
 
 test "begins are refused beyond the limit on nesting, and use none of it" {
@@ -1239,8 +1169,8 @@ test "any other line that's level with an indented then is refused" {
     each("if x\n then\n", "if x\n then\n  a\n", "if x\n then\n else\n", "if x\nelif y\n then\n")
   line = above.count("\n") + 1
   text = "{above} {each("b", "end", "then", "\\else", "else b", "if z\n  b")}"
-  expect (read_as(text) catch e { "line {e.line}" }) == "line {line}"
-  expect outcome("{above} end if", Keywords.of(:en)) == closes_nothing(line)
+  expect line_or_tree(text) == "line {line}"
+  expect outcome("{above} end if") == closes_nothing(line)
 }
 
 test "any other then is a step" {
@@ -1254,8 +1184,8 @@ test "any other then is a step" {
 
 test "a then on its own line hides no step on the line of its if" {
   then = each("\nthen", "\n then")
-  expect outcome("if x: print x{then}", Keywords.of(:en)) == refused(1)
-  expect outcome("if x then print x{then}\n  a", Keywords.of(:en)) == refused(1)
+  expect outcome("if x: print x{then}") == refused(1)
+  expect outcome("if x then print x{then}\n  a") == refused(1)
   expect read_as("if odds of 2: 1{then}\n  a") == "odds of 2: 1?[a|]"
 }
 
@@ -1336,7 +1266,7 @@ test "cases may be level with their switch, which ends at the first line that's 
     ("switch n\ncase 1: a", 2),
     ("switch n\ncase 1\nbegin\n a", 3),
   )
-  expect (read_as(text) catch e { "line {e.line}" }) == "line {line}"
+  expect line_or_tree(text) == "line {line}"
 }
 
 test "among indented cases, a label with a colon is read just as it is after case" (
@@ -1357,7 +1287,7 @@ test "among indented cases, a label with a colon is read just as it is after cas
 test "among indented cases, a step on a label's line is refused" {
   above = "switch n\n" + each("", " 0:\n")
   text = above + " " + each("1: print x", "1, 2 ： a") + each("", "\n  b")
-  expect outcome(text, Keywords.of(:en)) == refused(above.count("\n") + 1)
+  expect outcome(text) == refused(above.count("\n") + 1)
 }
 
 test "a line with a keyword or a backslash, or without words or a final colon, is no label" {
@@ -1369,11 +1299,6 @@ test "a line with a keyword or a backslash, or without words or a final colon, i
 
 // A line in a switch.
 type Arm = choice | otherwise | other_case | step
-
-// The line that a text is refused at, or else its tree.
-fn line_or_tree(text: Str, keywords: Keywords) -> Text {
-  read_with(text, keywords) catch e { "line {e.line}" }
-}
 
 test "in any language, a case with the label of the other cases is read as its switch's else" (
   arms: List<(Arm, Bool)>,
