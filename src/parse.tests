@@ -8,6 +8,7 @@ import ./syntax/listing { Form, Indent, Listing, last_word, places_in }
 import ./syntax/reading {
   closes_nothing, line_or_tree, no_test, outcome, read_as, read_with, refused,
 }
+import ./syntax/writer { CaseLine, Style, Tab, Writer, as_parsed }
 
 test "steps, decisions and loops nest by their indentation" {
   expect read_as("a\nwhile x:\n  if y then\n      b\n  else\n   c\n  d\ne")
@@ -145,127 +146,6 @@ test "each line is in its place in a program of a few forms, too" (drawn: [(Inde
   }
 }
 
-// One level of indentation.
-table Tab     | text: Str {
-  one_space   | " "
-  four_spaces | "    "
-  tab         | "\t"
-  wide_space  | "\u{3000}"
-}
-
-type Closer = omitted | bare | named | joined
-type ThenLine = omitted | level | indented | indented_with_else
-type CaseLine = indented | level | label
-type BeginLine = omitted | at_margin | indented
-
-// The textbook forms that one block is written in. The defaults give the plain way.
-data Style { closer: Closer = :omitted, then: ThenLine = :omitted, cases: CaseLine = :indented }
-
-// Writes a tree as a teacher might, with each block indented by the next of `tabs`, and written in
-// one of `styles`.
-data Writer {
-  tabs: List<Tab>,
-  has_else_if: Bool,
-  styles: List<Style> = [Style {}],
-  text: Text = "",
-  blocks: Int = 0,
-  ends_with_opener: Bool = false,
-}
-
-fn Writer.line(edit self, indent: Str, text: Str) {
-  @text.add("{indent}{text}\n")
-  @ends_with_opener = false
-}
-
-fn Writer.deeper(edit self, indent: Str) -> Text {
-  @blocks += 1
-  indent + @tabs[@blocks % @tabs.size].text
-}
-
-fn Writer.style(self) -> Style { @styles[@blocks % @styles.size] }
-
-fn Writer.block(edit self, indent: Str, opener: Str, body: [Statement]) {
-  @line(indent, opener)
-  @ends_with_opener = true
-  inner = @deeper(indent)
-  for statement in body { @statement(inner, statement) }
-}
-
-fn Writer.close(edit self, indent: Str, name: Str) {
-  match @style().closer {
-    :omitted => {}
-    :bare => @line(indent, "end")
-    :named => @line(indent, "end {name}")
-    :joined => @line(indent, "END{name}")
-  }
-}
-
-fn Writer.decision(edit self, indent: Str, keyword: Str, decision: Decision) {
-  then = @style().then
-  top = "{keyword} {decision.question.text()}"
-  then_indent: Text = if then is :omitted | :level { indent } else { @deeper(indent) }
-  if then != :omitted { @line(indent, top) }
-  @block(then_indent, if then == :omitted { top } else { "then" }, decision.branches[0].body)
-
-  level: Text = if then == :indented_with_else { then_indent } else { indent }
-  match decision.branches[1].body {
-    [] => {}
-    [:decision(only)] if @has_else_if and only.question is :condition(_) =>
-      @decision(level, "else if", only)
-    else => @block(level, "else", decision.branches[1].body)
-  }
-}
-
-fn Writer.statement(edit self, indent: Str, statement: Statement) {
-  match statement {
-    :step(text) => @line(indent, text)
-    :panel(_) => panic("never written")
-    :repetition(Repetition { text, position: :before, body }) => {
-      @block(indent, "while {text}", body)
-      @close(indent, "while")
-    }
-    :repetition(Repetition { text, position: :after, body }) => {
-      @block(indent, "repeat", body)
-      @line(indent, "until {text}")
-      @close(indent, "repeat")
-    }
-    :decision(decision) if decision.question is :condition(_) => {
-      @decision(indent, "if", decision)
-      @close(indent, "if")
-    }
-    :decision(Decision { question, branches }) => {
-      @line(indent, "switch {question.text()}")
-      cases = @style().cases
-      inner: Text = if cases == :level { indent } else { @deeper(indent) }
-      for branch in branches[..branches.size - 1] {
-        label = branch.label else ""
-        @block(inner, if cases == :label { "{label}:" } else { "case {label}" }, branch.body)
-      }
-
-      @block(inner, "else", branches[branches.size - 1].body)
-      @close(indent, "case")
-    }
-  }
-}
-
-// A loop keeps its keyword, and a switch's last case is written as its else.
-fn as_parsed(body: [Statement]) -> List<Statement> {
-  body.map(statement => match statement {
-    :step(_) | :panel(_) => statement
-    :repetition(Repetition { text, position, body: inner }) => :repetition(Repetition {
-      text: if position == :before { "while {text}" } else { "until {text}" },
-      position,
-      body: as_parsed(inner),
-    })
-    :decision(Decision { question, branches }) => {
-      var parsed =
-        branches.map(branch => Branch { label: branch.label, body: as_parsed(branch.body) })
-      if question is :selector(_) { parsed[parsed.size - 1].label = "otherwise" }
-      :decision(Decision { question, branches: parsed })
-    }
-  })
-}
-
 test "any tree that's written out is accepted, and read as the same tree" (
   moves: List<Move>,
   tabs: [Tab; 3],
@@ -277,6 +157,8 @@ test "any tree that's written out is accepted, and read as the same tree" (
   expect parse(writer.text, Keywords.of(:en))
     == [Chart { title: "algorithm a", body: as_parsed(body) }]
 }
+
+type BeginLine = omitted | at_margin | indented
 
 // The pages are made from the tree alone, so the same tree gives the same pages.
 test "a textbook program is read as the same tree as that program written the plain way" (
