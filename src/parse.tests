@@ -1,10 +1,9 @@
-import sim
-import unicode
-import ./samples { Move, Unseen, build, keywords_in, outline }
-import ./syntax/languages { blocks_in, decision_in, forms_in, japanese, keyword_files, line_in }
+// These test the parser as a whole. The tests of each rule are in syntax/, in a file for each
+// subject: steps, colons, thens, elses, switches, repeats, closers, begins and unseen characters.
+import ./samples { Move, build, keywords_in, outline }
+import ./syntax/languages { japanese }
 import ./syntax/listing { Form, Indent, Listing, last_word, places_in }
 import ./syntax/reading { line_or_tree, no_test, outcome, read_as }
-import ./syntax/thens { Sequel }
 import ./syntax/writer { Style, Tab, Writer, as_parsed }
 
 test "steps, decisions and loops nest by their indentation" {
@@ -18,16 +17,25 @@ test "branches and loops may be empty" {
   expect read_as("if x\nelse\n  a\nif y\nwhile z\nb") == "x?[|a];y?[|];while z();b"
 }
 
-test "a step may begin like a keyword" {
-  expect read_as("switch on the light\nrepeat the word\n\\for luck, stir:")
-    == "switch on the light;repeat the word;for luck, stir:"
-  expect read_as("default value = 0\nif x\n\\else b") == "default value = 0;x?[|];else b"
-  expect read_as("while x\n  function keys are off") == "while x(function keys are off)"
-}
-
 test "each heading starts a chart" {
   expect read_as("a\nprocedure p:\n  b\nc\nalgorithm q\nd\ne\nfunction f")
     == "a & <procedure p>b & c & <algorithm q>d;e & <function f>"
+}
+
+test "the textbooks' spellings of an else if, a loop, an else and a heading are read" {
+  expect read_as("if x\n a\nelseif y then\n b\nELSIF z\n c") == "x?[a|y?[b|z?[c|]]]"
+  expect read_as("do while x\n a\ndo until y\n b") == "do while x(a);do until y(b)"
+  expect outcome("do\n a\ndo while x") == no_test(1)
+  expect read_as("switch n\n case 1\n Case Else\n  a") == "n![1:|otherwise:a]"
+  expect read_as("Funcion f\n a\nSubProceso g\n b", :es) == "<Funcion f>a & <SubProceso g>b"
+  expect read_as("TantQue x\n Si y\n SinonSi z Alors\n  a", :fr) == "TantQue x(y?[|z?[a|]])"
+}
+
+const japanese_example: Str = embed "../examples/kasa.txt"
+
+test "keywords may follow their words, with no spaces" {
+  expect parse(japanese_example, keywords_in(japanese)).map(chart => outline(chart.body))
+    == ["雨が降っている?[傘を持つ|3回繰り返す(深呼吸する)];家を出る"]
 }
 
 test "a mistake is reported with its line" {
@@ -55,6 +63,8 @@ test "nesting is refused beyond its limit" {
   expect parse("if x\n" + "else if y\n".repeat(999), Keywords.of(:en)).size == 1
   expect read_as("if x\n" + "else if y\n".repeat(1000)) fails Mistake { line: 1001, .. }
 }
+
+// ---- Against the Listing model
 
 test "whatever is accepted keeps every line, once and in order" (drawn: List<(Indent, Form)>) {
   // A line that's refused is left out, so that long programs are reached too.
@@ -114,6 +124,8 @@ test "each line is in its place in a program of a few forms, too" (drawn: [(Inde
   }
 }
 
+// ---- Against the Writer model
+
 test "any tree that's written out is accepted, and read as the same tree" (
   moves: List<Move>,
   tabs: [Tab; 3],
@@ -162,117 +174,4 @@ test "a textbook program is read as the same tree as that program written the pl
   writer.line("", "end algorithm")
   keywords = Keywords.of(:en)
   expect parse(writer.text + "z", keywords) == parse(plain.text, keywords) + parse("z", keywords)
-}
-
-const japanese_example: Str = embed "../examples/kasa.txt"
-
-test "keywords may follow their words, with no spaces" {
-  expect parse(japanese_example, keywords_in(japanese)).map(chart => outline(chart.body))
-    == ["雨が降っている?[傘を持つ|3回繰り返す(深呼吸する)];家を出る"]
-}
-
-// What may be written around a keyword's line, which stands at the @.
-table Frame    | text: Str {
-  bare         | "@"
-  colon        | "@:"
-  spaced_colon | "@  ： "
-  crlf         | "@\r"
-  form_feed    | "@\u{c}\t"
-  step         | "@ b"
-  comma_step   | "@, b"
-  colon_step   | "@: b"
-  tight_step   | "@:b"
-  quoted       | `@ "a: b"`
-  escaped      | "\\@"
-  lone_escape  | "\\ "
-  comment      | "// @"
-}
-
-test "in any language, a character that takes no room changes nothing that can be seen" (
-  role: Role,
-  frame: Frame,
-  unseen: Unseen,
-  has_body: Bool,
-) {
-  for (_, file) in keyword_files {
-    keywords = keywords_in(file)
-    (above, body) = surroundings(file, role)
-    below = if has_body { "\n  {body}\nc" } else { "\nc" }
-
-    // With its accents apart, the character can stand between a letter and its accent too.
-    forms = forms_in(file, role.key)
-    if forms.is_empty() { continue }  // Some entries are optional.
-    form = sim.one_of(forms)
-    line = unicode.nfd(frame.text.replace("@", form.replace("...", "é")))
-    expected = outcome(above + line + below, keywords).replace(" ", "")
-    for marked in unseen.put_in(line) {
-      found = outcome(above + marked + below, keywords)
-      expect unicode.nfc(found.replace("{unseen.char}", "")).replace(" ", "") == expected
-    }
-  }
-}
-
-// What leads up to a line of this role, and a line that suits it as a body.
-fn surroundings(file: [u8], role: Role) -> (Text, Text) {
-  match role {
-    :choice => (line_in(file, "switch") + "\n ", "b")
-    :until => (line_in(file, "repeat") + "\n  a\n", "b")
-    :selection => ("", line_in(file, "case"))
-    else => (decision_in(file), "b")
-  }
-}
-
-test "a character that takes no room is printed if it's in or touching the writer's words" {
-  // Each ~ stands for the character.
-  (text, tree) = each(
-    ("i~f~ ~x~y ~ z~ ~then~", "~x~y ~ z~?[|]"),
-    ("if ~ x ~ then", "x?[|]"),
-    ("if x~ ~", "x~?[|]"),
-    ("if x~:~", "x~?[|]"),
-    ("if~(x)~then", "~(x)~?[|]"),
-    ("switch~ ~~n\n case 1~~ :~\n else~", "~~n![1~~:|otherwise:]"),
-    ("a~b ~\n\\~if x:~", "a~b ~;~if x:~"),
-    ("wh~ile~ x ~\nwhile y~:~", "wh~ile~ x ~();while y~~()"),
-    ("do~\nuntil~ x~", "()until~ x~"),
-    ("function~ f()~:\n a", "<function~ f()~>a"),
-  )
-  for unseen in Unseen.all {
-    expect read_as(text.replace("~", "{unseen.char}")) == tree.replace("~", "{unseen.char}")
-  }
-}
-
-test "the textbooks' spellings of an else if, a loop, an else and a heading are read" {
-  expect read_as("if x\n a\nelseif y then\n b\nELSIF z\n c") == "x?[a|y?[b|z?[c|]]]"
-  expect read_as("do while x\n a\ndo until y\n b") == "do while x(a);do until y(b)"
-  expect outcome("do\n a\ndo while x") == no_test(1)
-  expect read_as("switch n\n case 1\n Case Else\n  a") == "n![1:|otherwise:a]"
-  expect read_as("Funcion f\n a\nSubProceso g\n b", :es) == "<Funcion f>a & <SubProceso g>b"
-  expect read_as("TantQue x\n Si y\n SinonSi z Alors\n  a", :fr) == "TantQue x(y?[|z?[a|]])"
-}
-
-test "a character that takes no room doesn't hide a named closer" {
-  unseen = each(Unseen.all)
-  for closer in unseen.put_in(unicode.nfd("Fin Según:")) {
-    expect read_as("según n\n caso 1\n{closer}", :es) == "n![1:|otro caso:]"
-  }
-}
-
-test "in any language and any place, a line that begins with a backslash is read as a step is" (
-  role: Role,
-  sequel: Sequel?,
-) {
-  for (_, file) in keyword_files {
-    keywords = keywords_in(file)
-    other = forms_in(file, "other")[0]
-    openers: List<Text> = ["if", "repeat", "for", "switch"].map(key => line_in(file, key) + "\n")
-    for form in forms_in(file, role.key) {
-      line = form.replace("...", other) + (sequel?.text else "")
-      for above in openers + blocks_in(file).map(block => block.1) {
-        for indent in ["", " "] {
-          expect outcome("{above}{indent}\\{line}", keywords)
-            == outcome("{above}{indent}@", keywords).replace("@", line)
-        }
-      }
-    }
-  }
 }
