@@ -66,6 +66,23 @@ test "a page is printed, from a file or from standard input" with scenarios {
   })
 }
 
+const countdown: Str = embed "../examples/countdown.txt"
+
+test "README.md's first example is drawn as it says" with scenarios {
+  with_tool(() => {
+    expect texts(run_command("", input: countdown).stdout) == [
+      "algorithm Count down",
+      "read n",
+      "while n &gt; 0",
+      "n is even",
+      "yes",
+      "no",
+      "print n",
+      "n = n - 1",
+    ]
+  })
+}
+
 test "the keywords and the labels follow the language, or a keyword file" with scenarios {
   with_tool(() => {
     expect texts(run_command("-l de", input: "Wenn x dann\n  a").stdout) == ["x", "ja", "nein", "a"]
