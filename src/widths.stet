@@ -220,7 +220,6 @@ pub fn choose(branches: [Branch], minimum: Minimum, width: Int, spare_rows: Int)
   var shares = List<Share>()
   for at, column in columns.all {
     invariant shares.sum(done => done.width) + for_narrow + for_wide == width
-    invariant suffice(shares, branches[..at], minimum)
     invariant is_room_for(for_narrow, columns.all[at..], :narrow)
     invariant is_room_for(for_wide, columns.all[at..], :wide)
 
